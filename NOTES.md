@@ -1,0 +1,27 @@
+# Notes
+
+## Open questions about the spec
+SPEC.md names no country's law. Each question has the answer that the program uses today.
+
+1. **Is interest simple or compound?** It compounds daily on a year's whole balance, penalties
+   included. That way every debt bears interest, so any debt can be offset against a credit.
+2. **What is on the office's books now?** The office doesn't supply the interest that it posted, so
+   the library works it out from the uncorrected assessments, by the same rules. It takes those
+   books to have had no offsets, except through the date `offset_through`, if that's given.
+3. **Is a suspended debt still offset against a credit?** Yes, since equal debt and credit must
+   bear no net interest. That credit then earns nothing, so suspended years are offset last.
+4. **Does a suspension stop interest on a credit too?** Yes: suspended days add no interest at all.
+5. **Does a suspension or an offset stop the penalty?** No. The spec ties both to interest alone.
+6. **Which penalties are there?** One for late payment: a percentage of the unpaid tax for each
+   month or part of one, up to a percentage of the tax. A refund that proves too large makes tax
+   unpaid again, and so draws the penalty from then on.
+
+## Rules that must always hold
+1. On a day when I owe as much as I'm owed, I bear no interest and earn none.
+2. None of my money is offset twice: a day's offset takes the same sum from debts as from credits,
+   and never more from a year than its balance.
+3. A suspended day adds no interest.
+4. The same corrections, entered in any order, leave me the same balance to the cent.
+5. My penalty never passes its cap on the corrected tax.
+6. The schedule accounts for every cent by which my interest and penalties changed.
+7. A payment counts from its effective date, whenever it was entered.
