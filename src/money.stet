@@ -1,0 +1,33 @@
+// Sums of money and percentages. All of them are exact.
+
+pub type Money = Decimal(2)
+
+// These two limits keep the arithmetic inside 64 and 128 bits. They aren't rules of tax law.
+pub const max_amount: Money = 1_000_000_000_000_000
+pub type Percent = Decimal(4) where 0 <= it <= 1000
+
+pub type Amount = Money where 0 <= it <= max_amount
+
+// The number of a Percent's units in 100%.
+pub const hundred_percent = 1_000_000
+
+pub data TooLarge {}
+
+TooLarge is Shown {
+  fn text(self) -> Text { "a total is above {max_amount.text().with_commas()}" }
+}
+
+pub fn amount_of(cents: i128) -> Amount fails TooLarge {
+  require cents >= 0
+
+  claim fails == (cents > max_amount.units)
+  claim if succeeds { result.units == cents }
+
+  if cents > max_amount.units { fail TooLarge {} }
+  Money.units(Int(cents))
+}
+
+test "the largest amount is accepted, and a cent more is refused" {
+  expect amount_of(max_amount.units) == max_amount
+  expect amount_of(max_amount.units + 1) fails TooLarge {}
+}
