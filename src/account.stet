@@ -1,0 +1,43 @@
+// What one tax year owes or is owed.
+import ./interest { Accrual, YearLength }
+import ./money { Amount, Money, Percent, TooLarge }
+
+// Yearly rates of interest.
+pub data Rates { on_debt: Percent, on_credit: Percent }
+
+pub type Account {
+  pub readonly tax: Amount,
+  pub readonly payments: Amount = 0,
+  pub readonly refunds: Amount = 0,
+  pub readonly debt_interest: Accrual,
+  pub readonly credit_interest: Accrual,
+}
+
+pub fn Account.new(tax: Amount) -> Account {
+  Account { tax, debt_interest: Accrual.new(), credit_interest: Accrual.new() }
+}
+
+// Positive for a debt, and negative for a credit.
+pub fn Account.balance(self) -> Money { @tax + @debt_interest.total - @funds() }
+
+// What the office holds for the taxpayer. It's negative if more was refunded than that.
+fn Account.funds(self) -> Money { @payments + @credit_interest.total - @refunds }
+
+pub fn Account.post(edit self, payment: Amount, refund: Amount) fails TooLarge {
+  claim if succeeds { @balance() == (old self).balance() - payment + refund }
+
+  @payments = money.amount_of((@payments + payment).units)
+  @refunds = money.amount_of((@refunds + refund).units)
+}
+
+// Adds a day's interest on `bearing`, which has the sign of a balance.
+pub fn Account.add_interest(edit self, bearing: Money, rates: Rates, year_length: YearLength)
+    fails TooLarge {
+  claim if bearing <= 0 { identical(@debt_interest, old @debt_interest) }
+  claim if bearing >= 0 { identical(@credit_interest, old @credit_interest) }
+
+  if bearing > 0 { @debt_interest.add_day(bearing, rates.on_debt, year_length) }
+  if bearing < 0 {
+    @credit_interest.add_day(-bearing, rates.on_credit, year_length)
+  }
+}
