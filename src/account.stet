@@ -1,6 +1,7 @@
 // What one tax year owes or is owed.
 import ./interest { Accrual, YearLength }
 import ./money { Amount, Money, Percent, TooLarge }
+import ./penalty
 
 // Yearly rates of interest.
 pub data Rates { on_debt: Percent, on_credit: Percent }
@@ -11,17 +12,29 @@ pub type Account {
   pub readonly refunds: Amount = 0,
   pub readonly debt_interest: Accrual,
   pub readonly credit_interest: Accrual,
+  pub readonly penalty: Amount = 0,
+  pub readonly penalty_rule: penalty.Rule,
 }
+  // The penalty never passes its cap.
+  claim @penalty_rule.allows(@penalty, @tax)
 
-pub fn Account.new(tax: Amount) -> Account {
-  Account { tax, debt_interest: Accrual.new(), credit_interest: Accrual.new() }
+pub fn Account.new(tax: Amount, penalty_rule: penalty.Rule) -> Account {
+  Account { tax, debt_interest: Accrual.new(), credit_interest: Accrual.new(), penalty_rule }
 }
 
 // Positive for a debt, and negative for a credit.
-pub fn Account.balance(self) -> Money { @tax + @debt_interest.total - @funds() }
+pub fn Account.balance(self) -> Money { @tax + @penalty + @debt_interest.total - @funds() }
 
 // What the office holds for the taxpayer. It's negative if more was refunded than that.
 fn Account.funds(self) -> Money { @payments + @credit_interest.total - @refunds }
+
+// Funds go to the tax first, and only then to the penalty and interest.
+pub fn Account.unpaid_tax(self) -> Amount {
+  // A year that's settled or in credit has no unpaid tax to be penalized.
+  claim result <= max(@balance(), 0)
+
+  (@tax - @funds()).clamp(0, @tax)
+}
 
 pub fn Account.post(edit self, payment: Amount, refund: Amount) fails TooLarge {
   claim if succeeds { @balance() == (old self).balance() - payment + refund }
@@ -40,4 +53,11 @@ pub fn Account.add_interest(edit self, bearing: Money, rates: Rates, year_length
   if bearing < 0 {
     @credit_interest.add_day(-bearing, rates.on_credit, year_length)
   }
+}
+
+pub fn Account.add_late_month(edit self) fails TooLarge {
+  claim @penalty >= old @penalty
+  claim if (old self).balance() <= 0 { @penalty == old @penalty }
+
+  @penalty = @penalty_rule.add_month(@penalty, @unpaid_tax(), @tax)
 }

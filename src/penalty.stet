@@ -1,0 +1,28 @@
+// The penalty for late payment.
+import time { Date }
+import ./money { Amount, Money, Percent, TooLarge }
+
+// `monthly` is a share of the tax that's still unpaid, and `cap` is a share of the whole tax.
+pub data Rule { monthly: Percent, cap: Percent }
+
+pub const no_penalty = Rule { monthly: 0, cap: 0 }
+
+pub spec fn Rule.allows(self, penalty: Money, tax: Money) -> Bool {
+  penalty.units * money.hundred_percent <= tax.units * @cap.units
+}
+
+// Returns the whole penalty after one more month, which is rounded to the nearest cent.
+pub fn Rule.add_month(self, so_far: Amount, unpaid: Amount, tax: Amount) -> Amount fails TooLarge {
+  claim if succeeds { @allows(result, tax) }
+  claim if succeeds and @allows(so_far, tax) { result >= so_far }
+  claim if succeeds and unpaid == 0 { result <= so_far }
+
+  whole = money.hundred_percent
+  month = (i128(unpaid.units) * @monthly.units + whole / 2) / whole
+  cap = i128(tax.units) * @cap.units / whole
+  money.amount_of(min(month + so_far.units, cap))
+}
+
+// Whether a new month of lateness begins on the day after `date`. Months are counted from the due
+// date, and one that's too short to have that day ends on its last.
+pub fn ends_month(due: Date, date: Date) -> Bool { date >= due and date == date.with_day(due.day) }
