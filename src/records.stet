@@ -1,0 +1,47 @@
+// What a tax office supplies about one taxpayer. No list has to be in any order.
+import time { Date, Year }
+import ./money { Amount, Percent }
+import ./penalty
+
+pub data Records {
+  as_of: Date,  // Interest and penalties run through this day.
+  assessments: List<Assessment>,
+  payments: List<Payment> = [],
+  refunds: List<Payment> = [],
+  rates: List<RateChange>,
+  suspensions: List<Suspension> = [],
+  penalty: penalty.Rule = penalty.no_penalty,
+}
+
+pub data Assessment { year: Year, due: Date, tax: Amount }
+
+pub data Payment { year: Year, effective: Date, amount: Amount }
+
+// Yearly rates, which apply until the next change.
+pub data RateChange { from: Date, on_debt: Percent, on_credit: Percent }
+
+// Both days are included. With no year, it covers every year.
+pub data Suspension { from: Date, through: Date, year: Year? = none }
+  where from <= through, "a suspension can't end before it begins"
+
+// Why records were refused.
+pub type Problem =
+  | assessed_twice(Year)
+  | not_assessed(Year)
+  | not_yet_due(Year)
+  | in_the_future(Date)
+  | two_rates(Date)
+  | no_rate_after(Date)
+
+Problem is Shown {
+  fn text(self) -> Text {
+    match self {
+      :assessed_twice(year) => "{year} has more than one assessment"
+      :not_assessed(year) => "an entry names {year}, which has no assessment"
+      :not_yet_due(year) => "the tax for {year} is due after as_of"
+      :in_the_future(date) => "a payment or refund takes effect on {date}, which is after as_of"
+      :two_rates(date) => "more than one rate begins on {date}"
+      :no_rate_after(date) => "no rate covers the day after {date}, the first due date"
+    }
+  }
+}
