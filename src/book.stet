@@ -1,0 +1,86 @@
+// One tax year's account, with the periods in which its interest and penalty built up.
+import time { Date }
+import ./account { Account, Rates }
+import ./history { TaxYear }
+import ./interest { YearLength }
+import ./money { Amount, Money, TooLarge }
+import ./penalty
+
+// What holds for every year on one day.
+pub data Day { date: Date, previous: Date, rates: Rates, year_length: YearLength }
+
+// A run of days in one calendar year, on the same terms. A payment or a refund ends it. Its dates
+// don't depend on the tax, so a year's periods line up before and after a correction.
+pub data Period {
+  from: Date,
+  through: Date,
+  rates: Rates,
+  is_suspended: Bool,
+  debt_interest: Money = 0,
+  credit_interest: Money = 0,
+  penalty: Money = 0,
+}
+
+pub type Book {
+  pub readonly year: TaxYear,
+  pub readonly account: Account,
+  pub readonly periods: List<Period> = [],
+}
+  // Every cent of interest and penalty belongs to a period.
+  claim @periods.sum(period => period.debt_interest.units) == @account.debt_interest.total.units
+  claim @periods.sum(period => period.credit_interest.units) == @account.credit_interest.total.units
+  claim @periods.sum(period => period.penalty.units) == @account.penalty.units
+
+// Returns the book as it stands at the end of the due date.
+pub fn Book.open(year: TaxYear, tax: Amount, rule: penalty.Rule) -> Book fails TooLarge {
+  var account = Account.new(tax, rule)
+  if year.movements.get(year.due) is some(early) { account.post(early.payment, early.refund) }
+  Book { year, account }
+}
+
+// The balance that the day begins with. A year is neither a debt nor a credit until it's past due.
+pub fn Book.opening_balance(self, date: Date) -> Money {
+  if date > @year.due { @account.balance() } else { 0 }
+}
+
+pub spec fn Book.has_same_interest(self, other: Book) -> Bool {
+  identical(@account.debt_interest, other.account.debt_interest)
+    and identical(@account.credit_interest, other.account.credit_interest)
+}
+
+// Interest and the penalty go by the opening balance, so the day of a payment still bears them.
+// `offset` is the part of that balance which another year cancels out.
+pub fn Book.run_day(edit self, day: Day, offset: Money, is_suspended: Bool) fails TooLarge {
+  claim if is_suspended or offset == (old self).opening_balance(day.date) {
+    @has_same_interest(old self)
+  }
+
+  if day.date <= @year.due { return }
+
+  var next = @account
+  if not is_suspended {
+    next.add_interest(next.balance() - offset, day.rates, day.year_length)
+  }
+
+  if penalty.ends_month(@year.due, day.previous) { next.add_late_month() }
+  if @year.movements.get(day.date) is some(moved) { next.post(moved.payment, moved.refund) }
+
+  if not @continues_period(day, is_suspended) {
+    @periods.push(Period { from: day.date, through: day.date, rates: day.rates, is_suspended })
+  }
+
+  edit period = @periods[@periods.size - 1]
+  period.through = day.date
+  period.debt_interest += next.debt_interest.total - @account.debt_interest.total
+  period.credit_interest += next.credit_interest.total - @account.credit_interest.total
+  period.penalty += next.penalty - @account.penalty
+  @account = next
+}
+
+fn Book.continues_period(self, day: Day, is_suspended: Bool) -> Bool {
+  @periods.last() is some(period)
+    and period.rates == day.rates
+    and period.is_suspended == is_suspended
+    and period.from.year == day.date.year
+    and not @year.movements.has(day.previous)
+}
