@@ -4,9 +4,10 @@ import ./book { Book, Day }
 import ./history { History, is_suspended }
 import ./money { Amount, Money, TooLarge }
 import ./offset { Position }
+import ./overlaps { Overlaps, Share }
 
 // The books are in the order of the history's years.
-pub type Ledger { pub readonly books: List<Book> }
+pub type Ledger { pub readonly books: List<Book>, pub readonly overlaps: Overlaps }
 
 // `taxes` has the tax for each of the history's years. Debts and credits are offset on the days
 // through `offset_through`, and on no day if that's none.
@@ -14,7 +15,7 @@ pub fn Ledger.replay(history: History, taxes: [Amount], offset_through: Date?) -
     fails TooLarge {
   require taxes.size == history.years.size
 
-  var ledger = Ledger { books: [] }
+  var ledger = Ledger { books: [], overlaps: Overlaps.new() }
   for i, year in history.years {
     ledger.books.push(Book.open(year, taxes[i], history.penalty))
   }
@@ -59,6 +60,10 @@ fn Ledger.run_day(edit self, history: History, day: Day, is_offsetting: Bool) fa
   }
 
   for i in 0..@books.size { @books[i].run_day(day, shares[i], suspended[i]) }
+  @overlaps.add(day, List.filled_by(shares.size, i => Share {
+    year: history.years[i].year,
+    amount: shares[i],
+  }))
 }
 
 fn year_length(date: Date) -> Int {

@@ -80,3 +80,39 @@ test "a period ends at a payment, a new rate, a suspension's edge or the year's 
     "2022-01-01 2022-01-05",
   ]
 }
+
+fn Ledger.overlap_lines(self) -> List<Text> {
+  @overlaps.stretches.map(each => {
+    debts = each.debts.map(share => (share.year, share.amount))
+    credits = each.credits.map(share => (share.year, share.amount))
+    "{each.from} {each.through} {debts} {credits}"
+  })
+}
+
+test "an overlap lasts until the credit is refunded, and a later one is a new stretch" {
+  start = debt_and_credit("2021-12-31", 400)
+  records = Records {
+    ..start,
+    payments: start.payments + [paid(2019, "2021-08-01", 400)],
+    refunds: [paid(2019, "2021-06-01", 400)],
+  }
+
+  expect replayed(records).overlap_lines() == [
+    "2021-04-16 2021-06-01 [(2020, 400.00)] [(2019, 400.00)]",
+    "2021-08-02 2021-12-31 [(2020, 400.00)] [(2019, 400.00)]",
+  ]
+  expect replayed(records, is_offsetting: false).overlap_lines().is_empty()
+}
+
+test "a credit that covers one debt isn't used again for a second" {
+  start = debt_and_credit("2021-04-17", 1200)
+  records = Records {
+    ..start,
+    assessments: start.assessments + [assessed(2021, "2021-04-15", 1200)],
+  }
+
+  ledger = replayed(records)
+  expect ledger.overlap_lines()
+    == ["2021-04-16 2021-04-17 [(2020, 1000.00), (2021, 200.00)] [(2019, 1200.00)]"]
+  expect ledger.balances() == [-1200, 1000, 1202]
+}
