@@ -33,6 +33,8 @@ pub type Book {
 
 // Returns the book as it stands at the end of the due date.
 pub fn Book.open(year: TaxYear, tax: Amount, rule: penalty.Rule) -> Book fails TooLarge {
+  claim if succeeds { result.is_for(tax, rule) }
+
   var account = Account.new(tax, rule)
   if year.movements.get(year.due) is some(early) { account.post(early.payment, early.refund) }
   Book { year, account }
@@ -43,6 +45,10 @@ pub fn Book.opening_balance(self, date: Date) -> Money {
   if date > @year.due { @account.balance() } else { 0 }
 }
 
+pub spec fn Book.is_for(self, tax: Amount, rule: penalty.Rule) -> Bool {
+  @account.tax == tax and @account.penalty_rule == rule
+}
+
 pub spec fn Book.has_same_interest(self, other: Book) -> Bool {
   identical(@account.debt_interest, other.account.debt_interest)
     and identical(@account.credit_interest, other.account.credit_interest)
@@ -51,6 +57,7 @@ pub spec fn Book.has_same_interest(self, other: Book) -> Bool {
 // Interest and the penalty go by the opening balance, so the day of a payment still bears them.
 // `offset` is the part of that balance which another year cancels out.
 pub fn Book.run_day(edit self, day: Day, offset: Money, is_suspended: Bool) fails TooLarge {
+  claim @is_for(old @account.tax, old @account.penalty_rule)
   claim if is_suspended or offset == (old self).opening_balance(day.date) {
     @has_same_interest(old self)
   }

@@ -35,6 +35,8 @@ pub fn History.of(records: Records) -> History fails Problem | TooLarge {
   }
 }
 
+pub fn History.assessed_taxes(self) -> List<Amount> { @years.map(year => year.tax) }
+
 // The date has to be after the first due date, and no later than `as_of`.
 pub fn History.rates_on(self, date: Date) -> Rates {
   change = @rates[@rates.partition_point(change => change.from <= date) - 1]

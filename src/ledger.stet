@@ -15,6 +15,11 @@ pub fn Ledger.replay(history: History, taxes: [Amount], offset_through: Date?) -
     fails TooLarge {
   require taxes.size == history.years.size
 
+  claim if succeeds {
+    result.books.size == taxes.size
+      and every i, book in result.books { book.is_for(taxes[i], history.penalty) }
+  }
+
   var ledger = Ledger { books: [], overlaps: Overlaps.new() }
   for i, year in history.years {
     ledger.books.push(Book.open(year, taxes[i], history.penalty))
@@ -35,6 +40,7 @@ fn Ledger.run_day(edit self, history: History, day: Day, is_offsetting: Bool) fa
   require @books.size == history.years.size
 
   claim @books.size == (old @books).size
+  claim every i, was in old @books { @books[i].is_for(was.account.tax, was.account.penalty_rule) }
 
   // Equal debt and credit bear no interest, not even a fraction of a cent.
   claim if is_offsetting and (old @books).sum(book => book.opening_balance(day.date).units) == 0 {

@@ -4,7 +4,7 @@ import ./samples { assessed, date, paid, rate, records_of, suspension }
 
 fn replayed(records: Records, is_offsetting: Bool = true) -> Ledger {
   history = History.of(records)
-  taxes = history.years.map(year => year.tax)
+  taxes = history.assessed_taxes()
   Ledger.replay(history, taxes, if is_offsetting { records.as_of } else { none })
 }
 

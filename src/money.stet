@@ -27,6 +27,13 @@ pub fn amount_of(cents: i128) -> Amount fails TooLarge {
   Money.units(Int(cents))
 }
 
+// Like `amount_of`, for a sum of either sign.
+pub fn balance_of(cents: i128) -> Money fails TooLarge {
+  claim if succeeds { result.units == cents }
+
+  if cents < 0 { -amount_of(-cents) } else { amount_of(cents) }
+}
+
 test "the largest amount is accepted, and a cent more is refused" {
   expect amount_of(max_amount.units) == max_amount
   expect amount_of(max_amount.units + 1) fails TooLarge {}

@@ -11,6 +11,7 @@ pub data Records {
   rates: List<RateChange>,
   suspensions: List<Suspension> = [],
   penalty: penalty.Rule = penalty.no_penalty,
+  offset_through: Date? = none,  // The office's books already have offsets through this day.
 }
 
 pub data Assessment { year: Year, due: Date, tax: Amount }
@@ -24,11 +25,12 @@ pub data RateChange { from: Date, on_debt: Percent, on_credit: Percent }
 pub data Suspension { from: Date, through: Date, year: Year? = none }
   where from <= through, "a suspension can't end before it begins"
 
-// Why records were refused.
+// Why records or corrections were refused.
 pub type Problem =
   | assessed_twice(Year)
   | not_assessed(Year)
   | not_yet_due(Year)
+  | negative_tax(Year)
   | in_the_future(Date)
   | two_rates(Date)
   | no_rate_after(Date)
@@ -39,6 +41,7 @@ Problem is Shown {
       :assessed_twice(year) => "{year} has more than one assessment"
       :not_assessed(year) => "an entry names {year}, which has no assessment"
       :not_yet_due(year) => "the tax for {year} is due after as_of"
+      :negative_tax(year) => "the corrections take the tax for {year} below zero"
       :in_the_future(date) => "a payment or refund takes effect on {date}, which is after as_of"
       :two_rates(date) => "more than one rate begins on {date}"
       :no_rate_after(date) => "no rate covers the day after {date}, the first due date"

@@ -1,0 +1,61 @@
+import ./penalty
+import ./samples { assessed, date, paid, records_of }
+
+fn change(year: Year, change: Money) -> Correction { Correction { year, change } }
+
+// 1,000 has gone unpaid for five years, which is long enough for the penalty to reach its cap.
+fn old_debt() -> Records {
+  records = records_of("2026-04-15", [assessed(2020, "2021-04-15", 1000)])
+  Records { ..records, penalty: penalty.Rule { monthly: 0.5, cap: 25 } }
+}
+
+// 2019 was paid in full. 2020 has been unpaid for two days.
+fn two_years() -> Records {
+  assessments = [assessed(2019, "2021-04-15", 5000), assessed(2020, "2021-04-15", 1000)]
+  Records { ..records_of("2021-04-17", assessments), payments: [paid(2019, "2021-04-15", 5000)] }
+}
+
+test "a reduction rebuilds the penalty under its lower cap" {
+  year = unwind(old_debt(), [change(2020, -600)]).years[0]
+  expect (year.before.penalty, year.after.penalty) == (250, 100)
+}
+
+test "a tax that's withdrawn leaves nothing to pay" {
+  expect unwind(old_debt(), [change(2020, -1000)]).balance_after == 0
+}
+
+test "a reduction makes a credit that offsets another year's debt" {
+  statement = unwind(two_years(), [change(2019, -1000)])
+  expect (statement.balance_before, statement.balance_after) == (1002, 0)
+  expect statement.overlaps.map(each => (each.from, each.through))
+    == [(date("2021-04-16"), date("2021-04-17"))]
+}
+
+test "offsets that are already on the books aren't granted again" {
+  overpaid = Records { ..two_years(), payments: [paid(2019, "2021-04-15", 6000)] }
+  (offset_through, before) =
+    each<(Date?, Money)>((none, 1), (date("2021-04-16"), 0.50), (date("2021-04-17"), 0))
+  statement = unwind(Records { ..overpaid, offset_through }, [])
+  expect (statement.balance_before, statement.balance_after) == (before, 0)
+}
+
+test "the tax may dip below zero between corrections, but can't end there" {
+  expect unwind(old_debt(), [change(2020, -1500), change(2020, 700)])
+    == unwind(old_debt(), [change(2020, -800)])
+  expect unwind(old_debt(), [change(2020, -1000.01)]) fails Problem.negative_tax(2020)
+}
+
+test "a correction to an unknown year is refused" {
+  expect unwind(old_debt(), [change(2019, -1)]) fails Problem.not_assessed(2019)
+}
+
+test "a tax or a balance that grows too large is refused" {
+  most = Money.units(Int.max_value())
+  expect unwind(old_debt(), [change(2020, most), change(2020, most)]) fails TooLarge {}
+  expect unwind(Records { ..old_debt(), as_of: date("9999-12-31") }, []) fails TooLarge {}
+}
+
+test "a taxpayer with no assessments owes nothing" {
+  expect unwind(Records { as_of: date("2021-01-01"), assessments: [], rates: [] }, []).balance_after
+    == 0
+}
