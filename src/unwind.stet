@@ -8,12 +8,14 @@ import ./ledger { Ledger }
 import ./money { Amount, Money, TooLarge }
 import ./overlaps { Overlap }
 import ./records { Problem, Records }
+import ./schedule { Line }
 
 // A balance is positive if the taxpayer owes it, and negative if the office does.
 pub data Statement {
   as_of: Date,
   years: List<YearChange>,
   overlaps: List<Overlap>,
+  schedule: List<Line>,
   balance_before: Money,
   balance_after: Money,
 }
@@ -30,8 +32,21 @@ pub data Figures {
   balance: Money,
 }
 
+// The schedule adds up to the change in interest and penalties, to the cent.
+pub spec fn Statement.reconciles(self) -> Bool {
+  schedule.total_effect(@schedule)
+    == @years.sum(year => year.after.charges()) - @years.sum(year => year.before.charges())
+}
+
+spec fn Figures.charges(self) -> Int {
+  @penalty.units + @debt_interest.units - @credit_interest.units
+}
+
 pub fn unwind(records: Records, corrections: [Correction]) -> Statement fails Problem | TooLarge {
-  claim if succeeds { overlaps.offset_once(result.overlaps) }
+  claim if succeeds {
+    overlaps.offset_once(result.overlaps) and result.reconciles()
+  }
+
   claim if succeeds {
     every year in result.years { records.penalty.allows(year.after.penalty, year.after.tax) }
   }
@@ -55,7 +70,10 @@ pub fn order_is_ignored(records: Records, first: [Correction], second: [Correcti
 fn compare(history: History, taxes: [Amount], offset_through: Date?) -> Statement fails TooLarge {
   require taxes.size == history.years.size
 
-  claim if succeeds { overlaps.offset_once(result.overlaps) }
+  claim if succeeds {
+    overlaps.offset_once(result.overlaps) and result.reconciles()
+  }
+
   claim if succeeds {
     every i, year in result.years {
       year.after.tax == taxes[i] and history.penalty.allows(year.after.penalty, taxes[i])
@@ -74,6 +92,7 @@ fn compare(history: History, taxes: [Amount], offset_through: Date?) -> Statemen
     as_of: history.as_of,
     years,
     overlaps: after.overlaps.stretches,
+    schedule: schedule.between(before.books, after.books),
     balance_before: money.balance_of(years.sum(year => i128(year.before.balance.units))),
     balance_after: money.balance_of(years.sum(year => i128(year.after.balance.units))),
   }

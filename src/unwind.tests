@@ -59,3 +59,48 @@ test "a taxpayer with no assessments owes nothing" {
   expect unwind(Records { as_of: date("2021-01-01"), assessments: [], rates: [] }, []).balance_after
     == 0
 }
+
+fn Statement.lines(self) -> List<Text> {
+  @schedule.map(line => {
+    "{line.from} {line.through} {line.year} {line.action.name} {line.amount} {line.item.name}"
+  })
+}
+
+test "a reduction cancels interest on the debt, and pays it on the credit that's left" {
+  expect unwind(two_years(), [change(2019, -3000)]).lines() == [
+    "2021-04-16 2021-04-17 2019 pay 2.00 credit_interest",
+    "2021-04-16 2021-04-17 2020 cancel 2.00 debt_interest",
+  ]
+}
+
+test "an increase charges back the interest that a credit had earned" {
+  overpaid = Records {
+    ..old_debt(),
+    as_of: date("2021-04-16"),
+    payments: [paid(2020, "2021-04-15", 3000)],
+  }
+
+  expect unwind(overpaid, [change(2020, 5000)]).lines() == [
+    "2021-04-16 2021-04-16 2020 charge 3.00 debt_interest",
+    "2021-04-16 2021-04-16 2020 charge 1.00 credit_interest",
+    "2021-04-16 2021-04-16 2020 charge 15.00 penalty",
+  ]
+}
+
+test "a late payment is reapplied, and turns out to have overpaid the year" {
+  late = Records {
+    ..old_debt(),
+    as_of: date("2021-04-18"),
+    payments: [paid(2020, "2021-04-16", 1006)],
+  }
+
+  expect unwind(late, [change(2020, -1000)]).lines() == [
+    "2021-04-16 2021-04-16 2020 cancel 1.00 debt_interest",
+    "2021-04-16 2021-04-16 2020 cancel 5.00 penalty",
+    "2021-04-17 2021-04-18 2020 pay 1.01 credit_interest",
+  ]
+}
+
+test "corrections that cancel out leave nothing to post" {
+  expect unwind(old_debt(), [change(2020, -300), change(2020, 300)]).schedule.is_empty()
+}

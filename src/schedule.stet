@@ -1,0 +1,106 @@
+// The entries that take an office's books from what they held to what they should have held.
+import time { Date, Year }
+import ./book { Book, Period }
+import ./money { Money }
+
+pub type Item = debt_interest | credit_interest | penalty
+
+// Charging raises the taxpayer's balance. Canceling and paying lower it.
+pub type Action = cancel | charge | pay
+
+// Over these days, one year's `item` came to `was`, and should have come to `now`.
+pub data Line {
+  from: Date,
+  through: Date,
+  year: Year,
+  item: Item,
+  was: Money,
+  now: Money,
+  action: Action,
+  amount: Money,
+}
+
+// What posting the line does to the taxpayer's balance, in cents.
+pub spec fn Line.effect(self) -> Int {
+  if @action == :charge { @amount.units } else { -@amount.units }
+}
+
+pub spec fn total_effect(lines: [Line]) -> Int { lines.sum(line => line.effect()) }
+
+// What a year's interest and penalty have added to its balance, in cents.
+pub spec fn charges(book: Book) -> Int {
+  account = book.account
+  account.penalty.units + account.debt_interest.total.units - account.credit_interest.total.units
+}
+
+// Compares two replays of the same history. The lines are in order of date, and then of year.
+pub fn between(before: [Book], after: [Book]) -> List<Line> {
+  require before.size == after.size
+
+  claim total_effect(result) == after.sum(book => charges(book)) - before.sum(book => charges(book))
+
+  var lines = List<Line>()
+  for i in 0..before.size {
+    invariant total_effect(lines)
+      == after[..i].sum(book => charges(book)) - before[..i].sum(book => charges(book))
+
+    lines.append(for_year(before[i], after[i]))
+  }
+
+  lines.sort_by(line => line.from)
+  lines
+}
+
+fn for_year(before: Book, after: Book) -> List<Line> {
+  require before.periods.size == after.periods.size
+
+  claim total_effect(result) == charges(after) - charges(before)
+
+  var lines = List<Line>()
+  for i in 0..before.periods.size {
+    invariant total_effect(lines)
+      == charges_in(after.periods[..i]) - charges_in(before.periods[..i])
+
+    for_period(edit lines, after.year.year, before.periods[i], after.periods[i])
+  }
+
+  lines
+}
+
+spec fn charges_in(periods: [Period]) -> Int {
+  periods.sum(period => period.penalty.units)
+    + periods.sum(period => period.debt_interest.units)
+    - periods.sum(period => period.credit_interest.units)
+}
+
+fn for_period(edit lines: List<Line>, year: Year, before: Period, after: Period) {
+  require before.from == after.from and before.through == after.through
+
+  add(edit lines, year, after, :debt_interest, before.debt_interest, after.debt_interest)
+  add(edit lines, year, after, :credit_interest, before.credit_interest, after.credit_interest)
+  add(edit lines, year, after, :penalty, before.penalty, after.penalty)
+}
+
+fn add(edit lines: List<Line>, year: Year, period: Period, item: Item, was: Money, now: Money) {
+  if was == now { return }
+  action = action_for(item, has_grown: now > was)
+  amount = (now - was).abs()
+  lines.push(Line {
+    from: period.from,
+    through: period.through,
+    year,
+    item,
+    was,
+    now,
+    action,
+    amount,
+  })
+}
+
+// Interest that was wrongly allowed on a credit is charged back.
+table action_for(item: Item, has_grown: Bool) -> Action {
+  :debt_interest or :penalty | true  => :charge
+  :debt_interest or :penalty | false => :cancel
+  :credit_interest           | true  => :pay
+  :credit_interest           | false => :charge
+}
