@@ -1,0 +1,185 @@
+// Compares the library with a slow, plain model of the rules, which uses none of its logic.
+import time { Date }
+import ./money { Money }
+import ./records { Assessment, Payment, Records }
+import ./samples { random_case }
+import ./schedule { Item }
+import ./unwind { Figures, Statement }
+
+// One year on one day, in cents.
+data Entry { date: Date, year: Int, offset: Int, debt: Int, credit: Int, penalty: Int }
+
+// Exact interest is kept in cents × 10^6 × 365 × 366.
+data Tally {
+  assessment: Assessment,
+  tax: Int,
+  penalty: Int = 0,
+  exact_debt: i128 = 0,
+  exact_credit: i128 = 0,
+}
+
+fn nearest_cent(exact: i128) -> Int {
+  Int(exact.div_round(1_000_000 * 365 * 366, :half_up) else panic("the divisor isn't 0"))
+}
+
+fn paid_before(payments: [Payment], year: Int, date: Date) -> Int {
+  payments.filter(one => one.year == year and one.effective < date).sum(one => one.amount.units)
+}
+
+fn Tally.funds(self, records: Records, date: Date) -> Int {
+  year = @assessment.year
+  paid_before(records.payments, year, date)
+    - paid_before(records.refunds, year, date)
+    + nearest_cent(@exact_credit)
+}
+
+fn Tally.balance(self, records: Records, date: Date) -> Int {
+  if date <= @assessment.due { return 0 }
+  @tax + @penalty + nearest_cent(@exact_debt) - @funds(records, date)
+}
+
+fn Tally.is_suspended(self, records: Records, date: Date) -> Bool {
+  records.suspensions.any(one => {
+    one.from <= date
+      and date <= one.through
+      and (one.year else @assessment.year) == @assessment.year
+  })
+}
+
+// Pairs each debt with each credit in turn, and returns what's left of every balance.
+fn after_offsets(balances: [Int], suspended: [Bool]) -> List<Int> {
+  var left = copy balances
+  order = List.filled_by(balances.size, i => i).sorted_by(i => suspended[i])
+  for debt in order {
+    for credit in order {
+      if left[debt] <= 0 or left[credit] >= 0 { continue }
+      both = min(left[debt], -left[credit])
+      left[debt] -= both
+      left[credit] += both
+    }
+  }
+
+  left
+}
+
+fn Tally.penalty_on(self, records: Records, date: Date) -> Int {
+  var months = 0
+  while @assessment.due.plus_months(months)?.plus_days(1) is some(start) and start <= date {
+    months += 1
+    if start != date { continue }
+    unpaid = min(max(@tax - @funds(records, date), 0), @tax)
+    month = unpaid.mul_div(records.penalty.monthly.units, 1_000_000, :half_up) else panic("small")
+    return min(month, @tax * records.penalty.cap.units / 1_000_000 - @penalty)
+  }
+
+  0
+}
+
+fn model(records: Records, take tallies: List<Tally>, offset_through: Date?) -> List<Entry> {
+  var entries = List<Entry>()
+  first_due = tallies.map(tally => tally.assessment.due).min() else return entries
+  for date in first_due.through(records.as_of)[1..] {
+    balances = tallies.map(tally => tally.balance(records, date))
+    suspended = tallies.map(tally => tally.is_suspended(records, date))
+    is_offsetting = offset_through is some(last) and date <= last
+    left = if is_offsetting { after_offsets(balances, suspended) } else { balances }
+    begun = records.rates.filter(rate => rate.from <= date)
+    rate = begun.max_by(rate => rate.from) else panic("every day has a rate")
+    days = if Date.of(date.year, 2, 29) is none { 365 } else { 366 }
+
+    for i in 0..tallies.size {
+      var tally = tallies[i]
+      tally.penalty += tally.penalty_on(records, date)
+      if not suspended[i] {
+        tally.exact_debt += i128(max(left[i], 0)) * rate.on_debt.units * 365 * 366 / days
+        tally.exact_credit += i128(max(-left[i], 0)) * rate.on_credit.units * 365 * 366 / days
+      }
+
+      entries.push(Entry {
+        date,
+        year: tally.assessment.year,
+        offset: balances[i] - left[i],
+        debt: nearest_cent(tally.exact_debt) - nearest_cent(tallies[i].exact_debt),
+        credit: nearest_cent(tally.exact_credit) - nearest_cent(tallies[i].exact_credit),
+        penalty: tally.penalty - tallies[i].penalty,
+      })
+
+      tallies[i] = tally
+    }
+  }
+
+  entries
+}
+
+fn Entry.cents(self, item: Item) -> Int {
+  match item {
+    :debt_interest => @debt
+    :credit_interest => @credit
+    :penalty => @penalty
+  }
+}
+
+fn figures(records: Records, tally: Tally, entries: [Entry]) -> Figures {
+  year = tally.assessment.year
+  own = entries.filter(entry => entry.year == year)
+  tax = Money.units(tally.tax)
+  penalty = Money.units(own.sum(entry => entry.penalty))
+  debt_interest = Money.units(own.sum(entry => entry.debt))
+  credit_interest = Money.units(own.sum(entry => entry.credit))
+  payments = records.payments.filter(one => one.year == year).sum(one => one.amount)
+  refunds = records.refunds.filter(one => one.year == year).sum(one => one.amount)
+  balance = tax + penalty + debt_interest - credit_interest - payments + refunds
+  Figures { tax, penalty, debt_interest, credit_interest, payments, refunds, balance }
+}
+
+fn Statement.offset_on(self, date: Date, year: Int) -> Money {
+  @overlaps.filter(one => one.from <= date <= one.through).sum(one => {
+    one.debts.filter(share => share.year == year).sum(share => share.amount)
+      - one.credits.filter(share => share.year == year).sum(share => share.amount)
+  })
+}
+
+test "the whole statement matches the model" (seed: u64) {
+  set_time_limit(120s)
+  (records, corrections) = random_case(seed)
+  statement = unwind.unwind(records, corrections)
+
+  assessed = records.assessments
+    .sorted_by(one => one.year)
+    .map(one => { Tally { assessment: one, tax: one.tax.units } })
+  corrected = assessed.map(tally => {
+    own = corrections.filter(one => one.year == tally.assessment.year)
+    Tally { ..tally, tax: tally.tax + own.sum(one => one.change.units) }
+  })
+
+  before = model(records, assessed, records.offset_through)
+  after = model(records, corrected, records.as_of)
+
+  expect statement.years.map(year => year.year) == assessed.map(tally => tally.assessment.year)
+  expect statement.years.map(year => year.before)
+    == assessed.map(one => figures(records, one, before))
+  expect statement.years.map(year => year.after)
+    == corrected.map(one => figures(records, one, after))
+  expect statement.balance_before == statement.years.sum(year => year.before.balance)
+  expect statement.balance_after == statement.years.sum(year => year.after.balance)
+
+  for entry in after {
+    expect statement.offset_on(entry.date, entry.year).units == entry.offset
+  }
+
+  var posted = statement.balance_before + corrections.sum(one => one.change)
+  for line in statement.schedule {
+    (was, now) = (line_total(before, line), line_total(after, line))
+    expect (line.was, line.now, line.amount) == (was, now, (now - was).abs())
+    expect line.amount > 0
+    posted += if line.action == :charge { line.amount } else { -line.amount }
+  }
+
+  expect posted == statement.balance_after
+  expect statement.schedule.map(line => (line.from, line.year)).is_sorted()
+}
+
+fn line_total(entries: [Entry], line: schedule.Line) -> Money {
+  own = entries.filter(entry => entry.year == line.year and line.from <= entry.date <= line.through)
+  Money.units(own.sum(entry => entry.cents(line.item)))
+}
