@@ -1,0 +1,56 @@
+// What must never happen to a taxpayer, tried on random records.
+import random
+import ./corrections { Correction }
+import ./records { Assessment, Payment, Records, Suspension }
+import ./samples { date, random_case, shuffled }
+import ./unwind { unwind }
+
+test "the order of entry changes nothing, in any list" (seed: u64) {
+  (records, corrections) = random_case(seed)
+  var rng = random.new(seed)
+  expect unwind(shuffled(records, edit rng), corrections.reversed()) == unwind(records, corrections)
+}
+
+test "cutting a tax never leaves the taxpayer worse off" (seed: u64) {
+  (records, _) = random_case(seed)
+  uncut = unwind(records, []).balance_after
+  for assessment in records.assessments {
+    cut = Correction { year: assessment.year, change: -assessment.tax.div(3, :down) }
+    expect unwind(records, [cut]).balance_after <= uncut
+  }
+}
+
+test "someone who paid the right tax on time ends up owing nothing" (seed: u64) {
+  (records, corrections) = random_case(seed)
+  payments = records.assessments.map(one => {
+    change = corrections.filter(each => each.year == one.year).sum(each => each.change)
+    Payment { year: one.year, effective: one.due, amount: one.tax + change }
+  })
+
+  statement = unwind(Records { ..records, payments, refunds: [] }, corrections)
+  expect statement.years.all(year => year.after.balance == 0 and year.after.penalty == 0)
+}
+
+test "a suspension of every day leaves no interest to cancel, charge or pay" (seed: u64) {
+  (records, corrections) = random_case(seed)
+  always = Suspension { from: date("2000-01-01"), through: records.as_of }
+  statement =
+    unwind(Records { ..records, suspensions: records.suspensions + [always] }, corrections)
+  expect statement.years.all(
+    year => year.after.debt_interest == 0 and year.after.credit_interest == 0
+  )
+  expect statement.schedule.all(line => line.item == :penalty)
+}
+
+test "a second run starts where the first ended, and grants nothing twice" (seed: u64) {
+  (records, corrections) = random_case(seed)
+  first = unwind(records, corrections)
+  assessments = records.assessments.map(one => {
+    year = first.years.first_where(year => year.year == one.year) else panic("every year is listed")
+    Assessment { ..one, tax: year.after.tax }
+  })
+
+  second = unwind(Records { ..records, assessments, offset_through: records.as_of }, [])
+  expect second.balance_before == first.balance_after
+  expect second.schedule.is_empty()
+}
