@@ -1,4 +1,5 @@
 // What a tax office supplies about one taxpayer. No list has to be in any order.
+import json { Json }
 import time { Date, Year }
 import ./money { Amount, Percent }
 import ./penalty
@@ -13,6 +14,8 @@ pub data Records {
   penalty: penalty.Rule = penalty.no_penalty,
   offset_through: Date? = none,  // The office's books already have offsets through this day.
 }
+
+pub Records is Json
 
 pub data Assessment { year: Year, due: Date, tax: Amount }
 

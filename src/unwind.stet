@@ -1,5 +1,6 @@
 // The library's entry point. It works out a taxpayer's years as they stood, and again as they
 // should have stood, and compares the two.
+import json { Json }
 import time { Date, Year }
 import ./account { Account }
 import ./corrections { Correction, corrected_taxes }
@@ -19,6 +20,8 @@ pub data Statement {
   balance_before: Money,
   balance_after: Money,
 }
+
+pub Statement is Json
 
 pub data YearChange { year: Year, before: Figures, after: Figures }
 
