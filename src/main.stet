@@ -1,4 +1,4 @@
-// unwind [FILE]
+// unwind [--json] [FILE]
 //
 // Reads one taxpayer's case as JSON, and prints the statement.
 import cli
@@ -8,22 +8,24 @@ import json { Json }
 import system
 import ./corrections { Correction }
 import ./records { Records }
+import ./report
 import ./unwind { unwind }
 
 // Recomputes interest and penalties after a tax assessment changes.
 data Options {
   file: cli.File?,  // the case, as JSON (default: standard input)
+  as_json: Bool,    // print the statement as JSON
 }
 
-Options is cli.Cli { file as "FILE" }
+Options is cli.Cli { file as "FILE", as_json as "--json" }
 
 data Case is Json { records: format.Flat<Records>, corrections: List<Correction> = [] }
 
-fn render(input: [u8]) -> Text {
+fn render(input: [u8], as_json: Bool) -> Text {
   // A misspelled field, such as "suspension", would otherwise be dropped and change the answer.
   case = json.decode_strict<Case>(input)
   statement = unwind(case.records.value, case.corrections)
-  json.pretty(json.encode(statement)) + "\n"
+  if as_json { json.pretty(json.encode(statement)) + "\n" } else { report.text(statement) }
 }
 
 fn complain(exit_code: u8, message: Str) -> u8 {
@@ -33,7 +35,7 @@ fn complain(exit_code: u8, message: Str) -> u8 {
 fn main() -> u8 {
   options = cli.read<Options>("unwind") catch e { return cli.report(e) }
   input = io.reader_or_stdin(options.file?.path()).read_all() catch e { return complain(2, "{e}") }
-  output = render(input) catch e { return complain(1, "{e}") }
+  output = render(input, options.as_json) catch e { return complain(1, "{e}") }
   io.write_stdout(output) catch e { return complain(3, "the output is incomplete: {e}") }
   0
 }

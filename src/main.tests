@@ -3,6 +3,7 @@ import server/scenarios { CommandResult, run_command, start_command }
 import ./unwind { Statement }
 
 const example: Str = embed "../examples/reduced.json"
+const example_report: Str = embed "../examples/reduced.txt"
 
 fn with_tool(scene: fn()) {
   scenarios.run(main, autostart: false, files: [("case.json", example)], scene)
@@ -12,10 +13,22 @@ test "a case is read from a file or from standard input" with scenarios {
   case = json.decode<Case>(example)
   expected = unwind(case.records.value, case.corrections)
   with_tool(() => {
-    result = run_command("case.json")
+    result = run_command("--json case.json")
     expect json.decode<Statement>(result.stdout) == expected
-    expect run_command("", input: example) == CommandResult { stdout: result.stdout }
+    expect run_command("--json", input: example) == CommandResult { stdout: result.stdout }
   })
+}
+
+test "the statement is printed as tables" with scenarios {
+  with_tool(() => {
+    expect run_command("case.json") == CommandResult { stdout: example_report }
+  })
+}
+
+test "an empty case says that there's nothing to report" {
+  expect render(`{"as_of": "2021-01-01", "assessments": [], "rates": []}`, as_json: false)
+    == "Years\nNone\n\nOffsets\nNone\n\nSchedule\nNone\n\nBalance on 2021-01-01\n"
+      + "Before: nothing is owed\nAfter:  nothing is owed\n"
 }
 
 // Each row makes one mistake in the example.

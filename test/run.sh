@@ -26,7 +26,7 @@ cat > case.json <<'END'
   "rates": [{ "from": "2021-01-01", "on_debt": 36.5, "on_credit": 0 }]
 }
 END
-expect_exit 0 "$PROGRAM" case.json
+expect_exit 0 "$PROGRAM" --json case.json
 expect_text out '"balance_after": 2002.00'
 expect_text out '"action": "cancel"'
 
