@@ -25,3 +25,26 @@ SPEC.md names no country's law. Each question has the answer that the program us
 5. My penalty never passes its cap on the corrected tax.
 6. The schedule accounts for every cent by which my interest and penalties changed.
 7. A payment counts from its effective date, whenever it was entered.
+
+## Other rules
+- A correction counts from its year's due date, whenever it was decided. Two equal ones both count.
+- Only the sum of a year's corrections has to leave its tax at zero or more.
+- A day's interest and penalty go by its opening balance. So the due date bears none, and the day
+  of a payment does.
+- A payment or refund before the due date counts from the due date.
+- A day bears 1/365 of the yearly rate, or 1/366 in a leap year.
+- Fractions of a cent are carried. A year's running totals of debt interest and of credit interest
+  are each rounded to the nearest cent, half up, and only whole cents compound.
+- A payment stays with the year that it names, and goes to the tax before the penalty or interest.
+  An offset stops interest, but moves no money between years.
+- Older years are offset first, after setting aside the suspended ones.
+- A month's penalty is charged on the first day of that month of lateness, and is rounded half up.
+  Months count from the due date. The cap is rounded down.
+- Interest that a credit should no longer have earned is listed as a charge.
+- A schedule line covers one year's days between payments, refunds, changes of rate, the edges of
+  suspensions and the ends of calendar years. Nothing is listed for a figure that didn't change.
+- These are refused: a due date, payment or refund after `as_of`; an entry for a year with no
+  assessment; two assessments for a year; two rates from one day; a rate table that begins later
+  than the day after the first due date; and a JSON field that isn't known.
+- Amounts have two decimal places, and they and their totals go up to 10^15. Percentages have four,
+  and run from 0 to 1,000.
