@@ -70,7 +70,7 @@ fn main() {
 
 Of every statement that `unwind` returns:
 - The same corrections in any order give the same statement, or are refused in every order.
-- No year's penalty is above its cap on the corrected tax.
+- No year's rebuilt penalty is above its cap on the corrected tax that's shown beside it.
 - The schedule's lines add up to the change in interest and penalties, to the cent.
 - Each listed offset takes the same sum from debts as from credits, and no day is listed twice.
 
@@ -84,6 +84,7 @@ Of the step that runs one day:
 
 Tests compare whole statements with a plain model on random records, and with cases worked by hand.
 Only they cover:
+- that every assessed year is listed, with the right tax and balance
 - that each day is run once, with offsets, at the right rate and on the right balance
 - that payments and refunds count from their effective dates, in whatever order they're listed
 - the size of a month's penalty, which years are offset first, and the dates and amounts of each
