@@ -2,17 +2,17 @@
 import random
 import ./corrections { Correction }
 import ./records { Assessment, Payment, Records, Suspension }
-import ./samples { date, random_case, shuffled }
+import ./samples { Span, date, random_case, shuffled }
 import ./unwind { unwind }
 
 test "the order of entry changes nothing, in any list" (seed: u64) {
-  (records, corrections) = random_case(seed)
+  (records, corrections) = random_case(seed, each(Span.all))
   var rng = random.new(seed)
   expect unwind(shuffled(records, edit rng), corrections.reversed()) == unwind(records, corrections)
 }
 
 test "cutting a tax never leaves the taxpayer worse off" (seed: u64) {
-  (records, _) = random_case(seed)
+  (records, _) = random_case(seed, each(Span.all))
   uncut = unwind(records, []).balance_after
   for assessment in records.assessments {
     cut = Correction { year: assessment.year, change: -assessment.tax.div(3, :down) }
@@ -21,7 +21,7 @@ test "cutting a tax never leaves the taxpayer worse off" (seed: u64) {
 }
 
 test "someone who paid the right tax on time ends up owing nothing" (seed: u64) {
-  (records, corrections) = random_case(seed)
+  (records, corrections) = random_case(seed, each(Span.all))
   payments = records.assessments.map(one => {
     change = corrections.filter(each => each.year == one.year).sum(each => each.change)
     Payment { year: one.year, effective: one.due, amount: one.tax + change }
@@ -32,8 +32,8 @@ test "someone who paid the right tax on time ends up owing nothing" (seed: u64) 
 }
 
 test "a suspension of every day leaves no interest to cancel, charge or pay" (seed: u64) {
-  (records, corrections) = random_case(seed)
-  always = Suspension { from: date("2000-01-01"), through: records.as_of }
+  (records, corrections) = random_case(seed, each(Span.all))
+  always = Suspension { from: date("1990-01-01"), through: records.as_of }
   statement =
     unwind(Records { ..records, suspensions: records.suspensions + [always] }, corrections)
   expect statement.years.all(
@@ -43,7 +43,7 @@ test "a suspension of every day leaves no interest to cancel, charge or pay" (se
 }
 
 test "a second run starts where the first ended, and grants nothing twice" (seed: u64) {
-  (records, corrections) = random_case(seed)
+  (records, corrections) = random_case(seed, each(Span.all))
   first = unwind(records, corrections)
   assessments = records.assessments.map(one => {
     year = first.years.first_where(year => year.year == one.year) else panic("every year is listed")

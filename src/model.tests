@@ -2,7 +2,7 @@
 import time { Date }
 import ./money { Money }
 import ./records { Assessment, Payment, Records }
-import ./samples { random_case }
+import ./samples { Span, random_case }
 import ./schedule { Item }
 import ./unwind { Figures, Statement }
 
@@ -141,7 +141,7 @@ fn Statement.offset_on(self, date: Date, year: Int) -> Money {
 
 test "the whole statement matches the model" (seed: u64) {
   set_time_limit(120s)
-  (records, corrections) = random_case(seed)
+  (records, corrections) = random_case(seed, each(Span.all))
   statement = unwind.unwind(records, corrections)
 
   assessed = records.assessments
@@ -182,4 +182,26 @@ test "the whole statement matches the model" (seed: u64) {
 fn line_total(entries: [Entry], line: schedule.Line) -> Money {
   own = entries.filter(entry => entry.year == line.year and line.from <= entry.date <= line.through)
   Money.units(own.sum(entry => entry.cents(line.item)))
+}
+
+// A change to the random cases could otherwise leave these untried, with every test still passing.
+test "the long cases have slow caps, and offsets and suspensions that outlast a year" {
+  var slow_caps = 0, long_offsets = 0, long_suspensions = 0, second_runs = 0
+  for seed in 0..40 {
+    (records, corrections) = random_case(u64(seed), :years)
+    statement = unwind.unwind(records, corrections)
+    if statement.overlaps.any(one => one.through.year > one.from.year + 1) { long_offsets += 1 }
+    if records.suspensions.any(one => one.through.year > one.from.year) { long_suspensions += 1 }
+    if records.offset_through is not none and statement.overlaps.size > 0 { second_runs += 1 }
+
+    rule = records.penalty
+    is_capped = statement.years.any(year => {
+      year.after.tax > 0
+        and year.after.penalty.units == year.after.tax.units * rule.cap.units / 1_000_000
+    })
+
+    if is_capped and rule.cap.units > 24 * rule.monthly.units { slow_caps += 1 }
+  }
+
+  expect [slow_caps, long_offsets, long_suspensions, second_runs].all(cases => cases >= 5)
 }

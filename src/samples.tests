@@ -29,23 +29,32 @@ pub fn records_of(as_of: Str, assessments: [Assessment]) -> Records {
   Records { as_of: date(as_of), assessments, rates: [rate("2000-01-01", 36.5, 18.25)] }
 }
 
-// Valid records for up to four years, with every list out of order. Their dates are packed into
-// five months around a leap day, and most amounts are round, so that days and balances often tie.
-pub fn random_case(seed: u64) -> (Records, List<Correction>) {
+// How long a random case runs for.
+pub type Span = months | years
+
+// Valid records, with every list out of order.
+pub fn random_case(seed: u64, span: Span) -> (Records, List<Correction>) {
   var rng = random.new(seed)
+  (records, corrections) = match span {
+    :months => crowded_case(edit rng)
+    :years => long_case(edit rng)
+  }
+
+  var mixed = corrections
+  rng.shuffle(edit mixed)
+  (shuffled(records, edit rng), mixed)
+}
+
+// Up to four years. Their dates are packed into five months around a leap day, and most amounts are
+// round, so that days and balances often tie.
+fn crowded_case(edit rng: Rng) -> (Records, List<Correction>) {
   var records = records_of("2020-04-15", []), corrections = List<Correction>()
   for year in 2015..=2015 + rng.below(4) {
     tax = random_amount(edit rng)
     records.assessments.push(Assessment { year, due: random_day(edit rng, within_days: 80), tax })
     for _ in 0..rng.below(4) { records.payments.push(random_payment(edit rng, year)) }
     for _ in 0..rng.below(2) { records.refunds.push(random_payment(edit rng, year)) }
-
-    var latest = tax
-    for _ in 0..rng.below(4) {
-      next = random_amount(edit rng)
-      corrections.push(Correction { year, change: next - latest })
-      latest = next
-    }
+    corrections.append(random_corrections(edit rng, year, tax))
 
     if rng.below(2) == 0 {
       (a, b) = (random_day(edit rng), random_day(edit rng))
@@ -72,8 +81,94 @@ pub fn random_case(seed: u64) -> (Records, List<Correction>) {
   }
 
   if rng.below(2) == 0 { records.offset_through = random_day(edit rng) }
-  rng.shuffle(edit corrections)
-  (shuffled(records, edit rng), corrections)
+  (records, corrections)
+}
+
+// Two to five years that fall due one after another, and then up to five years more. Some cases run
+// through 2000, which is a leap year, and some through 2100, which isn't.
+fn long_case(edit rng: Rng) -> (Records, List<Correction>) {
+  first_year = [1996, 2015, 2096][rng.below(3)]
+  years = List.filled_by(2 + rng.below(4), i => Year(first_year + i))
+  assessments = years.map(year => {
+    Assessment { year, due: random_due_date(edit rng, year + 1), tax: random_amount(edit rng) }
+  })
+
+  start = assessments[0].due
+  as_of = days_after(assessments[assessments.size - 1].due, rng.below(5 * 365))
+  var records = Records { as_of, assessments, rates: [] }, corrections = List<Correction>()
+  for one in assessments {
+    corrections.append(random_corrections(edit rng, one.year, one.tax))
+    if rng.below(2) == 0 {
+      records.payments.push(Payment { year: one.year, effective: one.due, amount: one.tax })
+    }
+
+    for _ in 0..rng.below(3) { records.payments.push(payment_for(edit rng, one, as_of)) }
+    if rng.below(3) == 0 { records.refunds.push(payment_for(edit rng, one, as_of)) }
+    if rng.below(2) == 0 {
+      from = day_between(edit rng, start, as_of)
+      scope: Year? = if rng.below(3) == 0 { none } else { one.year }
+      through = days_after(from, rng.below(600))
+      records.suspensions.push(Suspension { from, through, year: scope })
+    }
+  }
+
+  var from = days_after(start, 1 - rng.below(3))
+  while from <= as_of {
+    (on_debt, on_credit) = (random_percent(edit rng, 15), random_percent(edit rng, 15))
+    records.rates.push(RateChange { from, on_debt, on_credit })
+    from = days_after(from, 1 + rng.below(700))
+  }
+
+  // With all of the tax unpaid, these reach their cap in 10 to 100 months.
+  records.penalty = penalty.Rule {
+    monthly: Percent.units(2500 + rng.below(7501)),
+    cap: Percent(10 + rng.below(16)),
+  }
+
+  if rng.below(2) == 0 { records.offset_through = day_between(edit rng, start, as_of) }
+  (records, corrections)
+}
+
+// Half are the usual day, and the rest are at the edge of a month or a year.
+fn random_due_date(edit rng: Rng, year: Int) -> Date {
+  (month, day) = if rng.below(2) == 0 {
+    (4, 15)
+  } else {
+    [(1, 1), (1, 31), (2, 29), (10, 30), (12, 31)][rng.below(5)]
+  }
+
+  (Date.of(year, month, 1) else panic("that's a month")).with_day(day)
+}
+
+// It may be early, or years late.
+fn payment_for(edit rng: Rng, assessment: Assessment, as_of: Date) -> Payment {
+  effective = day_between(edit rng, days_after(assessment.due, -200), as_of)
+  Payment { year: assessment.year, effective, amount: random_amount(edit rng) }
+}
+
+// Some are moved to the first or last day of their year.
+fn day_between(edit rng: Rng, first: Date, last: Date) -> Date {
+  day = days_after(first, rng.below(time.days_between(first, last) + 1))
+  moved = match rng.below(8) {
+    0 => Date { year: day.year, month: 1, day: 1 }
+    1 => Date { year: day.year, month: 12, day: 31 }
+    else => day
+  }
+
+  min(moved, last)
+}
+
+fn days_after(day: Date, days: Int) -> Date { day.plus_days(days) else panic("that's a date") }
+
+fn random_corrections(edit rng: Rng, year: Year, tax: Amount) -> List<Correction> {
+  var corrections = List<Correction>(), latest = tax
+  for _ in 0..rng.below(4) {
+    next = random_amount(edit rng)
+    corrections.push(Correction { year, change: next - latest })
+    latest = next
+  }
+
+  corrections
 }
 
 pub fn shuffled(take records: Records, edit rng: Rng) -> Records {
@@ -88,7 +183,7 @@ pub fn shuffled(take records: Records, edit rng: Rng) -> Records {
 fn random_day(edit rng: Rng, within_days: Int = 153) -> Date {
   days = rng.below(within_days)
   rounded = if rng.below(2) == 0 { days - days % 38 } else { days }
-  date("2019-11-15").plus_days(rounded) else panic("that's in 2019 or 2020")
+  days_after(date("2019-11-15"), rounded)
 }
 
 fn random_amount(edit rng: Rng) -> Amount {
