@@ -1,9 +1,9 @@
 // Checks an office's records, and arranges them so that they can be looked up by day.
-import time { Date, Year }
+import time { Date, Year, epoch_day }
 import ./account { Rates }
 import ./money { Amount, TooLarge }
 import ./penalty
-import ./records { Payment, Problem, RateChange, Records, Suspension }
+import ./records { Assessment, Payment, Problem, RateChange, Records, Suspension }
 
 pub type History {
   pub readonly first_due: Date,
@@ -12,7 +12,14 @@ pub type History {
   pub readonly suspensions: List<Suspension>,
   pub readonly penalty: penalty.Rule,
   rates: List<RateChange>,
+  pub readonly records: ProofOnly<Records>,
 }
+  // It says just what the records do.
+  claim @records.is_valid()
+  claim @as_of == @records.as_of and @penalty == @records.penalty
+  claim @suspensions == @records.suspensions
+  claim are_years_of(@years, @records)
+  claim is_first_due(@first_due, @records)
 
 pub data TaxYear { year: Year, due: Date, tax: Amount, movements: Map<Date, Movement> = Map() }
 
@@ -20,11 +27,12 @@ pub data TaxYear { year: Year, due: Date, tax: Amount, movements: Map<Date, Move
 pub data Movement { payment: Amount = 0, refund: Amount = 0 }
 
 pub fn History.of(records: Records) -> History fails Problem | TooLarge {
-  claim if succeeds { result.suspensions == records.suspensions }
-  claim if succeeds { result.penalty == records.penalty }
+  claim if succeeds { result.records == records }
+  claim if fails Problem(_) { not records.is_valid() }
 
   years = tax_years(records)
   first_due = years.map(year => year.due).min() else records.as_of
+  prove is_first_due(first_due, records)
   History {
     first_due,
     as_of: records.as_of,
@@ -32,6 +40,7 @@ pub fn History.of(records: Records) -> History fails Problem | TooLarge {
     suspensions: records.suspensions,
     penalty: records.penalty,
     rates: rate_table(records, first_due),
+    records: proof_only(records),
   }
 }
 
@@ -58,23 +67,66 @@ pub fn History.suspended_on(self, date: Date) -> List<Bool> {
   @years.map(year => current.any(each => each.year is none or each.year == year.year))
 }
 
+pub spec fn TaxYear.assessment(self) -> Assessment {
+  Assessment { year: @year, due: @due, tax: @tax }
+}
+
+pub spec fn are_years_of(years: [TaxYear], records: Records) -> Bool {
+  years.size == records.oldest_first().size
+    and every i, year in years { year.assessment() == records.oldest_first()[i] }
+}
+
+spec fn is_first_due(date: Date, records: Records) -> Bool {
+  date <= records.as_of
+    and records.assessments.all(each => date <= each.due)
+    and (date == records.as_of or records.assessments.any(each => each.due == date))
+}
+
+spec fn is_keyed(years: Map<Year, TaxYear>, assessments: [Assessment]) -> Bool {
+  years.size == assessments.size and every i, entry in years.entry_list() {
+    entry.key == assessments[i].year and entry.value.assessment() == assessments[i]
+  }
+}
+
 fn tax_years(records: Records) -> List<TaxYear> fails Problem | TooLarge {
+  claim if succeeds { records.has_valid_years() and are_years_of(result, records) }
+  claim if fails Problem(_) { not records.has_valid_years() }
+
+  assessments = records.assessments.sorted_by(each => each.year)
+  prove assessments == records.oldest_first()
+  proof permutation_distinct(assessments, records.assessments, each => each.year)
   var years = Map<Year, TaxYear>()
-  for assessment in records.assessments.sorted_by(each => each.year) {
+  for at, assessment in assessments {
+    invariant is_keyed(years, assessments[..at])
+    invariant assessments[..at].all_distinct(each => each.year)
+    invariant assessments[..at].all(each => each.due <= records.as_of)
+
     year = assessment.year
     if years.has(year) { fail Problem.assessed_twice(year) }
     if assessment.due > records.as_of { fail Problem.not_yet_due(year) }
     years[year] = TaxYear { year, due: assessment.due, tax: assessment.tax }
   }
 
-  for payment in records.payments {
+  for at, payment in records.payments {
+    invariant is_keyed(years, assessments)
+    invariant every year: Year { years.has(year) == records.assesses(year) }
+    invariant records.payments[..at].all(
+      each => records.assesses(each.year) and each.effective <= records.as_of
+    )
+
     edit year = years.get(payment.year) else fail Problem.not_assessed(payment.year)
     edit day =
       year.movements.get_or_insert(posted_on(payment, year.due, records.as_of), Movement {})
     day.payment = money.amount_of((day.payment + payment.amount).units)
   }
 
-  for refund in records.refunds {
+  for at, refund in records.refunds {
+    invariant is_keyed(years, assessments)
+    invariant every year: Year { years.has(year) == records.assesses(year) }
+    invariant records.refunds[..at].all(
+      each => records.assesses(each.year) and each.effective <= records.as_of
+    )
+
     edit year = years.get(refund.year) else fail Problem.not_assessed(refund.year)
     edit day = year.movements.get_or_insert(posted_on(refund, year.due, records.as_of), Movement {})
     day.refund = money.amount_of((day.refund + refund.amount).units)
@@ -94,8 +146,25 @@ fn posted_on(payment: Payment, due: Date, as_of: Date) -> Date fails Problem {
 }
 
 fn rate_table(records: Records, first_due: Date) -> List<RateChange> fails Problem {
+  proved require is_first_due(first_due, records)
+
+  claim succeeds == records.has_valid_rates()
+
   rates = records.rates.sorted_by(change => change.from)
+  proof permutation_distinct(rates, records.rates, change => change.from)
+  prove every each in records.assessments { epoch_day(first_due) <= epoch_day(each.due) } by {
+    time.epoch_day_is_monotonic(each.due, first_due)
+  }
+
+  prove every change in rates { epoch_day(rates[0].from) <= epoch_day(change.from) } by {
+    time.epoch_day_is_monotonic(change.from, rates[0].from)
+  }
+
   for i in 1..rates.size {
+    invariant every k in 0..min(i, rates.size) {
+      every j in 0..k { rates[j].from < rates[k].from }
+    }
+
     if rates[i - 1].from == rates[i].from { fail :two_rates(rates[i].from) }
   }
 

@@ -1,6 +1,6 @@
 // What a tax office supplies about one taxpayer. No list has to be in any order.
 import json { Json }
-import time { Date, Year }
+import time { Date, Year, epoch_day }
 import ./money { Amount, Percent }
 import ./penalty
 
@@ -27,6 +27,37 @@ pub data RateChange { from: Date, on_debt: Percent, on_credit: Percent }
 // Both days are included. With no year, it covers every year.
 pub data Suspension { from: Date, through: Date, year: Year? = none }
   where from <= through, "a suspension can't end before it begins"
+
+// Whether the records make sense. Their totals may still be too large.
+pub spec fn Records.is_valid(self) -> Bool { @has_valid_years() and @has_valid_rates() }
+
+pub spec fn Records.has_valid_years(self) -> Bool {
+  @assessments.all_distinct(each => each.year)
+    and @assessments.all(each => each.due <= @as_of)
+    and @payments.all(each => @assesses(each.year) and each.effective <= @as_of)
+    and @refunds.all(each => @assesses(each.year) and each.effective <= @as_of)
+    and @suspensions.all(each => if each.year is some(year) { @assesses(year) } else { true })
+}
+
+// Every day that a year is past due has just one rate.
+pub spec fn Records.has_valid_rates(self) -> Bool {
+  @rates.all_distinct(change => change.from) and every each in @assessments {
+    each.due >= @as_of or @rates.any(change => epoch_day(change.from) <= epoch_day(each.due) + 1)
+  }
+}
+
+pub spec fn Records.assesses(self, year: Year) -> Bool {
+  @assessments.any(each => each.year == year)
+}
+
+pub spec fn Records.oldest_first(self) -> [Assessment] {
+  claim is_permutation(result, @assessments)
+  claim every j in 0..result.size {
+    every i in 0..j { result[i].year <= result[j].year }
+  }
+
+  @assessments.sorted_by(each => each.year)
+}
 
 // Why records or corrections were refused.
 pub type Problem =

@@ -3,7 +3,7 @@
 import json { Json }
 import time { Date, Year }
 import ./account { Account }
-import ./corrections { Correction, corrected_taxes }
+import ./corrections { Correction, are_acceptable, corrected_cents, corrected_taxes }
 import ./history { History }
 import ./ledger { Ledger }
 import ./money { Amount, Money, TooLarge }
@@ -46,6 +46,21 @@ spec fn Figures.charges(self) -> Int {
 }
 
 pub fn unwind(records: Records, corrections: [Correction]) -> Statement fails Problem | TooLarge {
+  // A case is refused for a problem only if it has one, and then it always is.
+  claim if succeeds { records.is_valid() and are_acceptable(records, corrections) }
+  claim if fails Problem(_) {
+    not (records.is_valid() and are_acceptable(records, corrections))
+  }
+
+  // Every assessed year is listed once, oldest first, with its tax as assessed and as corrected.
+  claim if succeeds {
+    result.years.size == records.assessments.size and every i, each in records.oldest_first() {
+      result.years[i].year == each.year
+        and result.years[i].before.tax == each.tax
+        and result.years[i].after.tax.units == corrected_cents(each, corrections)
+    }
+  }
+
   claim if succeeds {
     overlaps.offset_once(result.overlaps) and result.reconciles()
   }
@@ -55,7 +70,7 @@ pub fn unwind(records: Records, corrections: [Correction]) -> Statement fails Pr
   }
 
   history = History.of(records)
-  compare(history, corrected_taxes(history.years, corrections), records.offset_through)
+  compare(history, corrected_taxes(history, corrections), records.offset_through)
 }
 
 // The same corrections in another order give the very same statement, or both are refused. Only
@@ -64,6 +79,10 @@ pub fn order_is_ignored(records: Records, first: [Correction], second: [Correcti
   proved require is_permutation(first, second)
 
   claim result
+
+  proof if History.of(records) returns history {
+    corrections.order_is_ignored(history, first, second)
+  }
 
   one: Statement? = unwind(records, first) catch _ { none }
   other: Statement? = unwind(records, second) catch _ { none }
@@ -80,6 +99,12 @@ fn compare(history: History, taxes: [Amount], offset_through: Date?) -> Statemen
   claim if succeeds {
     every i, year in result.years {
       year.after.tax == taxes[i] and history.penalty.allows(year.after.penalty, taxes[i])
+    }
+  }
+
+  claim if succeeds {
+    result.years.size == history.years.size and every i, year in history.years {
+      result.years[i].year == year.year and result.years[i].before.tax == year.tax
     }
   }
 
