@@ -1,9 +1,12 @@
 // Checks an office's records, and arranges them so that they can be looked up by day.
+part proofs/history
+
 import time { Date, Year, epoch_day }
 import ./account { Rates }
+import ./calendar { day_before }
 import ./money { Amount, TooLarge }
 import ./penalty
-import ./records { Assessment, Payment, Problem, RateChange, Records, Suspension }
+import ./records { Assessment, Payment, Problem, RateChange, Records, Suspension, in_effect }
 
 pub type History {
   pub readonly first_due: Date,
@@ -20,6 +23,7 @@ pub type History {
   claim @suspensions == @records.suspensions
   claim are_years_of(@years, @records)
   claim is_first_due(@first_due, @records)
+  claim every year in @years { year.has_posted(@records.payments, @records.refunds) }
 
 pub data TaxYear { year: Year, due: Date, tax: Amount, movements: Map<Date, Movement> = Map() }
 
@@ -76,20 +80,28 @@ pub spec fn are_years_of(years: [TaxYear], records: Records) -> Bool {
     and every i, year in years { year.assessment() == records.oldest_first()[i] }
 }
 
+pub spec fn TaxYear.moved_on(self, date: Date) -> Movement { @movements.get(date) else Movement {} }
+
+// Each payment and refund is in the movement of just one day.
+pub spec fn TaxYear.has_posted(self, payments: [Payment], refunds: [Payment]) -> Bool {
+  every date: Date {
+    @moved_on(date).payment.units == posted(payments, @year, @due, date)
+      and @moved_on(date).refund.units == posted(refunds, @year, @due, date)
+  }
+}
+
 spec fn is_first_due(date: Date, records: Records) -> Bool {
   date <= records.as_of
     and records.assessments.all(each => date <= each.due)
     and (date == records.as_of or records.assessments.any(each => each.due == date))
 }
 
-spec fn is_keyed(years: Map<Year, TaxYear>, assessments: [Assessment]) -> Bool {
-  years.size == assessments.size and every i, entry in years.entry_list() {
-    entry.key == assessments[i].year and entry.value.assessment() == assessments[i]
-  }
-}
-
 fn tax_years(records: Records) -> List<TaxYear> fails Problem | TooLarge {
   claim if succeeds { records.has_valid_years() and are_years_of(result, records) }
+  claim if succeeds {
+    every year in result { year.has_posted(records.payments, records.refunds) }
+  }
+
   claim if fails Problem(_) { not records.has_valid_years() }
 
   assessments = records.assessments.sorted_by(each => each.year)
@@ -98,6 +110,7 @@ fn tax_years(records: Records) -> List<TaxYear> fails Problem | TooLarge {
   var years = Map<Year, TaxYear>()
   for at, assessment in assessments {
     invariant is_keyed(years, assessments[..at])
+    invariant every _, year in years { year.movements.is_empty() }
     invariant assessments[..at].all_distinct(each => each.year)
     invariant assessments[..at].all(each => each.due <= records.as_of)
 
@@ -110,26 +123,21 @@ fn tax_years(records: Records) -> List<TaxYear> fails Problem | TooLarge {
   for at, payment in records.payments {
     invariant is_keyed(years, assessments)
     invariant every year: Year { years.has(year) == records.assesses(year) }
-    invariant records.payments[..at].all(
-      each => records.assesses(each.year) and each.effective <= records.as_of
-    )
+    invariant every _, year in years { year.has_posted(records.payments[..at], []) }
+    invariant records.payments[..at].all(each => records.admits(each))
 
     edit year = years.get(payment.year) else fail Problem.not_assessed(payment.year)
-    edit day =
-      year.movements.get_or_insert(posted_on(payment, year.due, records.as_of), Movement {})
-    day.payment = money.amount_of((day.payment + payment.amount).units)
+    year.post(posted_on(payment, year.due, records.as_of), payment: payment.amount, refund: 0)
   }
 
   for at, refund in records.refunds {
     invariant is_keyed(years, assessments)
     invariant every year: Year { years.has(year) == records.assesses(year) }
-    invariant records.refunds[..at].all(
-      each => records.assesses(each.year) and each.effective <= records.as_of
-    )
+    invariant every _, year in years { year.has_posted(records.payments, records.refunds[..at]) }
+    invariant records.refunds[..at].all(each => records.admits(each))
 
     edit year = years.get(refund.year) else fail Problem.not_assessed(refund.year)
-    edit day = year.movements.get_or_insert(posted_on(refund, year.due, records.as_of), Movement {})
-    day.refund = money.amount_of((day.refund + refund.amount).units)
+    year.post(posted_on(refund, year.due, records.as_of), payment: 0, refund: refund.amount)
   }
 
   for suspension in records.suspensions {
@@ -137,6 +145,25 @@ fn tax_years(records: Records) -> List<TaxYear> fails Problem | TooLarge {
   }
 
   years.values()
+}
+
+fn TaxYear.post(edit self, date: Date, payment: Amount, refund: Amount) fails TooLarge {
+  spec was = (old self).moved_on(date)
+  claim @assessment() == (old self).assessment()
+  claim fails
+    == (was.payment + payment > money.max_amount or was.refund + refund > money.max_amount)
+  claim if succeeds {
+    @moved_on(date).payment == was.payment + payment
+      and @moved_on(date).refund == was.refund + refund
+  }
+
+  claim every other: Date {
+    other == date or @moved_on(other) == (old self).moved_on(other)
+  }
+
+  edit day = @movements.get_or_insert(date, Movement {})
+  day.payment = money.amount_of((day.payment + payment).units)
+  day.refund = money.amount_of((day.refund + refund).units)
 }
 
 // Nothing is owed either way before the due date, so an earlier payment counts from then.

@@ -34,8 +34,8 @@ pub spec fn Records.is_valid(self) -> Bool { @has_valid_years() and @has_valid_r
 pub spec fn Records.has_valid_years(self) -> Bool {
   @assessments.all_distinct(each => each.year)
     and @assessments.all(each => each.due <= @as_of)
-    and @payments.all(each => @assesses(each.year) and each.effective <= @as_of)
-    and @refunds.all(each => @assesses(each.year) and each.effective <= @as_of)
+    and @payments.all(each => @admits(each))
+    and @refunds.all(each => @admits(each))
     and @suspensions.all(each => if each.year is some(year) { @assesses(year) } else { true })
 }
 
@@ -50,6 +50,10 @@ pub spec fn Records.assesses(self, year: Year) -> Bool {
   @assessments.any(each => each.year == year)
 }
 
+pub spec fn Records.admits(self, payment: Payment) -> Bool {
+  @assesses(payment.year) and payment.effective <= @as_of
+}
+
 pub spec fn Records.oldest_first(self) -> [Assessment] {
   claim is_permutation(result, @assessments)
   claim every j in 0..result.size {
@@ -57,6 +61,15 @@ pub spec fn Records.oldest_first(self) -> [Assessment] {
   }
 
   @assessments.sorted_by(each => each.year)
+}
+
+// The cents of a year's payments, or of its refunds, that have taken effect by the end of a day.
+pub spec fn in_effect(payments: [Payment], year: Year, date: Date) -> Int {
+  payments.sum(each => if each.year == year and each.effective <= date {
+    each.amount.units
+  } else {
+    0
+  })
 }
 
 // Why records or corrections were refused.

@@ -1,0 +1,29 @@
+part of history
+
+// The cents of a year's payments, or of its refunds, that count from this very day.
+pub spec fn posted(payments: [Payment], year: Year, due: Date, date: Date) -> Int {
+  last = payments.last() else return 0
+  is_that_day = date == if last.effective < due { due } else { last.effective }
+  posted(payments[..payments.size - 1], year, due, date)
+    + if last.year == year and is_that_day { last.amount.units } else { 0 }
+}
+
+// From the due date on, the days' movements add up to all that has taken effect.
+pub proof fn posted_adds_up(payments: [Payment], year: Year, due: Date, date: Date) {
+  require due <= date
+
+  claim in_effect(payments, year, date)
+    == posted(payments, year, due, date)
+      + if date == due { 0 } else { in_effect(payments, year, day_before(date)) }
+
+  if payments.size > 0 {
+    posted_adds_up(payments[..payments.size - 1], year, due, date)
+  }
+}
+
+// The map has these assessments, in this order, each under its own year.
+spec fn is_keyed(years: Map<Year, TaxYear>, assessments: [Assessment]) -> Bool {
+  years.size == assessments.size and every i, entry in years.entry_list() {
+    entry.key == assessments[i].year and entry.value.assessment() == assessments[i]
+  }
+}
