@@ -24,6 +24,7 @@ pub type History {
   claim are_years_of(@years, @records)
   claim is_first_due(@first_due, @records)
   claim every year in @years { year.has_posted(@records.payments, @records.refunds) }
+  claim is_rate_table(@rates, @records, @first_due)
 
 pub data TaxYear { year: Year, due: Date, tax: Amount, movements: Map<Date, Movement> = Map() }
 
@@ -50,8 +51,17 @@ pub fn History.of(records: Records) -> History fails Problem | TooLarge {
 
 pub fn History.assessed_taxes(self) -> List<Amount> { @years.map(year => year.tax) }
 
-// The date has to be after the first due date, and no later than `as_of`.
 pub fn History.rates_on(self, date: Date) -> Rates {
+  proved require @first_due < date <= @as_of
+
+  claim never panics
+  claim result == @records.rates_on(date)
+
+  proof {
+    time.epoch_day_is_monotonic(@first_due, date)
+    time.epoch_day_is_monotonic(date, @rates[0].from)
+  }
+
   change = @rates[@rates.partition_point(change => change.from <= date) - 1]
   Rates { on_debt: change.on_debt, on_credit: change.on_credit }
 }
@@ -176,6 +186,7 @@ fn rate_table(records: Records, first_due: Date) -> List<RateChange> fails Probl
   proved require is_first_due(first_due, records)
 
   claim succeeds == records.has_valid_rates()
+  claim if succeeds { is_rate_table(result, records, first_due) }
 
   rates = records.rates.sorted_by(change => change.from)
   proof permutation_distinct(rates, records.rates, change => change.from)
@@ -188,9 +199,7 @@ fn rate_table(records: Records, first_due: Date) -> List<RateChange> fails Probl
   }
 
   for i in 1..rates.size {
-    invariant every k in 0..min(i, rates.size) {
-      every j in 0..k { rates[j].from < rates[k].from }
-    }
+    invariant are_in_order(rates[..min(i, rates.size)])
 
     if rates[i - 1].from == rates[i].from { fail :two_rates(rates[i].from) }
   }

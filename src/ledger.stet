@@ -1,6 +1,7 @@
 // Replays all of a taxpayer's years together, a day at a time.
 import time { Date }
 import ./book { Book, Day }
+import ./calendar
 import ./history { History, is_suspended }
 import ./money { Amount, Money, TooLarge }
 import ./offset { Position }
@@ -27,6 +28,9 @@ pub fn Ledger.replay(history: History, taxes: [Amount], offset_through: Date?) -
 
   var previous = history.first_due
   while previous < history.as_of {
+    invariant history.first_due <= previous <= history.as_of
+
+    proof calendar.next_day(previous, history.as_of)
     date = previous.plus_days(1) else panic("a date before as_of has a next day")
     day = Day { date, previous, rates: history.rates_on(date), year_length: year_length(date) }
     ledger.run_day(history, day, is_offsetting: offset_through is some(last) and date <= last)

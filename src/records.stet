@@ -1,6 +1,7 @@
 // What a tax office supplies about one taxpayer. No list has to be in any order.
 import json { Json }
 import time { Date, Year, epoch_day }
+import ./account { Rates }
 import ./money { Amount, Percent }
 import ./penalty
 
@@ -70,6 +71,15 @@ pub spec fn in_effect(payments: [Payment], year: Year, date: Date) -> Int {
   } else {
     0
   })
+}
+
+// The rates of the latest change that has begun. Valid records have one for each day that needs it.
+pub spec fn Records.rates_on(self, date: Date) -> Rates {
+  latest = @rates.first_where(change => {
+    change.from <= date and @rates.all(other => other.from <= change.from or date < other.from)
+  })
+
+  Rates { on_debt: latest?.on_debt else 0, on_credit: latest?.on_credit else 0 }
 }
 
 // Why records or corrections were refused.

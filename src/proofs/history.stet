@@ -27,3 +27,17 @@ spec fn is_keyed(years: Map<Year, TaxYear>, assessments: [Assessment]) -> Bool {
     entry.key == assessments[i].year and entry.value.assessment() == assessments[i]
   }
 }
+
+spec fn is_rate_table(rates: [RateChange], records: Records, first_due: Date) -> Bool {
+  is_permutation(rates, records.rates)
+    and are_in_order(rates)
+    and if first_due < records.as_of {
+      rates.size > 0 and epoch_day(rates[0].from) <= epoch_day(first_due) + 1
+    }
+}
+
+spec fn are_in_order(rates: [RateChange]) -> Bool {
+  every j in 0..rates.size {
+    every i in 0..j { rates[i].from < rates[j].from }
+  }
+}
