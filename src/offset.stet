@@ -1,5 +1,6 @@
 // Offsets one day's debts against that day's credits.
 import ./money { Money }
+import ./rules { Stake, offset_of, side }
 
 // One year's balance on the day, which is positive for a debt and negative for a credit.
 pub data Position { balance: Money, is_suspended: Bool }
@@ -21,11 +22,18 @@ pub fn shares(positions: [Position]) -> List<Money> {
     if position.is_on_smaller_side(net) { result[i] == position.balance }
   }
 
+  // Each position gives up just what the rules say.
+  spec stakes = stakes_of(positions)
+  claim every i, share in result { share.units == offset_of(stakes, i) }
+
   all_debts = Side.of(positions, 1)
   all_credits = Side.of(positions, -1)
   proof sides_add_up(positions)
   overlap = min(all_debts.total(), all_credits.total())
   var debts = all_debts.limited_to(overlap), credits = all_credits.limited_to(overlap)
+  spec first_debts = debts
+  spec first_credits = credits
+  proof sides_agree(positions)
 
   var offsets = List<Money>()
   for at, position in positions {
@@ -39,10 +47,22 @@ pub fn shares(positions: [Position]) -> List<Money> {
       if positions[i].is_on_smaller_side(net) { offsets[i] == positions[i].balance }
     }
 
+    invariant debts.is_left_of(first_debts, stakes[..at], true)
+    invariant credits.is_left_of(first_credits, stakes[..at], false)
+    invariant every i in 0..at { offsets[i].units == offset_of(stakes, i) }
+
+    proof { sides_split(stakes, at) }
     offsets.push(if position.balance >= 0 { debts.draw(position) } else { -credits.draw(position) })
   }
 
   offsets
+}
+
+pub spec fn stakes_of(positions: [Position]) -> [Stake] {
+  positions.map(position => Stake {
+    balance: position.balance.units,
+    is_suspended: position.is_suspended,
+  })
 }
 
 spec fn Position.is_on_smaller_side(self, net: Int) -> Bool {
@@ -101,4 +121,27 @@ proof fn sides_add_up(positions: [Position]) {
       - positions.sum(position => position.cents(-1, true))
 
   if positions.size > 0 { sides_add_up(positions[1..]) }
+}
+
+spec fn Side.is_left_of(self, whole: Side, drawn: [Stake], is_debt: Bool) -> Bool {
+  @running == max(whole.running - side(drawn, is_debt, false), 0)
+    and @suspended == max(whole.suspended - side(drawn, is_debt, true), 0)
+}
+
+proof fn sides_agree(positions: [Position]) {
+  claim every is_suspended: Bool {
+    side(stakes_of(positions), true, is_suspended)
+        == positions.sum(position => position.cents(1, is_suspended))
+      and side(stakes_of(positions), false, is_suspended)
+        == positions.sum(position => position.cents(-1, is_suspended))
+  }
+}
+
+proof fn sides_split(stakes: [Stake], at: Int) {
+  require 0 <= at < stakes.size
+
+  spec stake = stakes[at]
+  spec is_debt = stake.balance > 0
+  claim side(stakes[..at], is_debt, stake.is_suspended) + stake.balance.abs()
+    <= side(stakes, is_debt, stake.is_suspended)
 }
