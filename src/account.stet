@@ -2,6 +2,7 @@
 import ./interest { Accrual, YearLength }
 import ./money { Amount, Money, Percent, TooLarge }
 import ./penalty
+import ./rules { daily_parts, with_late_month }
 
 // Yearly rates of interest.
 pub data Rates { on_debt: Percent, on_credit: Percent }
@@ -46,6 +47,17 @@ pub fn Account.post(edit self, payment: Amount, refund: Amount) fails TooLarge {
 // Adds a day's interest on `bearing`, which has the sign of a balance.
 pub fn Account.add_interest(edit self, bearing: Money, rates: Rates, year_length: YearLength)
     fails TooLarge {
+  claim if succeeds {
+    @debt_interest.parts()
+        == (old @debt_interest).parts()
+          + daily_parts(max(bearing.units, 0), rates.on_debt.units, year_length)
+      and @credit_interest.parts()
+        == (old @credit_interest).parts()
+          + daily_parts(max(-bearing.units, 0), rates.on_credit.units, year_length)
+  }
+
+  claim @credit_interest.total >= old @credit_interest.total
+
   claim if bearing <= 0 { identical(@debt_interest, old @debt_interest) }
   claim if bearing >= 0 { identical(@credit_interest, old @credit_interest) }
 

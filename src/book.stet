@@ -1,13 +1,19 @@
 // One tax year's account, with the periods in which its interest and penalty built up.
 import time { Date }
 import ./account { Account, Rates }
+import ./calendar { day_before }
 import ./history { TaxYear }
 import ./interest { YearLength }
 import ./money { Amount, Money, TooLarge }
 import ./penalty
+import ./rules { Standing, days_in_year }
 
 // What holds for every year on one day.
 pub data Day { date: Date, previous: Date, rates: Rates, year_length: YearLength }
+
+pub spec fn Day.is_on_calendar(self) -> Bool {
+  @previous == day_before(@date) and @year_length == days_in_year(@date)
+}
 
 // A run of days in one calendar year, on the same terms. A payment or a refund ends it. Its dates
 // don't depend on the tax, so a year's periods line up before and after a correction.
@@ -31,9 +37,31 @@ pub type Book {
   claim @periods.sum(period => period.credit_interest.units) == @account.credit_interest.total.units
   claim @periods.sum(period => period.penalty.units) == @account.penalty.units
 
+pub spec fn Book.standing(self) -> Standing {
+  Standing {
+    year: @year.year,
+    due: @year.due,
+    tax: @account.tax.units,
+    payments: @account.payments.units,
+    refunds: @account.refunds.units,
+    penalty: @account.penalty.units,
+    debt_parts: @account.debt_interest.parts(),
+    credit_parts: @account.credit_interest.parts(),
+  }
+}
+
 // Returns the book as it stands at the end of the due date.
 pub fn Book.open(year: TaxYear, tax: Amount, rule: penalty.Rule) -> Book fails TooLarge {
-  claim if succeeds { result.is_for(tax, rule) }
+  claim if succeeds { result.is_for(tax, rule) and identical(result.year, year) }
+  claim if succeeds {
+    result.standing() == Standing {
+      year: year.year,
+      due: year.due,
+      tax: tax.units,
+      payments: year.moved_on(year.due).payment.units,
+      refunds: year.moved_on(year.due).refund.units,
+    }
+  }
 
   var account = Account.new(tax, rule)
   if year.movements.get(year.due) is some(early) { account.post(early.payment, early.refund) }
@@ -54,22 +82,50 @@ pub spec fn Book.has_same_interest(self, other: Book) -> Bool {
     and identical(@account.credit_interest, other.account.credit_interest)
 }
 
+pub spec fn Book.standing_after(self, day: Day, offset: Int, is_suspended: Bool) -> Standing {
+  was = @standing()
+  if day.date <= was.due { return was }
+  Standing {
+    ..was.with_interest(
+      if is_suspended { 0 } else { was.balance() - offset },
+      day.rates,
+      day.year_length,
+    ),
+    penalty: was.penalty_on(@account.penalty_rule, day.date),
+    payments: was.payments + @year.moved_on(day.date).payment.units,
+    refunds: was.refunds + @year.moved_on(day.date).refund.units,
+  }
+}
+
 // Interest and the penalty go by the opening balance, so the day of a payment still bears them.
 // `offset` is the part of that balance which another year cancels out.
 pub fn Book.run_day(edit self, day: Day, offset: Money, is_suspended: Bool) fails TooLarge {
-  claim @is_for(old @account.tax, old @account.penalty_rule)
+  spec opening = (old self).opening_balance(day.date)
+  proved require day.is_on_calendar()
+  proved require min(opening, 0) <= offset <= max(opening, 0)
+
+  claim @is_for(old @account.tax, old @account.penalty_rule) and identical(@year, old @year)
+  claim if succeeds {
+    @standing() == (old self).standing_after(day, offset.units, is_suspended)
+  }
+
   claim if is_suspended or offset == (old self).opening_balance(day.date) {
     @has_same_interest(old self)
   }
 
   if day.date <= @year.due { return }
 
+  spec was = @standing()
+  prove was.balance() == @account.balance().units
   var next = @account
   if not is_suspended {
     next.add_interest(next.balance() - offset, day.rates, day.year_length)
   }
 
+  prove next.unpaid_tax() == @account.unpaid_tax()
+  prove @year.due <= day.previous
   if penalty.ends_month(@year.due, day.previous) { next.add_late_month() }
+  prove next.penalty.units == was.penalty_on(@account.penalty_rule, day.date)
   if @year.movements.get(day.date) is some(moved) { next.post(moved.payment, moved.refund) }
 
   if not @continues_period(day, is_suspended) {

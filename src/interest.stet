@@ -1,5 +1,6 @@
 // Interest that builds up a day at a time, with no fraction of a cent lost.
 import ./money { Amount, Money, Percent, TooLarge }
+import ./rules { daily_parts }
 
 pub type YearLength = Int where 365 <= it <= 366
 
@@ -13,7 +14,12 @@ pub type Accrual { pub readonly total: Amount, carried: Parts }
 
 pub fn Accrual.new() -> Accrual { Accrual { total: 0, carried: parts_per_cent / 2 } }
 
-spec fn Accrual.parts(self) -> Int { @total.units * parts_per_cent + @carried }
+// The exact sum.
+pub spec fn Accrual.parts(self) -> Int {
+  claim @total.units == (result + parts_per_cent / 2) / parts_per_cent
+
+  @total.units * parts_per_cent + @carried - parts_per_cent / 2
+}
 
 // Adds one day's interest on `principal`, at a yearly rate.
 pub fn Accrual.add_day(edit self, principal: Money, rate: Percent, year_length: YearLength)
@@ -23,6 +29,10 @@ pub fn Accrual.add_day(edit self, principal: Money, rate: Percent, year_length: 
   // The day adds exactly principal × rate ÷ the days in the year.
   claim if succeeds {
     (@parts() - (old self).parts()) * year_length == principal.units * rate.units * 365 * 366
+  }
+
+  claim if succeeds {
+    @parts() == (old self).parts() + daily_parts(principal.units, rate.units, year_length)
   }
 
   claim @total >= old @total

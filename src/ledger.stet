@@ -42,6 +42,7 @@ pub fn Ledger.replay(history: History, taxes: [Amount], offset_through: Date?) -
 
 fn Ledger.run_day(edit self, history: History, day: Day, is_offsetting: Bool) fails TooLarge {
   require @books.size == history.years.size
+  proved require day.is_on_calendar()
 
   claim @books.size == (old @books).size
   claim every i, was in old @books { @books[i].is_for(was.account.tax, was.account.penalty_rule) }

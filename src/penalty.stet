@@ -1,6 +1,7 @@
 // The penalty for late payment.
 import time { Date }
 import ./money { Amount, Money, Percent, TooLarge }
+import ./rules { with_late_month }
 
 // `monthly` is a share of the tax that's still unpaid, and `cap` is a share of the whole tax.
 pub data Rule { monthly: Percent, cap: Percent }
@@ -13,6 +14,10 @@ pub spec fn Rule.allows(self, penalty: Money, tax: Money) -> Bool {
 
 // Returns the whole penalty after one more month, which is rounded to the nearest cent.
 pub fn Rule.add_month(self, so_far: Amount, unpaid: Amount, tax: Amount) -> Amount fails TooLarge {
+  claim if succeeds {
+    result.units == with_late_month(self, so_far.units, unpaid.units, tax.units)
+  }
+
   claim if succeeds { @allows(result, tax) }
   claim if succeeds and @allows(so_far, tax) { result >= so_far }
   claim if succeeds and unpaid == 0 { result <= so_far }
