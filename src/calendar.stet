@@ -1,13 +1,21 @@
 // What the claims need to know about dates.
 import time { Date, epoch_day }
 
+pub spec fn days_so_far(date: Date) -> Int {
+  opaque
+
+  claim result >= 0 by { time.epoch_day_round_trip(date) }
+
+  epoch_day(date) + 719_528
+}
+
 // The calendar's first day has none before it, and gives itself.
 pub spec fn day_before(date: Date) -> Date {
   opaque
 
   claim every earlier: Date {
     if earlier < date {
-      epoch_day(result) == epoch_day(date) - 1 and earlier <= result < date
+      days_so_far(result) == days_so_far(date) - 1 and earlier <= result < date
     }
   } by {
     time.date_round_trip_from_day(epoch_day(date) - 1)

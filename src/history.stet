@@ -6,7 +6,9 @@ import ./account { Rates }
 import ./calendar { day_before }
 import ./money { Amount, TooLarge }
 import ./penalty
-import ./records { Assessment, Payment, Problem, RateChange, Records, Suspension, in_effect }
+import ./records {
+  Assessment, Payment, Problem, RateChange, Records, Suspension, in_effect, is_suspended,
+}
 
 pub type History {
   pub readonly first_due: Date,
@@ -64,12 +66,6 @@ pub fn History.rates_on(self, date: Date) -> Rates {
 
   change = @rates[@rates.partition_point(change => change.from <= date) - 1]
   Rates { on_debt: change.on_debt, on_credit: change.on_credit }
-}
-
-pub spec fn is_suspended(suspensions: [Suspension], year: Year, date: Date) -> Bool {
-  any each in suspensions {
-    each.from <= date <= each.through and (each.year is none or each.year == year)
-  }
 }
 
 // Says for each of `years` whether its interest is suspended.

@@ -2,10 +2,12 @@
 import time { Date }
 import ./book { Book, Day }
 import ./calendar
-import ./history { History, is_suspended }
+import ./history { History, posted_adds_up }
 import ./money { Amount, Money, TooLarge }
 import ./offset { Position }
 import ./overlaps { Overlaps, Share }
+import ./records { is_suspended }
+import ./rules { Replay, Standing }
 
 // The books are in the order of the history's years.
 pub type Ledger { pub readonly books: List<Book>, pub readonly overlaps: Overlaps }
@@ -21,18 +23,49 @@ pub fn Ledger.replay(history: History, taxes: [Amount], offset_through: Date?) -
       and every i, book in result.books { book.is_for(taxes[i], history.penalty) }
   }
 
+  // Each day has been run once, by the rules.
+  spec replay = Replay.of(history.records, taxes.map(tax => tax.units), offset_through)
+  claim if succeeds { standings(result.books) == replay.on(history.as_of) }
+
   var ledger = Ledger { books: [], overlaps: Overlaps.new() }
   for i, year in history.years {
+    invariant ledger.books.size == i
+    invariant every k, book in ledger.books {
+      book.is_for(taxes[k], history.penalty) and identical(book.year, history.years[k])
+    }
+
+    invariant every k, book in ledger.books { book.standing() == replay.start[k] }
+
+    proof {
+      posted_adds_up(history.records.payments, year.year, year.due, year.due)
+      posted_adds_up(history.records.refunds, year.year, year.due, year.due)
+    }
+
     ledger.books.push(Book.open(year, taxes[i], history.penalty))
   }
 
   var previous = history.first_due
+  prove replay.on(previous) == replay.start by { unfold replay.on(previous) }
   while previous < history.as_of {
     invariant history.first_due <= previous <= history.as_of
+    invariant are_for(ledger.books, history)
+    invariant every k, book in ledger.books { book.is_for(taxes[k], history.penalty) }
+    invariant standings(ledger.books) == replay.on(previous)
 
     proof calendar.next_day(previous, history.as_of)
     date = previous.plus_days(1) else panic("a date before as_of has a next day")
     day = Day { date, previous, rates: history.rates_on(date), year_length: year_length(date) }
+    proof rules.payments_count_once(replay, previous)
+    prove not replay.start.all(year => date <= year.due)
+    prove replay.on(date) == rules.after_day(
+      history.records,
+      replay.on(previous),
+      date,
+      replay.is_offsetting(date),
+    ) by {
+      unfold replay.on(date)
+    }
+
     ledger.run_day(history, day, is_offsetting: offset_through is some(last) and date <= last)
     previous = date
   }
@@ -40,9 +73,25 @@ pub fn Ledger.replay(history: History, taxes: [Amount], offset_through: Date?) -
   ledger
 }
 
+pub spec fn standings(books: [Book]) -> [Standing] { books.map(book => book.standing()) }
+
+spec fn are_for(books: [Book], history: History) -> Bool {
+  books.size == history.years.size and every i, book in books {
+    identical(book.year, history.years[i]) and book.account.penalty_rule == history.penalty
+  }
+}
+
 fn Ledger.run_day(edit self, history: History, day: Day, is_offsetting: Bool) fails TooLarge {
   require @books.size == history.years.size
-  proved require day.is_on_calendar()
+  proved require day.is_on_calendar() and day.rates == history.records.rates_on(day.date)
+  proved require are_for(@books, history)
+  proved require every year in standings(@books) { year.has_all_of(history.records, day.previous) }
+
+  claim are_for(@books, history)
+  claim if succeeds {
+    standings(@books)
+      == rules.after_day(history.records, standings(old @books), day.date, is_offsetting)
+  }
 
   claim @books.size == (old @books).size
   claim every i, was in old @books { @books[i].is_for(was.account.tax, was.account.penalty_rule) }
@@ -70,7 +119,33 @@ fn Ledger.run_day(edit self, history: History, day: Day, is_offsetting: Bool) fa
     List.filled(positions.size, Money(0))
   }
 
-  for i in 0..@books.size { @books[i].run_day(day, shares[i], suspended[i]) }
+  spec was = @books
+  spec next = rules.after_day(history.records, standings(was), day.date, is_offsetting)
+  prove every book in was { book.standing().balance() == book.account.balance().units }
+  prove offset.stakes_of(positions) == rules.stakes_on(history.records, standings(was), day.date)
+  prove every i, book in was {
+    next[i] == book.standing().after_day(history.records, day.date, shares[i].units)
+  } by {
+    unfold rules.after_day(history.records, standings(was), day.date, is_offsetting)
+  }
+
+  prove every i, book in was {
+    next[i] == book.standing_after(day, shares[i].units, suspended[i])
+  } by {
+    if book.year.due < day.date {
+      posted_adds_up(history.records.payments, book.year.year, book.year.due, day.date)
+      posted_adds_up(history.records.refunds, book.year.year, book.year.due, day.date)
+    }
+  }
+
+  for i in 0..@books.size {
+    invariant are_for(@books, history)
+    invariant every k in i..@books.size { identical(@books[k], was[k]) }
+    invariant every k in 0..i { @books[k].standing() == next[k] }
+
+    @books[i].run_day(day, shares[i], suspended[i])
+  }
+
   @overlaps.add(day, List.filled_by(shares.size, i => Share {
     year: history.years[i].year,
     amount: shares[i],

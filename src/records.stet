@@ -82,6 +82,12 @@ pub spec fn Records.rates_on(self, date: Date) -> Rates {
   Rates { on_debt: latest?.on_debt else 0, on_credit: latest?.on_credit else 0 }
 }
 
+pub spec fn is_suspended(suspensions: [Suspension], year: Year, date: Date) -> Bool {
+  any each in suspensions {
+    each.from <= date <= each.through and (each.year is none or each.year == year)
+  }
+}
+
 // Why records or corrections were refused.
 pub type Problem =
   | assessed_twice(Year)

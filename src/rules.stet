@@ -4,9 +4,69 @@ import time { Date, Year }
 import ./account { Rates }
 import ./calendar { day_before }
 import ./penalty
+import ./records { Assessment, Records, in_effect, is_suspended }
 
 // Interest is kept exactly, in parts of a cent.
 const parts_per_cent = 1_000_000 * 365 * 366
+
+// A taxpayer's years, followed from their due dates. Debts and credits are offset on the days
+// through `offset_through`.
+pub spec data Replay { records: Records, start: List<Standing>, offset_through: Date? }
+
+// `taxes` has the tax for each year, oldest first.
+pub spec fn Replay.of(records: Records, taxes: [Int], offset_through: Date?) -> Replay {
+  require taxes.size == records.assessments.size
+
+  years = records.oldest_first()
+  start = range_list(0, years.size).map(i => Standing {
+    year: years[i].year,
+    due: years[i].due,
+    tax: taxes[i],
+    payments: in_effect(records.payments, years[i].year, years[i].due),
+    refunds: in_effect(records.refunds, years[i].year, years[i].due),
+  })
+
+  Replay { records, start, offset_through }
+}
+
+// Every year at the end of a day. It follows from the day before, so each day counts once.
+pub spec fn Replay.on(self, date: Date) -> [Standing] {
+  opaque
+
+  decreases calendar.days_so_far(date)
+  claim result.size == @start.size
+
+  if @start.all(year => date <= year.due) { return @start }
+  after_day(@records, @on(day_before(date)), date, @is_offsetting(date))
+}
+
+pub spec fn Replay.is_offsetting(self, date: Date) -> Bool {
+  @offset_through is some(last) and date <= last
+}
+
+pub spec fn after_day(
+  records: Records,
+  years: [Standing],
+  date: Date,
+  is_offsetting: Bool,
+) -> [Standing] {
+  opaque
+
+  claim result.size == years.size
+
+  stakes = stakes_on(records, years, date)
+  range_list(0, years.size).map(i => {
+    years[i].after_day(records, date, offset: if is_offsetting { offset_of(stakes, i) } else { 0 })
+  })
+}
+
+// A year is neither a debt nor a credit until it's past due.
+pub spec fn stakes_on(records: Records, years: [Standing], date: Date) -> [Stake] {
+  years.map(year => Stake {
+    balance: if date > year.due { year.balance() } else { 0 },
+    is_suspended: is_suspended(records.suspensions, year.year, date),
+  })
+}
 
 // One tax year at the end of a day.
 pub spec data Standing {
@@ -27,6 +87,18 @@ spec fn nearest_cent(parts: Int) -> Int { (parts + parts_per_cent / 2) / parts_p
 
 pub spec fn Standing.balance(self) -> Int {
   @tax + @penalty + @debt_interest() - @credit_interest() - @payments + @refunds
+}
+
+// Interest and the penalty go by the opening balance, so the day of a payment still bears them.
+pub spec fn Standing.after_day(self, records: Records, date: Date, offset: Int) -> Standing {
+  if date <= @due { return self }
+  bearing = if is_suspended(records.suspensions, @year, date) { 0 } else { @balance() - offset }
+  Standing {
+    ..@with_interest(bearing, records.rates_on(date), days_in_year(date)),
+    penalty: @penalty_on(records.penalty, date),
+    payments: in_effect(records.payments, @year, date),
+    refunds: in_effect(records.refunds, @year, date),
+  }
 }
 
 // Adds a day's interest on `bearing`, which is positive for a debt and negative for a credit.
@@ -85,6 +157,8 @@ pub spec fn side(stakes: [Stake], is_debt: Bool, is_suspended: Bool) -> Int {
 // The part of a year's balance that's offset. It gets what the years ahead of it have left of the
 // other side. Older years are ahead, except that suspended ones go after all the rest.
 pub spec fn offset_of(stakes: [Stake], at: Int) -> Int {
+  opaque
+
   require 0 <= at < stakes.size
 
   stake = stakes[at]
@@ -93,4 +167,29 @@ pub spec fn offset_of(stakes: [Stake], at: Int) -> Int {
     + if stake.is_suspended { side(stakes, is_debt, false) } else { 0 }
   left = max(side(stakes, not is_debt, false) + side(stakes, not is_debt, true) - ahead, 0)
   if is_debt { min(stake.balance, left) } else { max(stake.balance, -left) }
+}
+
+// Whatever else happens, a year keeps its tax, and has each payment and refund once, from the day
+// that it takes effect. One that's early counts from the due date.
+pub proof fn payments_count_once(replay: Replay, date: Date) {
+  require every year in replay.start { year.has_all_of(replay.records, year.due) }
+  decreases calendar.days_so_far(date)
+
+  claim every i, year in replay.on(date) {
+    (year.year, year.due, year.tax)
+        == (replay.start[i].year, replay.start[i].due, replay.start[i].tax)
+      and year.has_all_of(replay.records, date)
+  }
+
+  unfold replay.on(date)
+  if not replay.start.all(year => date <= year.due) {
+    payments_count_once(replay, day_before(date))
+    unfold after_day(replay.records, replay.on(day_before(date)), date, replay.is_offsetting(date))
+  }
+}
+
+pub spec fn Standing.has_all_of(self, records: Records, date: Date) -> Bool {
+  through = if date < @due { @due } else { date }
+  @payments == in_effect(records.payments, @year, through)
+    and @refunds == in_effect(records.refunds, @year, through)
 }
