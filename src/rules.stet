@@ -3,8 +3,9 @@
 import time { Date, Year }
 import ./account { Rates }
 import ./calendar { day_before }
+import ./corrections { Correction, corrected_cents }
 import ./penalty
-import ./records { Assessment, Records, in_effect, is_suspended }
+import ./records { Records, in_effect, is_suspended }
 
 // Interest is kept exactly, in parts of a cent.
 const parts_per_cent = 1_000_000 * 365 * 366
@@ -12,6 +13,17 @@ const parts_per_cent = 1_000_000 * 365 * 366
 // A taxpayer's years, followed from their due dates. Debts and credits are offset on the days
 // through `offset_through`.
 pub spec data Replay { records: Records, start: List<Standing>, offset_through: Date? }
+
+// What's on the office's books.
+pub spec fn as_assessed(records: Records) -> Replay {
+  Replay.of(records, records.oldest_first().map(year => year.tax.units), records.offset_through)
+}
+
+// What should be on them. Every day is offset.
+pub spec fn as_corrected(records: Records, corrections: [Correction]) -> Replay {
+  taxes = records.oldest_first().map(year => corrected_cents(year, corrections))
+  Replay.of(records, taxes, offset_through: records.as_of)
+}
 
 // `taxes` has the tax for each year, oldest first.
 pub spec fn Replay.of(records: Records, taxes: [Int], offset_through: Date?) -> Replay {

@@ -9,6 +9,7 @@ import ./ledger { Ledger }
 import ./money { Amount, Money, TooLarge }
 import ./overlaps { Overlap }
 import ./records { Problem, Records }
+import ./rules { Replay, Standing, as_assessed, as_corrected }
 import ./schedule { Line }
 
 // A balance is positive if the taxpayer owes it, and negative if the office does.
@@ -45,6 +46,29 @@ spec fn Figures.charges(self) -> Int {
   @penalty.units + @debt_interest.units - @credit_interest.units
 }
 
+// Each year's figures are those of the two replays on the last day.
+pub spec fn Statement.has_figures_of(self, before: Replay, after: Replay) -> Bool {
+  @years.size == before.start.size and @years.size == after.start.size and every i, year in @years {
+    year.before.shows(before.on(@as_of)[i]) and year.after.shows(after.on(@as_of)[i])
+  }
+}
+
+spec fn Figures.shows(self, year: Standing) -> Bool {
+  @tax.units == year.tax
+    and @penalty.units == year.penalty
+    and @debt_interest.units == year.debt_interest()
+    and @credit_interest.units == year.credit_interest()
+    and @payments.units == year.payments
+    and @refunds.units == year.refunds
+    and @balance.units == year.balance()
+}
+
+// The two balances are the totals of the years' balances.
+pub spec fn Statement.has_totals(self) -> Bool {
+  @balance_before.units == @years.sum(year => year.before.balance.units)
+    and @balance_after.units == @years.sum(year => year.after.balance.units)
+}
+
 pub fn unwind(records: Records, corrections: [Correction]) -> Statement fails Problem | TooLarge {
   // A case is refused for a problem only if it has one, and then it always is.
   claim if succeeds { records.is_valid() and are_acceptable(records, corrections) }
@@ -61,6 +85,13 @@ pub fn unwind(records: Records, corrections: [Correction]) -> Statement fails Pr
     }
   }
 
+  // Its figures are what the rules give for `as_of`.
+  claim if succeeds {
+    result.as_of == records.as_of
+      and result.has_figures_of(as_assessed(records), as_corrected(records, corrections))
+      and result.has_totals()
+  }
+
   claim if succeeds {
     overlaps.offset_once(result.overlaps) and result.reconciles()
   }
@@ -70,7 +101,12 @@ pub fn unwind(records: Records, corrections: [Correction]) -> Statement fails Pr
   }
 
   history = History.of(records)
-  compare(history, corrected_taxes(history, corrections), records.offset_through)
+  taxes = corrected_taxes(history, corrections)
+  prove taxes.map(tax => tax.units)
+    == records.oldest_first().map(year => corrected_cents(year, corrections))
+  prove history.years.map(year => year.tax.units)
+    == records.oldest_first().map(year => year.tax.units)
+  compare(history, taxes, records.offset_through)
 }
 
 // The same corrections in another order give the very same statement, or both are refused. Only
@@ -108,7 +144,18 @@ fn compare(history: History, taxes: [Amount], offset_through: Date?) -> Statemen
     }
   }
 
-  before = Ledger.replay(history, history.assessed_taxes(), offset_through)
+  spec corrected = Replay.of(history.records, taxes.map(tax => tax.units), history.as_of)
+  spec assessed =
+    Replay.of(history.records, history.years.map(year => year.tax.units), offset_through)
+  claim if succeeds {
+    result.as_of == history.as_of
+      and result.has_figures_of(assessed, corrected)
+      and result.has_totals()
+  }
+
+  assessed_taxes = history.assessed_taxes()
+  prove assessed_taxes.map(tax => tax.units) == history.years.map(year => year.tax.units)
+  before = Ledger.replay(history, assessed_taxes, offset_through)
   after = Ledger.replay(history, taxes, offset_through: history.as_of)
   years = List.filled_by(history.years.size, i => YearChange {
     year: history.years[i].year,
