@@ -39,8 +39,11 @@ fn Correction.cents_for(self, year: Year) -> i128 {
 }
 
 pub spec fn corrected_cents(year: Assessment, corrections: [Correction]) -> Int {
-  year.tax.units
-    + corrections.sum(each => if each.year == year.year { each.change.units } else { 0 })
+  year.tax.units + change_for(corrections, year.year)
+}
+
+pub spec fn change_for(corrections: [Correction], year: Year) -> Int {
+  corrections.sum(each => if each.year == year { each.change.units } else { 0 })
 }
 
 pub spec fn are_acceptable(records: Records, corrections: [Correction]) -> Bool {

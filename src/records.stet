@@ -64,6 +64,10 @@ pub spec fn Records.oldest_first(self) -> [Assessment] {
   @assessments.sorted_by(each => each.year)
 }
 
+pub spec fn total_for(payments: [Payment], year: Year) -> Int {
+  payments.sum(each => if each.year == year { each.amount.units } else { 0 })
+}
+
 // The cents of a year's payments, or of its refunds, that have taken effect by the end of a day.
 pub spec fn in_effect(payments: [Payment], year: Year, date: Date) -> Int {
   payments.sum(each => if each.year == year and each.effective <= date {

@@ -1,14 +1,16 @@
 // The library's entry point. It works out a taxpayer's years as they stood, and again as they
 // should have stood, and compares the two.
+part proofs/unwind
+
 import json { Json }
 import time { Date, Year }
 import ./account { Account }
-import ./corrections { Correction, are_acceptable, corrected_cents, corrected_taxes }
+import ./corrections { Correction, are_acceptable, change_for, corrected_cents, corrected_taxes }
 import ./history { History }
 import ./ledger { Ledger }
 import ./money { Amount, Money, TooLarge }
 import ./overlaps { Overlap }
-import ./records { Problem, Records }
+import ./records { Assessment, Problem, Records, in_effect, total_for }
 import ./rules { Replay, Standing, as_assessed, as_corrected }
 import ./schedule { Line }
 
@@ -92,6 +94,23 @@ pub fn unwind(records: Records, corrections: [Correction]) -> Statement fails Pr
       and result.has_totals()
   }
 
+  // Each payment and each refund is counted once, for its own year.
+  claim if succeeds {
+    every year in result.years {
+      year.after.payments.units == total_for(records.payments, year.year)
+        and year.after.refunds.units == total_for(records.refunds, year.year)
+        and (year.before.payments, year.before.refunds) == (year.after.payments, year.after.refunds)
+    }
+  }
+
+  // Posting the corrections and the schedule takes the office from one balance to the other.
+  claim if succeeds {
+    result.balance_after.units
+      == result.balance_before.units
+        + corrections.sum(each => each.change.units)
+        + schedule.total_effect(result.schedule)
+  }
+
   claim if succeeds {
     overlaps.offset_once(result.overlaps) and result.reconciles()
   }
@@ -106,7 +125,13 @@ pub fn unwind(records: Records, corrections: [Correction]) -> Statement fails Pr
     == records.oldest_first().map(year => corrected_cents(year, corrections))
   prove history.years.map(year => year.tax.units)
     == records.oldest_first().map(year => year.tax.units)
-  compare(history, taxes, records.offset_through)
+  statement = compare(history, taxes, records.offset_through)
+  proof {
+    counts_all_payments(statement, records, corrections)
+    balances_add_up(statement, records, corrections)
+  }
+
+  statement
 }
 
 // The same corrections in another order give the very same statement, or both are refused. Only
