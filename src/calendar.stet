@@ -13,6 +13,12 @@ pub spec fn days_so_far(date: Date) -> Int {
 pub spec fn day_before(date: Date) -> Date {
   opaque
 
+  claim result <= date by {
+    time.date_round_trip_from_day(epoch_day(date) - 1)
+    time.epoch_day_round_trip(date)
+    time.epoch_day_is_monotonic(date, result)
+  }
+
   claim every earlier: Date {
     if earlier < date {
       days_so_far(result) == days_so_far(date) - 1 and earlier <= result < date

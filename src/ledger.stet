@@ -46,6 +46,7 @@ pub fn Ledger.replay(history: History, taxes: [Amount], offset_through: Date?) -
 
   var previous = history.first_due
   prove replay.on(previous) == replay.start by { unfold replay.on(previous) }
+  prove previous == history.as_of or any year in replay.start { year.due == history.first_due }
   while previous < history.as_of {
     invariant history.first_due <= previous <= history.as_of
     invariant are_for(ledger.books, history)
@@ -56,7 +57,7 @@ pub fn Ledger.replay(history: History, taxes: [Amount], offset_through: Date?) -
     date = previous.plus_days(1) else panic("a date before as_of has a next day")
     day = Day { date, previous, rates: history.rates_on(date), year_length: year_length(date) }
     proof rules.payments_count_once(replay, previous)
-    prove not replay.start.all(year => date <= year.due)
+
     prove replay.on(date) == rules.after_day(
       history.records,
       replay.on(previous),

@@ -51,7 +51,7 @@ pub fn shares(positions: [Position]) -> List<Money> {
     invariant credits.is_left_of(first_credits, stakes[..at], false)
     invariant every i in 0..at { offsets[i].units == offset_of(stakes, i) }
 
-    proof { sides_split(stakes, at) }
+    proof { rules.sides_split(stakes, at) }
     offsets.push(if position.balance >= 0 { debts.draw(position) } else { -credits.draw(position) })
   }
 
@@ -135,13 +135,4 @@ proof fn sides_agree(positions: [Position]) {
       and side(stakes_of(positions), false, is_suspended)
         == positions.sum(position => position.cents(-1, is_suspended))
   }
-}
-
-proof fn sides_split(stakes: [Stake], at: Int) {
-  require 0 <= at < stakes.size
-
-  spec stake = stakes[at]
-  spec is_debt = stake.balance > 0
-  claim side(stakes[..at], is_debt, stake.is_suspended) + stake.balance.abs()
-    <= side(stakes, is_debt, stake.is_suspended)
 }

@@ -47,6 +47,9 @@ pub spec fn Replay.on(self, date: Date) -> [Standing] {
 
   decreases calendar.days_so_far(date)
   claim result.size == @start.size
+  claim every i, year in result {
+    (year.year, year.due, year.tax) == (@start[i].year, @start[i].due, @start[i].tax)
+  }
 
   if @start.all(year => date <= year.due) { return @start }
   after_day(@records, @on(day_before(date)), date, @is_offsetting(date))
@@ -65,6 +68,9 @@ pub spec fn after_day(
   opaque
 
   claim result.size == years.size
+  claim every i, year in result {
+    (year.year, year.due, year.tax) == (years[i].year, years[i].due, years[i].tax)
+  }
 
   stakes = stakes_on(records, years, date)
   range_list(0, years.size).map(i => {
@@ -127,6 +133,7 @@ pub spec fn daily_parts(cents: Int, rate: Int, year_length: Int) -> Int {
   opaque
 
   claim if cents == 0 { result == 0 }
+  claim if cents >= 0 and rate >= 0 { result >= 0 }
 
   cents * rate * (if year_length == 366 { 365 } else { 366 })
 }
@@ -147,6 +154,8 @@ pub spec fn Standing.penalty_on(self, rule: penalty.Rule, date: Date) -> Int {
 // The month's penalty is rounded half up, and the cap down.
 pub spec fn with_late_month(rule: penalty.Rule, so_far: Int, unpaid: Int, tax: Int) -> Int {
   opaque
+
+  claim if so_far == 0 and unpaid == 0 and tax >= 0 { result == 0 }
 
   month = (unpaid * rule.monthly.units + 500_000) / 1_000_000
   min(so_far + month, tax * rule.cap.units / 1_000_000)
@@ -173,6 +182,8 @@ pub spec fn offset_of(stakes: [Stake], at: Int) -> Int {
 
   require 0 <= at < stakes.size
 
+  claim min(stakes[at].balance, 0) <= result <= max(stakes[at].balance, 0)
+
   stake = stakes[at]
   is_debt = stake.balance > 0
   ahead = side(stakes[..at], is_debt, stake.is_suspended)
@@ -181,17 +192,13 @@ pub spec fn offset_of(stakes: [Stake], at: Int) -> Int {
   if is_debt { min(stake.balance, left) } else { max(stake.balance, -left) }
 }
 
-// Whatever else happens, a year keeps its tax, and has each payment and refund once, from the day
+// Whatever else happens, a year has each payment and refund once, from the day
 // that it takes effect. One that's early counts from the due date.
 pub proof fn payments_count_once(replay: Replay, date: Date) {
   require every year in replay.start { year.has_all_of(replay.records, year.due) }
   decreases calendar.days_so_far(date)
 
-  claim every i, year in replay.on(date) {
-    (year.year, year.due, year.tax)
-        == (replay.start[i].year, replay.start[i].due, replay.start[i].tax)
-      and year.has_all_of(replay.records, date)
-  }
+  claim every year in replay.on(date) { year.has_all_of(replay.records, date) }
 
   unfold replay.on(date)
   if not replay.start.all(year => date <= year.due) {
@@ -204,4 +211,35 @@ pub spec fn Standing.has_all_of(self, records: Records, date: Date) -> Bool {
   through = if date < @due { @due } else { date }
   @payments == in_effect(records.payments, @year, through)
     and @refunds == in_effect(records.refunds, @year, through)
+}
+
+pub proof fn sides_split(stakes: [Stake], at: Int) {
+  require 0 <= at < stakes.size
+
+  spec stake = stakes[at]
+  spec is_debt = stake.balance > 0
+  claim side(stakes[..at], is_debt, stake.is_suspended) + stake.balance.abs()
+    <= side(stakes, is_debt, stake.is_suspended)
+}
+
+// The offset on a day of a replay.
+pub spec fn Replay.offset_on(self, date: Date, at: Int) -> Int {
+  require 0 <= at < @start.size
+
+  if @is_offsetting(date) {
+    offset_of(stakes_on(@records, @on(day_before(date)), date), at)
+  } else {
+    0
+  }
+}
+
+pub proof fn follows_the_day_before(replay: Replay, date: Date) {
+  spec eve = replay.on(day_before(date))
+  claim every i, year in replay.on(date) {
+    year == eve[i].after_day(replay.records, date, replay.offset_on(date, i))
+  }
+
+  unfold replay.on(date)
+  unfold replay.on(day_before(date))
+  unfold after_day(replay.records, eve, date, replay.is_offsetting(date))
 }

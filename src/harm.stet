@@ -1,0 +1,106 @@
+// What must never happen to a taxpayer. The claims of `unwind` say that it follows rules.stet, so
+// they'd hold even if a rule there were wrong. These wouldn't.
+part proofs/harm
+
+import time { Date, Year }
+import ./calendar { day_before }
+import ./corrections { Correction }
+import ./records { Payment, Records, in_effect, is_suspended }
+import ./rules { Replay, Stake, Standing, as_assessed, as_corrected, side }
+import ./unwind { Figures, Statement, unwind }
+
+// On any day that begins with as much owed to me as by me, none of my years gains even a fraction
+// of a cent of interest.
+pub proof fn level_day_bears_nothing(records: Records, corrections: [Correction], date: Date) {
+  spec replay = as_corrected(records, corrections)
+  spec eve = replay.on(day_before(date))
+
+  require date <= records.as_of
+  require eve.sum(year => if year.due < date { year.balance() } else { 0 }) == 0
+
+  claim every i, year in replay.on(date) { have_same_interest(year, eve[i]) }
+
+  spec stakes = rules.stakes_on(records, eve, date)
+  rules.follows_the_day_before(replay, date)
+  level_stakes_are_offset(stakes)
+}
+
+// Nor does a year on any day that it's suspended, in the books before the corrections or after.
+pub proof fn suspended_day_bears_nothing(replay: Replay, date: Date) {
+  spec eve = replay.on(day_before(date))
+  claim every i, year in replay.on(date) {
+    if is_suspended(replay.records.suspensions, year.year, date) {
+      have_same_interest(year, eve[i])
+    }
+  }
+
+  rules.follows_the_day_before(replay, date)
+}
+
+// If my statement comes to nothing, the one for the next day shows the same interest.
+pub proof fn level_statement_stays(records: Records, corrections: [Correction], next: Date) {
+  require records.as_of < next and day_before(next) == records.as_of
+
+  spec later = Records { ..records, as_of: next }
+  claim if unwind(records, corrections) returns first
+      and unwind(later, corrections) returns second
+      and first.balance_after == 0 {
+    every i, year in first.years { show_same_interest(second.years[i].after, year.after) }
+  }
+
+  the_past_stays(records, corrections, next, records.as_of)
+  if unwind(records, corrections) returns first and first.balance_after == 0 {
+    is_level(first, records, corrections, next)
+    level_day_bears_nothing(later, corrections, next)
+  }
+}
+
+// If a year is suspended on every day between two statements, both show the same interest for it.
+pub proof fn suspended_statement_stays(records: Records, corrections: [Correction], last: Date) {
+  require records.as_of <= last
+
+  spec later = Records { ..records, as_of: last }
+  claim if unwind(records, corrections) returns first
+      and unwind(later, corrections) returns second {
+    every i, year in first.years {
+      if is_suspended_after(records, year.year, records.as_of, last) {
+        show_same_interest(second.years[i].after, year.after)
+          and show_same_interest(second.years[i].before, year.before)
+      }
+    }
+  }
+
+  the_past_stays(records, corrections, last, records.as_of)
+  suspended_days_bear_nothing(as_assessed(later), records.as_of, last)
+  suspended_days_bear_nothing(as_corrected(later, corrections), records.as_of, last)
+}
+
+// If I paid a year's corrected tax by its due date, and had none of it back, I'm charged no
+// interest and no penalty for that year, whatever happened in the others.
+pub proof fn paid_on_time_costs_nothing(records: Records, corrections: [Correction]) {
+  claim if unwind(records, corrections) returns statement {
+    every i, year in statement.years {
+      if year.after.refunds == 0
+          and in_effect(records.payments, year.year, records.oldest_first()[i].due)
+            >= year.after.tax.units {
+        year.after.debt_interest == 0 and year.after.penalty == 0 and year.after.balance <= 0
+      }
+    }
+  }
+
+  paid_years_stay_clear(as_corrected(records, corrections), records.as_of)
+}
+
+spec fn is_suspended_after(records: Records, year: Year, eve: Date, last: Date) -> Bool {
+  every date: Date {
+    if eve < date <= last { is_suspended(records.suspensions, year, date) }
+  }
+}
+
+spec fn have_same_interest(one: Standing, other: Standing) -> Bool {
+  one.debt_parts == other.debt_parts and one.credit_parts == other.credit_parts
+}
+
+spec fn show_same_interest(one: Figures, other: Figures) -> Bool {
+  one.debt_interest == other.debt_interest and one.credit_interest == other.credit_interest
+}

@@ -1,0 +1,133 @@
+part of harm
+
+proof fn level_stakes_are_offset(stakes: [Stake]) {
+  require stakes.sum(stake => stake.balance) == 0
+
+  claim every i, stake in stakes { rules.offset_of(stakes, i) == stake.balance } by {
+    rules.sides_split(stakes, i)
+    sides_add_up(stakes)
+    unfold rules.offset_of(stakes, i)
+  }
+}
+
+proof fn sides_add_up(stakes: [Stake]) {
+  claim stakes.sum(stake => stake.balance)
+    == side(stakes, true, false)
+      + side(stakes, true, true)
+      - side(stakes, false, false)
+      - side(stakes, false, true)
+
+  if stakes.size > 0 { sides_add_up(stakes[1..]) }
+}
+
+// A later `as_of` changes nothing about the days through the earlier one.
+proof fn the_past_stays(records: Records, corrections: [Correction], last: Date, date: Date) {
+  require date <= records.as_of <= last
+  decreases calendar.days_so_far(date)
+
+  spec later = Records { ..records, as_of: last }
+  claim as_corrected(later, corrections).on(date) == as_corrected(records, corrections).on(date)
+  claim as_assessed(later).on(date) == as_assessed(records).on(date)
+
+  prove later.oldest_first() == records.oldest_first()
+  replays_agree(as_corrected(records, corrections), as_corrected(later, corrections), date)
+  replays_agree(as_assessed(records), as_assessed(later), date)
+}
+
+proof fn replays_agree(one: Replay, other: Replay, date: Date) {
+  require one.start == other.start
+  require other.records == Records { ..one.records, as_of: other.records.as_of }
+  require every day: Date {
+    if day <= date { one.is_offsetting(day) == other.is_offsetting(day) }
+  }
+
+  decreases calendar.days_so_far(date)
+
+  claim one.on(date) == other.on(date)
+
+  unfold one.on(date)
+  unfold other.on(date)
+  if not one.start.all(year => date <= year.due) {
+    spec eve = one.on(day_before(date))
+    replays_agree(one, other, day_before(date))
+    prove rules.stakes_on(one.records, eve, date) == rules.stakes_on(other.records, eve, date)
+    prove one.records.rates_on(date) == other.records.rates_on(date)
+    unfold rules.after_day(one.records, eve, date, one.is_offsetting(date))
+    unfold rules.after_day(other.records, eve, date, one.is_offsetting(date))
+  }
+}
+
+proof fn is_level(statement: Statement, records: Records, corrections: [Correction], next: Date) {
+  spec replay = as_corrected(records, corrections)
+
+  require records.is_valid() and statement.as_of == records.as_of < next
+  require statement.has_figures_of(as_assessed(records), replay) and statement.has_totals()
+
+  claim replay.on(records.as_of).sum(year => if year.due < next { year.balance() } else { 0 })
+    == statement.balance_after.units
+
+  rules.payments_count_once(replay, records.as_of)
+  prove every year in replay.on(records.as_of) { year.due < next }
+  prove every i, year in replay.on(records.as_of) {
+    year.balance() == statement.years[i].after.balance.units
+  }
+}
+
+proof fn suspended_days_bear_nothing(replay: Replay, eve: Date, last: Date) {
+  require eve <= last
+  decreases calendar.days_so_far(last)
+
+  claim every i, year in replay.on(last) {
+    if is_suspended_after(replay.records, replay.start[i].year, eve, last) {
+      have_same_interest(year, replay.on(eve)[i])
+    }
+  }
+
+  if eve < last {
+    suspended_days_bear_nothing(replay, eve, day_before(last))
+    suspended_day_bears_nothing(replay, last)
+  }
+}
+
+proof fn paid_years_stay_clear(replay: Replay, date: Date) {
+  require every year in replay.start {
+    year.has_all_of(replay.records, year.due)
+      and year.penalty == 0
+      and year.debt_parts == 0
+      and year.credit_parts == 0
+  }
+
+  decreases calendar.days_so_far(date)
+
+  claim every i, year in replay.on(date) {
+    if year.refunds == 0 and replay.start[i].payments >= year.tax >= 0 {
+      year.debt_parts == 0
+        and year.penalty == 0
+        and year.credit_parts >= 0
+        and year.payments >= year.tax
+    }
+  }
+
+  if replay.start.all(year => date <= year.due) {
+    unfold replay.on(date)
+  } else {
+    spec eve = replay.on(day_before(date))
+    paid_years_stay_clear(replay, day_before(date))
+    rules.follows_the_day_before(replay, date)
+    rules.payments_count_once(replay, day_before(date))
+    prove every year in eve {
+      year.due >= date
+        or (year.payments <= in_effect(replay.records.payments, year.year, date)
+          and 0 <= year.refunds <= in_effect(replay.records.refunds, year.year, date))
+    } by {
+      in_effect_grows(replay.records.payments, year.year, day_before(date), date)
+      in_effect_grows(replay.records.refunds, year.year, day_before(date), date)
+    }
+  }
+}
+
+proof fn in_effect_grows(payments: [Payment], year: Year, earlier: Date, later: Date) {
+  claim if earlier <= later {
+    0 <= in_effect(payments, year, earlier) <= in_effect(payments, year, later)
+  }
+}
