@@ -1,4 +1,6 @@
 // One tax year's account, with the periods in which its interest and penalty built up.
+part proofs/book
+
 import time { Date }
 import ./account { Account, Rates }
 import ./calendar { day_before }
@@ -6,7 +8,9 @@ import ./history { TaxYear }
 import ./interest { YearLength }
 import ./money { Amount, Money, TooLarge }
 import ./penalty
-import ./rules { Standing, days_in_year }
+import ./records
+import ./rules { Replay, Standing, days_in_year }
+import ./schedule { Item }
 
 // What holds for every year on one day.
 pub data Day { date: Date, previous: Date, rates: Rates, year_length: YearLength }
@@ -25,6 +29,28 @@ pub data Period {
   debt_interest: Money = 0,
   credit_interest: Money = 0,
   penalty: Money = 0,
+}
+
+pub spec fn Period.cents(self, item: Item) -> Int {
+  match item {
+    :debt_interest => @debt_interest.units
+    :credit_interest => @credit_interest.units
+    :penalty => @penalty.units
+  }
+}
+
+// It has just what its days added to the replay's year at `at`, and is suspended on all or none.
+pub spec fn Period.is_of(self, replay: Replay, at: Int) -> Bool {
+  0 <= at < replay.start.size
+    and replay.start[at].due < @from <= @through
+    and (every item: Item { @cents(item) == replay.accrued(at, item, @from, @through) })
+    and (if @is_suspended { @debt_interest == 0 and @credit_interest == 0 })
+    and every date: Date {
+      if @from <= date <= @through {
+        records.is_suspended(replay.records.suspensions, replay.start[at].year, date)
+          == @is_suspended
+      }
+    }
 }
 
 pub type Book {
@@ -50,9 +76,20 @@ pub spec fn Book.standing(self) -> Standing {
   }
 }
 
+// The periods are those of the replay's year at `at`, and they reach `date`.
+pub spec fn Book.has_periods_of(self, replay: Replay, at: Int, date: Date) -> Bool {
+  opaque
+
+  (every period in @periods { period.is_of(replay, at) and period.through <= date })
+    and if @periods.last() is some(last) { last.through == date }
+}
+
 // Returns the book as it stands at the end of the due date.
 pub fn Book.open(year: TaxYear, tax: Amount, rule: penalty.Rule) -> Book fails TooLarge {
-  claim if succeeds { result.is_for(tax, rule) and identical(result.year, year) }
+  claim if succeeds {
+    result.is_for(tax, rule) and identical(result.year, year) and result.periods.is_empty()
+  }
+
   claim if succeeds {
     result.standing() == Standing {
       year: year.year,
@@ -109,6 +146,7 @@ pub fn Book.run_day(edit self, day: Day, offset: Money, is_suspended: Bool) fail
     @standing() == (old self).standing_after(day, offset.units, is_suspended)
   }
 
+  claim if succeeds { @has_periods_after(old self, day, is_suspended) }
   claim if is_suspended or offset == (old self).opening_balance(day.date) {
     @has_same_interest(old self)
   }

@@ -26,6 +26,9 @@ pub fn Ledger.replay(history: History, taxes: [Amount], offset_through: Date?) -
   // Each day has been run once, by the rules.
   spec replay = Replay.of(history.records, taxes.map(tax => tax.units), offset_through)
   claim if succeeds { standings(result.books) == replay.on(history.as_of) }
+  claim if succeeds {
+    every i, book in result.books { book.has_periods_of(replay, i, history.as_of) }
+  }
 
   var ledger = Ledger { books: [], overlaps: Overlaps.new() }
   for i, year in history.years {
@@ -34,7 +37,9 @@ pub fn Ledger.replay(history: History, taxes: [Amount], offset_through: Date?) -
       book.is_for(taxes[k], history.penalty) and identical(book.year, history.years[k])
     }
 
-    invariant every k, book in ledger.books { book.standing() == replay.start[k] }
+    invariant every k, book in ledger.books {
+      book.standing() == replay.start[k] and book.periods.is_empty()
+    }
 
     proof {
       posted_adds_up(history.records.payments, year.year, year.due, year.due)
@@ -52,6 +57,7 @@ pub fn Ledger.replay(history: History, taxes: [Amount], offset_through: Date?) -
     invariant are_for(ledger.books, history)
     invariant every k, book in ledger.books { book.is_for(taxes[k], history.penalty) }
     invariant standings(ledger.books) == replay.on(previous)
+    invariant every k, book in ledger.books { book.has_periods_of(replay, k, previous) }
 
     proof calendar.next_day(previous, history.as_of)
     date = previous.plus_days(1) else panic("a date before as_of has a next day")
@@ -67,7 +73,12 @@ pub fn Ledger.replay(history: History, taxes: [Amount], offset_through: Date?) -
       unfold replay.on(date)
     }
 
+    spec was = ledger.books
     ledger.run_day(history, day, is_offsetting: offset_through is some(last) and date <= last)
+    prove every k, now in ledger.books { now.has_periods_of(replay, k, date) } by {
+      book.periods_follow(was[k], now, replay, k, day)
+    }
+
     previous = date
   }
 
@@ -92,6 +103,16 @@ fn Ledger.run_day(edit self, history: History, day: Day, is_offsetting: Bool) fa
   claim if succeeds {
     standings(@books)
       == rules.after_day(history.records, standings(old @books), day.date, is_offsetting)
+  }
+
+  claim if succeeds {
+    every i, book in @books {
+      book.has_periods_after(
+        (old @books)[i],
+        day,
+        is_suspended(history.suspensions, book.year.year, day.date),
+      )
+    }
   }
 
   claim @books.size == (old @books).size
@@ -143,6 +164,7 @@ fn Ledger.run_day(edit self, history: History, day: Day, is_offsetting: Bool) fa
     invariant are_for(@books, history)
     invariant every k in i..@books.size { identical(@books[k], was[k]) }
     invariant every k in 0..i { @books[k].standing() == next[k] }
+    invariant every k in 0..i { @books[k].has_periods_after(was[k], day, suspended[k]) }
 
     @books[i].run_day(day, shares[i], suspended[i])
   }

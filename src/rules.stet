@@ -6,6 +6,7 @@ import ./calendar { day_before }
 import ./corrections { Correction, corrected_cents }
 import ./penalty
 import ./records { Records, in_effect, is_suspended }
+import ./schedule { Item }
 
 // Interest is kept exactly, in parts of a cent.
 const parts_per_cent = 1_000_000 * 365 * 366
@@ -55,6 +56,13 @@ pub spec fn Replay.on(self, date: Date) -> [Standing] {
   after_day(@records, @on(day_before(date)), date, @is_offsetting(date))
 }
 
+// What some days, both included, added to an item of the year at `at`.
+pub spec fn Replay.accrued(self, at: Int, item: Item, from: Date, through: Date) -> Int {
+  require 0 <= at < @start.size
+
+  @on(through)[at].cents(item) - @on(day_before(from))[at].cents(item)
+}
+
 pub spec fn Replay.is_offsetting(self, date: Date) -> Bool {
   @offset_through is some(last) and date <= last
 }
@@ -100,6 +108,14 @@ pub spec data Standing {
 
 pub spec fn Standing.debt_interest(self) -> Int { nearest_cent(@debt_parts) }
 pub spec fn Standing.credit_interest(self) -> Int { nearest_cent(@credit_parts) }
+
+pub spec fn Standing.cents(self, item: Item) -> Int {
+  match item {
+    :debt_interest => @debt_interest()
+    :credit_interest => @credit_interest()
+    :penalty => @penalty
+  }
+}
 
 spec fn nearest_cent(parts: Int) -> Int { (parts + parts_per_cent / 2) / parts_per_cent }
 

@@ -2,6 +2,8 @@
 import time { Date, Year }
 import ./book { Book, Period }
 import ./money { Money }
+import ./records { Suspension, is_suspended }
+import ./rules { Replay }
 
 pub type Item = debt_interest | credit_interest | penalty
 
@@ -27,6 +29,46 @@ pub spec fn Line.effect(self) -> Int {
 
 pub spec fn total_effect(lines: [Line]) -> Int { lines.sum(line => line.effect()) }
 
+// `was` and `now` are what the line's days added to its year, in the two replays.
+pub spec fn Line.compares(self, before: Replay, after: Replay) -> Bool {
+  any at, year in after.start {
+    year.year == @year
+      and at < before.start.size
+      and year.due < @from <= @through <= after.records.as_of
+      and @was.units == before.accrued(at, @item, @from, @through)
+      and @now.units == after.accrued(at, @item, @from, @through)
+  }
+}
+
+// The action and the amount take the books from `was` to `now`.
+pub spec fn Line.posts_the_change(self) -> Bool {
+  is_credit = @item == :credit_interest
+  @amount > 0
+    and @effect() == (if is_credit { @was.units - @now.units } else { @now.units - @was.units })
+    and (@action == :charge or (@action == :pay) == is_credit)
+}
+
+pub spec fn Line.has_a_suspended_day(self, suspensions: [Suspension]) -> Bool {
+  any date: Date {
+    @from <= date <= @through and is_suspended(suspensions, @year, date)
+  }
+}
+
+// The line is the difference between two periods of a year's books.
+pub spec fn Line.is_between(self, before: Book, after: Book) -> Bool {
+  @year == after.year.year and any k, period in after.periods {
+    k < before.periods.size and @is_for(before.periods[k], period)
+  }
+}
+
+pub spec fn Line.is_for(self, before: Period, after: Period) -> Bool {
+  (@from, @through) == (before.from, before.through)
+    and (@from, @through) == (after.from, after.through)
+    and @was.units == before.cents(@item)
+    and @now.units == after.cents(@item)
+    and @posts_the_change()
+}
+
 // What a year's interest and penalty have added to its balance, in cents.
 pub spec fn charges(book: Book) -> Int {
   account = book.account
@@ -37,10 +79,19 @@ pub spec fn charges(book: Book) -> Int {
 pub fn between(before: [Book], after: [Book]) -> List<Line> {
   require before.size == after.size
 
+  claim every line in result {
+    any i, book in after { line.is_between(before[i], book) }
+  }
+
+  claim every k in 1..result.size { result[k - 1].from <= result[k].from }
   claim total_effect(result) == after.sum(book => charges(book)) - before.sum(book => charges(book))
 
   var lines = List<Line>()
   for i in 0..before.size {
+    invariant every line in lines {
+      any k, book in after { line.is_between(before[k], book) }
+    }
+
     invariant total_effect(lines)
       == after[..i].sum(book => charges(book)) - before[..i].sum(book => charges(book))
 
@@ -54,10 +105,12 @@ pub fn between(before: [Book], after: [Book]) -> List<Line> {
 fn for_year(before: Book, after: Book) -> List<Line> {
   require before.periods.size == after.periods.size
 
+  claim every line in result { line.is_between(before, after) }
   claim total_effect(result) == charges(after) - charges(before)
 
   var lines = List<Line>()
   for i in 0..before.periods.size {
+    invariant every line in lines { line.is_between(before, after) }
     invariant total_effect(lines)
       == charges_in(after.periods[..i]) - charges_in(before.periods[..i])
 
@@ -75,6 +128,13 @@ spec fn charges_in(periods: [Period]) -> Int {
 
 fn for_period(edit lines: List<Line>, year: Year, before: Period, after: Period) {
   require before.from == after.from and before.through == after.through
+
+  claim (old lines).is_prefix_of(lines)
+  claim every k in (old lines).size..lines.size {
+    lines[k].year == year and lines[k].is_for(before, after)
+  }
+
+  claim total_effect(lines) == total_effect(old lines) + charges_in([after]) - charges_in([before])
 
   add(edit lines, year, after, :debt_interest, before.debt_interest, after.debt_interest)
   add(edit lines, year, after, :credit_interest, before.credit_interest, after.credit_interest)

@@ -5,6 +5,7 @@ part proofs/unwind
 import json { Json }
 import time { Date, Year }
 import ./account { Account }
+import ./book { Book }
 import ./corrections { Correction, are_acceptable, change_for, corrected_cents, corrected_taxes }
 import ./history { History }
 import ./ledger { Ledger }
@@ -65,6 +66,16 @@ spec fn Figures.shows(self, year: Standing) -> Bool {
     and @balance.units == year.balance()
 }
 
+// Each line is right for its own days, and no line of interest has a suspended day.
+pub spec fn Statement.has_lines_of(self, before: Replay, after: Replay) -> Bool {
+  (every k in 1..@schedule.size { @schedule[k - 1].from <= @schedule[k].from })
+    and every line in @schedule {
+      line.compares(before, after)
+        and line.posts_the_change()
+        and (line.item == :penalty or not line.has_a_suspended_day(after.records.suspensions))
+    }
+}
+
 // The two balances are the totals of the years' balances.
 pub spec fn Statement.has_totals(self) -> Bool {
   @balance_before.units == @years.sum(year => year.before.balance.units)
@@ -87,11 +98,12 @@ pub fn unwind(records: Records, corrections: [Correction]) -> Statement fails Pr
     }
   }
 
-  // Its figures are what the rules give for `as_of`.
+  // Its figures and its lines are what the rules give.
   claim if succeeds {
     result.as_of == records.as_of
       and result.has_figures_of(as_assessed(records), as_corrected(records, corrections))
       and result.has_totals()
+      and result.has_lines_of(as_assessed(records), as_corrected(records, corrections))
   }
 
   // Each payment and each refund is counted once, for its own year.
@@ -176,6 +188,7 @@ fn compare(history: History, taxes: [Amount], offset_through: Date?) -> Statemen
     result.as_of == history.as_of
       and result.has_figures_of(assessed, corrected)
       and result.has_totals()
+      and result.has_lines_of(assessed, corrected)
   }
 
   assessed_taxes = history.assessed_taxes()
@@ -188,6 +201,7 @@ fn compare(history: History, taxes: [Amount], offset_through: Date?) -> Statemen
     after: figures(after.books[i].account),
   })
 
+  proof lines_are_right(before.books, after.books, assessed, corrected)
   Statement {
     as_of: history.as_of,
     years,

@@ -72,3 +72,29 @@ proof fn changes_add_up(years: [Assessment], corrections: [Correction]) {
     }
   }
 }
+
+proof fn lines_are_right(was: [Book], now: [Book], before: Replay, after: Replay) {
+  spec as_of = after.records.as_of
+
+  require was.size == now.size and before.records == after.records
+  require ledger.standings(was) == before.on(as_of) and ledger.standings(now) == after.on(as_of)
+  require every i, book in was {
+    book.has_periods_of(before, i, as_of) and book.year.year == now[i].year.year
+  }
+
+  require every i, book in now { book.has_periods_of(after, i, as_of) }
+
+  claim every line: Line {
+    if any i, book in now { line.is_between(was[i], book) } {
+      line.compares(before, after)
+        and line.posts_the_change()
+        and (line.item == :penalty or not line.has_a_suspended_day(after.records.suspensions))
+    }
+  } by {
+    if range_list(0, now.size).first_where(i => line.is_between(was[i], now[i])) is some(i) {
+      unfold was[i].has_periods_of(before, i, as_of)
+      unfold now[i].has_periods_of(after, i, as_of)
+      prove now[i].year.year == after.start[i].year == before.start[i].year
+    }
+  }
+}

@@ -1,0 +1,50 @@
+part of book
+
+// What a day does to the periods: it's added to the last one, or begins a new one.
+pub spec fn Book.has_periods_after(self, was: Book, day: Day, is_suspended: Bool) -> Bool {
+  opaque
+
+  if day.date <= was.year.due { return @periods == was.periods }
+  continues = was.continues_period(day, is_suspended)
+  kept = if continues { was.periods.size - 1 } else { was.periods.size }
+  base = if continues {
+    was.periods[kept]
+  } else {
+    Period { from: day.date, through: day.date, rates: day.rates, is_suspended }
+  }
+
+  @periods.size == kept + 1
+    and @periods[..kept] == was.periods[..kept]
+    and (@periods[kept].from, @periods[kept].through) == (base.from, day.date)
+    and (@periods[kept].rates, @periods[kept].is_suspended) == (day.rates, is_suspended)
+    and every item: Item {
+      @periods[kept].cents(item)
+        == base.cents(item) + @standing().cents(item) - was.standing().cents(item)
+    }
+}
+
+pub proof fn periods_follow(was: Book, now: Book, replay: Replay, at: Int, day: Day) {
+  require 0 <= at < replay.start.size and day.is_on_calendar() and day.previous < day.date
+  require was.standing() == replay.on(day.previous)[at]
+    and now.standing() == replay.on(day.date)[at]
+  require was.has_periods_of(replay, at, day.previous)
+
+  spec is_suspended = records.is_suspended(replay.records.suspensions, was.year.year, day.date)
+
+  require now.has_periods_after(was, day, is_suspended)
+
+  claim now.has_periods_of(replay, at, day.date)
+
+  unfold now.has_periods_after(was, day, is_suspended)
+  unfold was.has_periods_of(replay, at, day.previous)
+  unfold now.has_periods_of(replay, at, day.date)
+  if day.date > was.year.due {
+    rules.follows_the_day_before(replay, day.date)
+    prove if is_suspended {
+      now.standing().debt_parts == was.standing().debt_parts
+        and now.standing().credit_parts == was.standing().credit_parts
+    }
+
+    prove now.periods[now.periods.size - 1].is_of(replay, at)
+  }
+}
