@@ -5,6 +5,7 @@ part proofs/harm
 import time { Date, Year }
 import ./calendar { day_before }
 import ./corrections { Correction }
+import ./overlaps { listed }
 import ./records { Payment, Records, in_effect, is_suspended }
 import ./rules { Replay, Stake, Standing, as_assessed, as_corrected, side }
 import ./unwind { Figures, Statement, unwind }
@@ -73,6 +74,21 @@ pub proof fn suspended_statement_stays(records: Records, corrections: [Correctio
   the_past_stays(records, corrections, last, records.as_of)
   suspended_days_bear_nothing(as_assessed(later), records.as_of, last)
   suspended_days_bear_nothing(as_corrected(later, corrections), records.as_of, last)
+}
+
+// On no day do the listed offsets, taken together, use more of a year's debt or credit than it has.
+pub proof fn nothing_is_offset_twice(records: Records, corrections: [Correction], date: Date) {
+  spec replay = as_corrected(records, corrections)
+  claim if unwind(records, corrections) returns statement {
+    every year in replay.on(day_before(date)) {
+      listed(statement.overlaps, date, year.year, is_debt: true) <= max(year.balance(), 0)
+        and listed(statement.overlaps, date, year.year, is_debt: false) <= max(-year.balance(), 0)
+    }
+  }
+
+  if unwind(records, corrections) returns statement {
+    unfold overlaps.are_those_of(statement.overlaps, replay, records.as_of)
+  }
 }
 
 // If I paid a year's corrected tax by its due date, and had none of it back, I'm charged no

@@ -1,12 +1,14 @@
 // Replays all of a taxpayer's years together, a day at a time.
-import time { Date }
+part proofs/ledger
+
+import time { Date, Year }
 import ./book { Book, Day }
 import ./calendar
 import ./history { History, posted_adds_up }
 import ./money { Amount, Money, TooLarge }
 import ./offset { Position }
-import ./overlaps { Overlaps, Share }
-import ./records { is_suspended }
+import ./overlaps { Overlap, Overlaps, Share }
+import ./records { Records, is_suspended }
 import ./rules { Replay, Standing }
 
 // The books are in the order of the history's years.
@@ -26,6 +28,10 @@ pub fn Ledger.replay(history: History, taxes: [Amount], offset_through: Date?) -
   // Each day has been run once, by the rules.
   spec replay = Replay.of(history.records, taxes.map(tax => tax.units), offset_through)
   claim if succeeds { standings(result.books) == replay.on(history.as_of) }
+  claim if succeeds {
+    overlaps.are_those_of(result.overlaps.stretches, replay, history.as_of)
+  }
+
   claim if succeeds {
     every i, book in result.books { book.has_periods_of(replay, i, history.as_of) }
   }
@@ -52,11 +58,21 @@ pub fn Ledger.replay(history: History, taxes: [Amount], offset_through: Date?) -
   var previous = history.first_due
   prove replay.on(previous) == replay.start by { unfold replay.on(previous) }
   prove previous == history.as_of or any year in replay.start { year.due == history.first_due }
+  proof none_yet(replay, previous)
+  prove replay.start.all_distinct(year => year.year) by {
+    permutation_distinct(
+      history.records.oldest_first(),
+      history.records.assessments,
+      each => each.year,
+    )
+  }
+
   while previous < history.as_of {
     invariant history.first_due <= previous <= history.as_of
     invariant are_for(ledger.books, history)
     invariant every k, book in ledger.books { book.is_for(taxes[k], history.penalty) }
     invariant standings(ledger.books) == replay.on(previous)
+    invariant overlaps.are_those_of(ledger.overlaps.stretches, replay, previous)
     invariant every k, book in ledger.books { book.has_periods_of(replay, k, previous) }
 
     proof calendar.next_day(previous, history.as_of)
@@ -74,11 +90,13 @@ pub fn Ledger.replay(history: History, taxes: [Amount], offset_through: Date?) -
     }
 
     spec was = ledger.books
+    spec listed = ledger.overlaps.stretches
     ledger.run_day(history, day, is_offsetting: offset_through is some(last) and date <= last)
     prove every k, now in ledger.books { now.has_periods_of(replay, k, date) } by {
       book.periods_follow(was[k], now, replay, k, day)
     }
 
+    proof overlaps_follow(ledger.overlaps.stretches, listed, replay, day)
     previous = date
   }
 
@@ -113,6 +131,17 @@ fn Ledger.run_day(edit self, history: History, day: Day, is_offsetting: Bool) fa
         is_suspended(history.suspensions, book.year.year, day.date),
       )
     }
+  }
+
+  claim if succeeds {
+    has_offsets(
+      @overlaps.stretches,
+      old @overlaps.stretches,
+      history.records,
+      standings(old @books),
+      day.date,
+      is_offsetting,
+    )
   }
 
   claim @books.size == (old @books).size
@@ -169,10 +198,10 @@ fn Ledger.run_day(edit self, history: History, day: Day, is_offsetting: Bool) fa
     @books[i].run_day(day, shares[i], suspended[i])
   }
 
-  @overlaps.add(day, List.filled_by(shares.size, i => Share {
-    year: history.years[i].year,
-    amount: shares[i],
-  }))
+  by_year =
+    List.filled_by(shares.size, i => Share { year: history.years[i].year, amount: shares[i] })
+  prove are_shares_of(by_year, history.records, standings(was), day.date, is_offsetting)
+  @overlaps.add(day, by_year)
 }
 
 fn year_length(date: Date) -> Int {

@@ -1,7 +1,9 @@
 // The stretches of days in which one year's debt was offset against another's credit.
 import time { Date, Year }
 import ./book { Day }
+import ./calendar { day_before }
 import ./money { Money }
+import ./rules { Replay, size_on }
 
 // These amounts were offset on every day of the stretch.
 pub data Overlap { from: Date, through: Date, debts: List<Share>, credits: List<Share> }
@@ -16,6 +18,56 @@ pub spec fn offset_once(stretches: [Overlap]) -> Bool {
 
 spec fn cents(shares: [Share]) -> Int { shares.sum(share => share.amount.units) }
 
+// What the stretches take from one year's debt on one day, or from its credit.
+pub spec fn listed(stretches: [Overlap], date: Date, year: Year, is_debt: Bool) -> Int {
+  last = stretches.last() else return 0
+  listed(stretches[..stretches.size - 1], date, year, is_debt)
+    + if last.from <= date <= last.through {
+      cents_for(if is_debt { last.debts } else { last.credits }, year)
+    } else {
+      0
+    }
+}
+
+spec fn cents_for(shares: [Share], year: Year) -> Int {
+  shares.sum(share => if share.year == year { share.amount.units } else { 0 })
+}
+
+// What signed shares take from one year's debt, or from its credit.
+pub spec fn taken(shares: [Share], year: Year, is_debt: Bool) -> Int {
+  last = shares.last() else return 0
+  taken(shares[..shares.size - 1], year, is_debt)
+    + if last.year == year { size_on(last.amount.units, is_debt) } else { 0 }
+}
+
+// They list every offset that the replay makes through `last`, and no other.
+pub spec fn are_those_of(stretches: [Overlap], replay: Replay, last: Date) -> Bool {
+  opaque
+
+  every date: Date {
+    every at, year in replay.start {
+      spec offset = if date <= last { replay.offset_on(date, at) } else { 0 }
+      listed(stretches, date, year.year, is_debt: true) == max(offset, 0)
+        and listed(stretches, date, year.year, is_debt: false) == max(-offset, 0)
+    }
+  }
+}
+
+// `now` lists all that `was` does, and these shares on `date`.
+pub spec fn has_added(now: [Overlap], was: [Overlap], date: Date, shares: [Share]) -> Bool {
+  opaque
+
+  every day: Date {
+    every year: Year {
+      every is_debt: Bool {
+        listed(now, day, year, is_debt)
+          == listed(was, day, year, is_debt)
+            + if day == date { taken(shares, year, is_debt) } else { 0 }
+      }
+    }
+  }
+}
+
 pub type Overlaps { pub readonly stretches: List<Overlap> = [] }
   claim offset_once(@stretches)
 
@@ -25,10 +77,18 @@ pub fn Overlaps.new() -> Overlaps { Overlaps {} }
 pub fn Overlaps.add(edit self, day: Day, shares: [Share]) {
   require @stretches.is_empty() or @stretches[@stretches.size - 1].through < day.date
   proved require cents(shares) == 0
+  proved require day.previous == day_before(day.date)
+
+  claim has_added(@stretches, old @stretches, day.date, shares)
 
   var debts = List<Share>(), credits = List<Share>()
   for at, share in shares {
     invariant cents(debts) - cents(credits) == cents(shares[..at])
+    invariant credits.is_empty() or cents(credits) > 0
+    invariant every year: Year {
+      cents_for(debts, year) == taken(shares[..at], year, true)
+        and cents_for(credits, year) == taken(shares[..at], year, false)
+    }
 
     if share.amount > 0 { debts.push(share) }
     if share.amount < 0 { credits.push(Share { ..share, amount: -share.amount }) }

@@ -185,10 +185,15 @@ pub spec data Stake { balance: Int, is_suspended: Bool }
 pub spec fn side(stakes: [Stake], is_debt: Bool, is_suspended: Bool) -> Int {
   claim result >= 0
 
-  stakes.sum(stake => {
-    size = max(if is_debt { stake.balance } else { -stake.balance }, 0)
-    if stake.is_suspended == is_suspended { size } else { 0 }
+  stakes.sum(stake => if stake.is_suspended == is_suspended {
+    size_on(stake.balance, is_debt)
+  } else {
+    0
   })
+}
+
+pub spec fn size_on(balance: Int, is_debt: Bool) -> Int {
+  max(if is_debt { balance } else { -balance }, 0)
 }
 
 // The part of a year's balance that's offset. It gets what the years ahead of it have left of the

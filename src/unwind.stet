@@ -106,6 +106,11 @@ pub fn unwind(records: Records, corrections: [Correction]) -> Statement fails Pr
       and result.has_lines_of(as_assessed(records), as_corrected(records, corrections))
   }
 
+  // It lists each offset of the corrected replay, on its own days, and no other.
+  claim if succeeds {
+    overlaps.are_those_of(result.overlaps, as_corrected(records, corrections), records.as_of)
+  }
+
   // Each payment and each refund is counted once, for its own year.
   claim if succeeds {
     every year in result.years {
@@ -189,6 +194,10 @@ fn compare(history: History, taxes: [Amount], offset_through: Date?) -> Statemen
       and result.has_figures_of(assessed, corrected)
       and result.has_totals()
       and result.has_lines_of(assessed, corrected)
+  }
+
+  claim if succeeds {
+    overlaps.are_those_of(result.overlaps, corrected, history.as_of)
   }
 
   assessed_taxes = history.assessed_taxes()
