@@ -86,6 +86,7 @@ pub spec fn Book.has_periods_of(self, replay: Replay, at: Int, date: Date) -> Bo
 
 // Returns the book as it stands at the end of the due date.
 pub fn Book.open(year: TaxYear, tax: Amount, rule: penalty.Rule) -> Book fails TooLarge {
+  claim never fails
   claim if succeeds {
     result.is_for(tax, rule) and identical(result.year, year) and result.periods.is_empty()
   }
@@ -144,6 +145,10 @@ pub fn Book.run_day(edit self, day: Day, offset: Money, is_suspended: Bool) fail
   claim @is_for(old @account.tax, old @account.penalty_rule) and identical(@year, old @year)
   claim if succeeds {
     @standing() == (old self).standing_after(day, offset.units, is_suspended)
+  }
+
+  claim if fails {
+    not (old self).standing_after(day, offset.units, is_suspended).fits()
   }
 
   claim if succeeds { @has_periods_after(old self, day, is_suspended) }

@@ -7,7 +7,7 @@ import ./calendar { day_before }
 import ./money { Amount, TooLarge }
 import ./penalty
 import ./records {
-  Assessment, Payment, Problem, RateChange, Records, Suspension, in_effect, is_suspended,
+  Assessment, Payment, Problem, RateChange, Records, Suspension, in_effect, is_suspended, total_for,
 }
 
 pub type History {
@@ -36,6 +36,8 @@ pub data Movement { payment: Amount = 0, refund: Amount = 0 }
 pub fn History.of(records: Records) -> History fails Problem | TooLarge {
   claim if succeeds { result.records == records }
   claim if fails Problem(_) { not records.is_valid() }
+
+  claim if fails TooLarge(_) { not records.has_small_totals() }
 
   years = tax_years(records)
   first_due = years.map(year => year.due).min() else records.as_of
@@ -109,6 +111,7 @@ fn tax_years(records: Records) -> List<TaxYear> fails Problem | TooLarge {
   }
 
   claim if fails Problem(_) { not records.has_valid_years() }
+  claim if fails TooLarge(_) { not records.has_small_totals() }
 
   assessments = records.assessments.sorted_by(each => each.year)
   prove assessments == records.oldest_first()
@@ -133,6 +136,7 @@ fn tax_years(records: Records) -> List<TaxYear> fails Problem | TooLarge {
     invariant records.payments[..at].all(each => records.admits(each))
 
     edit year = years.get(payment.year) else fail Problem.not_assessed(payment.year)
+    proof posted_is_at_most_total(records.payments, at, year.year, year.due)
     year.post(posted_on(payment, year.due, records.as_of), payment: payment.amount, refund: 0)
   }
 
@@ -143,6 +147,7 @@ fn tax_years(records: Records) -> List<TaxYear> fails Problem | TooLarge {
     invariant records.refunds[..at].all(each => records.admits(each))
 
     edit year = years.get(refund.year) else fail Problem.not_assessed(refund.year)
+    proof posted_is_at_most_total(records.refunds, at, year.year, year.due)
     year.post(posted_on(refund, year.due, records.as_of), payment: 0, refund: refund.amount)
   }
 

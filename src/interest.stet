@@ -1,6 +1,6 @@
 // Interest that builds up a day at a time, with no fraction of a cent lost.
 import ./money { Amount, Money, Percent, TooLarge }
-import ./rules { daily_parts }
+import ./rules { daily_parts, nearest_cent }
 
 pub type YearLength = Int where 365 <= it <= 366
 
@@ -33,6 +33,11 @@ pub fn Accrual.add_day(edit self, principal: Money, rate: Percent, year_length: 
 
   claim if succeeds {
     @parts() == (old self).parts() + daily_parts(principal.units, rate.units, year_length)
+  }
+
+  claim if fails {
+    nearest_cent((old self).parts() + daily_parts(principal.units, rate.units, year_length))
+      > money.max_amount.units
   }
 
   claim @total >= old @total

@@ -28,6 +28,7 @@ pub fn Ledger.replay(history: History, taxes: [Amount], offset_through: Date?) -
   // Each day has been run once, by the rules.
   spec replay = Replay.of(history.records, taxes.map(tax => tax.units), offset_through)
   claim if succeeds { standings(result.books) == replay.on(history.as_of) }
+  claim if fails { not replay.fits_through(history.as_of) }
   claim if succeeds {
     overlaps.are_those_of(result.overlaps.stretches, replay, history.as_of)
   }
@@ -142,6 +143,11 @@ fn Ledger.run_day(edit self, history: History, day: Day, is_offsetting: Bool) fa
       day.date,
       is_offsetting,
     )
+  }
+
+  claim if fails {
+    not rules.after_day(history.records, standings(old @books), day.date, is_offsetting)
+      .all(year => year.fits())
   }
 
   claim @books.size == (old @books).size

@@ -29,6 +29,7 @@ pub fn amount_of(cents: i128) -> Amount fails TooLarge {
 
 // Like `amount_of`, for a sum of either sign.
 pub fn balance_of(cents: i128) -> Money fails TooLarge {
+  claim fails == (cents.abs() > max_amount.units)
   claim if succeeds { result.units == cents }
 
   if cents < 0 { -amount_of(-cents) } else { amount_of(cents) }

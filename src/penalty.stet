@@ -18,6 +18,8 @@ pub fn Rule.add_month(self, so_far: Amount, unpaid: Amount, tax: Amount) -> Amou
     result.units == with_late_month(self, so_far.units, unpaid.units, tax.units)
   }
 
+  claim fails
+    == (with_late_month(self, so_far.units, unpaid.units, tax.units) > money.max_amount.units)
   claim if succeeds { @allows(result, tax) }
   claim if succeeds and @allows(so_far, tax) { result >= so_far }
   claim if succeeds and unpaid == 0 { result <= so_far }

@@ -4,6 +4,7 @@ import time { Date, Year }
 import ./account { Rates }
 import ./calendar { day_before }
 import ./corrections { Correction, corrected_cents }
+import ./money { max_amount }
 import ./penalty
 import ./records { Records, in_effect, is_suspended }
 import ./schedule { Item }
@@ -24,6 +25,24 @@ pub spec fn as_assessed(records: Records) -> Replay {
 pub spec fn as_corrected(records: Records, corrections: [Correction]) -> Replay {
   taxes = records.oldest_first().map(year => corrected_cents(year, corrections))
   Replay.of(records, taxes, offset_through: records.as_of)
+}
+
+// No total passes the largest amount, on any day.
+pub spec fn is_within_limits(records: Records, corrections: [Correction]) -> Bool {
+  records.has_small_totals()
+    and as_assessed(records).is_within_limits()
+    and as_corrected(records, corrections).is_within_limits()
+}
+
+pub spec fn Replay.is_within_limits(self) -> Bool {
+  @fits_through(@records.as_of)
+    and @on(@records.as_of).sum(year => year.balance()).abs() <= max_amount.units
+}
+
+pub spec fn Replay.fits_through(self, last: Date) -> Bool {
+  every date: Date {
+    if date <= last { @on(date).all(year => year.fits()) }
+  }
 }
 
 // `taxes` has the tax for each year, oldest first.
@@ -117,7 +136,16 @@ pub spec fn Standing.cents(self, item: Item) -> Int {
   }
 }
 
-spec fn nearest_cent(parts: Int) -> Int { (parts + parts_per_cent / 2) / parts_per_cent }
+pub spec fn nearest_cent(parts: Int) -> Int { (parts + parts_per_cent / 2) / parts_per_cent }
+
+pub spec fn Standing.fits(self) -> Bool {
+  most = max_amount.units
+  @payments <= most
+    and @refunds <= most
+    and @penalty <= most
+    and @debt_interest() <= most
+    and @credit_interest() <= most
+}
 
 pub spec fn Standing.balance(self) -> Int {
   @tax + @penalty + @debt_interest() - @credit_interest() - @payments + @refunds

@@ -89,6 +89,13 @@ pub fn unwind(records: Records, corrections: [Correction]) -> Statement fails Pr
     not (records.is_valid() and are_acceptable(records, corrections))
   }
 
+  // One with no problem is accepted, unless a total really is too large.
+  claim if records.is_valid()
+      and are_acceptable(records, corrections)
+      and rules.is_within_limits(records, corrections) {
+    succeeds
+  }
+
   // Every assessed year is listed once, oldest first, with its tax as assessed and as corrected.
   claim if succeeds {
     result.years.size == records.assessments.size and every i, each in records.oldest_first() {
@@ -200,6 +207,10 @@ fn compare(history: History, taxes: [Amount], offset_through: Date?) -> Statemen
     overlaps.are_those_of(result.overlaps, corrected, history.as_of)
   }
 
+  claim if fails {
+    not (assessed.is_within_limits() and corrected.is_within_limits())
+  }
+
   assessed_taxes = history.assessed_taxes()
   prove assessed_taxes.map(tax => tax.units) == history.years.map(year => year.tax.units)
   before = Ledger.replay(history, assessed_taxes, offset_through)
@@ -210,6 +221,10 @@ fn compare(history: History, taxes: [Amount], offset_through: Date?) -> Statemen
     after: figures(after.books[i].account),
   })
 
+  prove years.sum(year => year.before.balance.units)
+    == assessed.on(history.as_of).sum(year => year.balance())
+  prove years.sum(year => year.after.balance.units)
+    == corrected.on(history.as_of).sum(year => year.balance())
   proof lines_are_right(before.books, after.books, assessed, corrected)
   Statement {
     as_of: history.as_of,

@@ -1,5 +1,5 @@
 import ./penalty
-import ./samples { assessed, date, paid, records_of }
+import ./samples { assessed, date, paid, rate, records_of }
 
 fn change(year: Year, change: Money) -> Correction { Correction { year, change } }
 
@@ -53,6 +53,28 @@ test "a tax or a balance that grows too large is refused" {
   most = Money.units(Int.max_value())
   expect unwind(old_debt(), [change(2020, most), change(2020, most)]) fails TooLarge {}
   expect unwind(Records { ..old_debt(), as_of: date("9999-12-31") }, []) fails TooLarge {}
+}
+
+test "a year's payments or refunds may come to the largest amount, but not a cent more" {
+  free = Records {
+    ..records_of("2021-04-16", [assessed(2020, "2021-04-15", 0)]),
+    rates: [rate("2021-01-01", 0, 0)],
+  }
+
+  (is_refund, day) = (each(false, true), each("2021-04-15", "2021-04-16"))
+  last = each<Money>(1, 1.01)
+  entries = [paid(2020, day, money.max_amount - 1), paid(2020, "2021-04-16", last)]
+  records = if is_refund {
+    Records { ..free, refunds: entries }
+  } else {
+    Records { ..free, payments: entries }
+  }
+
+  if last == 1 {
+    expect unwind(records, []).balance_after.abs() == money.max_amount
+  } else {
+    expect unwind(records, []) fails TooLarge {}
+  }
 }
 
 test "a taxpayer with no assessments owes nothing" {

@@ -21,6 +21,20 @@ pub proof fn posted_adds_up(payments: [Payment], year: Year, due: Date, date: Da
   }
 }
 
+proof fn posted_is_at_most_total(payments: [Payment], at: Int, year: Year, due: Date) {
+  require 0 <= at < payments.size and payments[at].year == year
+
+  claim every date: Date {
+    posted(payments[..at], year, due, date) + payments[at].amount.units <= total_for(payments, year)
+  } by {
+    prove every n in 0..=at {
+      posted(payments[..n], year, due, date) <= total_for(payments[..n], year)
+    }
+
+    prove total_for(payments[..at + 1], year) <= total_for(payments, year)
+  }
+}
+
 // The map has these assessments, in this order, each under its own year.
 spec fn is_keyed(years: Map<Year, TaxYear>, assessments: [Assessment]) -> Bool {
   years.size == assessments.size and every i, entry in years.entry_list() {
