@@ -56,6 +56,7 @@ pub fn Account.add_interest(edit self, bearing: Money, rates: Rates, year_length
           + daily_parts(max(-bearing.units, 0), rates.on_credit.units, year_length)
   }
 
+  claim @debt_interest.total >= old @debt_interest.total
   claim @credit_interest.total >= old @credit_interest.total
 
   claim if bearing <= 0 { identical(@debt_interest, old @debt_interest) }

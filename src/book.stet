@@ -8,7 +8,7 @@ import ./history { TaxYear }
 import ./interest { YearLength }
 import ./money { Amount, Money, TooLarge }
 import ./penalty
-import ./records
+import ./records { Records }
 import ./rules { Replay, Standing, days_in_year }
 import ./schedule { Item }
 
@@ -62,6 +62,11 @@ pub type Book {
   claim @periods.sum(period => period.debt_interest.units) == @account.debt_interest.total.units
   claim @periods.sum(period => period.credit_interest.units) == @account.credit_interest.total.units
   claim @periods.sum(period => period.penalty.units) == @account.penalty.units
+  claim every period in @periods {
+    0 <= period.debt_interest <= @account.debt_interest.total
+      and 0 <= period.credit_interest <= @account.credit_interest.total
+      and 0 <= period.penalty <= @account.penalty
+  }
 
 pub spec fn Book.standing(self) -> Standing {
   Standing {
@@ -81,7 +86,8 @@ pub spec fn Book.has_periods_of(self, replay: Replay, at: Int, date: Date) -> Bo
   opaque
 
   (every period in @periods { period.is_of(replay, at) and period.through <= date })
-    and if @periods.last() is some(last) { last.through == date }
+    and (if @periods.last() is some(last) { last.through == date })
+    and @periods.map(period => period.span()) == spans(replay.records, @year, date)
 }
 
 // Returns the book as it stands at the end of the due date.
@@ -142,6 +148,7 @@ pub fn Book.run_day(edit self, day: Day, offset: Money, is_suspended: Bool) fail
   proved require day.is_on_calendar()
   proved require min(opening, 0) <= offset <= max(opening, 0)
 
+  claim never panics
   claim @is_for(old @account.tax, old @account.penalty_rule) and identical(@year, old @year)
   claim if succeeds {
     @standing() == (old self).standing_after(day, offset.units, is_suspended)

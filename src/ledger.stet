@@ -20,6 +20,7 @@ pub fn Ledger.replay(history: History, taxes: [Amount], offset_through: Date?) -
     fails TooLarge {
   require taxes.size == history.years.size
 
+  claim never panics
   claim if succeeds {
     result.books.size == taxes.size
       and every i, book in result.books { book.is_for(taxes[i], history.penalty) }
@@ -34,7 +35,9 @@ pub fn Ledger.replay(history: History, taxes: [Amount], offset_through: Date?) -
   }
 
   claim if succeeds {
-    every i, book in result.books { book.has_periods_of(replay, i, history.as_of) }
+    every i, book in result.books {
+      identical(book.year, history.years[i]) and book.has_periods_of(replay, i, history.as_of)
+    }
   }
 
   var ledger = Ledger { books: [], overlaps: Overlaps.new() }
@@ -68,9 +71,16 @@ pub fn Ledger.replay(history: History, taxes: [Amount], offset_through: Date?) -
     )
   }
 
+  prove every k, one in ledger.books { one.has_periods_of(replay, k, previous) } by {
+    unfold one.has_periods_of(replay, k, previous)
+    unfold book.spans(replay.records, one.year, previous)
+  }
+
   while previous < history.as_of {
+    decreases calendar.days_so_far(history.as_of) - calendar.days_so_far(previous)
     invariant history.first_due <= previous <= history.as_of
     invariant are_for(ledger.books, history)
+    invariant ledger.overlaps.end_by(previous)
     invariant every k, book in ledger.books { book.is_for(taxes[k], history.penalty) }
     invariant standings(ledger.books) == replay.on(previous)
     invariant overlaps.are_those_of(ledger.overlaps.stretches, replay, previous)
@@ -116,8 +126,11 @@ fn Ledger.run_day(edit self, history: History, day: Day, is_offsetting: Bool) fa
   require @books.size == history.years.size
   proved require day.is_on_calendar() and day.rates == history.records.rates_on(day.date)
   proved require are_for(@books, history)
+  proved require @overlaps.end_by(day.previous) and day.previous < day.date
   proved require every year in standings(@books) { year.has_all_of(history.records, day.previous) }
 
+  claim never panics
+  claim if succeeds { @overlaps.end_by(day.date) }
   claim are_for(@books, history)
   claim if succeeds {
     standings(@books)

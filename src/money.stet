@@ -8,6 +8,11 @@ pub type Percent = Decimal(4) where 0 <= it <= 1000
 
 pub type Amount = Money where 0 <= it <= max_amount
 
+// A year's balance adds up four amounts, and takes two away.
+pub spec fn is_balance(sum: Money) -> Bool {
+  -2 * max_amount.units <= sum.units <= 4 * max_amount.units
+}
+
 // The number of a Percent's units in 100%.
 pub const hundred_percent = 1_000_000
 
@@ -29,13 +34,21 @@ pub fn amount_of(cents: i128) -> Amount fails TooLarge {
 
 // Like `amount_of`, for a sum of either sign.
 pub fn balance_of(cents: i128) -> Money fails TooLarge {
-  claim fails == (cents.abs() > max_amount.units)
+  claim succeeds == (-max_amount.units <= cents <= max_amount.units)
   claim if succeeds { result.units == cents }
 
-  if cents < 0 { -amount_of(-cents) } else { amount_of(cents) }
+  if cents < -max_amount.units or cents > max_amount.units { fail TooLarge {} }
+  Money.units(Int(cents))
 }
 
 test "the largest amount is accepted, and a cent more is refused" {
   expect amount_of(max_amount.units) == max_amount
   expect amount_of(max_amount.units + 1) fails TooLarge {}
+}
+
+test "a balance has the same limit on either side of zero" {
+  expect balance_of(-max_amount.units) == -max_amount
+  expect balance_of(
+    each<i128>(max_amount.units + 1, -max_amount.units - 1, i128.min_value())
+  ) fails TooLarge {}
 }

@@ -8,6 +8,9 @@ pub data Position { balance: Money, is_suspended: Bool }
 // Returns the part of each balance that's offset, with that balance's sign. Earlier positions are
 // offset first. Suspended ones come last, since offsetting them saves no interest.
 pub fn shares(positions: [Position]) -> List<Money> {
+  proved require every position in positions { money.is_balance(position.balance) }
+
+  claim never panics
   claim result.size == positions.size
 
   // Nothing is offset twice: debts and credits give up the same sum, and none more than it has.
@@ -77,6 +80,7 @@ type Side { running: i128, suspended: i128 } where running >= 0 and suspended >=
 
 fn Side.of(positions: [Position], sign: Sign) -> Side {
   claim result.is_all_of(positions, sign)
+  claim result.running <= positions.size << 63 and result.suspended <= positions.size << 63
 
   Side {
     running: positions.sum(position => position.cents(sign, is_suspended: false)),

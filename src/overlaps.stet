@@ -73,12 +73,20 @@ pub type Overlaps { pub readonly stretches: List<Overlap> = [] }
 
 pub fn Overlaps.new() -> Overlaps { Overlaps {} }
 
+pub spec fn Overlaps.end_by(self, date: Date) -> Bool {
+  if @stretches.last() is some(last) { last.through <= date }
+}
+
 // Days have to come in order. A share is positive for a debt and negative for a credit.
 pub fn Overlaps.add(edit self, day: Day, shares: [Share]) {
   require @stretches.is_empty() or @stretches[@stretches.size - 1].through < day.date
   proved require cents(shares) == 0
+  proved require every share in shares { money.is_balance(share.amount) }
+  proved require @end_by(day.previous)
   proved require day.previous == day_before(day.date)
 
+  claim never panics
+  claim @end_by(day.date)
   claim has_added(@stretches, old @stretches, day.date, shares)
 
   var debts = List<Share>(), credits = List<Share>()

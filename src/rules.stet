@@ -35,8 +35,8 @@ pub spec fn is_within_limits(records: Records, corrections: [Correction]) -> Boo
 }
 
 pub spec fn Replay.is_within_limits(self) -> Bool {
-  @fits_through(@records.as_of)
-    and @on(@records.as_of).sum(year => year.balance()).abs() <= max_amount.units
+  net = @on(@records.as_of).sum(year => year.balance())
+  @fits_through(@records.as_of) and -max_amount.units <= net <= max_amount.units
 }
 
 pub spec fn Replay.fits_through(self, last: Date) -> Bool {

@@ -75,10 +75,18 @@ pub spec fn charges(book: Book) -> Int {
   account.penalty.units + account.debt_interest.total.units - account.credit_interest.total.units
 }
 
+pub spec fn line_up(before: Book, after: Book) -> Bool {
+  before.periods.size == after.periods.size and every k, period in before.periods {
+    period.from == after.periods[k].from and period.through == after.periods[k].through
+  }
+}
+
 // Compares two replays of the same history. The lines are in order of date, and then of year.
 pub fn between(before: [Book], after: [Book]) -> List<Line> {
   require before.size == after.size
+  proved require every i, book in before { line_up(book, after[i]) }
 
+  claim never panics
   claim every line in result {
     any i, book in after { line.is_between(before[i], book) }
   }

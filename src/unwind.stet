@@ -83,6 +83,9 @@ pub spec fn Statement.has_totals(self) -> Bool {
 }
 
 pub fn unwind(records: Records, corrections: [Correction]) -> Statement fails Problem | TooLarge {
+  claim never panics
+  claim terminates
+
   // A case is refused for a problem only if it has one, and then it always is.
   claim if succeeds { records.is_valid() and are_acceptable(records, corrections) }
   claim if fails Problem(_) {
@@ -211,6 +214,8 @@ fn compare(history: History, taxes: [Amount], offset_through: Date?) -> Statemen
     not (assessed.is_within_limits() and corrected.is_within_limits())
   }
 
+  claim never panics
+
   assessed_taxes = history.assessed_taxes()
   prove assessed_taxes.map(tax => tax.units) == history.years.map(year => year.tax.units)
   before = Ledger.replay(history, assessed_taxes, offset_through)
@@ -225,6 +230,7 @@ fn compare(history: History, taxes: [Amount], offset_through: Date?) -> Statemen
     == assessed.on(history.as_of).sum(year => year.balance())
   prove years.sum(year => year.after.balance.units)
     == corrected.on(history.as_of).sum(year => year.balance())
+  proof books_line_up(before.books, after.books, assessed, corrected)
   proof lines_are_right(before.books, after.books, assessed, corrected)
   Statement {
     as_of: history.as_of,

@@ -98,3 +98,20 @@ proof fn lines_are_right(was: [Book], now: [Book], before: Replay, after: Replay
     }
   }
 }
+
+proof fn books_line_up(was: [Book], now: [Book], before: Replay, after: Replay) {
+  spec as_of = after.records.as_of
+
+  require was.size == now.size and before.records == after.records
+  require every i, book in was {
+    book.has_periods_of(before, i, as_of) and identical(book.year, now[i].year)
+  }
+
+  require every i, book in now { book.has_periods_of(after, i, as_of) }
+
+  claim every i, book in was { schedule.line_up(book, now[i]) } by {
+    unfold book.has_periods_of(before, i, as_of)
+    unfold now[i].has_periods_of(after, i, as_of)
+    prove book.periods.map(period => period.span()) == now[i].periods.map(period => period.span())
+  }
+}
