@@ -1,6 +1,6 @@
 // Compares the library with a slow, plain model of the rules, which uses none of its logic.
-import time { Date }
-import ./money { Money }
+import time { Date, Year }
+import ./money { Money, Percent }
 import ./records { Assessment, Payment, Records }
 import ./samples { Span, random_case }
 import ./schedule { Item }
@@ -83,16 +83,15 @@ fn model(records: Records, take tallies: List<Tally>, offset_through: Date?) -> 
     suspended = tallies.map(tally => tally.is_suspended(records, date))
     is_offsetting = offset_through is some(last) and date <= last
     left = if is_offsetting { after_offsets(balances, suspended) } else { balances }
-    begun = records.rates.filter(rate => rate.from <= date)
-    rate = begun.max_by(rate => rate.from) else panic("every day has a rate")
+    (on_debt, on_credit) = rate_on(records, date)
     days = if Date.of(date.year, 2, 29) is none { 365 } else { 366 }
 
     for i in 0..tallies.size {
       var tally = tallies[i]
       tally.penalty += tally.penalty_on(records, date)
       if not suspended[i] {
-        tally.exact_debt += i128(max(left[i], 0)) * rate.on_debt.units * 365 * 366 / days
-        tally.exact_credit += i128(max(-left[i], 0)) * rate.on_credit.units * 365 * 366 / days
+        tally.exact_debt += i128(max(left[i], 0)) * on_debt.units * 365 * 366 / days
+        tally.exact_credit += i128(max(-left[i], 0)) * on_credit.units * 365 * 366 / days
       }
 
       entries.push(Entry {
@@ -177,6 +176,45 @@ test "the whole statement matches the model" (seed: u64) {
 
   expect posted == statement.balance_after
   expect statement.schedule.map(line => (line.from, line.year)).is_sorted()
+  expect statement.schedule.map(line => (line.from, line.through, line.year, line.item))
+    == changed_periods(records, assessed, before, after)
+}
+
+fn rate_on(records: Records, date: Date) -> (Percent, Percent) {
+  begun = records.rates.filter(rate => rate.from <= date)
+  rate = begun.max_by(rate => rate.from) else panic("every day has a rate")
+  (rate.on_debt, rate.on_credit)
+}
+
+// What a year's days have in common if they're on one line of the schedule.
+fn Tally.terms(self, records: Records, date: Date) -> (Int, (Percent, Percent), Bool, Int) {
+  entries = records.payments + records.refunds
+  earlier = entries.count(one => one.year == @assessment.year and one.effective < date)
+  (date.year, rate_on(records, date), @is_suspended(records, date), earlier)
+}
+
+// The dates, year and item of each line that the schedule should have.
+fn changed_periods(
+  records: Records,
+  tallies: [Tally],
+  before: [Entry],
+  after: [Entry],
+) -> List<(Date, Date, Year, Item)> {
+  var lines = List<(Date, Date, Year, Item)>()
+  for tally in tallies {
+    (year, due) = (tally.assessment.year, tally.assessment.due)
+    days = List
+      .filled_by(before.size, i => i)
+      .filter(i => before[i].year == year and before[i].date > due)
+    for period in days.chunks_by(i => tally.terms(records, before[i].date)) {
+      for item in Item.all {
+        if period.sum(i => after[i].cents(item) - before[i].cents(item)) == 0 { continue }
+        lines.push((before[period[0]].date, before[period[period.size - 1]].date, year, item))
+      }
+    }
+  }
+
+  lines.sorted_by(line => line.0)
 }
 
 fn line_total(entries: [Entry], line: schedule.Line) -> Money {
