@@ -1,5 +1,7 @@
-// The rules, written out for claims to use. Nothing here runs, or calls the code that it describes.
-// All sums are in cents.
+// The rules, written out for claims to use. Nothing here runs. It mustn't call the code that it
+// describes, or one slip would change both. All sums are in cents.
+part proofs/rules
+
 import time { Date, Year }
 import ./account { Rates }
 import ./calendar { day_before }
@@ -25,24 +27,6 @@ pub spec fn as_assessed(records: Records) -> Replay {
 pub spec fn as_corrected(records: Records, corrections: [Correction]) -> Replay {
   taxes = records.oldest_first().map(year => corrected_cents(year, corrections))
   Replay.of(records, taxes, offset_through: records.as_of)
-}
-
-// No total passes the largest amount, on any day.
-pub spec fn is_within_limits(records: Records, corrections: [Correction]) -> Bool {
-  records.has_small_totals()
-    and as_assessed(records).is_within_limits()
-    and as_corrected(records, corrections).is_within_limits()
-}
-
-pub spec fn Replay.is_within_limits(self) -> Bool {
-  net = @on(@records.as_of).sum(year => year.balance())
-  @fits_through(@records.as_of) and -max_amount.units <= net <= max_amount.units
-}
-
-pub spec fn Replay.fits_through(self, last: Date) -> Bool {
-  every date: Date {
-    if date <= last { @on(date).all(year => year.fits()) }
-  }
 }
 
 // `taxes` has the tax for each year, oldest first.
@@ -80,6 +64,17 @@ pub spec fn Replay.accrued(self, at: Int, item: Item, from: Date, through: Date)
   require 0 <= at < @start.size
 
   @on(through)[at].cents(item) - @on(day_before(from))[at].cents(item)
+}
+
+// How much of the year at `at` is offset on a day, with the sign of its balance.
+pub spec fn Replay.offset_on(self, date: Date, at: Int) -> Int {
+  require 0 <= at < @start.size
+
+  if @is_offsetting(date) {
+    offset_of(stakes_on(@records, @on(day_before(date)), date), at)
+  } else {
+    0
+  }
 }
 
 pub spec fn Replay.is_offsetting(self, date: Date) -> Bool {
@@ -137,15 +132,6 @@ pub spec fn Standing.cents(self, item: Item) -> Int {
 }
 
 pub spec fn nearest_cent(parts: Int) -> Int { (parts + parts_per_cent / 2) / parts_per_cent }
-
-pub spec fn Standing.fits(self) -> Bool {
-  most = max_amount.units
-  @payments <= most
-    and @refunds <= most
-    and @penalty <= most
-    and @debt_interest() <= most
-    and @credit_interest() <= most
-}
 
 pub spec fn Standing.balance(self) -> Int {
   @tax + @penalty + @debt_interest() - @credit_interest() - @payments + @refunds
@@ -241,54 +227,29 @@ pub spec fn offset_of(stakes: [Stake], at: Int) -> Int {
   if is_debt { min(stake.balance, left) } else { max(stake.balance, -left) }
 }
 
-// Whatever else happens, a year has each payment and refund once, from the day
-// that it takes effect. One that's early counts from the due date.
-pub proof fn payments_count_once(replay: Replay, date: Date) {
-  require every year in replay.start { year.has_all_of(replay.records, year.due) }
-  decreases calendar.days_so_far(date)
+// No total passes the largest amount, on any day.
+pub spec fn is_within_limits(records: Records, corrections: [Correction]) -> Bool {
+  records.has_small_totals()
+    and as_assessed(records).is_within_limits()
+    and as_corrected(records, corrections).is_within_limits()
+}
 
-  claim every year in replay.on(date) { year.has_all_of(replay.records, date) }
+pub spec fn Replay.is_within_limits(self) -> Bool {
+  net = @on(@records.as_of).sum(year => year.balance())
+  @fits_through(@records.as_of) and -max_amount.units <= net <= max_amount.units
+}
 
-  unfold replay.on(date)
-  if not replay.start.all(year => date <= year.due) {
-    payments_count_once(replay, day_before(date))
-    unfold after_day(replay.records, replay.on(day_before(date)), date, replay.is_offsetting(date))
+pub spec fn Replay.fits_through(self, last: Date) -> Bool {
+  every date: Date {
+    if date <= last { @on(date).all(year => year.fits()) }
   }
 }
 
-pub spec fn Standing.has_all_of(self, records: Records, date: Date) -> Bool {
-  through = if date < @due { @due } else { date }
-  @payments == in_effect(records.payments, @year, through)
-    and @refunds == in_effect(records.refunds, @year, through)
-}
-
-pub proof fn sides_split(stakes: [Stake], at: Int) {
-  require 0 <= at < stakes.size
-
-  spec stake = stakes[at]
-  spec is_debt = stake.balance > 0
-  claim side(stakes[..at], is_debt, stake.is_suspended) + stake.balance.abs()
-    <= side(stakes, is_debt, stake.is_suspended)
-}
-
-// The offset on a day of a replay.
-pub spec fn Replay.offset_on(self, date: Date, at: Int) -> Int {
-  require 0 <= at < @start.size
-
-  if @is_offsetting(date) {
-    offset_of(stakes_on(@records, @on(day_before(date)), date), at)
-  } else {
-    0
-  }
-}
-
-pub proof fn follows_the_day_before(replay: Replay, date: Date) {
-  spec eve = replay.on(day_before(date))
-  claim every i, year in replay.on(date) {
-    year == eve[i].after_day(replay.records, date, replay.offset_on(date, i))
-  }
-
-  unfold replay.on(date)
-  unfold replay.on(day_before(date))
-  unfold after_day(replay.records, eve, date, replay.is_offsetting(date))
+pub spec fn Standing.fits(self) -> Bool {
+  most = max_amount.units
+  @payments <= most
+    and @refunds <= most
+    and @penalty <= most
+    and @debt_interest() <= most
+    and @credit_interest() <= most
 }
