@@ -42,12 +42,5 @@ pub proof fn next_day(date: Date, last: Date) {
   claim date.plus_days(1) is some(next) and date < next <= last and day_before(next) == date
   claim days_so_far(date) < days_so_far(last)
 
-  spec after = time.date_of_epoch_day(epoch_day(date) + 1)
-  time.date_round_trip_from_day(epoch_day(date) + 1)
-  time.epoch_day_round_trip(date)
   time.epoch_day_round_trip(last)
-  time.epoch_day_is_monotonic(date, last)
-  time.epoch_day_is_monotonic(date, after)
-  time.epoch_day_is_monotonic(last, after)
-  unfold day_before(after)
 }

@@ -41,7 +41,6 @@ pub fn History.of(records: Records) -> History fails Problem | TooLarge {
 
   years = tax_years(records)
   first_due = years.map(year => year.due).min() else records.as_of
-  prove is_first_due(first_due, records)
   History {
     first_due,
     as_of: records.as_of,
@@ -61,10 +60,7 @@ pub fn History.rates_on(self, date: Date) -> Rates {
   claim never panics
   claim result == @records.rates_on(date)
 
-  proof {
-    time.epoch_day_is_monotonic(@first_due, date)
-    time.epoch_day_is_monotonic(date, @rates[0].from)
-  }
+  proof { time.epoch_day_is_monotonic(@first_due, date) }
 
   change = @rates[@rates.partition_point(change => change.from <= date) - 1]
   Rates { on_debt: change.on_debt, on_credit: change.on_credit }
@@ -191,13 +187,6 @@ fn rate_table(records: Records, first_due: Date) -> List<RateChange> fails Probl
 
   rates = records.rates.sorted_by(change => change.from)
   proof permutation_distinct(rates, records.rates, change => change.from)
-  prove every each in records.assessments { epoch_day(first_due) <= epoch_day(each.due) } by {
-    time.epoch_day_is_monotonic(each.due, first_due)
-  }
-
-  prove every change in rates { epoch_day(rates[0].from) <= epoch_day(change.from) } by {
-    time.epoch_day_is_monotonic(change.from, rates[0].from)
-  }
 
   for i in 1..rates.size {
     invariant are_in_order(rates[..min(i, rates.size)])

@@ -72,17 +72,17 @@ pub fn Ledger.replay(history: History, taxes: [Amount], offset_through: Date?) -
   }
 
   prove every k, one in ledger.books { one.has_periods_of(replay, k, previous) } by {
-    unfold one.has_periods_of(replay, k, previous)
     unfold book.spans(replay.records, one.year, previous)
   }
 
   while previous < history.as_of {
     decreases calendar.days_so_far(history.as_of) - calendar.days_so_far(previous)
     invariant history.first_due <= previous <= history.as_of
-    invariant are_for(ledger.books, history)
-    invariant ledger.overlaps.end_by(previous)
-    invariant every k, book in ledger.books { book.is_for(taxes[k], history.penalty) }
+
+    // Through `previous`, the balances are right,
     invariant standings(ledger.books) == replay.on(previous)
+
+    // and so are the offsets and the periods.
     invariant overlaps.are_those_of(ledger.overlaps.stretches, replay, previous)
     invariant every k, book in ledger.books { book.has_periods_of(replay, k, previous) }
 
@@ -91,14 +91,8 @@ pub fn Ledger.replay(history: History, taxes: [Amount], offset_through: Date?) -
     day = Day { date, previous, rates: history.rates_on(date), year_length: year_length(date) }
     proof rules.payments_count_once(replay, previous)
 
-    prove replay.on(date) == rules.after_day(
-      history.records,
-      replay.on(previous),
-      date,
-      replay.is_offsetting(date),
-    ) by {
-      unfold replay.on(date)
-    }
+    prove replay.on(date)
+      == rules.after_day(history.records, replay.on(previous), date, replay.is_offsetting(date))
 
     spec was = ledger.books
     spec listed = ledger.overlaps.stretches

@@ -40,7 +40,7 @@ pub spec fn taken(shares: [Share], year: Year, is_debt: Bool) -> Int {
     + if last.year == year { size_on(last.amount.units, is_debt) } else { 0 }
 }
 
-// They list every offset that the replay makes through `last`, and no other.
+// For each of the replay's years, they list just the offsets that it makes through `last`.
 pub spec fn are_those_of(stretches: [Overlap], replay: Replay, last: Date) -> Bool {
   opaque
 

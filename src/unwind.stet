@@ -116,7 +116,7 @@ pub fn unwind(records: Records, corrections: [Correction]) -> Statement fails Pr
       and result.has_lines_of(as_assessed(records), as_corrected(records, corrections))
   }
 
-  // It lists each offset of the corrected replay, on its own days, and no other.
+  // For each year and each day, it lists just the offset that the corrected replay makes.
   claim if succeeds {
     overlaps.are_those_of(result.overlaps, as_corrected(records, corrections), records.as_of)
   }

@@ -6,7 +6,6 @@ proof fn level_stakes_are_offset(stakes: [Stake]) {
   claim every i, stake in stakes { rules.offset_of(stakes, i) == stake.balance } by {
     rules.sides_split(stakes, i)
     sides_add_up(stakes)
-    unfold rules.offset_of(stakes, i)
   }
 }
 
@@ -45,16 +44,7 @@ proof fn replays_agree(one: Replay, other: Replay, date: Date) {
 
   claim one.on(date) == other.on(date)
 
-  unfold one.on(date)
-  unfold other.on(date)
-  if not one.start.all(year => date <= year.due) {
-    spec eve = one.on(day_before(date))
-    replays_agree(one, other, day_before(date))
-    prove rules.stakes_on(one.records, eve, date) == rules.stakes_on(other.records, eve, date)
-    prove one.records.rates_on(date) == other.records.rates_on(date)
-    unfold rules.after_day(one.records, eve, date, one.is_offsetting(date))
-    unfold rules.after_day(other.records, eve, date, one.is_offsetting(date))
-  }
+  if not one.start.all(year => date <= year.due) { replays_agree(one, other, day_before(date)) }
 }
 
 proof fn is_level(statement: Statement, records: Records, corrections: [Correction], next: Date) {
@@ -108,9 +98,7 @@ proof fn paid_years_stay_clear(replay: Replay, date: Date) {
     }
   }
 
-  if replay.start.all(year => date <= year.due) {
-    unfold replay.on(date)
-  } else {
+  if not replay.start.all(year => date <= year.due) {
     spec eve = replay.on(day_before(date))
     paid_years_stay_clear(replay, day_before(date))
     rules.follows_the_day_before(replay, date)
@@ -121,7 +109,6 @@ proof fn paid_years_stay_clear(replay: Replay, date: Date) {
           and 0 <= year.refunds <= in_effect(replay.records.refunds, year.year, date))
     } by {
       in_effect_grows(replay.records.payments, year.year, day_before(date), date)
-      in_effect_grows(replay.records.refunds, year.year, day_before(date), date)
     }
   }
 }

@@ -26,12 +26,6 @@ proof fn posted_is_at_most_total(payments: [Payment], at: Int, year: Year, due: 
 
   claim every date: Date {
     posted(payments[..at], year, due, date) + payments[at].amount.units <= total_for(payments, year)
-  } by {
-    prove every n in 0..=at {
-      posted(payments[..n], year, due, date) <= total_for(payments[..n], year)
-    }
-
-    prove total_for(payments[..at + 1], year) <= total_for(payments, year)
   }
 }
 

@@ -33,8 +33,6 @@ proof fn none_yet(replay: Replay, first_due: Date) {
   require every year in replay.start { first_due <= year.due }
 
   claim overlaps.are_those_of([], replay, first_due)
-
-  unfold overlaps.are_those_of([], replay, first_due)
 }
 
 proof fn overlaps_follow(now: [Overlap], was: [Overlap], replay: Replay, day: Day) {
@@ -70,10 +68,6 @@ proof fn overlaps_follow(now: [Overlap], was: [Overlap], replay: Replay, day: Da
     } by {
       takes_its_own(shares, share.year, i)
     }
-
-    unfold overlaps.has_added(now, was, day.date, shares)
-    unfold overlaps.are_those_of(was, replay, day.previous)
-    unfold overlaps.are_those_of(now, replay, day.date)
   }
 }
 

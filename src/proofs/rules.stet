@@ -8,7 +8,6 @@ pub proof fn follows_the_day_before(replay: Replay, date: Date) {
 
   unfold replay.on(date)
   unfold replay.on(day_before(date))
-  unfold after_day(replay.records, eve, date, replay.is_offsetting(date))
 }
 
 // A year has each payment and refund once, from the day that it takes effect. One that's early
@@ -19,10 +18,8 @@ pub proof fn payments_count_once(replay: Replay, date: Date) {
 
   claim every year in replay.on(date) { year.has_all_of(replay.records, date) }
 
-  unfold replay.on(date)
   if not replay.start.all(year => date <= year.due) {
     payments_count_once(replay, day_before(date))
-    unfold after_day(replay.records, replay.on(day_before(date)), date, replay.is_offsetting(date))
   }
 }
 

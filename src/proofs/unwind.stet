@@ -59,17 +59,6 @@ proof fn changes_add_up(years: [Assessment], corrections: [Correction]) {
   if corrections.last() is some(last) {
     spec earlier = corrections[..corrections.size - 1]
     changes_add_up(years, earlier)
-    prove every year in years {
-      change_for(corrections, year.year)
-        == change_for(earlier, year.year)
-          + if year.year == last.year { last.change.units } else { 0 }
-    }
-
-    prove every n in 0..=years.size {
-      years[..n].sum(year => change_for(corrections, year.year))
-        == years[..n].sum(year => change_for(earlier, year.year))
-          + if years[..n].any(year => year.year == last.year) { last.change.units } else { 0 }
-    }
   }
 }
 
@@ -112,6 +101,5 @@ proof fn books_line_up(was: [Book], now: [Book], before: Replay, after: Replay) 
   claim every i, book in was { schedule.line_up(book, now[i]) } by {
     unfold book.has_periods_of(before, i, as_of)
     unfold now[i].has_periods_of(after, i, as_of)
-    prove book.periods.map(period => period.span()) == now[i].periods.map(period => period.span())
   }
 }
