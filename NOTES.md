@@ -46,5 +46,6 @@ SPEC.md names no country's law. Each question has the answer that the program us
 - These are refused: a due date, payment or refund after `as_of`; an entry for a year with no
   assessment; two assessments for a year; two rates from one day; a rate table that begins later
   than the day after the first due date; and a JSON field that isn't known.
-- Amounts have two decimal places, and they and their totals go up to 10^15. Percentages have four,
-  and run from 0 to 1,000.
+- Amounts have two decimal places, and go up to 10^15. So do a year's corrected tax, payments,
+  refunds, penalty and each kind of interest, and the balance of all the years together.
+- Percentages have four decimal places, and run from 0 to 1,000.

@@ -68,32 +68,54 @@ fn main() {
 
 ## What's proved
 
-Of every statement that `unwind` returns:
-- The same corrections in any order give the same statement, or are refused in every order.
-- No year's rebuilt penalty is above its cap on the corrected tax that's shown beside it.
-- The schedule's lines add up to the change in interest and penalties, to the cent.
-- Each listed offset takes the same sum from debts as from credits, and no day is listed twice.
+The proofs are about `unwind`, for every input. They begin with the `Records` and the corrections,
+and end with the `Statement`.
 
-Of the step that runs one day:
-- When it offsets, and the debts equal the credits, no year gains even a fraction of a cent of
-  interest.
-- A year that's suspended on that day gains none either.
-- The offset takes no more from a year than its balance, and uses up the smaller side.
+**It follows the rules.** src/rules.stet says how each day follows from the one before: the rate,
+the offset, the interest and the penalty, with their rounding. It's written apart from the code.
+- Every assessed year is listed once, oldest first. Its corrected tax is its assessed tax plus its
+  corrections.
+- Its figures, before and after, are what those rules give for `as_of`. So each day counts once,
+  and every day of the corrected books is offset.
+- Each payment and refund counts once, from its effective date, or from the due date if it's early.
+- `balance_before` and `balance_after` are the totals of the years' balances.
+- Each line's `was` and `now` are what its days added to its year, and its action and amount make
+  up the difference. The lines are in order of their first days.
+- For each assessed year and each day, the offset that's listed is the one that the rules make.
+
+**It answers.** A call always ends, and never panics, unless memory runs out. A case with one of the
+faults that `Problem` lists is refused. Any other is accepted, unless a total passes 10^15.
+
+**These hold too,** so a slip that's made in both the rules and the code can't break them unnoticed.
+They're in src/harm.stet and src/unwind.stet.
+- In the corrected books, a day that begins with equal debt and credit adds no interest to any
+  year, not even a fraction of a cent. If a statement comes to nothing, the same case a day later
+  shows the same interest.
+- A day adds no interest to a year that's suspended, before the corrections or after. No line of
+  interest includes such a day, and a later statement of the same case shows the same interest for
+  a year that was suspended in between.
+- No day's offsets use more of a year's debt or credit than it has. Each listed offset takes the
+  same sum from debts as from credits, and no day is listed twice.
+- The same corrections in any order give the same statement, or are refused in every order.
+- No year's rebuilt penalty is above its cap on the corrected tax.
+- `balance_before`, the corrections and the schedule's lines add up to `balance_after`, to the cent.
+- A year whose corrected tax was paid by its due date, and that had no refund, ends up with no
+  penalty and no interest to pay.
 
 ## What's only tested
 
-Tests compare whole statements with a plain model on random records, and with cases worked by hand.
-Only they cover:
-- that every assessed year is listed, with the right tax and balance
-- that each day is run once, with offsets, at the right rate and on the right balance
-- that payments and refunds count from their effective dates, in whatever order they're listed
-- the size of a month's penalty, which years are offset first, and the dates and amounts of each
-  line and each offset
-- that valid records are accepted, that cutting a tax doesn't raise the final balance, and that a
-  second run grants nothing twice
-- reading the case and printing the statement
+Tests compare whole statements with a plain model, on random records that run for five months or
+for up to ten years, and with cases worked by hand. Only tests cover:
+- where one line of the schedule ends and the next begins, that no day is on two lines for the same
+  year and item, and that no line is missing. The proof only shows that the lines add up in all.
+- that days with the same offsets are joined into one stretch
+- that the order of the other lists, such as the payments, changes nothing
+- that cutting a tax doesn't raise the final balance, and that a second run grants nothing twice
+- which `Problem` a refusal names
+- the command: reading the case, printing the statement, and its exit codes
 
-That the two replays have the same periods is checked on every call.
+Nothing shows that the rules are your country's law. The rules, the model and the code all share
+one reading of the spec, and a change to a rule has to be made in all three.
 
 Time grows with the days replayed times the number of years. A century of 100 tax years, with
 100,000 payments and refunds, takes under a second.
