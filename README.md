@@ -86,8 +86,9 @@ the offset, the interest and the penalty, with their rounding. It's written apar
 **It answers.** A call always ends, and never panics, unless memory runs out. A case with one of the
 faults that `Problem` lists is refused. Any other is accepted, unless a total passes 10^15.
 
-**These hold too,** so a slip that's made in both the rules and the code can't break them unnoticed.
-They're in src/harm.stet and src/unwind.stet.
+**It does no harm of these kinds.** These claims, in src/harm.stet and src/unwind.stet, check the
+rules themselves. They do share the rules' meaning of a balance, a suspended day and a payment's
+date.
 - In the corrected books, a day that begins with equal debt and credit adds no interest to any
   year, not even a fraction of a cent. If a statement comes to nothing, the same case a day later
   shows the same interest.
