@@ -107,6 +107,17 @@ pub proof fn paid_on_time_costs_nothing(records: Records, corrections: [Correcti
   paid_years_stay_clear(as_corrected(records, corrections), records.as_of)
 }
 
+// My penalty for a year only rises if that year's tax does, and only falls if it does. So neither
+// an offset nor a correction to another year changes it, whatever was paid or refunded.
+pub proof fn penalty_follows_its_own_tax(records: Records, corrections: [Correction]) {
+  claim if unwind(records, corrections) returns statement {
+    every year in statement.years {
+      (if year.after.tax <= year.before.tax { year.after.penalty <= year.before.penalty })
+        and (if year.after.tax >= year.before.tax { year.after.penalty >= year.before.penalty })
+    }
+  }
+}
+
 spec fn is_suspended_after(records: Records, year: Year, eve: Date, last: Date) -> Bool {
   every date: Date {
     if eve < date <= last { is_suspended(records.suspensions, year, date) }

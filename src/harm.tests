@@ -31,6 +31,33 @@ test "someone who paid the right tax on time ends up owing nothing" (seed: u64) 
   expect statement.years.all(year => year.after.balance == 0 and year.after.penalty == 0)
 }
 
+// The office refunds every credit on its books, interest and all, and two months pass.
+fn after_refunds(records: Records) -> Records {
+  refunds = unwind(records, []).years.map(year => {
+    Payment { year: year.year, effective: records.as_of, amount: max(-year.before.balance, 0) }
+  })
+
+  as_of = records.as_of.plus_months(2) else panic("that's a date")
+  Records { ..records, as_of, refunds: records.refunds + refunds }
+}
+
+test "a year's penalty is what it would be if it were the only year" (seed: u64) {
+  (drawn, corrections) = random_case(seed, each(Span.all))
+  records = after_refunds(drawn)
+  for year in unwind(records, corrections).years {
+    alone = Records {
+      ..records,
+      assessments: records.assessments.filter(one => one.year == year.year),
+      payments: records.payments.filter(one => one.year == year.year),
+      refunds: records.refunds.filter(one => one.year == year.year),
+      suspensions: records.suspensions.filter(one => (one.year else year.year) == year.year),
+    }
+
+    own = unwind(alone, corrections.filter(one => one.year == year.year)).years[0]
+    expect (year.before.penalty, year.after.penalty) == (own.before.penalty, own.after.penalty)
+  }
+}
+
 test "a suspension of every day leaves no interest to cancel, charge or pay" (seed: u64) {
   (records, corrections) = random_case(seed, each(Span.all))
   always = Suspension { from: date("1990-01-01"), through: records.as_of }
