@@ -14,7 +14,9 @@ SPEC.md names no country's law. Each question has the answer that the program us
 5. **Does a suspension or an offset stop the penalty?** No. The spec ties both to interest alone.
 6. **Which penalties are there?** One for late payment: a percentage of the unpaid tax for each
    month or part of one, up to a percentage of the tax. A refund that proves too large makes tax
-   unpaid again, and so draws the penalty from then on.
+   unpaid again, and so draws the penalty from then on. It's too large only where it passes what
+   was paid beyond the tax, plus interest on that at the credit rate, even if an offset has taken
+   that interest back. The alternative is that no refund ever draws a penalty.
 
 ## Rules that must always hold
 1. On a day when I owe as much as I'm owed, I bear no interest and earn none.
@@ -25,6 +27,7 @@ SPEC.md names no country's law. Each question has the answer that the program us
 5. My penalty never passes its cap on the corrected tax.
 6. The schedule accounts for every cent by which my interest and penalties changed.
 7. A payment counts from its effective date, whenever it was entered.
+8. No offset, and no correction to another year, changes my penalty for a year.
 
 ## Other rules
 - A correction counts from its year's due date, whenever it was decided. Two equal ones both count.

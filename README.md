@@ -99,6 +99,8 @@ date.
   same sum from debts as from credits, and no day is listed twice.
 - The same corrections in any order give the same statement, or are refused in every order.
 - No year's rebuilt penalty is above its cap on the corrected tax.
+- A year's penalty only rises if that year's tax does, and only falls if it does. An offset or a
+  correction to another year never changes it, even after a refund.
 - `balance_before`, the corrections and the schedule's lines add up to `balance_after`, to the cent.
 - A year whose corrected tax was paid by its due date, and that had no refund, ends up with no
   penalty and no interest to pay.

@@ -2,7 +2,7 @@
 import ./interest { Accrual, YearLength }
 import ./money { Amount, Money, Percent, TooLarge }
 import ./penalty
-import ./rules { daily_parts, with_late_month }
+import ./rules { daily_parts, most_parts, with_late_month }
 
 // Yearly rates of interest.
 pub data Rates { on_debt: Percent, on_credit: Percent }
@@ -13,28 +13,41 @@ pub type Account {
   pub readonly refunds: Amount = 0,
   pub readonly debt_interest: Accrual,
   pub readonly credit_interest: Accrual,
+  pub readonly surplus_interest: Accrual,  // It's never paid, and only decides what tax is unpaid.
   pub readonly penalty: Amount = 0,
   pub readonly penalty_rule: penalty.Rule,
 }
   // The penalty never passes its cap.
   claim @penalty_rule.allows(@penalty, @tax)
 
+  // Refunding a credit with its interest never leaves tax unpaid.
+  claim @credit_interest.parts() <= @surplus_interest.parts()
+
 pub fn Account.new(tax: Amount, penalty_rule: penalty.Rule) -> Account {
-  Account { tax, debt_interest: Accrual.new(), credit_interest: Accrual.new(), penalty_rule }
+  Account {
+    tax,
+    debt_interest: Accrual.new(),
+    credit_interest: Accrual.new(),
+    surplus_interest: Accrual.new(),
+    penalty_rule,
+  }
 }
 
 // Positive for a debt, and negative for a credit.
-pub fn Account.balance(self) -> Money { @tax + @penalty + @debt_interest.total - @funds() }
+pub fn Account.balance(self) -> Money {
+  @tax + @penalty + @debt_interest.total - @credit_interest.total - @payments + @refunds
+}
 
-// What the office holds for the taxpayer. It's negative if more was refunded than that.
-fn Account.funds(self) -> Money { @payments + @credit_interest.total - @refunds }
+// What was paid beyond the tax and hasn't been refunded, with all the interest that it could have
+// earned. An offset takes credit interest back, maybe after a refund of it, but leaves this alone.
+fn Account.surplus(self) -> Money { @payments + @surplus_interest.total - @refunds - @tax }
 
-// Funds go to the tax first, and only then to the penalty and interest.
+// Payments go to the tax first, and only then to the penalty and interest.
 pub fn Account.unpaid_tax(self) -> Amount {
   // A year that's settled or in credit has no unpaid tax to be penalized.
   claim result <= max(@balance(), 0)
 
-  (@tax - @funds()).clamp(0, @tax)
+  (-@surplus()).clamp(0, @tax)
 }
 
 pub fn Account.post(edit self, payment: Amount, refund: Amount) fails TooLarge {
@@ -44,9 +57,11 @@ pub fn Account.post(edit self, payment: Amount, refund: Amount) fails TooLarge {
   @refunds = money.amount_of((@refunds + refund).units)
 }
 
-// Adds a day's interest on `bearing`, which has the sign of a balance.
+// Adds a day's interest on `bearing`, which has the sign of a balance, and on any surplus.
 pub fn Account.add_interest(edit self, bearing: Money, rates: Rates, year_length: YearLength)
     fails TooLarge {
+  proved require bearing >= min(@balance(), 0)
+
   claim if succeeds {
     @debt_interest.parts()
         == (old @debt_interest).parts()
@@ -56,11 +71,22 @@ pub fn Account.add_interest(edit self, bearing: Money, rates: Rates, year_length
           + daily_parts(max(-bearing.units, 0), rates.on_credit.units, year_length)
   }
 
+  claim @surplus_interest.parts() == min(
+    (old @surplus_interest).parts()
+      + daily_parts(max((old self).surplus().units, 0), rates.on_credit.units, year_length),
+    most_parts(),
+  )
+
   claim @debt_interest.total >= old @debt_interest.total
   claim @credit_interest.total >= old @credit_interest.total
 
   claim if bearing <= 0 { identical(@debt_interest, old @debt_interest) }
   claim if bearing >= 0 { identical(@credit_interest, old @credit_interest) }
+
+  surplus = @surplus()
+  if surplus > 0 {
+    @surplus_interest.add_day_up_to_limit(surplus, rates.on_credit, year_length)
+  }
 
   if bearing > 0 { @debt_interest.add_day(bearing, rates.on_debt, year_length) }
   if bearing < 0 {

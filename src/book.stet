@@ -78,6 +78,7 @@ pub spec fn Book.standing(self) -> Standing {
     penalty: @account.penalty.units,
     debt_parts: @account.debt_interest.parts(),
     credit_parts: @account.credit_interest.parts(),
+    surplus_parts: @account.surplus_interest.parts(),
   }
 }
 
@@ -129,12 +130,14 @@ pub spec fn Book.has_same_interest(self, other: Book) -> Bool {
 pub spec fn Book.standing_after(self, day: Day, offset: Int, is_suspended: Bool) -> Standing {
   was = @standing()
   if day.date <= was.due { return was }
+  accrued = if is_suspended {
+    was
+  } else {
+    was.with_interest(was.balance() - offset, day.rates, day.year_length)
+  }
+
   Standing {
-    ..was.with_interest(
-      if is_suspended { 0 } else { was.balance() - offset },
-      day.rates,
-      day.year_length,
-    ),
+    ..accrued,
     penalty: was.penalty_on(@account.penalty_rule, day.date),
     payments: was.payments + @year.moved_on(day.date).payment.units,
     refunds: was.refunds + @year.moved_on(day.date).refund.units,

@@ -116,6 +116,9 @@ pub proof fn penalty_follows_its_own_tax(records: Records, corrections: [Correct
         and (if year.after.tax >= year.before.tax { year.after.penalty >= year.before.penalty })
     }
   }
+
+  less_tax_less_penalty(as_corrected(records, corrections), as_assessed(records), records.as_of)
+  less_tax_less_penalty(as_assessed(records), as_corrected(records, corrections), records.as_of)
 }
 
 spec fn is_suspended_after(records: Records, year: Year, eve: Date, last: Date) -> Bool {

@@ -16,6 +16,7 @@ data Tally {
   penalty: Int = 0,
   exact_debt: i128 = 0,
   exact_credit: i128 = 0,
+  exact_surplus: i128 = 0,
 }
 
 fn nearest_cent(exact: i128) -> Int {
@@ -26,16 +27,23 @@ fn paid_before(payments: [Payment], year: Int, date: Date) -> Int {
   payments.filter(one => one.year == year and one.effective < date).sum(one => one.amount.units)
 }
 
-fn Tally.funds(self, records: Records, date: Date) -> Int {
+fn Tally.net_paid(self, records: Records, date: Date) -> Int {
   year = @assessment.year
-  paid_before(records.payments, year, date)
-    - paid_before(records.refunds, year, date)
-    + nearest_cent(@exact_credit)
+  paid_before(records.payments, year, date) - paid_before(records.refunds, year, date)
+}
+
+fn Tally.surplus(self, records: Records, date: Date) -> Int {
+  if date <= @assessment.due { return 0 }
+  @net_paid(records, date) + nearest_cent(@exact_surplus) - @tax
 }
 
 fn Tally.balance(self, records: Records, date: Date) -> Int {
   if date <= @assessment.due { return 0 }
-  @tax + @penalty + nearest_cent(@exact_debt) - @funds(records, date)
+  @tax
+    + @penalty
+    + nearest_cent(@exact_debt)
+    - nearest_cent(@exact_credit)
+    - @net_paid(records, date)
 }
 
 fn Tally.is_suspended(self, records: Records, date: Date) -> Bool {
@@ -67,7 +75,7 @@ fn Tally.penalty_on(self, records: Records, date: Date) -> Int {
   while @assessment.due.plus_months(months)?.plus_days(1) is some(start) and start <= date {
     months += 1
     if start != date { continue }
-    unpaid = min(max(@tax - @funds(records, date), 0), @tax)
+    unpaid = min(max(-@surplus(records, date), 0), @tax)
     month = unpaid.mul_div(records.penalty.monthly.units, 1_000_000, :half_up) else panic("small")
     return min(month, @tax * records.penalty.cap.units / 1_000_000 - @penalty)
   }
@@ -92,6 +100,8 @@ fn model(records: Records, take tallies: List<Tally>, offset_through: Date?) -> 
       if not suspended[i] {
         tally.exact_debt += i128(max(left[i], 0)) * on_debt.units * 365 * 366 / days
         tally.exact_credit += i128(max(-left[i], 0)) * on_credit.units * 365 * 366 / days
+        surplus = max(tally.surplus(records, date), 0)
+        tally.exact_surplus += i128(surplus) * on_credit.units * 365 * 366 / days
       }
 
       entries.push(Entry {

@@ -141,3 +141,24 @@ test "an offset doesn't turn a refund of interest into unpaid tax" {
   expect (year.before.credit_interest, year.after.credit_interest) == (100, 0)
   expect (year.before.penalty, year.after.penalty) == (0, 0)
 }
+
+test "a refund of more than the surplus and its interest draws a penalty on the excess" {
+  records = Records {
+    ..old_debt(),
+    as_of: date("2021-05-16"),
+    payments: [paid(2020, "2021-04-15", 201_000)],
+    refunds: [paid(2020, "2021-04-16", 200_100 + 400)],
+  }
+
+  expect unwind(records, []).years[0].after.penalty == 2
+}
+
+test "a year that was settled late isn't refused, however long ago that was" {
+  records = Records {
+    ..old_debt(),
+    as_of: date("2321-01-01"),
+    payments: [paid(2020, "2021-04-16", 1006)],
+  }
+
+  expect unwind(records, []).balance_after == 0
+}

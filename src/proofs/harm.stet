@@ -85,6 +85,7 @@ proof fn paid_years_stay_clear(replay: Replay, date: Date) {
       and year.penalty == 0
       and year.debt_parts == 0
       and year.credit_parts == 0
+      and year.surplus_parts == 0
   }
 
   decreases calendar.days_so_far(date)
@@ -94,6 +95,7 @@ proof fn paid_years_stay_clear(replay: Replay, date: Date) {
       year.debt_parts == 0
         and year.penalty == 0
         and year.credit_parts >= 0
+        and year.surplus_parts >= 0
         and year.payments >= year.tax
     }
   }
@@ -116,5 +118,86 @@ proof fn paid_years_stay_clear(replay: Replay, date: Date) {
 proof fn in_effect_grows(payments: [Payment], year: Year, earlier: Date, later: Date) {
   claim if earlier <= later {
     0 <= in_effect(payments, year, earlier) <= in_effect(payments, year, later)
+  }
+}
+
+// The replays may differ in their taxes and their offsets.
+proof fn less_tax_less_penalty(one: Replay, other: Replay, date: Date) {
+  require one.records == other.records and one.start.size == other.start.size
+  require every i, year in one.start {
+    other.start[i] == Standing { ..year, tax: other.start[i].tax }
+  }
+
+  decreases calendar.days_so_far(date)
+
+  claim every i, year in one.on(date) { is_no_worse(year, other.on(date)[i]) }
+
+  if one.start.all(year => date <= year.due) {
+    unfold one.on(date)
+    unfold other.on(date)
+  } else {
+    spec eve = day_before(date)
+    less_tax_less_penalty(one, other, eve)
+    rules.follows_the_day_before(one, date)
+    rules.follows_the_day_before(other, date)
+    prove every i, year in one.on(date) { is_no_worse(year, other.on(date)[i]) } by {
+      stays_no_worse(
+        one.on(eve)[i],
+        other.on(eve)[i],
+        one.records,
+        date,
+        one.offset_on(date, i),
+        other.offset_on(date, i),
+      )
+    }
+  }
+}
+
+spec fn is_no_worse(one: Standing, other: Standing) -> Bool {
+  (one.year, one.due, one.payments, one.refunds)
+      == (other.year, other.due, other.payments, other.refunds)
+    and if 0 <= one.tax <= other.tax {
+      one.surplus_parts >= other.surplus_parts and one.penalty <= other.penalty
+    }
+}
+
+proof fn stays_no_worse(
+  one: Standing,
+  other: Standing,
+  records: Records,
+  date: Date,
+  offset: Int,
+  other_offset: Int,
+) {
+  require is_no_worse(one, other)
+
+  claim is_no_worse(
+    one.after_day(records, date, offset),
+    other.after_day(records, date, other_offset),
+  )
+
+  spec rate = records.rates_on(date).on_credit.units
+  rules.more_earns_more(
+    max(other.surplus(), 0),
+    max(one.surplus(), 0),
+    rate,
+    rules.days_in_year(date),
+  )
+  if 0 <= one.tax <= other.tax {
+    prove one.surplus() >= other.surplus()
+    prove one.penalty_on(records.penalty, date) <= other.penalty_on(records.penalty, date) by {
+      unfold rules.with_late_month(
+        records.penalty,
+        one.penalty,
+        min(max(-one.surplus(), 0), one.tax),
+        one.tax,
+      )
+      unfold rules.with_late_month(
+        records.penalty,
+        other.penalty,
+        min(max(-other.surplus(), 0), other.tax),
+        other.tax,
+      )
+    }
   }
 }
