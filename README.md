@@ -42,15 +42,14 @@ the earlier `as_of` in `offset_through`. Otherwise the same offsets would be gra
 
 ## The library
 
-`unwind` in src/unwind.stet takes the `Records` of src/records.stet and a list of corrections, and
-returns a `Statement`. It reads no file or clock. It fails with a `Problem` that says what's wrong
-with the input, or with `TooLarge`.
+Add it to a Stet program with `stet add DIR tax/unwind`, where DIR is this folder. unwind.stet lists
+what it offers. `unwind` takes the office's `Records` and a list of corrections, and returns a
+`Statement`. It reads no file or clock. It fails with a `Problem` that says what's wrong with the
+input, or with `TooLarge`.
 
 ```stet
 import time { Date }
-import /src/corrections { Correction }
-import /src/records { Assessment, RateChange, Records }
-import /src/unwind { unwind }
+import tax/unwind { Assessment, Correction, RateChange, Records, unwind }
 
 fn main() {
   due = Date.of(2021, 4, 15) else panic("that's a date")

@@ -6,10 +6,8 @@ import format
 import io
 import json { Json }
 import system
-import ./corrections { Correction }
-import ./records { Records }
+import unwind { Correction, Records, unwind }
 import ./report
-import ./unwind { unwind }
 
 // Recomputes interest and penalties after a tax assessment changes.
 data Options {

@@ -1,6 +1,6 @@
 // These tests run the real main on a simulated machine.
+import unwind { Statement }
 import server/scenarios { CommandResult, run_command, start_command }
-import ./unwind { Statement }
 
 const example: Str = embed "../examples/reduced.json"
 const example_report: Str = embed "../examples/reduced.txt"

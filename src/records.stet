@@ -86,7 +86,7 @@ pub spec fn in_effect(payments: [Payment], year: Year, date: Date) -> Int {
 }
 
 // The rates of the latest change that has begun. Valid records have one for each day that needs it.
-pub spec fn Records.rates_on(self, date: Date) -> Rates {
+internal spec fn Records.rates_on(self, date: Date) -> Rates {
   latest = @rates.first_where(change => {
     change.from <= date and @rates.all(other => other.from <= change.from or date < other.from)
   })

@@ -1,9 +1,6 @@
 // A statement as plain text, for a person to read.
 import unicode { Align }
-import ./money { Money }
-import ./overlaps { Overlap, Share }
-import ./schedule { Item, Line }
-import ./unwind { Figures, Statement, YearChange }
+import unwind { Figures, Item, Line, Money, Overlap, Share, Statement, YearChange }
 
 pub fn text(statement: Statement) -> Text {
   sections = [

@@ -30,7 +30,7 @@ pub spec fn Line.effect(self) -> Int {
 pub spec fn total_effect(lines: [Line]) -> Int { lines.sum(line => line.effect()) }
 
 // `was` and `now` are what the line's days added to its year, in the two replays.
-pub spec fn Line.compares(self, before: Replay, after: Replay) -> Bool {
+internal spec fn Line.compares(self, before: Replay, after: Replay) -> Bool {
   any at, year in after.start {
     year.year == @year
       and at < before.start.size
@@ -55,13 +55,13 @@ pub spec fn Line.has_a_suspended_day(self, suspensions: [Suspension]) -> Bool {
 }
 
 // The line is the difference between two periods of a year's books.
-pub spec fn Line.is_between(self, before: Book, after: Book) -> Bool {
+internal spec fn Line.is_between(self, before: Book, after: Book) -> Bool {
   @year == after.year.year and any k, period in after.periods {
     k < before.periods.size and @is_for(before.periods[k], period)
   }
 }
 
-pub spec fn Line.is_for(self, before: Period, after: Period) -> Bool {
+internal spec fn Line.is_for(self, before: Period, after: Period) -> Bool {
   (@from, @through) == (before.from, before.through)
     and (@from, @through) == (after.from, after.through)
     and @was.units == before.cents(@item)

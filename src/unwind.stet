@@ -1,5 +1,5 @@
-// The library's entry point. It works out a taxpayer's years as they stood, and again as they
-// should have stood, and compares the two.
+// Works out a taxpayer's years as they stood, and again as they should have stood, and compares the
+// two. Callers reach it through the unwind.stet at the project's top.
 part proofs/unwind
 
 import json { Json }
@@ -50,7 +50,7 @@ spec fn Figures.charges(self) -> Int {
 }
 
 // Each year's figures are those of the two replays on the last day.
-pub spec fn Statement.has_figures_of(self, before: Replay, after: Replay) -> Bool {
+internal spec fn Statement.has_figures_of(self, before: Replay, after: Replay) -> Bool {
   @years.size == before.start.size and @years.size == after.start.size and every i, year in @years {
     year.before.shows(before.on(@as_of)[i]) and year.after.shows(after.on(@as_of)[i])
   }
@@ -67,7 +67,7 @@ spec fn Figures.shows(self, year: Standing) -> Bool {
 }
 
 // Each line is right for its own days, and no line of interest has a suspended day.
-pub spec fn Statement.has_lines_of(self, before: Replay, after: Replay) -> Bool {
+internal spec fn Statement.has_lines_of(self, before: Replay, after: Replay) -> Bool {
   (every k in 1..@schedule.size { @schedule[k - 1].from <= @schedule[k].from })
     and every line in @schedule {
       line.compares(before, after)
