@@ -112,7 +112,8 @@ for up to ten years, and with cases worked by hand. Only tests cover:
   year and item, and that no line is missing. The proof only shows that the lines add up in all.
 - that days with the same offsets are joined into one stretch
 - that the order of the other lists, such as the payments, changes nothing
-- that cutting a tax doesn't raise the final balance, and that a second run grants nothing twice
+- that cutting a tax doesn't raise `balance_after`
+- that a second run grants nothing twice, and that two runs come to the same as one
 - which `Problem` a refusal names
 - the command: reading the case, printing the statement, and its exit codes
 

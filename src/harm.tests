@@ -3,7 +3,7 @@ import random
 import ./corrections { Correction }
 import ./records { Assessment, Payment, Records, Suspension }
 import ./samples { Span, date, random_case, shuffled }
-import ./unwind { unwind }
+import ./unwind { Statement, unwind }
 
 test "the order of entry changes nothing, in any list" (seed: u64) {
   (records, corrections) = random_case(seed, each(Span.all))
@@ -69,15 +69,30 @@ test "a suspension of every day leaves no interest to cancel, charge or pay" (se
   expect statement.schedule.all(line => line.item == :penalty)
 }
 
-test "a second run starts where the first ended, and grants nothing twice" (seed: u64) {
-  (records, corrections) = random_case(seed, each(Span.all))
-  first = unwind(records, corrections)
+// The records for a later run, as README.md says to make them.
+fn after_posting(records: Records, statement: Statement) -> Records {
   assessments = records.assessments.map(one => {
-    year = first.years.first_where(year => year.year == one.year) else panic("every year is listed")
+    year = statement.years.first_where(year => year.year == one.year) else panic("it's listed")
     Assessment { ..one, tax: year.after.tax }
   })
 
-  second = unwind(Records { ..records, assessments, offset_through: records.as_of }, [])
+  Records { ..records, assessments, offset_through: statement.as_of }
+}
+
+test "a second run starts where the first ended, and grants nothing twice" (seed: u64) {
+  (records, corrections) = random_case(seed, each(Span.all))
+  first = unwind(records, corrections)
+  second = unwind(after_posting(records, first), [])
   expect second.balance_before == first.balance_after
   expect second.schedule.is_empty()
+}
+
+test "corrections posted in two runs, either way round, come to the same as in one" (seed: u64) {
+  (records, corrections) = random_case(seed, each(Span.all))
+  parity = each(0, 1)
+  first = unwind(records, corrections.filter(one => one.year % 2 == parity))
+  second = unwind(after_posting(records, first), corrections.filter(one => one.year % 2 != parity))
+  expect second.years.map(year => year.before) == first.years.map(year => year.after)
+  expect second.years.map(year => year.after)
+    == unwind(records, corrections).years.map(year => year.after)
 }
