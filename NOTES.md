@@ -7,11 +7,19 @@ SPEC.md names no country's law. Each question has the answer that the program us
    included. That way every debt bears interest, so any debt can be offset against a credit.
 2. **What is on the office's books now?** The office doesn't supply the interest that it posted, so
    the library works it out from the uncorrected assessments, by the same rules. It takes those
-   books to have had no offsets, except through the date `offset_through`, if that's given.
+   books to have had no offsets, except through the date `offset_through`, if that's given. It
+   also takes them to have every payment, rate and suspension already. So if one of those is
+   entered late, `balance_after` is right, but the schedule has no lines for what it changed. The
+   alternative is for the office to supply what it posted.
 3. **Is a suspended debt still offset against a credit?** Yes, since equal debt and credit must
    bear no net interest. That credit then earns nothing, so suspended years are offset last.
+   An offset can therefore cost the taxpayer: a credit of 10,000 at 3% loses 304.53 in a year
+   against a suspended debt. So can one where credits earn more than debts bear. The alternative is
+   to offset only where it helps the taxpayer.
 4. **Does a suspension stop interest on a credit too?** Yes: suspended days add no interest at all.
 5. **Does a suspension or an offset stop the penalty?** No. The spec ties both to interest alone.
+   So a debt of 10,000 that another year's credit covers in full still draws 600 in a year at 0.5%
+   a month, and that penalty bears interest. The alternative is to penalize only what isn't offset.
 6. **Which penalties are there?** One for late payment: a percentage of the unpaid tax for each
    month or part of one, up to a percentage of the tax. A refund that proves too large makes tax
    unpaid again, and so draws the penalty from then on. It's too large only where it passes what

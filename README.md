@@ -112,13 +112,16 @@ for up to ten years, and with cases worked by hand. Only tests cover:
   year and item, and that no line is missing. The proof only shows that the lines add up in all.
 - that days with the same offsets are joined into one stretch
 - that the order of the other lists, such as the payments, changes nothing
-- that cutting a tax doesn't raise `balance_after`
+- that cutting a tax leaves `balance_after` no higher than it would be without the cut. It can still
+  be above `balance_before`, since an offset may cost the taxpayer (NOTES.md, question 3).
 - that a second run grants nothing twice, and that two runs come to the same as one
 - which `Problem` a refusal names
+- that another project can add the library and call it
 - the command: reading the case, printing the statement, and its exit codes
 
 Nothing shows that the rules are your country's law. The rules, the model and the code all share
 one reading of the spec, and a change to a rule has to be made in all three.
 
 Time grows with the days replayed times the number of years. A century of 100 tax years, with
-100,000 payments and refunds, takes under a second.
+100,000 payments and refunds, takes about a second. Each day also looks through every suspension,
+and for each year through those in force, so thousands of them add seconds or more.
