@@ -132,12 +132,11 @@ proof fn less_tax_less_penalty(one: Replay, other: Replay, date: Date) {
 
   claim every i, year in one.on(date) { is_no_worse(year, other.on(date)[i]) }
 
-  if one.start.all(year => date <= year.due) {
-    unfold one.on(date)
-    unfold other.on(date)
-  } else {
+  if not one.start.all(year => date <= year.due) {
     spec eve = day_before(date)
     less_tax_less_penalty(one, other, eve)
+
+    // Both replays take one step from the day before.
     rules.follows_the_day_before(one, date)
     rules.follows_the_day_before(other, date)
     prove every i, year in one.on(date) { is_no_worse(year, other.on(date)[i]) } by {
@@ -185,19 +184,6 @@ proof fn stays_no_worse(
   )
   if 0 <= one.tax <= other.tax {
     prove one.surplus() >= other.surplus()
-    prove one.penalty_on(records.penalty, date) <= other.penalty_on(records.penalty, date) by {
-      unfold rules.with_late_month(
-        records.penalty,
-        one.penalty,
-        min(max(-one.surplus(), 0), one.tax),
-        one.tax,
-      )
-      unfold rules.with_late_month(
-        records.penalty,
-        other.penalty,
-        min(max(-other.surplus(), 0), other.tax),
-        other.tax,
-      )
-    }
+    prove one.penalty_on(records.penalty, date) <= other.penalty_on(records.penalty, date)
   }
 }

@@ -42,7 +42,4 @@ pub proof fn more_earns_more(less: Int, more: Int, rate: Int, year_length: Int) 
   claim if less <= more and rate >= 0 {
     daily_parts(less, rate, year_length) <= daily_parts(more, rate, year_length)
   }
-
-  unfold daily_parts(less, rate, year_length)
-  unfold daily_parts(more, rate, year_length)
 }
