@@ -113,7 +113,7 @@ for up to ten years, and with cases worked by hand. Only tests cover:
 - that days with the same offsets are joined into one stretch
 - that the order of the other lists, such as the payments, changes nothing
 - that cutting a tax leaves `balance_after` no higher than it would be without the cut. It can still
-  be above `balance_before`, since an offset may cost the taxpayer (NOTES.md, question 3).
+  be above `balance_before`, since an offset may cost the taxpayer (NOTES.md says when).
 - that a second run grants nothing twice, and that two runs come to the same as one
 - which `Problem` a refusal names
 - that another project can add the library and call it
