@@ -25,7 +25,7 @@ pub type History {
   claim @suspensions == @records.suspensions
   claim are_years_of(@years, @records)
   claim is_first_due(@first_due, @records)
-  claim every year in @years { year.has_posted(@records.payments, @records.refunds) }
+  claim every year in @years { year.has_moved(@records.payments, @records.refunds) }
   claim is_rate_table(@rates, @records, @first_due)
 
 pub data TaxYear { year: Year, due: Date, tax: Amount, movements: Map<Date, Movement> = Map() }
@@ -87,10 +87,10 @@ pub spec fn are_years_of(years: [TaxYear], records: Records) -> Bool {
 pub spec fn TaxYear.moved_on(self, date: Date) -> Movement { @movements.get(date) else Movement {} }
 
 // Each payment and refund is in the movement of just one day.
-pub spec fn TaxYear.has_posted(self, payments: [Payment], refunds: [Payment]) -> Bool {
+pub spec fn TaxYear.has_moved(self, payments: [Payment], refunds: [Payment]) -> Bool {
   every date: Date {
-    @moved_on(date).payment.units == posted(payments, @year, @due, date)
-      and @moved_on(date).refund.units == posted(refunds, @year, @due, date)
+    @moved_on(date).payment.units == moved(payments, @year, @due, date)
+      and @moved_on(date).refund.units == moved(refunds, @year, @due, date)
   }
 }
 
@@ -103,7 +103,7 @@ spec fn is_first_due(date: Date, records: Records) -> Bool {
 fn tax_years(records: Records) -> List<TaxYear> fails Problem | TooLarge {
   claim if succeeds { records.has_valid_years() and are_years_of(result, records) }
   claim if succeeds {
-    every year in result { year.has_posted(records.payments, records.refunds) }
+    every year in result { year.has_moved(records.payments, records.refunds) }
   }
 
   claim if fails Problem(_) { not records.has_valid_years() }
@@ -128,23 +128,23 @@ fn tax_years(records: Records) -> List<TaxYear> fails Problem | TooLarge {
   for at, payment in records.payments {
     invariant is_keyed(years, assessments)
     invariant every year: Year { years.has(year) == records.assesses(year) }
-    invariant every _, year in years { year.has_posted(records.payments[..at], []) }
+    invariant every _, year in years { year.has_moved(records.payments[..at], []) }
     invariant records.payments[..at].all(each => records.admits(each))
 
     edit year = years.get(payment.year) else fail Problem.not_assessed(payment.year)
-    proof posted_is_at_most_total(records.payments, at, year.year, year.due)
-    year.post(posted_on(payment, year.due, records.as_of), payment: payment.amount, refund: 0)
+    proof moved_is_at_most_total(records.payments, at, year.year, year.due)
+    year.post(counts_from(payment, year.due, records.as_of), payment: payment.amount, refund: 0)
   }
 
   for at, refund in records.refunds {
     invariant is_keyed(years, assessments)
     invariant every year: Year { years.has(year) == records.assesses(year) }
-    invariant every _, year in years { year.has_posted(records.payments, records.refunds[..at]) }
+    invariant every _, year in years { year.has_moved(records.payments, records.refunds[..at]) }
     invariant records.refunds[..at].all(each => records.admits(each))
 
     edit year = years.get(refund.year) else fail Problem.not_assessed(refund.year)
-    proof posted_is_at_most_total(records.refunds, at, year.year, year.due)
-    year.post(posted_on(refund, year.due, records.as_of), payment: 0, refund: refund.amount)
+    proof moved_is_at_most_total(records.refunds, at, year.year, year.due)
+    year.post(counts_from(refund, year.due, records.as_of), payment: 0, refund: refund.amount)
   }
 
   for suspension in records.suspensions {
@@ -174,7 +174,7 @@ fn TaxYear.post(edit self, date: Date, payment: Amount, refund: Amount) fails To
 }
 
 // Nothing is owed either way before the due date, so an earlier payment counts from then.
-fn posted_on(payment: Payment, due: Date, as_of: Date) -> Date fails Problem {
+fn counts_from(payment: Payment, due: Date, as_of: Date) -> Date fails Problem {
   if payment.effective > as_of { fail :in_the_future(payment.effective) }
   if payment.effective < due { due } else { payment.effective }
 }

@@ -4,7 +4,7 @@ part proofs/ledger
 import time { Date, Year }
 import ./book { Book, Day }
 import ./calendar
-import ./history { History, posted_adds_up }
+import ./history { History, moved_adds_up }
 import ./money { Amount, Money, TooLarge }
 import ./offset { Position }
 import ./overlaps { Overlap, Overlaps, Share }
@@ -52,8 +52,8 @@ pub fn Ledger.replay(history: History, taxes: [Amount], offset_through: Date?) -
     }
 
     proof {
-      posted_adds_up(history.records.payments, year.year, year.due, year.due)
-      posted_adds_up(history.records.refunds, year.year, year.due, year.due)
+      moved_adds_up(history.records.payments, year.year, year.due, year.due)
+      moved_adds_up(history.records.refunds, year.year, year.due, year.due)
     }
 
     ledger.books.push(Book.open(year, taxes[i], history.penalty))
@@ -197,8 +197,8 @@ fn Ledger.run_day(edit self, history: History, day: Day, is_offsetting: Bool) fa
     next[i] == book.standing_after(day, shares[i].units, suspended[i])
   } by {
     if book.year.due < day.date {
-      posted_adds_up(history.records.payments, book.year.year, book.year.due, day.date)
-      posted_adds_up(history.records.refunds, book.year.year, book.year.due, day.date)
+      moved_adds_up(history.records.payments, book.year.year, book.year.due, day.date)
+      moved_adds_up(history.records.refunds, book.year.year, book.year.due, day.date)
     }
   }
 

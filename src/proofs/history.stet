@@ -1,31 +1,31 @@
 part of history
 
 // The cents of a year's payments, or of its refunds, that count from this very day.
-pub spec fn posted(payments: [Payment], year: Year, due: Date, date: Date) -> Int {
+pub spec fn moved(payments: [Payment], year: Year, due: Date, date: Date) -> Int {
   last = payments.last() else return 0
   is_that_day = date == if last.effective < due { due } else { last.effective }
-  posted(payments[..payments.size - 1], year, due, date)
+  moved(payments[..payments.size - 1], year, due, date)
     + if last.year == year and is_that_day { last.amount.units } else { 0 }
 }
 
 // From the due date on, the days' movements add up to all that has taken effect.
-pub proof fn posted_adds_up(payments: [Payment], year: Year, due: Date, date: Date) {
+pub proof fn moved_adds_up(payments: [Payment], year: Year, due: Date, date: Date) {
   require due <= date
 
   claim in_effect(payments, year, date)
-    == posted(payments, year, due, date)
+    == moved(payments, year, due, date)
       + if date == due { 0 } else { in_effect(payments, year, day_before(date)) }
 
   if payments.size > 0 {
-    posted_adds_up(payments[..payments.size - 1], year, due, date)
+    moved_adds_up(payments[..payments.size - 1], year, due, date)
   }
 }
 
-proof fn posted_is_at_most_total(payments: [Payment], at: Int, year: Year, due: Date) {
+proof fn moved_is_at_most_total(payments: [Payment], at: Int, year: Year, due: Date) {
   require 0 <= at < payments.size and payments[at].year == year
 
   claim every date: Date {
-    posted(payments[..at], year, due, date) + payments[at].amount.units <= total_for(payments, year)
+    moved(payments[..at], year, due, date) + payments[at].amount.units <= total_for(payments, year)
   }
 }
 
