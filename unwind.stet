@@ -16,6 +16,7 @@ pub type Assessment = records.Assessment
 pub type Payment = records.Payment
 pub type RateChange = records.RateChange
 pub type Suspension = records.Suspension
+pub type PostedEntry = records.PostedEntry
 pub type PenaltyRule = penalty.Rule
 pub type Correction = corrections.Correction
 
@@ -35,6 +36,7 @@ pub type TooLarge = money.TooLarge
 
 pub type Money = money.Money
 pub type Amount = money.Amount
+pub type SignedAmount = money.SignedAmount
 pub type Percent = money.Percent
 
 // Works out the taxpayer's years as they stand and as corrected, and what to post between the two.

@@ -6,9 +6,12 @@ import ./account { Rates }
 import ./calendar { day_before }
 import ./money { Amount, TooLarge }
 import ./penalty
+import ./posted { Posted }
 import ./records {
-  Assessment, Payment, Problem, RateChange, Records, Suspension, in_effect, is_suspended, total_for,
+  Assessment, Payment, PostedEntry, Problem, RateChange, Records, Suspension, in_effect,
+  is_suspended, total_for,
 }
+import ./schedule { Item }
 
 pub type History {
   pub readonly first_due: Date,
@@ -28,7 +31,13 @@ pub type History {
   claim every year in @years { year.has_moved(@records.payments, @records.refunds) }
   claim is_rate_table(@rates, @records, @first_due)
 
-pub data TaxYear { year: Year, due: Date, tax: Amount, movements: Map<Date, Movement> = Map() }
+pub data TaxYear {
+  year: Year,
+  due: Date,
+  tax: Amount,
+  movements: Map<Date, Movement> = Map(),
+  posted: Posted = Posted.of([]),
+}
 
 // All that was paid and refunded for one year on one day.
 pub data Movement { payment: Amount = 0, refund: Amount = 0 }
@@ -39,7 +48,7 @@ pub fn History.of(records: Records) -> History fails Problem | TooLarge {
 
   claim if fails TooLarge(_) { not records.has_small_totals() }
 
-  years = tax_years(records)
+  years = with_entries(tax_years(records), records)
   first_due = years.map(year => year.due).min() else records.as_of
   History {
     first_due,
@@ -152,6 +161,33 @@ fn tax_years(records: Records) -> List<TaxYear> fails Problem | TooLarge {
   }
 
   years.values()
+}
+
+// Gives each year the entries that the office posted for it.
+fn with_entries(take years: List<TaxYear>, records: Records) -> List<TaxYear> fails Problem {
+  entries = records.posted else return years
+  if records.offset_through is not none { fail :posted_with_offset_through }
+
+  // A fault is found by its year and date, so the entries' order doesn't even change a refusal.
+  by_year = entries.group_by(entry => entry.year)
+  assessed = Set.of(years.map(year => year.year))
+  if by_year.keys().filter(year => not assessed.has(year)).min() is some(year) {
+    fail :not_assessed(year)
+  }
+
+  for edit year in years {
+    own = by_year.get(year.year) else continue
+    dates = own.map(entry => entry.through)
+    if dates.min() is some(date) and date <= year.due { fail :posted_too_early(year.year, date) }
+    if dates.max() is some(date) and date > records.as_of { fail :posted_too_late(year.year, date) }
+
+    year.posted = Posted.of(own)
+    for item in Item.all {
+      if year.posted.total(item) < 0 { fail :negative_total(year.year, item) }
+    }
+  }
+
+  years
 }
 
 fn TaxYear.post(edit self, date: Date, payment: Amount, refund: Amount) fails TooLarge {

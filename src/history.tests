@@ -1,4 +1,4 @@
-import ./samples { assessed, date, paid, rate, records_of, suspension }
+import ./samples { assessed, date, entry, paid, rate, records_of, suspension }
 
 fn two_years() -> Records {
   records_of("2023-01-01", [assessed(2021, "2022-04-15", 200), assessed(2020, "2021-04-15", 100)])
@@ -73,4 +73,67 @@ test "every day that can bear interest needs exactly one rate" {
 
   rates = [rate("2021-01-01", 3, 2), rate("2022-01-01", 3, 2), rate("2021-01-01", 4, 2)]
   expect History.of(Records { ..two_years(), rates }) fails Problem.two_rates(date("2021-01-01"))
+}
+
+fn with_posted(posted: [PostedEntry]) -> History {
+  History.of(Records { ..two_years(), posted: copy posted })
+}
+
+test "posted entries are gathered by year, and add up by item" {
+  history = with_posted([
+    entry(2021, :penalty, "2022-04-16", -100),
+    entry(2020, :penalty, "2023-01-01", 7),
+    entry(2021, :debt_interest, "2022-06-30", 3),
+    entry(2021, :penalty, "2023-01-01", 100.01),
+  ])
+
+  expect history.years.map(year => Item.all.map(item => year.posted.total(item)))
+    == [[0, 0, 700], [300, 0, 1]]
+}
+
+test "a posted entry needs an assessed year, and a day on which that year was past due" {
+  expect with_posted([entry(2019, :penalty, "2022-06-30", 0)]) fails Problem.not_assessed(2019)
+
+  early = each("2022-04-15", "2021-06-30")
+  expect with_posted([entry(2021, :penalty, early, 0)]) fails Problem.posted_too_early(
+    2021,
+    date(early),
+  )
+  expect with_posted([entry(2021, :penalty, "2023-01-02", 0)]) fails Problem.posted_too_late(
+    2021,
+    date("2023-01-02"),
+  )
+}
+
+test "a year's total for an item can't be negative, whatever the other totals are" {
+  item = each(Item.all)
+  others =
+    Item.all.flat_map(one => [entry(if one == item { 2020 } else { 2021 }, one, "2022-06-30", 5)])
+  own = [entry(2021, item, "2022-06-30", 100), entry(2021, item, "2022-07-31", -100.01)]
+  expect with_posted(others + own) fails Problem.negative_total(2021, item)
+}
+
+test "the same fault is named in any order of the entries" {
+  year = each<Year>(2018, 2020, 2021)
+  entries = [entry(year, :penalty, "2021-01-01", 1), entry(year - 1, :penalty, "2021-01-02", 1)]
+  first: Problem? = {
+    _ = with_posted(entries)
+    none
+  } catch Problem(e) {
+    e
+  }
+
+  second: Problem? = {
+    _ = with_posted(entries.reversed())
+    none
+  } catch Problem(e) {
+    e
+  }
+
+  expect first is not none and first == second
+}
+
+test "posted can't be given with offset_through, even if it's empty" {
+  records = Records { ..two_years(), posted: [], offset_through: date("2022-06-30") }
+  expect History.of(records) fails Problem.posted_with_offset_through
 }

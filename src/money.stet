@@ -7,6 +7,7 @@ pub const max_amount: Money = 1_000_000_000_000_000
 pub type Percent = Decimal(4) where 0 <= it <= 1000
 
 pub type Amount = Money where 0 <= it <= max_amount
+pub type SignedAmount = Money where -max_amount <= it <= max_amount
 
 // A year's balance adds up four amounts, and takes two away.
 pub spec fn is_balance(sum: Money) -> Bool {

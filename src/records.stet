@@ -2,8 +2,9 @@
 import json { Json }
 import time { Date, Year, epoch_day }
 import ./account { Rates }
-import ./money { Amount, Percent, max_amount }
+import ./money { Amount, Percent, SignedAmount, max_amount }
 import ./penalty
+import ./schedule { Item }
 
 pub data Records {
   as_of: Date,  // Interest and penalties run through this day.
@@ -13,7 +14,8 @@ pub data Records {
   rates: List<RateChange>,
   suspensions: List<Suspension> = [],
   penalty: penalty.Rule = penalty.no_penalty,
-  offset_through: Date? = none,  // The office's books already have offsets through this day.
+  offset_through: Date? = none,       // The office's books already have offsets through this day.
+  posted: List<PostedEntry>? = none,  // If it's given, it's all their interest and penalty.
 }
 
 pub Records is Json
@@ -28,6 +30,9 @@ pub data RateChange { from: Date, on_debt: Percent, on_credit: Percent }
 // Both days are included. With no year, it covers every year.
 pub data Suspension { from: Date, through: Date, year: Year? = none }
   where from <= through, "a suspension can't end before it begins"
+
+// Interest or penalty that the office worked out through a day. A reversal is negative.
+pub data PostedEntry { year: Year, item: Item, through: Date, amount: SignedAmount }
 
 // Whether the records make sense. Their totals may still be too large.
 pub spec fn Records.is_valid(self) -> Bool { @has_valid_years() and @has_valid_rates() }
@@ -109,6 +114,10 @@ pub type Problem =
   | in_the_future(Date)
   | two_rates(Date)
   | no_rate_after(Date)
+  | posted_too_early(Year, Date)
+  | posted_too_late(Year, Date)
+  | negative_total(Year, Item)
+  | posted_with_offset_through
 
 Problem is Shown {
   fn text(self) -> Text {
@@ -120,6 +129,12 @@ Problem is Shown {
       :in_the_future(date) => "a payment or refund takes effect on {date}, which is after as_of"
       :two_rates(date) => "more than one rate begins on {date}"
       :no_rate_after(date) => "no rate covers the day after {date}, the first due date"
+      :posted_too_early(year, date) =>
+        "an entry for {year} is posted through {date}, which isn't after its due date"
+      :posted_too_late(year, date) =>
+        "an entry for {year} is posted through {date}, which is after as_of"
+      :negative_total(year, item) => "the {item.name} posted for {year} totals less than zero"
+      :posted_with_offset_through => "posted and offset_through can't both be given"
     }
   }
 }

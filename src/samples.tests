@@ -2,9 +2,10 @@
 import random { Rng }
 import time { Date, Year }
 import ./corrections { Correction }
-import ./money { Amount, Money, Percent }
+import ./money { Amount, Money, Percent, SignedAmount }
 import ./penalty
-import ./records { Assessment, Payment, RateChange, Records, Suspension }
+import ./records { Assessment, Payment, PostedEntry, RateChange, Records, Suspension }
+import ./schedule { Item }
 
 pub fn date(text: Str) -> Date { Date.read(text) else panic("a test's date is valid") }
 
@@ -22,6 +23,10 @@ pub fn rate(from: Str, on_debt: Percent, on_credit: Percent) -> RateChange {
 
 pub fn suspension(from: Str, through: Str, year: Year? = none) -> Suspension {
   Suspension { from: date(from), through: date(through), year }
+}
+
+pub fn entry(year: Year, item: Item, through: Str, amount: SignedAmount) -> PostedEntry {
+  PostedEntry { year, item, through: date(through), amount }
 }
 
 // Outside leap years, debts bear 0.1% a day and credits 0.05%, which is easy to follow by hand.
