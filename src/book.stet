@@ -19,8 +19,8 @@ pub spec fn Day.is_on_calendar(self) -> Bool {
   @previous == day_before(@date) and @year_length == days_in_year(@date)
 }
 
-// A run of days in one calendar year, on the same terms. A payment or a refund ends it. Its dates
-// don't depend on the tax, so a year's periods line up before and after a correction.
+// A run of days in one calendar year, on the same terms. A payment, a refund or a posted entry ends
+// it. Its dates don't depend on the tax, so a year's periods line up before and after a correction.
 pub data Period {
   from: Date,
   through: Date,
@@ -29,6 +29,14 @@ pub data Period {
   debt_interest: Money = 0,
   credit_interest: Money = 0,
   penalty: Money = 0,
+}
+
+pub fn Period.amount(self, item: Item) -> Money {
+  match item {
+    :debt_interest => @debt_interest
+    :credit_interest => @credit_interest
+    :penalty => @penalty
+  }
 }
 
 pub spec fn Period.cents(self, item: Item) -> Int {
@@ -195,8 +203,21 @@ pub fn Book.run_day(edit self, day: Day, offset: Money, is_suspended: Bool) fail
 
 fn Book.continues_period(self, day: Day, is_suspended: Bool) -> Bool {
   @periods.last() is some(period)
-    and period.rates == day.rates
-    and period.is_suspended == is_suspended
-    and period.from.year == day.date.year
+    and period.has_terms_of(day.date, day.rates, is_suspended)
     and not @year.movements.has(day.previous)
+    and not @year.posted.has_date(day.previous)
+}
+
+// Whether the period at `at` would end where it does even if nothing were posted.
+pub fn Book.has_break_after(self, at: Int) -> Bool {
+  require 0 <= at < @periods.size
+
+  period = @periods[at]
+  next = @periods.get(at + 1) else return true
+  not period.has_terms_of(next.from, next.rates, next.is_suspended)
+    or @year.movements.has(period.through)
+}
+
+fn Period.has_terms_of(self, date: Date, rates: Rates, is_suspended: Bool) -> Bool {
+  @rates == rates and @is_suspended == is_suspended and @from.year == date.year
 }

@@ -20,7 +20,8 @@ pub spec fn spans(case: Records, year: TaxYear, date: Date) -> [Span] {
   day = Span { from: date, through: date, rates: case.rates_on(date), is_suspended }
   if earlier.last() is some(last)
       and (last.rates, last.is_suspended, last.from.year) == (day.rates, is_suspended, date.year)
-      and not year.movements.has(day_before(date)) {
+      and not year.movements.has(day_before(date))
+      and not year.posted.has_date(day_before(date)) {
     earlier[..earlier.size - 1] + [Span { ..last, through: date }]
   } else {
     earlier + [day]
