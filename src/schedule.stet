@@ -1,9 +1,10 @@
 // The entries that take an office's books from what they held to what they should have held.
 import time { Date, Year }
 import ./book { Book, Period }
-import ./money { Money }
+import ./money { Money, TooLarge }
 import ./records { Suspension, is_suspended }
 import ./rules { Replay }
+import ./stretches
 
 pub type Item = debt_interest | credit_interest | penalty
 
@@ -144,25 +145,39 @@ fn for_period(edit lines: List<Line>, year: Year, before: Period, after: Period)
 
   claim total_effect(lines) == total_effect(old lines) + charges_in([after]) - charges_in([before])
 
-  add(edit lines, year, after, :debt_interest, before.debt_interest, after.debt_interest)
-  add(edit lines, year, after, :credit_interest, before.credit_interest, after.credit_interest)
-  add(edit lines, year, after, :penalty, before.penalty, after.penalty)
+  days = (after.from, after.through)
+  add(edit lines, year, days, :debt_interest, before.debt_interest, after.debt_interest)
+  add(edit lines, year, days, :credit_interest, before.credit_interest, after.credit_interest)
+  add(edit lines, year, days, :penalty, before.penalty, after.penalty)
 }
 
-fn add(edit lines: List<Line>, year: Year, period: Period, item: Item, was: Money, now: Money) {
+// Compares a replay with what the office posted. The lines are in the same order as `between`'s.
+pub fn from_posted(after: [Book]) -> List<Line> fails TooLarge {
+  var lines = List<Line>()
+  for book in after {
+    for item in Item.all { lines.append(for_item(book, item)) }
+  }
+
+  lines.sort_by(line => line.from)
+  lines
+}
+
+fn for_item(book: Book, item: Item) -> List<Line> fails TooLarge {
+  var lines = List<Line>()
+  for stretch in stretches.of(book, item) {
+    was = money.balance_of(book.year.posted.dated(item, stretch.through))
+    add(edit lines, book.year.year, (stretch.from, stretch.through), item, was, stretch.now)
+  }
+
+  lines
+}
+
+fn add(edit lines: List<Line>, year: Year, days: (Date, Date), item: Item, was: Money, now: Money) {
   if was == now { return }
   action = action_for(item, has_grown: now > was)
   amount = (now - was).abs()
-  lines.push(Line {
-    from: period.from,
-    through: period.through,
-    year,
-    item,
-    was,
-    now,
-    action,
-    amount,
-  })
+  (from, through) = days
+  lines.push(Line { from, through, year, item, was, now, action, amount })
 }
 
 // Interest that was wrongly allowed on a credit is charged back.

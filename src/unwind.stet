@@ -7,7 +7,7 @@ import time { Date, Year }
 import ./account { Account }
 import ./book { Book }
 import ./corrections { Correction, are_acceptable, change_for, corrected_cents, corrected_taxes }
-import ./history { History }
+import ./history { History, TaxYear }
 import ./ledger { Ledger }
 import ./money { Amount, Money, TooLarge }
 import ./overlaps { Overlap }
@@ -152,7 +152,12 @@ pub fn unwind(records: Records, corrections: [Correction]) -> Statement fails Pr
     == records.oldest_first().map(year => corrected_cents(year, corrections))
   prove history.years.map(year => year.tax.units)
     == records.oldest_first().map(year => year.tax.units)
-  statement = compare(history, taxes, records.offset_through)
+  statement = if records.posted is none {
+    compare(history, taxes, records.offset_through)
+  } else {
+    compare_with_posted(history, taxes)
+  }
+
   proof {
     counts_all_payments(statement, records, corrections)
     balances_add_up(statement, records, corrections)
@@ -232,11 +237,42 @@ fn compare(history: History, taxes: [Amount], offset_through: Date?) -> Statemen
     == corrected.on(history.as_of).sum(year => year.balance())
   proof books_line_up(before.books, after.books, assessed, corrected)
   proof lines_are_right(before.books, after.books, assessed, corrected)
-  Statement {
-    as_of: history.as_of,
+  Statement.of(
+    history.as_of,
     years,
-    overlaps: after.overlaps.stretches,
-    schedule: schedule.between(before.books, after.books),
+    after.overlaps.stretches,
+    schedule.between(before.books, after.books),
+  )
+}
+
+// The uncorrected taxes aren't replayed, so interest that nobody posted can't be too large.
+fn compare_with_posted(history: History, taxes: [Amount]) -> Statement fails TooLarge {
+  require taxes.size == history.years.size
+
+  after = Ledger.replay(history, taxes, offset_through: history.as_of)
+  var years = List<YearChange>()
+  for book in after.books {
+    years.push(YearChange {
+      year: book.year.year,
+      before: posted_figures(book.year, book.account),
+      after: figures(book.account),
+    })
+  }
+
+  Statement.of(history.as_of, years, after.overlaps.stretches, schedule.from_posted(after.books))
+}
+
+fn Statement.of(
+  as_of: Date,
+  take years: List<YearChange>,
+  take overlaps: List<Overlap>,
+  take schedule: List<Line>,
+) -> Statement fails TooLarge {
+  Statement {
+    as_of,
+    years,
+    overlaps,
+    schedule,
     balance_before: money.balance_of(years.sum(year => i128(year.before.balance.units))),
     balance_after: money.balance_of(years.sum(year => i128(year.after.balance.units))),
   }
@@ -252,4 +288,14 @@ fn figures(account: Account) -> Figures {
     refunds: account.refunds,
     balance: account.balance(),
   }
+}
+
+// Only the payments and refunds come from the account.
+fn posted_figures(year: TaxYear, account: Account) -> Figures fails TooLarge {
+  (tax, payments, refunds) = (year.tax, account.payments, account.refunds)
+  penalty = money.balance_of(year.posted.total(:penalty))
+  debt_interest = money.balance_of(year.posted.total(:debt_interest))
+  credit_interest = money.balance_of(year.posted.total(:credit_interest))
+  balance = tax + penalty + debt_interest - credit_interest - payments + refunds
+  Figures { tax, penalty, debt_interest, credit_interest, payments, refunds, balance }
 }

@@ -1,0 +1,141 @@
+// Cases worked by hand, in which the office supplies what it posted.
+import ./corrections { Correction }
+import ./money { Money }
+import ./penalty
+import ./records { Records }
+import ./samples { assessed, date, entry, paid, rate, suspension }
+import ./unwind { Statement, unwind }
+
+// 10,000 has been unpaid since 2021-04-15.
+fn unpaid(posted: [PostedEntry]) -> Records {
+  Records {
+    as_of: date("2021-12-31"),
+    assessments: [assessed(2020, "2021-04-15", 10_000)],
+    rates: [rate("2021-01-01", 5, 3)],
+    posted: copy posted,
+  }
+}
+
+fn balances(statement: Statement) -> (Money, Money) {
+  (statement.balance_before, statement.balance_after)
+}
+
+fn lines(statement: Statement) -> List<Text> {
+  statement.schedule.map(line => {
+    "{line.from} {line.through} {line.year} {line.item.name} {line.was} {line.now} "
+      + "{line.action.name} {line.amount}"
+  })
+}
+
+test "what was posted for a payment that was credited late is canceled" {
+  posted = [
+    entry(2020, :debt_interest, "2021-06-30", 104.11),
+    entry(2020, :penalty, "2021-06-30", 150),
+  ]
+  records = Records {
+    ..unpaid(posted),
+    payments: [paid(2020, "2021-04-15", 10_000)],
+    penalty: penalty.Rule { monthly: 0.5, cap: 25 },
+  }
+
+  statement = unwind(records, [])
+  expect balances(statement) == (254.11, 0)
+  expect lines(statement) == [
+    "2021-04-16 2021-06-30 2020 debt_interest 104.11 0.00 cancel 104.11",
+    "2021-04-16 2021-06-30 2020 penalty 150.00 0.00 cancel 150.00",
+  ]
+}
+
+fn paid_in_october() -> Records {
+  posted = [
+    entry(2020, :debt_interest, "2021-06-30", 104.11),
+    entry(2020, :debt_interest, "2021-10-01", 127.40),
+  ]
+  Records { ..unpaid(posted), payments: [paid(2020, "2021-10-01", 10_000)] }
+}
+
+test "a reduction has a line for each posted stretch" {
+  statement = unwind(paid_in_october(), [Correction { year: 2020, change: -4000 }])
+  expect balances(statement) == (231.51, -3888.46)
+  expect lines(statement) == [
+    "2021-04-16 2021-06-30 2020 debt_interest 104.11 62.79 cancel 41.32",
+    "2021-07-01 2021-10-01 2020 debt_interest 127.40 77.72 cancel 49.68",
+    "2021-10-02 2021-12-31 2020 credit_interest 0.00 28.97 pay 28.97",
+  ]
+}
+
+test "a line spans a suspension that the books missed" {
+  records = Records {
+    ..unpaid([entry(2020, :debt_interest, "2021-09-30", 230.14)]),
+    suspensions: [suspension("2021-05-01", "2021-07-31")],
+    rates: [rate("2021-01-01", 5, 3), rate("2021-11-01", 6, 4)],
+  }
+
+  statement = unwind(records, [])
+  expect balances(statement) == (10_230.14, 10_249.90)
+  expect lines(statement) == [
+    "2021-04-16 2021-09-30 2020 debt_interest 230.14 104.65 cancel 125.49",
+    "2021-10-01 2021-10-31 2020 debt_interest 0.00 42.99 charge 42.99",
+    "2021-11-01 2021-12-31 2020 debt_interest 0.00 102.26 charge 102.26",
+  ]
+}
+
+test "reversals and a penalty above its cap are taken as they are" {
+  posted = [
+    entry(2020, :penalty, "2021-06-30", 2000),
+    entry(2020, :penalty, "2021-06-30", -500),
+    entry(2020, :penalty, "2021-10-31", 2000),
+    entry(2020, :penalty, "2021-12-31", -200),
+  ]
+  records = Records {
+    ..unpaid(posted),
+    rates: [rate("2021-01-01", 0, 0)],
+    penalty: penalty.Rule { monthly: 5, cap: 25 },
+  }
+
+  statement = unwind(records, [])
+  expect (statement.years[0].before.penalty, statement.years[0].after.penalty) == (3300, 2500)
+  expect balances(statement) == (13_300, 12_500)
+  expect lines(statement) == [
+    "2021-07-01 2021-10-31 2020 penalty 2000.00 1000.00 cancel 1000.00",
+    "2021-11-01 2021-12-31 2020 penalty -200.00 0.00 charge 200.00",
+  ]
+}
+
+test "books with no offset lose their interest on both sides" {
+  posted = [
+    entry(2020, :debt_interest, "2021-12-31", 356.16),
+    entry(2019, :credit_interest, "2021-12-31", 213.70),
+  ]
+  records = Records {
+    ..unpaid(posted),
+    assessments: [assessed(2020, "2021-04-15", 10_000), assessed(2019, "2021-04-15", 0)],
+    payments: [paid(2019, "2021-04-15", 10_000)],
+  }
+
+  statement = unwind(records, [])
+  expect balances(statement) == (142.46, 0)
+  expect lines(statement) == [
+    "2021-04-16 2021-12-31 2019 credit_interest 213.70 0.00 charge 213.70",
+    "2021-04-16 2021-12-31 2020 debt_interest 356.16 0.00 cancel 356.16",
+  ]
+}
+
+test "an empty list means that nothing was posted, and no list that the books are as worked out" {
+  empty = unwind(unpaid([]), [])
+  expect balances(empty) == (10_000, 10_362.56)
+  expect lines(empty) == ["2021-04-16 2021-12-31 2020 debt_interest 0.00 362.56 charge 362.56"]
+
+  missing = unwind(Records { ..unpaid([]), posted: none }, [])
+  expect balances(missing) == (10_362.56, 10_362.56)
+  expect missing.schedule.is_empty()
+}
+
+test "a reversal may come before what it reverses" {
+  posted = [entry(2020, :penalty, "2021-04-16", -100), entry(2020, :penalty, "2021-12-31", 100)]
+  expect lines(unwind(unpaid(posted), [])) == [
+    "2021-04-16 2021-12-31 2020 debt_interest 0.00 362.56 charge 362.56",
+    "2021-04-16 2021-04-16 2020 penalty -100.00 0.00 charge 100.00",
+    "2021-04-17 2021-12-31 2020 penalty 100.00 0.00 cancel 100.00",
+  ]
+}
