@@ -55,6 +55,43 @@ test "a mistake in the case is explained, and exits with 1" with scenarios {
   })
 }
 
+const posted_case = """
+  \{
+    "as_of": "2021-12-31",
+    "assessments": [\{ "year": 2020, "due": "2021-04-15", "tax": 10000 }],
+    "rates": [\{ "from": "2021-01-01", "on_debt": 5, "on_credit": 3 }],
+    "posted": [
+      \{ "year": 2020, "item": "penalty", "through": "2021-04-16", "amount": -100 },
+      \{ "year": 2020, "item": "penalty", "through": "2021-12-31", "amount": 100 }
+    ]
+  }
+  """
+
+test "a reversal is printed with its sign" {
+  expect render(posted_case, as_json: false)
+    .contains("charge  penalty        -100.00    0.00  100.00")
+}
+
+// Each row makes one mistake in `posted_case`.
+table PostedMistake | right: Str     | wrong: Str                                 | message: Str {
+  unknown           | `2020, "item"` | `2018, "item"`                             | "an entry names 2018, which has no assessment"
+  early             | "2021-04-16"   | "2021-04-15"                               | "an entry for 2020 is posted through 2021-04-15, which isn't after its due date"
+  late              | "2021-04-16"   | "2022-01-01"                               | "an entry for 2020 is posted through 2022-01-01, which is after as_of"
+  negative          | "-100"         | "-100.01"                                  | "the penalty posted for 2020 totals less than zero"
+  offset            | `"posted"`     | `"offset_through": "2021-06-30", "posted"` | "posted and offset_through can't both be given"
+  huge              | "-100"         | "1000000000000000.01"                      | `"posted[0].amount": must be -1000000000000000 to 1000000000000000`
+  huge_reversal     | "-100"         | "-1000000000000000.01"                     | `"posted[0].amount": must be -1000000000000000 to 1000000000000000`
+  huge_total        | "-100"         | "1000000000000000"                         | "a total is above 1,000,000,000,000,000.00"
+}
+
+test "a mistake in what was posted is explained, and exits with 1" with scenarios {
+  mistake = each(PostedMistake.all)
+  with_tool(() => {
+    expect run_command("", input: posted_case.replace(mistake.right, mistake.wrong))
+      == CommandResult { exit_code: 1, stderr: "unwind: {mistake.message}\n" }
+  })
+}
+
 test "a missing file or a wrong option exits with 2" with scenarios {
   with_tool(() => {
     expect run_command("x")

@@ -7,7 +7,9 @@ pub const max_amount: Money = 1_000_000_000_000_000
 pub type Percent = Decimal(4) where 0 <= it <= 1000
 
 pub type Amount = Money where 0 <= it <= max_amount
-pub type SignedAmount = Money where -max_amount <= it <= max_amount
+
+pub type SignedAmount = Money
+  where -max_amount <= it <= max_amount, "must be -1000000000000000 to 1000000000000000"
 
 // A year's balance adds up four amounts, and takes two away.
 pub spec fn is_balance(sum: Money) -> Bool {
@@ -41,6 +43,8 @@ pub fn balance_of(cents: i128) -> Money fails TooLarge {
   if cents < -max_amount.units or cents > max_amount.units { fail TooLarge {} }
   Money.units(Int(cents))
 }
+
+pub fn fits(sum: Money) -> Bool { -max_amount <= sum <= max_amount }
 
 test "the largest amount is accepted, and a cent more is refused" {
   expect amount_of(max_amount.units) == max_amount

@@ -10,6 +10,10 @@ pub data Overlap { from: Date, through: Date, debts: List<Share>, credits: List<
 
 pub data Share { year: Year, amount: Money }
 
+pub fn Overlap.fits(self) -> Bool {
+  @debts.all(share => money.fits(share.amount)) and @credits.all(share => money.fits(share.amount))
+}
+
 // Each stretch takes the same sum from debts as from credits, and no day is in two stretches.
 pub spec fn offset_once(stretches: [Overlap]) -> Bool {
   stretches.all(each => each.from <= each.through and cents(each.debts) == cents(each.credits))

@@ -1,6 +1,6 @@
 // Cases worked by hand, in which the office supplies what it posted.
 import ./corrections { Correction }
-import ./money { Money }
+import ./money { Money, TooLarge, max_amount }
 import ./penalty
 import ./records { Records }
 import ./samples { assessed, date, entry, paid, rate, suspension }
@@ -138,4 +138,87 @@ test "a reversal may come before what it reverses" {
     "2021-04-16 2021-04-16 2020 penalty -100.00 0.00 charge 100.00",
     "2021-04-17 2021-12-31 2020 penalty 100.00 0.00 cancel 100.00",
   ]
+}
+
+// Each names the one figure that reaches the limit.
+type Figure = total | was | reversal | amount | year_before | year_after | offset | net_before
+
+// The figure is `extra` beyond the limit. There's no interest, and no penalty unless it's needed.
+fn at_the_limit(figure: Figure, extra: Money) -> Records {
+  (most, due, may, june) = (max_amount, "2021-04-15", "2021-05-01", "2021-06-01")
+  base = Records {
+    ..unpaid([]),
+    assessments: [assessed(2019, due, 0), assessed(2020, due, 0)],
+    rates: [rate("2021-01-01", 0, 0)],
+  }
+
+  (one, two) = (entry(2020, :penalty, may, most), entry(2020, :penalty, may, extra))
+  match figure {
+    :total => Records {
+      ..base,
+      payments: [paid(2020, due, 1)],
+      posted: [one, entry(2020, :penalty, june, extra)],
+    }
+    :was => Records { ..base, posted: [one, two, entry(2020, :penalty, june, -1)] }
+    :reversal => Records {
+      ..base,
+      posted: [one, entry(2020, :penalty, "2021-04-20", 1)]
+        + [entry(2020, :penalty, june, -most), entry(2020, :penalty, june, -extra)],
+    }
+    :amount => Records {
+      ..base,
+      assessments: [assessed(2020, due, 100)],
+      penalty: penalty.Rule { monthly: 1, cap: 1 },
+      posted: [entry(2020, :penalty, may, 1 - most - extra), entry(2020, :penalty, june, most)],
+    }
+    :year_before => Records {
+      ..base,
+      payments: [paid(2019, due, 1)],
+      refunds: [paid(2020, due, extra)],
+      posted: [one],
+    }
+    :year_after => Records {
+      ..base,
+      assessments: [assessed(2019, due, 0), assessed(2020, due, most)],
+      payments: [paid(2019, due, 1)],
+      refunds: [paid(2020, due, extra)],
+      posted: [entry(2020, :credit_interest, may, 1)],
+    }
+    :offset => Records {
+      ..base,
+      assessments: [assessed(2018, due, 0), assessed(2019, due, 0), assessed(2020, due, most)],
+      payments: [paid(2018, due, most), paid(2019, due, 1), paid(2020, may, 1)],
+      refunds: [paid(2020, due, extra)],
+    }
+    :net_before => Records { ..base, refunds: [paid(2019, due, extra)], posted: [one] }
+  }
+}
+
+test "each figure may reach the limit, but not pass it by a cent" {
+  figure = each(Figure.all)
+  expect unwind(at_the_limit(figure, 0), []) succeeds
+  expect unwind(at_the_limit(figure, 0.01), []) fails TooLarge {}
+}
+
+test "without posted, a year's balance or an offset may still pass the limit" {
+  records = at_the_limit(each(Figure.year_after, Figure.offset), 0.01)
+  expect unwind(Records { ..records, posted: none }, []) succeeds
+}
+
+test "entries that pass the limit on the way to a small sum are accepted" {
+  many = List.filled(200, entry(2020, :penalty, "2021-06-30", max_amount))
+  reversals = many.map(one => PostedEntry { ..one, amount: -max_amount })
+  expect unwind(unpaid(many + reversals), []) == unwind(unpaid([]), [])
+}
+
+test "interest on the uncorrected tax that nobody posted isn't too large" {
+  records = Records {
+    ..unpaid([]),
+    rates: [rate("2021-01-01", 1000, 0)],
+    as_of: date("2031-01-01"),
+  }
+
+  withdrawn = [Correction { year: 2020, change: -10_000 }]
+  expect unwind(Records { ..records, posted: none }, withdrawn) fails TooLarge {}
+  expect balances(unwind(records, withdrawn)) == (10_000, 0)
 }

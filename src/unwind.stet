@@ -259,7 +259,22 @@ fn compare_with_posted(history: History, taxes: [Amount]) -> Statement fails Too
     })
   }
 
-  Statement.of(history.as_of, years, after.overlaps.stretches, schedule.from_posted(after.books))
+  lines = schedule.from_posted(after.books)
+  statement = Statement.of(history.as_of, years, after.overlaps.stretches, lines)
+  if not statement.fits() { fail TooLarge {} }
+  statement
+}
+
+// Whether the figures that are made of several amounts are within the limit of one. The rest were
+// tested as they were added up.
+fn Statement.fits(self) -> Bool {
+  @corrected_books_fit()
+    and @years.all(year => money.fits(year.before.balance))
+    and @schedule.all(line => money.fits(line.amount))
+}
+
+internal fn Statement.corrected_books_fit(self) -> Bool {
+  @years.all(year => money.fits(year.after.balance)) and @overlaps.all(each => each.fits())
 }
 
 fn Statement.of(
