@@ -2,13 +2,28 @@
 import random
 import ./corrections { Correction }
 import ./records { Assessment, Payment, Records, Suspension }
-import ./samples { Span, date, random_case, shuffled }
+import ./samples { Span, date, random_case, shuffled, with_random_entries }
 import ./unwind { Statement, unwind }
 
 test "the order of entry changes nothing, in any list" (seed: u64) {
   (records, corrections) = random_case(seed, each(Span.all))
   var rng = random.new(seed)
   expect unwind(shuffled(records, edit rng), corrections.reversed()) == unwind(records, corrections)
+}
+
+test "nor does the order of what was posted" (seed: u64) {
+  (drawn, corrections) = random_case(seed, each(Span.all))
+  records = with_random_entries(drawn, seed)
+  var rng = random.new(seed)
+  expect unwind(shuffled(records, edit rng), corrections.reversed()) == unwind(records, corrections)
+}
+
+test "what the office posted changes neither the corrected figures nor the offsets" (seed: u64) {
+  (records, corrections) = random_case(seed, each(Span.all))
+  plain = unwind(records, corrections)
+  posted = unwind(with_random_entries(records, seed), corrections)
+  expect posted.years.map(year => year.after) == plain.years.map(year => year.after)
+  expect (posted.overlaps, posted.balance_after) == (plain.overlaps, plain.balance_after)
 }
 
 test "cutting a tax never leaves the taxpayer worse off" (seed: u64) {

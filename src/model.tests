@@ -1,9 +1,10 @@
 // Compares the library with a slow, plain model of the rules, which uses none of its logic.
 import time { Date, Year }
+import ./corrections { Correction }
 import ./money { Money, Percent }
-import ./records { Assessment, Payment, Records }
-import ./samples { Span, random_case }
-import ./schedule { Item }
+import ./records { Assessment, Payment, PostedEntry, Records }
+import ./samples { Span, random_case, with_random_entries }
+import ./schedule { Action, Item }
 import ./unwind { Figures, Statement }
 
 // One year on one day, in cents.
@@ -148,19 +149,19 @@ fn Statement.offset_on(self, date: Date, year: Int) -> Money {
   })
 }
 
+fn tallies_of(records: Records, corrections: [Correction]) -> List<Tally> {
+  records.assessments.sorted_by(one => one.year).map(assessment => {
+    own = corrections.filter(one => one.year == assessment.year)
+    Tally { assessment, tax: assessment.tax.units + own.sum(one => one.change.units) }
+  })
+}
+
 test "the whole statement matches the model" (seed: u64) {
   set_time_limit(120s)
   (records, corrections) = random_case(seed, each(Span.all))
   statement = unwind.unwind(records, corrections)
 
-  assessed = records.assessments
-    .sorted_by(one => one.year)
-    .map(one => { Tally { assessment: one, tax: one.tax.units } })
-  corrected = assessed.map(tally => {
-    own = corrections.filter(one => one.year == tally.assessment.year)
-    Tally { ..tally, tax: tally.tax + own.sum(one => one.change.units) }
-  })
-
+  (assessed, corrected) = (tallies_of(records, []), tallies_of(records, corrections))
   before = model(records, assessed, records.offset_through)
   after = model(records, corrected, records.as_of)
 
@@ -230,6 +231,77 @@ fn changed_periods(
 fn line_total(entries: [Entry], line: schedule.Line) -> Money {
   own = entries.filter(entry => entry.year == line.year and line.from <= entry.date <= line.through)
   Money.units(own.sum(entry => entry.cents(line.item)))
+}
+
+// The office's entry, as if all of it had been added on its last day.
+fn as_entry(posted: PostedEntry) -> Entry {
+  cents = Item.all.map(item => if item == posted.item { posted.amount.units } else { 0 })
+  Entry {
+    date: posted.through,
+    year: posted.year,
+    offset: 0,
+    debt: cents[0],
+    credit: cents[1],
+    penalty: cents[2],
+  }
+}
+
+data Stretch { from: Date, through: Date, year: Year, item: Item, was: Money, now: Money }
+
+// Every stretch of every year and item, found a day at a time.
+fn all_stretches(records: Records, tallies: [Tally], after: [Entry]) -> List<Stretch> {
+  var found = List<Stretch>()
+  for tally in tallies {
+    year = tally.assessment.year
+    days = after.filter(day => day.year == year and day.date > tally.assessment.due)
+    terms = days.map(day => tally.terms(records, day.date))
+    for item in Item.all {
+      own = (records.posted else []).filter(one => one.year == year and one.item == item)
+      var first = 0
+      for i, day in days {
+        is_break = i + 1 == days.size or terms[i] != terms[i + 1]
+        if own.any(one => one.through == day.date)
+            or (is_break and own.all(one => one.through < day.date)) {
+          was = own.filter(one => one.through == day.date).sum(one => one.amount)
+          now = Money.units(days[first..=i].sum(one => one.cents(item)))
+          found.push(Stretch { from: days[first].date, through: day.date, year, item, was, now })
+          first = i + 1
+        }
+      }
+    }
+  }
+
+  found
+}
+
+test "a statement that starts from posted entries matches the model" (seed: u64) {
+  set_time_limit(120s)
+  (drawn, corrections) = random_case(seed, each(Span.all))
+  records = with_random_entries(drawn, seed)
+  statement = unwind.unwind(records, corrections)
+
+  (assessed, corrected) = (tallies_of(records, []), tallies_of(records, corrections))
+  before = (records.posted else []).map(one => as_entry(one))
+  after = model(records, corrected, records.as_of)
+  expect statement.years.map(year => year.before)
+    == assessed.map(one => figures(records, one, before))
+  expect statement.years.map(year => year.after)
+    == corrected.map(one => figures(records, one, after))
+  expect statement.balance_before == statement.years.sum(year => year.before.balance)
+  expect statement.balance_after == statement.years.sum(year => year.after.balance)
+
+  changed = all_stretches(records, corrected, after).filter(one => one.was != one.now)
+  expect statement.schedule
+    == changed.sorted_by(one => (one.from, one.year, Int(one.item))).map(one => {
+      Stretch { from, through, year, item, was, now } = one
+      action: Action = match (item, now > was) {
+        (:credit_interest, true) => :pay
+        (:credit_interest, false) | (_, true) => :charge
+        (_, false) => :cancel
+      }
+
+      schedule.Line { from, through, year, item, was, now, action, amount: (now - was).abs() }
+    })
 }
 
 // A change to the random cases could otherwise leave these untried, with every test still passing.

@@ -176,7 +176,39 @@ fn random_corrections(edit rng: Rng, year: Year, tax: Amount) -> List<Correction
   corrections
 }
 
+// The same case, with books that have nothing to do with the rules. Entries often share a date, or
+// fall on a first or last day, or beside a break. Some are zero, and some are reversals.
+pub fn with_random_entries(records: Records, seed: u64) -> Records {
+  var rng = random.new(seed), posted = List<PostedEntry>()
+  for one in records.assessments.filter(one => one.due < records.as_of) {
+    first = days_after(one.due, 1)
+    likely = [first, records.as_of, day_between(edit rng, first, records.as_of)]
+      + records.payments.map(payment => payment.effective)
+      + records.rates.map(change => change.from)
+      + records.suspensions.map(suspension => suspension.through)
+    for item in Item.all {
+      var total = Money(0)
+      for _ in 0..rng.below(3) * rng.below(4) {
+        day = if rng.below(2) == 0 {
+          day_between(edit rng, first, records.as_of)
+        } else {
+          days_after(likely[rng.below(likely.size)], -rng.below(2))
+        }
+
+        amount = random_amount(edit rng) - total
+        total += amount
+        through = min(max(day, first), records.as_of)
+        posted.push(PostedEntry { year: one.year, item, through, amount })
+      }
+    }
+  }
+
+  rng.shuffle(edit posted)
+  Records { ..records, posted, offset_through: none }
+}
+
 pub fn shuffled(take records: Records, edit rng: Rng) -> Records {
+  if edit records.posted is some(entries) { rng.shuffle(edit entries) }
   rng.shuffle(edit records.assessments)
   rng.shuffle(edit records.payments)
   rng.shuffle(edit records.refunds)
