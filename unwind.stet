@@ -4,6 +4,7 @@ pub module
 
 import ./src/corrections
 import ./src/money
+import ./src/next
 import ./src/overlaps
 import ./src/penalty
 import ./src/records
@@ -44,4 +45,13 @@ pub fn unwind(records: Records, corrections: [Correction]) -> Statement fails Pr
   claim same as proved.unwind
 
   proved.unwind(records, corrections)
+}
+
+// The records as they stand once the corrections and the schedule are posted. To correct the
+// taxpayer again, pass them to `unwind`.
+pub fn next_records(records: Records, corrections: [Correction]) -> Records
+    fails Problem | TooLarge {
+  claim same as next.next_records
+
+  next.next_records(records, corrections)
 }

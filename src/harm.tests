@@ -1,6 +1,7 @@
 // What must never happen to a taxpayer, tried on random records.
 import random
 import ./corrections { Correction }
+import ./next { next_records }
 import ./records { Assessment, Payment, Records, Suspension }
 import ./samples { Span, date, random_case, shuffled, with_random_entries }
 import ./unwind { Statement, unwind }
@@ -84,7 +85,7 @@ test "a suspension of every day leaves no interest to cancel, charge or pay" (se
   expect statement.schedule.all(line => line.item == :penalty)
 }
 
-// The records for a later run, as README.md says to make them.
+// The records for a later run, made by hand with `offset_through`.
 fn after_posting(records: Records, statement: Statement) -> Records {
   assessments = records.assessments.map(one => {
     year = statement.years.first_where(year => year.year == one.year) else panic("it's listed")
@@ -110,4 +111,23 @@ test "corrections posted in two runs, either way round, come to the same as in o
   expect second.years.map(year => year.before) == first.years.map(year => year.after)
   expect second.years.map(year => year.after)
     == unwind(records, corrections).years.map(year => year.after)
+}
+
+test "the next case has nothing to post, and is its own next case" (seed: u64) {
+  (drawn, corrections) = random_case(seed, each(Span.all))
+  records = if each(false, true) { with_random_entries(drawn, seed) } else { drawn }
+  next = next_records(records, corrections)
+  (first, second) = (unwind(records, corrections), unwind(next, []))
+  expect second.schedule.is_empty()
+  expect second.years.map(year => year.before) == first.years.map(year => year.after)
+  expect second.balance_before == first.balance_after
+  expect next_records(next, []) == next
+}
+
+test "corrections posted through the next case come to the same as in one run" (seed: u64) {
+  (drawn, corrections) = random_case(seed, each(Span.all))
+  records = with_random_entries(drawn, seed)
+  next = next_records(records, corrections.filter(one => one.year % 2 == 0))
+  expect next_records(next, corrections.filter(one => one.year % 2 != 0))
+    == next_records(records, corrections)
 }

@@ -2,6 +2,7 @@
 import time { Date, Year }
 import ./corrections { Correction }
 import ./money { Money, Percent }
+import ./next { next_records }
 import ./records { Assessment, Payment, PostedEntry, Records }
 import ./samples { Span, random_case, with_random_entries }
 import ./schedule { Action, Item }
@@ -302,6 +303,30 @@ test "a statement that starts from posted entries matches the model" (seed: u64)
 
       schedule.Line { from, through, year, item, was, now, action, amount: (now - was).abs() }
     })
+}
+
+test "the next case matches the model" (seed: u64) {
+  set_time_limit(120s)
+  (drawn, corrections) = random_case(seed, each(Span.all))
+  records = if each(false, true) { with_random_entries(drawn, seed) } else { drawn }
+
+  corrected = tallies_of(records, corrections)
+  posted = all_stretches(records, corrected, model(records, corrected, records.as_of))
+    .sorted_by(one => (one.through, one.year, Int(one.item)))
+    .map(one => PostedEntry {
+      year: one.year,
+      item: one.item,
+      through: one.through,
+      amount: one.now,
+    })
+
+  assessments = records.assessments.map(one => {
+    own = corrections.filter(correction => correction.year == one.year)
+    Assessment { ..one, tax: one.tax + own.sum(correction => correction.change) }
+  })
+
+  expect next_records(records, corrections)
+    == Records { ..records, assessments, offset_through: none, posted }
 }
 
 // A change to the random cases could otherwise leave these untried, with every test still passing.

@@ -1,6 +1,7 @@
 // Cases worked by hand, in which the office supplies what it posted.
 import ./corrections { Correction }
 import ./money { Money, TooLarge, max_amount }
+import ./next { next_records }
 import ./penalty
 import ./records { Records }
 import ./samples { assessed, date, entry, paid, rate, suspension }
@@ -140,6 +141,50 @@ test "a reversal may come before what it reverses" {
   ]
 }
 
+test "the next case has an entry for each item, zeros included, with or without posted" {
+  records =
+    each(unpaid([]), Records { ..unpaid([]), posted: none, offset_through: date("2021-06-30") })
+  expect next_records(records, []) == unpaid([
+    entry(2020, :debt_interest, "2021-12-31", 362.56),
+    entry(2020, :credit_interest, "2021-12-31", 0),
+    entry(2020, :penalty, "2021-12-31", 0),
+  ])
+}
+
+test "a taxpayer is corrected again from the next case" {
+  next = next_records(paid_in_october(), [Correction { year: 2020, change: -4000 }])
+  expect next == Records {
+    ..paid_in_october(),
+    assessments: [assessed(2020, "2021-04-15", 6000)],
+    posted: [
+      entry(2020, :debt_interest, "2021-06-30", 62.79),
+      entry(2020, :debt_interest, "2021-10-01", 77.72),
+      entry(2020, :credit_interest, "2021-10-01", 0),
+      entry(2020, :penalty, "2021-10-01", 0),
+      entry(2020, :debt_interest, "2021-12-31", 0),
+      entry(2020, :credit_interest, "2021-12-31", 28.97),
+      entry(2020, :penalty, "2021-12-31", 0),
+    ],
+  }
+
+  expect balances(unwind(next, [])) == (-3888.46, -3888.46)
+  expect unwind(next, []).schedule.is_empty()
+
+  again = unwind(next, [Correction { year: 2020, change: 4000 }])
+  expect balances(again) == (-3888.46, 237.13)
+  expect lines(again) == [
+    "2021-04-16 2021-06-30 2020 debt_interest 62.79 104.65 charge 41.86",
+    "2021-07-01 2021-10-01 2020 debt_interest 77.72 129.54 charge 51.82",
+    "2021-10-02 2021-12-31 2020 debt_interest 0.00 2.94 charge 2.94",
+    "2021-10-02 2021-12-31 2020 credit_interest 28.97 0.00 charge 28.97",
+  ]
+}
+
+test "a year that falls due on as_of has no days, and so no entries" {
+  records = Records { ..unpaid([]), as_of: date("2021-04-15") }
+  expect next_records(Records { ..records, posted: none }, []) == records
+}
+
 // Each names the one figure that reaches the limit.
 type Figure = total | was | reversal | amount | year_before | year_after | offset | net_before
 
@@ -198,11 +243,14 @@ test "each figure may reach the limit, but not pass it by a cent" {
   figure = each(Figure.all)
   expect unwind(at_the_limit(figure, 0), []) succeeds
   expect unwind(at_the_limit(figure, 0.01), []) fails TooLarge {}
+  expect unwind(next_records(at_the_limit(figure, 0), []), []).schedule.is_empty()
+  expect next_records(at_the_limit(figure, 0.01), []) fails TooLarge {}
 }
 
-test "without posted, a year's balance or an offset may still pass the limit" {
+test "without posted, a year's balance or an offset may pass the limit, but has no next case" {
   records = at_the_limit(each(Figure.year_after, Figure.offset), 0.01)
   expect unwind(Records { ..records, posted: none }, []) succeeds
+  expect next_records(Records { ..records, posted: none }, []) fails TooLarge {}
 }
 
 test "entries that pass the limit on the way to a small sum are accepted" {
