@@ -1,9 +1,10 @@
 # Tax Interest Unwound
 
 A library that recomputes interest and penalties after a tax assessment changes, with a small
-command that drives it. It replays a taxpayer's years day by day, once as assessed and once as
-corrected, offsetting any year's debt against another's credit. The difference is a dated schedule
-of what to cancel, charge or pay.
+command that drives it. It replays a taxpayer's years day by day as corrected, offsetting any year's
+debt against another's credit, and compares that with what the office posted. The difference is a
+dated schedule of what to cancel, charge or pay. If a case doesn't say what was posted, the years
+are replayed as assessed too.
 
 Interest compounds daily. NOTES.md has that and the other choices that the spec left open, so
 compare them with your own law first.
@@ -35,17 +36,44 @@ if output was lost.
 | `payments`, `refunds` | `year`, `effective` and `amount` |
 | `suspensions` | `from` and `through`, both included, and a `year` unless it's for all of them |
 | `penalty` | `monthly`, in percent of the unpaid tax, and `cap`, in percent of the tax |
-| `offset_through` | The last day that the books already have offsets for |
+| `posted` | All the interest and penalty on the books: `year`, `item`, `through` and `amount` |
+| `offset_through` | Only without `posted`: the last day that the books already have offsets for |
 
-To correct a taxpayer again after posting a schedule, put the corrected taxes in `assessments` and
-the earlier `as_of` in `offset_through`. Otherwise the same offsets would be granted a second time.
+An entry's `item` is `debt_interest`, `credit_interest` or `penalty`. `through` is the last day that
+it was worked out for, and a reversal has a negative `amount`. An empty `posted` means that the books
+hold none.
+
+### A second correction
+
+`--next` prints the case as it stands once the corrections and the schedule are posted, as JSON. In
+examples/posted.json, a tax of 10,000 is cut by 4,000. Its next case has a tax of 6,000, and the
+rebuilt interest in `posted`. Run as it is, that has nothing to post. To put the 4,000 back, add a
+correction to it:
+
+    tmp/main --next examples/posted.json > tmp/next.json
+    sed '1s/{/{ "corrections": [{ "year": 2020, "change": 4000 }],/' tmp/next.json | tmp/main
+
+That prints:
+
+    From        Through     Year  Action  Item               Was     Now  Amount
+    2021-04-16  2021-06-30  2020  charge  debt interest    62.79  104.65   41.86
+    2021-07-01  2021-10-01  2020  charge  debt interest    77.72  129.54   51.82
+    2021-10-02  2021-12-31  2020  charge  debt interest     0.00    2.94    2.94
+    2021-10-02  2021-12-31  2020  charge  credit interest  28.97    0.00   28.97
+
+    Balance on 2021-12-31
+    Before: the office owes 3,888.46
+    After:  the taxpayer owes 237.13
+
+You can also move the next case's `as_of` on, and add the payments and entries made since.
 
 ## The library
 
 Add it to a Stet program with `stet add DIR tax/unwind`, where DIR is this folder. unwind.stet lists
 what it offers. `unwind` takes the office's `Records` and a list of corrections, and returns a
 `Statement`. It reads no file or clock. It fails with a `Problem` that says what's wrong with the
-input, or with `TooLarge`.
+input, or with `TooLarge`. `next_records` takes the same arguments, and returns the `Records` that
+`--next` prints.
 
 ```stet
 import time { Date }

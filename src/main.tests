@@ -25,6 +25,19 @@ test "the statement is printed as tables" with scenarios {
   })
 }
 
+test "the next case is the same with or without --json, and is read back" with scenarios {
+  case = json.decode<Case>(example)
+  with_tool(() => {
+    next = run_command("--next case.json").stdout
+    expect json.decode_strict<Records>(next) == next_records(case.records.value, case.corrections)
+    expect run_command("--next --json case.json") == CommandResult { stdout: next }
+    expect run_command("", input: next).stdout.ends_with(
+      "Schedule\nNone\n\nBalance on 2021-12-31\n"
+        + "Before: the office owes 5,391.74\nAfter:  the office owes 5,391.74\n"
+    )
+  })
+}
+
 test "an empty case says that there's nothing to report" {
   expect render(`{"as_of": "2021-01-01", "assessments": [], "rates": []}`, as_json: false)
     == "Years\nNone\n\nOffsets\nNone\n\nSchedule\nNone\n\nBalance on 2021-01-01\n"
@@ -49,8 +62,9 @@ table Mistake | right: Str       | wrong: Str         | message: Str {
 
 test "a mistake in the case is explained, and exits with 1" with scenarios {
   mistake = each(Mistake.all)
+  option = each("", "--next")
   with_tool(() => {
-    expect run_command("", input: example.replace(mistake.right, mistake.wrong))
+    expect run_command(option, input: example.replace(mistake.right, mistake.wrong))
       == CommandResult { exit_code: 1, stderr: "unwind: {mistake.message}\n" }
   })
 }
@@ -86,8 +100,9 @@ table PostedMistake | right: Str     | wrong: Str                               
 
 test "a mistake in what was posted is explained, and exits with 1" with scenarios {
   mistake = each(PostedMistake.all)
+  option = each("", "--next")
   with_tool(() => {
-    expect run_command("", input: posted_case.replace(mistake.right, mistake.wrong))
+    expect run_command(option, input: posted_case.replace(mistake.right, mistake.wrong))
       == CommandResult { exit_code: 1, stderr: "unwind: {mistake.message}\n" }
   })
 }

@@ -39,3 +39,13 @@ expect_text err 'no such file or folder'
 
 expect_exit 0 "$PROGRAM" --help
 expect_text out usage
+
+# README.md's second correction, as it's written there.
+project=$(dirname "$0")/..
+section() { sed -n "/^$1/,/^$2/s/^    //p" "$project/README.md"; }
+mkdir tmp examples
+ln -s "$PROGRAM" tmp/main
+cp "$project/examples/posted.json" examples
+expect_exit 0 sh -ec "$(section '### A second correction' 'That prints')"
+section 'That prints' '## ' > shown
+sed '1,/^Schedule$/d; /^$/d' out | diff shown -
