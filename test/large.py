@@ -10,15 +10,22 @@ from decimal import Decimal
 rng = random.Random(1)
 
 
-def unwind(case):
-    run = subprocess.run(
-        [os.environ["PROGRAM"], "--json"],
-        input=json.dumps(case, default=str).encode(),
+def run(option, text):
+    return subprocess.run(
+        [os.environ["PROGRAM"], option],
+        input=text,
         stdout=subprocess.PIPE,
         check=True,
         timeout=120,
-    )
-    return json.loads(run.stdout, parse_float=Decimal)
+    ).stdout
+
+
+def encode(case):
+    return json.dumps(case, default=str).encode()
+
+
+def unwind(case):
+    return json.loads(run("--json", encode(case)), parse_float=Decimal)
 
 
 def check_schedule_adds_up(case, statement):
@@ -26,6 +33,26 @@ def check_schedule_adds_up(case, statement):
     for line in statement["schedule"]:
         posted += line["amount"] if line["action"] == "charge" else -line["amount"]
     assert posted == statement["balance_after"], (posted, statement["balance_after"])
+
+
+def check_next_case(case, first):
+    second = json.loads(run("--json", run("--next", encode(case))), parse_float=Decimal)
+    assert second["schedule"] == []
+    assert [year["before"] for year in second["years"]] == [year["after"] for year in first["years"]]
+
+
+def with_entries(case, count):
+    as_of = date.fromisoformat(case["as_of"])
+    posted = [
+        {
+            "year": each["year"],
+            "item": rng.choice(["debt_interest", "credit_interest", "penalty"]),
+            "through": as_of - timedelta(rng.randrange((as_of - each["due"]).days)),
+            "amount": rng.randrange(1000),
+        }
+        for each in rng.choices(case["assessments"], k=count)
+    ]
+    return {**case, "posted": posted}
 
 
 def busy_century():
@@ -74,6 +101,14 @@ for entries in case.values():
     if isinstance(entries, list):
         rng.shuffle(entries)
 assert unwind(case) == statement, "the order of entry changed the statement"
+
+# The same century, with 100,000 posted entries.
+case = with_entries(case, 100_000)
+posted = unwind(case)
+assert posted["overlaps"] == statement["overlaps"]
+assert posted["balance_after"] == statement["balance_after"]
+check_schedule_adds_up(case, posted)
+check_next_case(case, posted)
 
 # An equal debt and credit stay level from the calendar's first day to its last.
 case = {
