@@ -8,6 +8,7 @@ import ./corrections { Correction }
 import ./overlaps { listed }
 import ./records { Payment, Records, in_effect, is_suspended }
 import ./rules { Replay, Stake, Standing, as_assessed, as_corrected, side }
+import ./schedule { Item }
 import ./unwind { Figures, Statement, unwind }
 
 // On any day that begins with as much owed to me as by me, none of my years gains even a fraction
@@ -74,6 +75,16 @@ pub proof fn suspended_statement_stays(records: Records, corrections: [Correctio
   the_past_stays(records, corrections, last, records.as_of)
   suspended_days_bear_nothing(as_assessed(later), records.as_of, last)
   suspended_days_bear_nothing(as_corrected(later, corrections), records.as_of, last)
+  if unwind(records, corrections) returns first and unwind(later, corrections) returns second {
+    prove later.oldest_first() == records.oldest_first()
+    prove first.years.size == second.years.size and every i, year in first.years {
+      year.year == second.years[i].year
+        and year.year == as_assessed(later).start[i].year
+        and year.year == as_corrected(later, corrections).start[i].year
+    }
+
+    if records.posted is not none { same_entries_same_interest(first, second, records, last) }
+  }
 }
 
 // On no day do the listed offsets, taken together, use more of a year's debt or credit than it has.
@@ -109,7 +120,10 @@ pub proof fn paid_on_time_costs_nothing(records: Records, corrections: [Correcti
 
 // My penalty for a year only rises if that year's tax does, and only falls if it does. So neither
 // an offset nor a correction to another year changes it, whatever was paid or refunded.
+// A penalty that the office says it posted may be anything, so that's left out.
 pub proof fn penalty_follows_its_own_tax(records: Records, corrections: [Correction]) {
+  require records.posted is none
+
   claim if unwind(records, corrections) returns statement {
     every year in statement.years {
       (if year.after.tax <= year.before.tax { year.after.penalty <= year.before.penalty })

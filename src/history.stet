@@ -8,8 +8,8 @@ import ./money { Amount, TooLarge }
 import ./penalty
 import ./posted { Posted }
 import ./records {
-  Assessment, Payment, PostedEntry, Problem, RateChange, Records, Suspension, in_effect,
-  is_suspended, total_for,
+  Assessment, Payment, PostedEntry, Problem, RateChange, Records, Suspension, are_valid_for,
+  in_effect, is_suspended, total_for,
 }
 import ./schedule { Item }
 
@@ -29,6 +29,7 @@ pub type History {
   claim are_years_of(@years, @records)
   claim is_first_due(@first_due, @records)
   claim every year in @years { year.has_moved(@records.payments, @records.refunds) }
+  claim every year in @years { year.posted.entries == @records.entries_for(year.year) }
   claim is_rate_table(@rates, @records, @first_due)
 
 pub data TaxYear {
@@ -165,29 +166,58 @@ fn tax_years(records: Records) -> List<TaxYear> fails Problem | TooLarge {
 
 // Gives each year the entries that the office posted for it.
 fn with_entries(take years: List<TaxYear>, records: Records) -> List<TaxYear> fails Problem {
-  entries = records.posted else return years
-  if records.offset_through is not none { fail :posted_with_offset_through }
+  proved require are_years_of(years, records)
+
+  claim succeeds == records.has_valid_entries()
+  claim if succeeds {
+    result.size == (old years).size and every i, year in result {
+      identical(year, TaxYear { ..(old years)[i], posted: year.posted })
+        and year.posted.entries == records.entries_for(year.year)
+    }
+  }
+
+  if records.posted is not none and records.offset_through is not none {
+    fail :posted_with_offset_through
+  }
 
   // A fault is found by its year and date, so the entries' order doesn't even change a refusal.
-  by_year = entries.group_by(entry => entry.year)
+  by_year = (records.posted else []).group_by(entry => entry.year)
   assessed = Set.of(years.map(year => year.year))
+  prove every year: Year { assessed.has(year) == records.assesses(year) }
+  prove every year: Year { (by_year.get(year) else []) == records.entries_for(year) }
+  prove every year in by_year.keys() {
+    records.posted is some(entries) and entries.any(entry => entry.year == year)
+  }
+
   if by_year.keys().filter(year => not assessed.has(year)).min() is some(year) {
     fail :not_assessed(year)
   }
 
   for edit year in years {
-    own = by_year.get(year.year) else continue
-    dates = own.map(entry => entry.through)
-    if dates.min() is some(date) and date <= year.due { fail :posted_too_early(year.year, date) }
-    if dates.max() is some(date) and date > records.as_of { fail :posted_too_late(year.year, date) }
+    year.posted = Posted.of(by_year.get(year.year) else [])
+    year.check_entries(records.as_of)
+  }
 
-    year.posted = Posted.of(own)
-    for item in Item.all {
-      if year.posted.total(item) < 0 { fail :negative_total(year.year, item) }
-    }
+  prove every year in years {
+    are_valid_for(records.entries_for(year.year), year.due, records.as_of)
+  }
+
+  prove every each in records.oldest_first() {
+    are_valid_for(records.entries_for(each.year), each.due, records.as_of)
   }
 
   years
+}
+
+fn TaxYear.check_entries(self, as_of: Date) fails Problem {
+  claim succeeds == are_valid_for(@posted.entries, @due, as_of)
+
+  dates = @posted.entries.map(entry => entry.through)
+  if dates.min() is some(date) and date <= @due { fail :posted_too_early(@year, date) }
+  if dates.max() is some(date) and date > as_of { fail :posted_too_late(@year, date) }
+  for item in Item.all {
+    if @posted.total(item) < 0 { fail :negative_total(@year, item) }
+  }
 }
 
 fn TaxYear.post(edit self, date: Date, payment: Amount, refund: Amount) fails TooLarge {

@@ -3,7 +3,7 @@ import time { Date, Year }
 import ./book { Day }
 import ./calendar { day_before }
 import ./money { Money }
-import ./rules { Replay, size_on }
+import ./rules { Replay, is_small, size_on }
 
 // These amounts were offset on every day of the stretch.
 pub data Overlap { from: Date, through: Date, debts: List<Share>, credits: List<Share> }
@@ -11,7 +11,19 @@ pub data Overlap { from: Date, through: Date, debts: List<Share>, credits: List<
 pub data Share { year: Year, amount: Money }
 
 pub fn Overlap.fits(self) -> Bool {
+  claim result == @is_small()
+
   @debts.all(share => money.fits(share.amount)) and @credits.all(share => money.fits(share.amount))
+}
+
+pub spec fn Overlap.is_small(self) -> Bool { are_small(@debts) and are_small(@credits) }
+
+pub spec fn are_small(shares: [Share]) -> Bool {
+  every share in shares { is_small(share.amount.units) }
+}
+
+pub spec fn all_small(stretches: [Overlap]) -> Bool {
+  every each in stretches { each.is_small() }
 }
 
 // Each stretch takes the same sum from debts as from credits, and no day is in two stretches.
@@ -48,7 +60,7 @@ pub spec fn taken(shares: [Share], year: Year, is_debt: Bool) -> Int {
 pub spec fn are_those_of(stretches: [Overlap], replay: Replay, last: Date) -> Bool {
   opaque
 
-  every date: Date {
+  all_small(stretches) == replay.has_small_offsets(last) and every date: Date {
     every at, year in replay.start {
       spec offset = if date <= last { replay.offset_on(date, at) } else { 0 }
       listed(stretches, date, year.year, is_debt: true) == max(offset, 0)
@@ -61,7 +73,7 @@ pub spec fn are_those_of(stretches: [Overlap], replay: Replay, last: Date) -> Bo
 pub spec fn has_added(now: [Overlap], was: [Overlap], date: Date, shares: [Share]) -> Bool {
   opaque
 
-  every day: Date {
+  all_small(now) == (all_small(was) and are_small(shares)) and every day: Date {
     every year: Year {
       every is_debt: Bool {
         listed(now, day, year, is_debt)
@@ -96,6 +108,7 @@ pub fn Overlaps.add(edit self, day: Day, shares: [Share]) {
   var debts = List<Share>(), credits = List<Share>()
   for at, share in shares {
     invariant cents(debts) - cents(credits) == cents(shares[..at])
+    invariant (are_small(debts) and are_small(credits)) == are_small(shares[..at])
     invariant credits.is_empty() or cents(credits) > 0
     invariant every year: Year {
       cents_for(debts, year) == taken(shares[..at], year, true)

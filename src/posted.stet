@@ -1,31 +1,115 @@
 // The interest and penalty that the office posted for one year.
 import time { Date }
+import ./calendar { day_before }
 import ./records { PostedEntry }
 import ./schedule { Item }
 
+// The cents of an item in one year's entries: in all, on one day, and by the end of a day.
+pub spec fn posted_total(entries: [PostedEntry], item: Item) -> Int {
+  entries.sum(entry => if entry.item == item { entry.amount.units } else { 0 })
+}
+
+pub spec fn posted_on(entries: [PostedEntry], item: Item, date: Date) -> Int {
+  entries.sum(entry => if entry.item == item and entry.through == date {
+    entry.amount.units
+  } else {
+    0
+  })
+}
+
+pub spec fn posted_by(entries: [PostedEntry], item: Item, date: Date) -> Int {
+  entries.sum(entry => if entry.item == item and entry.through <= date {
+    entry.amount.units
+  } else {
+    0
+  })
+}
+
+pub spec fn is_posted_on(entries: [PostedEntry], item: Item, date: Date) -> Bool {
+  entries.any(entry => entry.item == item and entry.through == date)
+}
+
+// Whether these days can be a stretch of an item, in a year with these entries. Where stretches
+// break after the last entry is left open.
+pub spec fn is_stretch(
+  entries: [PostedEntry],
+  item: Item,
+  due: Date,
+  from: Date,
+  through: Date,
+) -> Bool {
+  eve = day_before(from)
+  due <= eve < from <= through
+    and (eve == due or may_end_stretch(entries, item, eve))
+    and may_end_stretch(entries, item, through)
+    and every entry in entries { not (entry.item == item and eve < entry.through < through) }
+}
+
+pub spec fn may_end_stretch(entries: [PostedEntry], item: Item, date: Date) -> Bool {
+  is_posted_on(entries, item, date)
+    or every entry in entries { entry.item != item or entry.through < date }
+}
+
+pub proof fn stretch_has_one_date(
+  entries: [PostedEntry],
+  item: Item,
+  due: Date,
+  from: Date,
+  through: Date,
+) {
+  require is_stretch(entries, item, due, from, through)
+
+  claim posted_on(entries, item, through)
+    == posted_by(entries, item, through) - posted_by(entries, item, day_before(from))
+}
+
 pub type Posted { pub readonly entries: List<PostedEntry>, by_date: Map<Date, List<PostedEntry>> }
+  claim every entry in @entries { @by_date.has(entry.through) }
+  claim every date, group in @by_date { group == @entries.filter(entry => entry.through == date) }
 
 pub fn Posted.of(entries: [PostedEntry]) -> Posted {
+  claim result.entries == entries
+
   Posted { entries, by_date: entries.group_by(entry => entry.through) }
 }
 
-pub fn Posted.has_date(self, date: Date) -> Bool { @by_date.has(date) }
+pub fn Posted.has_date(self, date: Date) -> Bool {
+  claim every entry in @entries { result or entry.through != date }
+
+  @by_date.has(date)
+}
 
 pub fn Posted.has_entry(self, item: Item, date: Date) -> Bool {
+  claim result == is_posted_on(@entries, item, date)
+
   @by_date.get(date) is some(entries) and entries.any(entry => entry.item == item)
 }
 
 pub fn Posted.last_date(self, item: Item) -> Date? {
+  claim if result is some(last) { is_posted_on(@entries, item, last) }
+  claim every entry in @entries {
+    if entry.item == item { result is some(last) and entry.through <= last }
+  }
+
   @entries.filter(entry => entry.item == item).map(entry => entry.through).max()
 }
 
 // Sums are in cents, and exact. Reversals may bring one back from beyond the largest amount.
-pub fn Posted.total(self, item: Item) -> i128 { cents_of(@entries, item) }
+pub fn Posted.total(self, item: Item) -> i128 {
+  claim result == posted_total(@entries, item)
+
+  cents_of(@entries, item)
+}
 
 pub fn Posted.dated(self, item: Item, date: Date) -> i128 {
+  claim result == posted_on(@entries, item, date)
+
   if @by_date.get(date) is some(entries) { cents_of(entries, item) } else { 0 }
 }
 
 fn cents_of(entries: [PostedEntry], item: Item) -> i128 {
+  claim never panics
+  claim result == posted_total(entries, item)
+
   entries.sum(entry => if entry.item == item { i128(entry.amount.units) } else { 0 })
 }

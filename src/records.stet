@@ -4,6 +4,7 @@ import time { Date, Year, epoch_day }
 import ./account { Rates }
 import ./money { Amount, Percent, SignedAmount, max_amount }
 import ./penalty
+import ./posted { posted_total }
 import ./schedule { Item }
 
 pub data Records {
@@ -35,7 +36,9 @@ pub data Suspension { from: Date, through: Date, year: Year? = none }
 pub data PostedEntry { year: Year, item: Item, through: Date, amount: SignedAmount }
 
 // Whether the records make sense. Their totals may still be too large.
-pub spec fn Records.is_valid(self) -> Bool { @has_valid_years() and @has_valid_rates() }
+pub spec fn Records.is_valid(self) -> Bool {
+  @has_valid_years() and @has_valid_rates() and @has_valid_entries()
+}
 
 pub spec fn Records.has_valid_years(self) -> Bool {
   @assessments.all_distinct(each => each.year)
@@ -50,6 +53,24 @@ pub spec fn Records.has_valid_rates(self) -> Bool {
   @rates.all_distinct(change => change.from) and every each in @assessments {
     each.due >= @as_of or @rates.any(change => epoch_day(change.from) <= epoch_day(each.due) + 1)
   }
+}
+
+pub spec fn Records.has_valid_entries(self) -> Bool {
+  entries = @posted else return true
+  @offset_through is none
+    and entries.all(entry => @assesses(entry.year))
+    and every each in @assessments { are_valid_for(@entries_for(each.year), each.due, @as_of) }
+}
+
+// One year's entries fall on days when it's past due, and no item totals less than zero.
+pub spec fn are_valid_for(entries: [PostedEntry], due: Date, as_of: Date) -> Bool {
+  entries.all(entry => due < entry.through <= as_of)
+    and every item: Item { posted_total(entries, item) >= 0 }
+}
+
+pub spec fn Records.entries_for(self, year: Year) -> [PostedEntry] {
+  entries = @posted else return []
+  entries.filter(entry => entry.year == year)
 }
 
 pub spec fn Records.assesses(self, year: Year) -> Bool {

@@ -8,6 +8,7 @@ import ./calendar { day_before }
 import ./corrections { Correction, corrected_cents }
 import ./money { max_amount }
 import ./penalty
+import ./posted { is_stretch, posted_on, posted_total }
 import ./records { Records, in_effect, is_suspended }
 import ./schedule { Item }
 
@@ -21,7 +22,7 @@ pub spec fn most_parts() -> Int { max_amount.units * parts_per_cent + parts_per_
 // through `offset_through`.
 pub spec data Replay { records: Records, start: List<Standing>, offset_through: Date? }
 
-// What's on the office's books.
+// What's taken to be on the office's books, if it doesn't say what it posted.
 pub spec fn as_assessed(records: Records) -> Replay {
   Replay.of(records, records.oldest_first().map(year => year.tax.units), records.offset_through)
 }
@@ -247,9 +248,62 @@ pub spec fn offset_of(stakes: [Stake], at: Int) -> Int {
 
 // No total passes the largest amount, on any day.
 pub spec fn is_within_limits(records: Records, corrections: [Correction]) -> Bool {
+  corrected = as_corrected(records, corrections)
   records.has_small_totals()
-    and as_assessed(records).is_within_limits()
-    and as_corrected(records, corrections).is_within_limits()
+    and corrected.is_within_limits()
+    and if records.posted is none {
+      as_assessed(records).is_within_limits()
+    } else {
+      corrected.has_small_balances() and corrected.has_small_postings()
+    }
+}
+
+pub spec fn is_small(cents: Int) -> Bool { -max_amount.units <= cents <= max_amount.units }
+
+// With `posted`, the limit also holds for each year's last balance and for each offset,
+pub spec fn Replay.has_small_balances(self) -> Bool {
+  @on(@records.as_of).all(year => is_small(year.balance())) and @has_small_offsets(@records.as_of)
+}
+
+pub spec fn Replay.has_small_offsets(self, last: Date) -> Bool {
+  every date: Date {
+    every at in 0..@start.size { date > last or is_small(@offset_on(date, at)) }
+  }
+}
+
+// and for the posted totals, the balances that follow from them, and each stretch's difference.
+pub spec fn Replay.has_small_postings(self) -> Bool {
+  years = @on(@records.as_of)
+  is_small(range_list(0, years.size).sum(at => @posted_balance(at))) and every at in 0..years.size {
+    is_small(@posted_balance(at)) and every item: Item { @has_small_item(at, item) }
+  }
+}
+
+pub spec fn Replay.has_small_item(self, at: Int, item: Item) -> Bool {
+  require 0 <= at < @start.size
+
+  entries = @records.entries_for(@start[at].year)
+  is_small(posted_total(entries, item)) and every through: Date {
+    was = posted_on(entries, item, through)
+    is_small(was) and every from: Date {
+      if is_stretch(entries, item, @start[at].due, from, through) and through <= @records.as_of {
+        is_small(@accrued(at, item, from, through) - was)
+      }
+    }
+  }
+}
+
+// The balance of the year at `at`, with its tax as assessed and its interest and penalty as posted.
+pub spec fn Replay.posted_balance(self, at: Int) -> Int {
+  assessment = @records.oldest_first().get(at) else return 0
+  year = @on(@records.as_of).get(at) else return 0
+  entries = @records.entries_for(year.year)
+  assessment.tax.units
+    + posted_total(entries, :penalty)
+    + posted_total(entries, :debt_interest)
+    - posted_total(entries, :credit_interest)
+    - year.payments
+    + year.refunds
 }
 
 pub spec fn Replay.is_within_limits(self) -> Bool {

@@ -1,10 +1,11 @@
 // The entries that take an office's books from what they held to what they should have held.
 import time { Date, Year }
-import ./book { Book, Period }
+import ./book { Book, Period, cents_by_edge }
 import ./money { Money, TooLarge }
+import ./posted { is_stretch, posted_by, posted_on, posted_total }
 import ./records { Suspension, is_suspended }
 import ./rules { Replay }
-import ./stretches
+import ./stretches { Stretch }
 
 pub type Item = debt_interest | credit_interest | penalty
 
@@ -41,6 +42,18 @@ internal spec fn Line.compares(self, before: Replay, after: Replay) -> Bool {
   }
 }
 
+// The line's days are a stretch. `was` is what was posted on the last of them, and `now` is what
+// they added to its year in the replay.
+internal spec fn Line.compares_posted(self, after: Replay) -> Bool {
+  entries = after.records.entries_for(@year)
+  @was.units == posted_on(entries, @item, @through) and any at, year in after.start {
+    year.year == @year
+      and is_stretch(entries, @item, year.due, @from, @through)
+      and @through <= after.records.as_of
+      and @now.units == after.accrued(at, @item, @from, @through)
+  }
+}
+
 // The action and the amount take the books from `was` to `now`.
 pub spec fn Line.posts_the_change(self) -> Bool {
   is_credit = @item == :credit_interest
@@ -68,6 +81,38 @@ internal spec fn Line.is_for(self, before: Period, after: Period) -> Bool {
     and @was.units == before.cents(@item)
     and @now.units == after.cents(@item)
     and @posts_the_change()
+}
+
+// The line is the difference between a stretch of a year's book and what was posted for it.
+internal spec fn Line.is_from_posted(self, book: Book) -> Bool {
+  @year == book.year.year
+    and 0 <= @now <= money.max_amount
+    and Stretch { from: @from, through: @through, now: @now }.is_of(book, @item)
+    and @was.units == posted_on(book.year.posted.entries, @item, @through)
+    and money.fits(@was)
+    and @posts_the_change()
+}
+
+// What some cents of an item do to a balance.
+pub spec fn signed(item: Item, cents: Int) -> Int {
+  if item == :credit_interest { -cents } else { cents }
+}
+
+// What it takes to bring an item from what was posted to what the book has.
+internal spec fn unposted(book: Book, item: Item) -> Int {
+  signed(item, book.standing().cents(item) - posted_total(book.year.posted.entries, item))
+}
+
+internal spec fn all_unposted(book: Book) -> Int {
+  unposted(book, :debt_interest) + unposted(book, :credit_interest) + unposted(book, :penalty)
+}
+
+internal spec fn has_small_entries(book: Book) -> Bool {
+  every item: Item {
+    every date: Date {
+      posted_on(book.year.posted.entries, item, date).abs() <= money.max_amount.units
+    }
+  }
 }
 
 // What a year's interest and penalty have added to its balance, in cents.
@@ -153,9 +198,29 @@ fn for_period(edit lines: List<Line>, year: Year, before: Period, after: Period)
 
 // Compares a replay with what the office posted. The lines are in the same order as `between`'s.
 pub fn from_posted(after: [Book]) -> List<Line> fails TooLarge {
+  proved require every book in after { book.is_cut_at_entries() }
+
+  claim never panics
+  claim if fails { not after.all(book => has_small_entries(book)) }
+  claim if succeeds {
+    (every line in result {
+      any book in after { line.is_from_posted(book) }
+    })
+      and (every k in 1..result.size { result[k - 1].from <= result[k].from })
+      and total_effect(result) == after.sum(book => all_unposted(book))
+  }
+
   var lines = List<Line>()
-  for book in after {
-    for item in Item.all { lines.append(for_item(book, item)) }
+  for at, book in after {
+    invariant every line in lines {
+      any one in after { line.is_from_posted(one) }
+    }
+
+    invariant total_effect(lines) == after[..at].sum(one => all_unposted(one))
+
+    lines.append(for_item(book, :debt_interest))
+    lines.append(for_item(book, :credit_interest))
+    lines.append(for_item(book, :penalty))
   }
 
   lines.sort_by(line => line.from)
@@ -163,8 +228,32 @@ pub fn from_posted(after: [Book]) -> List<Line> fails TooLarge {
 }
 
 fn for_item(book: Book, item: Item) -> List<Line> fails TooLarge {
+  proved require book.is_cut_at_entries()
+
+  claim never panics
+  claim if fails { not has_small_entries(book) }
+  claim if succeeds {
+    total_effect(result) == unposted(book, item)
+      and every line in result { line.item == item and line.is_from_posted(book) }
+  }
+
+  all = stretches.of(book, item)
+  spec entries = book.year.posted.entries
+  proof {
+    stretches.add_up(all, book, item, book.last_day())
+    cents_by_edge(book, item, book.periods.size)
+  }
+
+  prove posted_by(entries, item, book.last_day()) == posted_total(entries, item)
   var lines = List<Line>()
-  for stretch in stretches.of(book, item) {
+  for at, stretch in all {
+    invariant every line in lines { line.item == item and line.is_from_posted(book) }
+    invariant total_effect(lines) == signed(
+      item,
+      all[..at].sum(each => each.now.units)
+        - all[..at].sum(each => posted_on(entries, item, each.through)),
+    )
+
     was = money.balance_of(book.year.posted.dated(item, stretch.through))
     add(edit lines, book.year.year, (stretch.from, stretch.through), item, was, stretch.now)
   }

@@ -5,15 +5,17 @@ part proofs/unwind
 import json { Json }
 import time { Date, Year }
 import ./account { Account }
-import ./book { Book }
+import ./book { Book, edges_have_totals, ends_at_entries }
+import ./calendar
 import ./corrections { Correction, are_acceptable, change_for, corrected_cents, corrected_taxes }
 import ./history { History, TaxYear }
 import ./ledger { Ledger }
 import ./money { Amount, Money, TooLarge }
 import ./overlaps { Overlap }
+import ./posted { posted_total }
 import ./records { Assessment, Problem, Records, in_effect, total_for }
-import ./rules { Replay, Standing, as_assessed, as_corrected }
-import ./schedule { Line }
+import ./rules { Replay, Standing, as_assessed, as_corrected, is_small }
+import ./schedule { Item, Line }
 
 // A balance is positive if the taxpayer owes it, and negative if the office does.
 pub data Statement {
@@ -49,10 +51,35 @@ spec fn Figures.charges(self) -> Int {
   @penalty.units + @debt_interest.units - @credit_interest.units
 }
 
-// Each year's figures are those of the two replays on the last day.
-internal spec fn Statement.has_figures_of(self, before: Replay, after: Replay) -> Bool {
-  @years.size == before.start.size and @years.size == after.start.size and every i, year in @years {
-    year.before.shows(before.on(@as_of)[i]) and year.after.shows(after.on(@as_of)[i])
+pub spec fn Figures.cents(self, item: Item) -> Int {
+  match item {
+    :debt_interest => @debt_interest.units
+    :credit_interest => @credit_interest.units
+    :penalty => @penalty.units
+  }
+}
+
+// Each year's figures are those of a replay on the last day.
+internal spec fn Statement.starts_from(self, before: Replay) -> Bool {
+  @years.size == before.start.size
+    and every i, year in @years { year.before.shows(before.on(@as_of)[i]) }
+}
+
+internal spec fn Statement.ends_at(self, after: Replay) -> Bool {
+  @years.size == after.start.size
+    and every i, year in @years { year.after.shows(after.on(@as_of)[i]) }
+}
+
+// Each year's interest and penalty are the totals of its entries, and its balance follows.
+internal spec fn Statement.starts_from_posted(self, records: Records) -> Bool {
+  every year in @years {
+    was = year.before
+    (every item: Item {
+      was.cents(item) == posted_total(records.entries_for(year.year), item)
+    })
+      and (was.payments, was.refunds) == (year.after.payments, year.after.refunds)
+      and was.balance.units
+        == was.tax.units + was.charges() - was.payments.units + was.refunds.units
   }
 }
 
@@ -74,6 +101,31 @@ internal spec fn Statement.has_lines_of(self, before: Replay, after: Replay) -> 
         and line.posts_the_change()
         and (line.item == :penalty or not line.has_a_suspended_day(after.records.suspensions))
     }
+}
+
+// Each line is right for its own stretch.
+internal spec fn Statement.has_posted_lines_of(self, after: Replay) -> Bool {
+  (every k in 1..@schedule.size { @schedule[k - 1].from <= @schedule[k].from })
+    and every line in @schedule { line.compares_posted(after) and line.posts_the_change() }
+}
+
+// No figure passes the largest amount, either way.
+pub spec fn Statement.is_within_limits(self) -> Bool {
+  is_small(@balance_before.units)
+    and is_small(@balance_after.units)
+    and overlaps.all_small(@overlaps)
+    and (every year in @years { year.before.are_small() and year.after.are_small() })
+    and every line in @schedule {
+      is_small(line.was.units) and is_small(line.now.units) and is_small(line.amount.units)
+    }
+}
+
+spec fn Figures.are_small(self) -> Bool {
+  is_small(@tax.units)
+    and is_small(@payments.units)
+    and is_small(@refunds.units)
+    and is_small(@balance.units)
+    and every item: Item { is_small(@cents(item)) }
 }
 
 // The two balances are the totals of the years' balances.
@@ -111,9 +163,19 @@ pub fn unwind(records: Records, corrections: [Correction]) -> Statement fails Pr
   // Its figures and its lines are what the rules give.
   claim if succeeds {
     result.as_of == records.as_of
-      and result.has_figures_of(as_assessed(records), as_corrected(records, corrections))
+      and result.ends_at(as_corrected(records, corrections))
       and result.has_totals()
+  }
+
+  claim if succeeds and records.posted is none {
+    result.starts_from(as_assessed(records))
       and result.has_lines_of(as_assessed(records), as_corrected(records, corrections))
+  }
+
+  claim if succeeds and records.posted is not none {
+    result.starts_from_posted(records)
+      and result.has_posted_lines_of(as_corrected(records, corrections))
+      and result.is_within_limits()
   }
 
   // For each year and each day, it lists just the offset that the corrected replay makes.
@@ -206,7 +268,8 @@ fn compare(history: History, taxes: [Amount], offset_through: Date?) -> Statemen
     Replay.of(history.records, history.years.map(year => year.tax.units), offset_through)
   claim if succeeds {
     result.as_of == history.as_of
-      and result.has_figures_of(assessed, corrected)
+      and result.starts_from(assessed)
+      and result.ends_at(corrected)
       and result.has_totals()
       and result.has_lines_of(assessed, corrected)
   }
@@ -249,9 +312,59 @@ fn compare(history: History, taxes: [Amount], offset_through: Date?) -> Statemen
 fn compare_with_posted(history: History, taxes: [Amount]) -> Statement fails TooLarge {
   require taxes.size == history.years.size
 
+  claim if succeeds {
+    overlaps.offset_once(result.overlaps) and result.reconciles()
+  }
+
+  claim if succeeds {
+    result.years.size == history.years.size and every i, year in result.years {
+      (year.year, year.before.tax, year.after.tax)
+          == (history.years[i].year, history.years[i].tax, taxes[i])
+        and history.penalty.allows(year.after.penalty, taxes[i])
+    }
+  }
+
+  spec corrected = Replay.of(history.records, taxes.map(tax => tax.units), history.as_of)
+  claim if succeeds {
+    result.as_of == history.as_of
+      and result.starts_from_posted(history.records)
+      and result.ends_at(corrected)
+      and result.has_totals()
+      and result.has_posted_lines_of(corrected)
+      and result.is_within_limits()
+      and overlaps.are_those_of(result.overlaps, corrected, history.as_of)
+  }
+
+  claim if fails {
+    not (corrected.is_within_limits()
+      and corrected.has_small_balances()
+      and corrected.has_small_postings())
+  }
+
+  claim never panics
+
   after = Ledger.replay(history, taxes, offset_through: history.as_of)
+  proof books_are_cut(after.books, history, corrected)
+  spec standings = corrected.on(history.as_of)
+  prove every i, book in after.books {
+    book.standing() == standings[i]
+      and book.year.posted.entries == history.records.entries_for(standings[i].year)
+      and book.year.tax == history.records.oldest_first()[i].tax
+  }
+
+  prove if corrected.has_small_postings() {
+    every book in after.books {
+      schedule.has_small_entries(book)
+        and every item: Item { is_small(posted_total(book.year.posted.entries, item)) }
+    }
+  } by {
+    entries_are_small(after.books, corrected)
+  }
+
   var years = List<YearChange>()
-  for book in after.books {
+  for at, book in after.books {
+    invariant years.size == at and every i, year in years { year.is_from_posted(after.books[i]) }
+
     years.push(YearChange {
       year: book.year.year,
       before: posted_figures(book.year, book.account),
@@ -259,7 +372,14 @@ fn compare_with_posted(history: History, taxes: [Amount]) -> Statement fails Too
     })
   }
 
+  proof posted_years_add_up(years, after.books, corrected)
   lines = schedule.from_posted(after.books)
+  proof posted_lines_are_right(lines, after.books, corrected)
+  prove overlaps.all_small(after.overlaps.stretches)
+      == corrected.has_small_offsets(history.as_of) by {
+    unfold overlaps.are_those_of(after.overlaps.stretches, corrected, history.as_of)
+  }
+
   statement = Statement.of(history.as_of, years, after.overlaps.stretches, lines)
   if not statement.fits() { fail TooLarge {} }
   statement

@@ -78,3 +78,128 @@ pub proof fn periods_follow(was: Book, now: Book, replay: Replay, at: Int, day: 
     prove now.periods[now.periods.size - 1].is_of(replay, at)
   }
 }
+
+// The day before the period at `at`, or the last day of all if `at` is their number.
+pub spec fn Book.edge(self, at: Int) -> Date {
+  if 0 < at <= @periods.size { @periods[at - 1].through } else { @year.due }
+}
+
+pub spec fn Book.last_day(self) -> Date { @edge(@periods.size) }
+
+pub spec fn Book.is_edge(self, date: Date) -> Bool {
+  date == @year.due or @periods.any(period => period.through == date)
+}
+
+// What the periods that have ended by `date` add to an item.
+pub spec fn Book.cents_by(self, item: Item, date: Date) -> Int {
+  @periods.sum(period => if period.through <= date { period.cents(item) } else { 0 })
+}
+
+// The periods follow on from the due date with no gap, and each posted entry ends one.
+pub spec fn Book.is_cut_at_entries(self) -> Bool {
+  (every k, period in @periods { period.span().follows(@edge(k), @year) })
+    and every entry in @year.posted.entries { @year.due < entry.through <= @last_day() }
+}
+
+pub spec fn Span.follows(self, eve: Date, year: TaxYear) -> Bool {
+  eve == day_before(@from)
+    and year.due <= eve < @from <= @through
+    and every entry in year.posted.entries { not (eve < entry.through < @through) }
+}
+
+proof fn spans_follow(case: Records, year: TaxYear, date: Date) {
+  require year.due <= date
+  decreases calendar.days_so_far(date)
+
+  spec all = spans(case, year, date)
+  claim (all.last()?.through else year.due) == date
+  claim every k, span in all {
+    span.follows(if k == 0 { year.due } else { all[k - 1].through }, year)
+  }
+
+  unfold spans(case, year, date)
+  if year.due < date { spans_follow(case, year, day_before(date)) }
+}
+
+pub proof fn ends_at_entries(book: Book, replay: Replay, at: Int, as_of: Date) {
+  require book.has_periods_of(replay, at, as_of) and book.year.due <= as_of
+  require every entry in book.year.posted.entries { book.year.due < entry.through <= as_of }
+
+  claim book.is_cut_at_entries() and book.last_day() == as_of
+
+  unfold book.has_periods_of(replay, at, as_of)
+  spans_follow(replay.records, book.year, as_of)
+  prove every k, period in book.periods {
+    period.span() == spans(replay.records, book.year, as_of)[k]
+  }
+}
+
+pub proof fn edges_rise(book: Book, first: Int, last: Int) {
+  require book.is_cut_at_entries() and 0 <= first <= last <= book.periods.size
+  decreases last
+
+  claim book.edge(first) <= book.edge(last)
+    and (first == last or book.edge(first) < book.edge(last))
+
+  if first < last { edges_rise(book, first, last - 1) }
+}
+
+pub proof fn cents_by_edge(book: Book, item: Item, at: Int) {
+  require book.is_cut_at_entries() and 0 <= at <= book.periods.size
+
+  claim book.cents_by(item, book.edge(at)) == book.periods[..at].sum(period => period.cents(item))
+  claim 0
+    <= book.cents_by(item, book.edge(at))
+    <= book.standing().cents(item)
+    <= money.max_amount.units
+  claim if at == book.periods.size {
+    book.cents_by(item, book.edge(at)) == book.standing().cents(item)
+  }
+
+  prove every k, period in book.periods { (period.through <= book.edge(at)) == (k < at) } by {
+    edges_rise(book, min(k + 1, at), max(k + 1, at))
+  }
+
+  prove book.periods.sum(period => period.cents(item)) == book.standing().cents(item) by {
+    cases item
+  }
+}
+
+// At the end of each period, the periods so far add up to the replay's total.
+pub proof fn edges_have_totals(book: Book, replay: Replay, at: Int, item: Item, date: Date) {
+  require 0 <= at < replay.start.size and replay.start[at].due == book.year.due
+  require replay.start[at].cents(item) == 0
+  require book.has_periods_of(replay, at, book.last_day()) and book.is_cut_at_entries()
+  require book.is_edge(date)
+
+  claim book.cents_by(item, date) == replay.on(date)[at].cents(item)
+  claim 0 <= book.cents_by(item, date) <= money.max_amount.units
+
+  spec count = if book.periods.find_where(period => period.through == date) is some(k) {
+    k + 1
+  } else {
+    0
+  }
+
+  periods_add_up(book, replay, at, item, count)
+  cents_by_edge(book, item, count)
+}
+
+proof fn periods_add_up(book: Book, replay: Replay, at: Int, item: Item, count: Int) {
+  require 0 <= at < replay.start.size and replay.start[at].due == book.year.due
+  require replay.start[at].cents(item) == 0
+  require book.has_periods_of(replay, at, book.last_day()) and book.is_cut_at_entries()
+  require 0 <= count <= book.periods.size
+  decreases count
+
+  claim book.periods[..count].sum(period => period.cents(item))
+    == replay.on(book.edge(count))[at].cents(item)
+
+  unfold book.has_periods_of(replay, at, book.last_day())
+  if count == 0 {
+    rules.waits_until_due(replay, at, book.year.due)
+  } else {
+    periods_add_up(book, replay, at, item, count - 1)
+    prove book.periods[count - 1].is_of(replay, at)
+  }
+}

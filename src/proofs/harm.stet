@@ -51,7 +51,7 @@ proof fn is_level(statement: Statement, records: Records, corrections: [Correcti
   spec replay = as_corrected(records, corrections)
 
   require records.is_valid() and statement.as_of == records.as_of < next
-  require statement.has_figures_of(as_assessed(records), replay) and statement.has_totals()
+  require statement.ends_at(replay) and statement.has_totals()
 
   claim replay.on(records.as_of).sum(year => if year.due < next { year.balance() } else { 0 })
     == statement.balance_after.units
@@ -76,6 +76,29 @@ proof fn suspended_days_bear_nothing(replay: Replay, eve: Date, last: Date) {
   if eve < last {
     suspended_days_bear_nothing(replay, eve, day_before(last))
     suspended_day_bears_nothing(replay, last)
+  }
+}
+
+proof fn same_entries_same_interest(
+  first: Statement,
+  second: Statement,
+  records: Records,
+  last: Date,
+) {
+  require first.starts_from_posted(records)
+    and second.starts_from_posted(Records { ..records, as_of: last })
+  require first.years.size == second.years.size
+    and every i, year in first.years { year.year == second.years[i].year }
+
+  claim every i, year in first.years {
+    show_same_interest(second.years[i].before, year.before)
+  } by {
+    prove every item: Item {
+      second.years[i].before.cents(item) == year.before.cents(item)
+    }
+
+    prove second.years[i].before.cents(:debt_interest) == year.before.cents(:debt_interest)
+    prove second.years[i].before.cents(:credit_interest) == year.before.cents(:credit_interest)
   }
 }
 

@@ -10,6 +10,18 @@ pub proof fn follows_the_day_before(replay: Replay, date: Date) {
   unfold replay.on(day_before(date))
 }
 
+pub proof fn waits_until_due(replay: Replay, at: Int, date: Date) {
+  require 0 <= at < replay.start.size and date <= replay.start[at].due
+  decreases calendar.days_so_far(date)
+
+  claim replay.on(date)[at] == replay.start[at]
+
+  if not replay.start.all(year => date <= year.due) {
+    waits_until_due(replay, at, day_before(date))
+    follows_the_day_before(replay, date)
+  }
+}
+
 // A year has each payment and refund once, from the day that it takes effect. One that's early
 // counts from the due date.
 pub proof fn payments_count_once(replay: Replay, date: Date) {

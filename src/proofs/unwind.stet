@@ -2,7 +2,8 @@ part of unwind
 
 proof fn counts_all_payments(statement: Statement, records: Records, corrections: [Correction]) {
   require records.is_valid() and statement.as_of == records.as_of
-  require statement.has_figures_of(as_assessed(records), as_corrected(records, corrections))
+  require statement.ends_at(as_corrected(records, corrections))
+  require statement.starts_from(as_assessed(records)) or statement.starts_from_posted(records)
 
   claim every i, year in statement.years {
     spec named = records.oldest_first()[i].year
@@ -101,5 +102,115 @@ proof fn books_line_up(was: [Book], now: [Book], before: Replay, after: Replay) 
   claim every i, book in was { schedule.line_up(book, now[i]) } by {
     unfold book.has_periods_of(before, i, as_of)
     unfold now[i].has_periods_of(after, i, as_of)
+  }
+}
+
+// The books are the replay's, through its last day, and have what was posted for their years.
+internal spec fn are_books_of(books: [Book], replay: Replay) -> Bool {
+  records = replay.records
+  books.size == replay.start.size
+    and books.size == records.oldest_first().size
+    and every i, book in books {
+      book.standing() == replay.on(records.as_of)[i]
+        and book.year.assessment() == records.oldest_first()[i]
+        and book.year.posted.entries == records.entries_for(book.year.year)
+        and book.has_periods_of(replay, i, records.as_of)
+        and book.is_cut_at_entries()
+        and book.last_day() == records.as_of
+        and every item: Item { replay.start[i].cents(item) == 0 }
+    }
+}
+
+internal proof fn books_are_cut(books: [Book], history: History, replay: Replay) {
+  require replay.records == history.records and books.size == history.years.size
+  require ledger.standings(books) == replay.on(history.as_of)
+  require every year in replay.start {
+    (year.penalty, year.debt_parts, year.credit_parts) == (0, 0, 0)
+  }
+
+  require every i, book in books {
+    identical(book.year, history.years[i]) and book.has_periods_of(replay, i, history.as_of)
+  }
+
+  claim are_books_of(books, replay)
+
+  prove every i, book in books {
+    book.is_cut_at_entries() and book.last_day() == history.as_of
+  } by {
+    prove history.records.assessments.has(history.records.oldest_first()[i])
+    ends_at_entries(book, replay, i, history.as_of)
+  }
+}
+
+proof fn entries_are_small(books: [Book], replay: Replay) {
+  require are_books_of(books, replay) and replay.has_small_postings()
+
+  claim every i, book in books {
+    schedule.has_small_entries(book)
+      and every item: Item { is_small(posted_total(book.year.posted.entries, item)) }
+  } by {
+    prove every item: Item { replay.has_small_item(i, item) }
+  }
+}
+
+spec fn YearChange.is_from_posted(self, book: Book) -> Bool {
+  @year == book.year.year
+    and @after.shows(book.standing())
+    and (every item: Item {
+      @before.cents(item) == posted_total(book.year.posted.entries, item)
+    })
+    and (every item: Item {
+      is_small(@before.cents(item)) and is_small(@after.cents(item))
+    })
+    and (@before.tax, @before.payments, @before.refunds)
+      == (book.year.tax, @after.payments, @after.refunds)
+    and @before.balance.units
+      == @before.tax.units + @before.charges() - @before.payments.units + @before.refunds.units
+}
+
+proof fn posted_years_add_up(years: [YearChange], books: [Book], replay: Replay) {
+  require are_books_of(books, replay)
+  require years.size == books.size and every i, year in years { year.is_from_posted(books[i]) }
+
+  spec standings = replay.on(replay.records.as_of)
+  claim every i, year in years { year.before.balance.units == replay.posted_balance(i) }
+  claim years.sum(year => year.before.balance.units)
+    == range_list(0, standings.size).sum(at => replay.posted_balance(at))
+  claim years.sum(year => year.after.balance.units) == standings.sum(year => year.balance())
+  claim books.sum(book => schedule.all_unposted(book))
+    == years.sum(year => year.after.charges()) - years.sum(year => year.before.charges())
+
+  prove every i, year in years { year.before.balance.units == replay.posted_balance(i) }
+  prove every i, year in years {
+    schedule.all_unposted(books[i]) == year.after.charges() - year.before.charges()
+  }
+
+  prove every n in 0..=years.size {
+    books[..n].sum(book => schedule.all_unposted(book))
+      == years[..n].sum(year => year.after.charges())
+        - years[..n].sum(year => year.before.charges())
+  }
+}
+
+proof fn posted_lines_are_right(lines: [Line], books: [Book], replay: Replay) {
+  require are_books_of(books, replay)
+  require every line in lines {
+    any book in books { line.is_from_posted(book) }
+  }
+
+  claim every line in lines {
+    line.compares_posted(replay)
+      and line.posts_the_change()
+      and is_small(line.was.units)
+      and is_small(line.now.units)
+      and if replay.has_small_postings() { is_small(line.amount.units) }
+  } by {
+    if books.find_where(book => line.is_from_posted(book)) is some(i) {
+      edges_have_totals(books[i], replay, i, line.item, line.through)
+      edges_have_totals(books[i], replay, i, line.item, calendar.day_before(line.from))
+      prove replay.start[i].year == line.year and replay.start[i].due == books[i].year.due
+      prove line.now.units == replay.accrued(i, line.item, line.from, line.through)
+      prove if replay.has_small_postings() { replay.has_small_item(i, line.item) }
+    }
   }
 }
