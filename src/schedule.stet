@@ -31,6 +31,11 @@ pub spec fn Line.effect(self) -> Int {
 
 pub spec fn total_effect(lines: [Line]) -> Int { lines.sum(line => line.effect()) }
 
+// The same, for just the lines of one year and item.
+pub spec fn effect_on(lines: [Line], year: Year, item: Item) -> Int {
+  lines.sum(line => if line.year == year and line.item == item { line.effect() } else { 0 })
+}
+
 // `was` and `now` are what the line's days added to its year, in the two replays.
 internal spec fn Line.compares(self, before: Replay, after: Replay) -> Bool {
   any at, year in after.start {
@@ -121,6 +126,10 @@ pub spec fn charges(book: Book) -> Int {
   account.penalty.units + account.debt_interest.total.units - account.credit_interest.total.units
 }
 
+internal spec fn change(before: Book, after: Book, item: Item) -> Int {
+  signed(item, after.standing().cents(item) - before.standing().cents(item))
+}
+
 pub spec fn line_up(before: Book, after: Book) -> Bool {
   before.periods.size == after.periods.size and every k, period in before.periods {
     period.from == after.periods[k].from and period.through == after.periods[k].through
@@ -131,6 +140,7 @@ pub spec fn line_up(before: Book, after: Book) -> Bool {
 pub fn between(before: [Book], after: [Book]) -> List<Line> {
   require before.size == after.size
   proved require every i, book in before { line_up(book, after[i]) }
+  proved require after.all_distinct(book => book.year.year)
 
   claim never panics
   claim every line in result {
@@ -139,6 +149,11 @@ pub fn between(before: [Book], after: [Book]) -> List<Line> {
 
   claim every k in 1..result.size { result[k - 1].from <= result[k].from }
   claim total_effect(result) == after.sum(book => charges(book)) - before.sum(book => charges(book))
+  claim every i, book in after {
+    every item: Item {
+      effect_on(result, book.year.year, item) == change(before[i], book, item)
+    }
+  }
 
   var lines = List<Line>()
   for i in 0..before.size {
@@ -148,6 +163,13 @@ pub fn between(before: [Book], after: [Book]) -> List<Line> {
 
     invariant total_effect(lines)
       == after[..i].sum(book => charges(book)) - before[..i].sum(book => charges(book))
+
+    invariant every k, book in after {
+      every item: Item {
+        effect_on(lines, book.year.year, item)
+          == if k < i { change(before[k], book, item) } else { 0 }
+      }
+    }
 
     lines.append(for_year(before[i], after[i]))
   }
@@ -161,6 +183,12 @@ fn for_year(before: Book, after: Book) -> List<Line> {
 
   claim every line in result { line.is_between(before, after) }
   claim total_effect(result) == charges(after) - charges(before)
+  claim every year: Year {
+    every item: Item {
+      effect_on(result, year, item)
+        == if year == after.year.year { change(before, after, item) } else { 0 }
+    }
+  }
 
   var lines = List<Line>()
   for i in 0..before.periods.size {
@@ -168,11 +196,30 @@ fn for_year(before: Book, after: Book) -> List<Line> {
     invariant total_effect(lines)
       == charges_in(after.periods[..i]) - charges_in(before.periods[..i])
 
+    invariant every item: Item {
+      effect_on(lines, after.year.year, item)
+        == signed(item, cents_in(after.periods[..i], item) - cents_in(before.periods[..i], item))
+    }
+
     for_period(edit lines, after.year.year, before.periods[i], after.periods[i])
+  }
+
+  prove every item: Item {
+    cents_in(before.periods, item) == before.standing().cents(item)
+  } by {
+    cases item
+  }
+
+  prove every item: Item {
+    cents_in(after.periods, item) == after.standing().cents(item)
+  } by {
+    cases item
   }
 
   lines
 }
+
+spec fn cents_in(periods: [Period], item: Item) -> Int { periods.sum(period => period.cents(item)) }
 
 spec fn charges_in(periods: [Period]) -> Int {
   periods.sum(period => period.penalty.units)
@@ -189,6 +236,10 @@ fn for_period(edit lines: List<Line>, year: Year, before: Period, after: Period)
   }
 
   claim total_effect(lines) == total_effect(old lines) + charges_in([after]) - charges_in([before])
+  claim every item: Item {
+    effect_on(lines, year, item)
+      == effect_on(old lines, year, item) + signed(item, after.cents(item) - before.cents(item))
+  }
 
   days = (after.from, after.through)
   add(edit lines, year, days, :debt_interest, before.debt_interest, after.debt_interest)
@@ -199,6 +250,7 @@ fn for_period(edit lines: List<Line>, year: Year, before: Period, after: Period)
 // Compares a replay with what the office posted. The lines are in the same order as `between`'s.
 pub fn from_posted(after: [Book]) -> List<Line> fails TooLarge {
   proved require every book in after { book.is_cut_at_entries() }
+  proved require after.all_distinct(book => book.year.year)
 
   claim never panics
   claim if fails { not after.all(book => has_small_entries(book)) }
@@ -210,6 +262,14 @@ pub fn from_posted(after: [Book]) -> List<Line> fails TooLarge {
       and total_effect(result) == after.sum(book => all_unposted(book))
   }
 
+  claim if succeeds {
+    every book in after {
+      every item: Item {
+        effect_on(result, book.year.year, item) == unposted(book, item)
+      }
+    }
+  }
+
   var lines = List<Line>()
   for at, book in after {
     invariant every line in lines {
@@ -217,6 +277,11 @@ pub fn from_posted(after: [Book]) -> List<Line> fails TooLarge {
     }
 
     invariant total_effect(lines) == after[..at].sum(one => all_unposted(one))
+    invariant every k, one in after {
+      every item: Item {
+        effect_on(lines, one.year.year, item) == if k < at { unposted(one, item) } else { 0 }
+      }
+    }
 
     lines.append(for_item(book, :debt_interest))
     lines.append(for_item(book, :credit_interest))
@@ -235,6 +300,15 @@ fn for_item(book: Book, item: Item) -> List<Line> fails TooLarge {
   claim if succeeds {
     total_effect(result) == unposted(book, item)
       and every line in result { line.item == item and line.is_from_posted(book) }
+  }
+
+  claim if succeeds {
+    every year: Year {
+      every other: Item {
+        effect_on(result, year, other)
+          == if year == book.year.year and other == item { unposted(book, item) } else { 0 }
+      }
+    }
   }
 
   all = stretches.of(book, item)

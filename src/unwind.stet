@@ -47,6 +47,16 @@ pub spec fn Statement.reconciles(self) -> Bool {
     == @years.sum(year => year.after.charges()) - @years.sum(year => year.before.charges())
 }
 
+// Each year's lines for an item make up just that item's change.
+pub spec fn Statement.reconciles_each_item(self) -> Bool {
+  every year in @years {
+    every item: Item {
+      schedule.effect_on(@schedule, year.year, item)
+        == schedule.signed(item, year.after.cents(item) - year.before.cents(item))
+    }
+  }
+}
+
 spec fn Figures.charges(self) -> Int {
   @penalty.units + @debt_interest.units - @credit_interest.units
 }
@@ -201,7 +211,7 @@ pub fn unwind(records: Records, corrections: [Correction]) -> Statement fails Pr
   }
 
   claim if succeeds {
-    overlaps.offset_once(result.overlaps) and result.reconciles()
+    overlaps.offset_once(result.overlaps) and result.reconciles() and result.reconciles_each_item()
   }
 
   claim if succeeds {
@@ -248,7 +258,7 @@ fn compare(history: History, taxes: [Amount], offset_through: Date?) -> Statemen
   require taxes.size == history.years.size
 
   claim if succeeds {
-    overlaps.offset_once(result.overlaps) and result.reconciles()
+    overlaps.offset_once(result.overlaps) and result.reconciles() and result.reconciles_each_item()
   }
 
   claim if succeeds {
@@ -298,6 +308,7 @@ fn compare(history: History, taxes: [Amount], offset_through: Date?) -> Statemen
     == assessed.on(history.as_of).sum(year => year.balance())
   prove years.sum(year => year.after.balance.units)
     == corrected.on(history.as_of).sum(year => year.balance())
+  proof years_are_distinct(after.books, history)
   proof books_line_up(before.books, after.books, assessed, corrected)
   proof lines_are_right(before.books, after.books, assessed, corrected)
   Statement.of(
@@ -313,7 +324,7 @@ fn compare_with_posted(history: History, taxes: [Amount]) -> Statement fails Too
   require taxes.size == history.years.size
 
   claim if succeeds {
-    overlaps.offset_once(result.overlaps) and result.reconciles()
+    overlaps.offset_once(result.overlaps) and result.reconciles() and result.reconciles_each_item()
   }
 
   claim if succeeds {
@@ -344,6 +355,7 @@ fn compare_with_posted(history: History, taxes: [Amount]) -> Statement fails Too
   claim never panics
 
   after = Ledger.replay(history, taxes, offset_through: history.as_of)
+  proof years_are_distinct(after.books, history)
   proof books_are_cut(after.books, history, corrected)
   spec standings = corrected.on(history.as_of)
   prove every i, book in after.books {

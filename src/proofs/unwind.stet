@@ -142,6 +142,19 @@ internal proof fn books_are_cut(books: [Book], history: History, replay: Replay)
   }
 }
 
+internal proof fn years_are_distinct(books: [Book], history: History) {
+  require books.size == history.years.size
+    and every i, book in books { identical(book.year, history.years[i]) }
+
+  claim books.all_distinct(book => book.year.year)
+
+  permutation_distinct(
+    history.records.oldest_first(),
+    history.records.assessments,
+    each => each.year,
+  )
+}
+
 proof fn entries_are_small(books: [Book], replay: Replay) {
   require are_books_of(books, replay) and replay.has_small_postings()
 
