@@ -135,6 +135,60 @@ pub proof fn penalty_follows_its_own_tax(records: Records, corrections: [Correct
   less_tax_less_penalty(as_assessed(records), as_corrected(records, corrections), records.as_of)
 }
 
+// Whatever it posted, the same holds of my rebuilt penalty under any two lists of corrections.
+pub proof fn rebuilt_penalty_follows_its_own_tax(
+  records: Records,
+  one: [Correction],
+  other: [Correction],
+) {
+  claim if unwind(records, one) returns first and unwind(records, other) returns second {
+    every i, year in first.years {
+      if year.after.tax <= second.years[i].after.tax {
+        year.after.penalty <= second.years[i].after.penalty
+      }
+    }
+  }
+
+  less_tax_less_penalty(as_corrected(records, one), as_corrected(records, other), records.as_of)
+}
+
+// What the office posted, and whether it says, changes neither my "after" figures nor my offsets.
+pub proof fn posted_leaves_after_alone(
+  records: Records,
+  other: Records,
+  corrections: [Correction],
+) {
+  require other == Records { ..records, posted: other.posted, offset_through: other.offset_through }
+
+  claim if unwind(records, corrections) returns first
+      and unwind(other, corrections) returns second {
+    first.years.map(year => (year.year, year.after))
+        == second.years.map(year => (year.year, year.after))
+      and first.balance_after == second.balance_after
+      and list_same_offsets(first, second)
+  }
+
+  spec replay = as_corrected(records, corrections)
+  spec other_replay = as_corrected(other, corrections)
+  prove other.oldest_first() == records.oldest_first()
+  if unwind(records, corrections) returns first and unwind(other, corrections) returns second {
+    replays_agree(replay, other_replay, records.as_of)
+    end_alike(first, second, replay, other_replay)
+    offsets_agree(first, second, replay, other_replay)
+  }
+}
+
+spec fn list_same_offsets(one: Statement, other: Statement) -> Bool {
+  every date: Date {
+    every year in one.years {
+      every is_debt: Bool {
+        listed(one.overlaps, date, year.year, is_debt)
+          == listed(other.overlaps, date, year.year, is_debt)
+      }
+    }
+  }
+}
+
 spec fn is_suspended_after(records: Records, year: Year, eve: Date, last: Date) -> Bool {
   every date: Date {
     if eve < date <= last { is_suspended(records.suspensions, year, date) }

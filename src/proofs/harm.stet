@@ -33,9 +33,62 @@ proof fn the_past_stays(records: Records, corrections: [Correction], last: Date,
   replays_agree(as_assessed(records), as_assessed(later), date)
 }
 
+// All that a replay reads of its records.
+spec fn have_same_terms(one: Records, other: Records) -> Bool {
+  (one.payments, one.refunds, one.rates, one.suspensions, one.penalty)
+    == (other.payments, other.refunds, other.rates, other.suspensions, other.penalty)
+}
+
+spec fn are_alike(one: Replay, other: Replay) -> Bool {
+  (one.start, one.offset_through, one.records.as_of)
+      == (other.start, other.offset_through, other.records.as_of)
+    and have_same_terms(one.records, other.records)
+}
+
+proof fn days_agree(one: Replay, other: Replay, date: Date) {
+  require are_alike(one, other)
+
+  claim one.on(date) == other.on(date)
+  claim every at in 0..one.start.size { one.offset_on(date, at) == other.offset_on(date, at) }
+
+  replays_agree(one, other, date)
+  replays_agree(one, other, day_before(date))
+}
+
+proof fn end_alike(first: Statement, second: Statement, one: Replay, other: Replay) {
+  require first.ends_at(one)
+    and second.ends_at(other)
+    and one.on(first.as_of) == other.on(second.as_of)
+  require first.has_totals() and second.has_totals()
+
+  claim first.years.size == second.years.size
+  claim every i, year in first.years { year.after == second.years[i].after }
+  claim first.balance_after == second.balance_after
+
+  prove every i, year in first.years { year.after == second.years[i].after }
+}
+
+proof fn offsets_agree(first: Statement, second: Statement, one: Replay, other: Replay) {
+  require are_alike(one, other)
+  require first.years.size == one.start.size
+    and every i, year in first.years { year.year == one.start[i].year }
+  require overlaps.are_those_of(first.overlaps, one, one.records.as_of)
+  require overlaps.are_those_of(second.overlaps, other, one.records.as_of)
+
+  claim list_same_offsets(first, second)
+
+  unfold overlaps.are_those_of(first.overlaps, one, one.records.as_of)
+  unfold overlaps.are_those_of(second.overlaps, other, one.records.as_of)
+  prove every date: Date {
+    every at in 0..one.start.size { one.offset_on(date, at) == other.offset_on(date, at) }
+  } by {
+    days_agree(one, other, date)
+  }
+}
+
 proof fn replays_agree(one: Replay, other: Replay, date: Date) {
   require one.start == other.start
-  require other.records == Records { ..one.records, as_of: other.records.as_of }
+  require have_same_terms(one.records, other.records)
   require every day: Date {
     if day <= date { one.is_offsetting(day) == other.is_offsetting(day) }
   }
