@@ -29,7 +29,7 @@ pub fn Ledger.replay(history: History, taxes: [Amount], offset_through: Date?) -
   // Each day has been run once, by the rules.
   spec replay = Replay.of(history.records, taxes.map(tax => tax.units), offset_through)
   claim if succeeds { standings(result.books) == replay.on(history.as_of) }
-  claim if fails { not replay.fits_through(history.as_of) }
+  claim succeeds == replay.fits_through(history.as_of)
   claim if succeeds {
     overlaps.are_those_of(result.overlaps.stretches, replay, history.as_of)
   }
@@ -63,6 +63,8 @@ pub fn Ledger.replay(history: History, taxes: [Amount], offset_through: Date?) -
   prove replay.on(previous) == replay.start by { unfold replay.on(previous) }
   prove previous == history.as_of or any year in replay.start { year.due == history.first_due }
   proof none_yet(replay, previous)
+  prove replay.start.all(year => year.fits())
+  prove replay.fits_through(previous)
   prove replay.start.all_distinct(year => year.year) by {
     permutation_distinct(
       history.records.oldest_first(),
@@ -80,7 +82,7 @@ pub fn Ledger.replay(history: History, taxes: [Amount], offset_through: Date?) -
     invariant history.first_due <= previous <= history.as_of
 
     // Through `previous`, the balances are right,
-    invariant standings(ledger.books) == replay.on(previous)
+    invariant standings(ledger.books) == replay.on(previous) and replay.fits_through(previous)
 
     // and so are the offsets and the periods.
     invariant overlaps.are_those_of(ledger.overlaps.stretches, replay, previous)
@@ -101,6 +103,7 @@ pub fn Ledger.replay(history: History, taxes: [Amount], offset_through: Date?) -
       book.periods_follow(was[k], now, replay, k, day)
     }
 
+    proof fits_one_more_day(ledger.books, replay, day)
     proof overlaps_follow(ledger.overlaps.stretches, listed, replay, day)
     previous = date
   }

@@ -1,52 +1,143 @@
 // The records for a taxpayer's next correction.
-import ./book { Book }
-import ./corrections { Correction, corrected_taxes }
+part proofs/next
+
+import time { Date, Year }
+import ./book { Book, edges_have_totals }
+import ./calendar
+import ./corrections { Correction, corrected_cents, corrected_taxes }
 import ./history { History }
 import ./ledger { Ledger }
-import ./money { TooLarge }
+import ./money { TooLarge, max_amount }
+import ./overlaps
+import ./posted { is_posted_on, posted_by }
 import ./records { Assessment, PostedEntry, Problem, Records }
+import ./rules { Replay, as_corrected }
 import ./schedule { Item }
-import ./stretches
-import ./rules { Replay }
-import ./unwind { books_are_cut, unwind }
+import ./stretches { Stretch }
+import ./unwind { Statement, are_books_of, books_are_cut, unwind, years_are_distinct }
+
+// `next` has the corrected taxes, some entries and no `offset_through`. All else is carried over.
+pub spec fn carries_over(next: Records, records: Records, corrections: [Correction]) -> Bool {
+  next.posted is not none
+    and next == Records {
+      ..records,
+      assessments: next.assessments,
+      offset_through: none,
+      posted: next.posted,
+    }
+    and next.assessments.size == records.assessments.size
+    and every i, one in records.assessments {
+      (next.assessments[i].year, next.assessments[i].due) == (one.year, one.due)
+        and next.assessments[i].tax.units == corrected_cents(one, corrections)
+    }
+}
+
+// One year's entries run through `as_of`. At each one, its item has come to the replay's total.
+pub spec fn follow(entries: [PostedEntry], replay: Replay, at: Int) -> Bool {
+  require 0 <= at < replay.start.size
+
+  (due, as_of) = (replay.start[at].due, replay.records.as_of)
+  (due == as_of or every item: Item { is_posted_on(entries, item, as_of) })
+    and every entry in entries {
+      spec cents = posted_by(entries, entry.item, entry.through)
+      due < entry.through <= as_of
+        and 0 <= cents <= max_amount.units
+        and cents == replay.on(entry.through)[at].cents(entry.item)
+    }
+}
 
 // The records as they stand once the corrections and the schedule are posted.
 pub fn next_records(records: Records, corrections: [Correction]) -> Records
     fails Problem | TooLarge {
+  claim never panics
+  claim terminates
+
+  spec replay = as_corrected(records, corrections)
+  claim succeeds == (unwind(records, corrections) returns _ and replay.has_small_balances())
+  claim if succeeds { carries_over(result, records, corrections) }
+  claim if succeeds {
+    result.posted is some(entries)
+      and (every k in 1..entries.size { entries[k - 1].through <= entries[k].through })
+      and (every entry in entries { records.assesses(entry.year) })
+      and every at, year in replay.start { follow(result.entries_for(year.year), replay, at) }
+  }
+
   // Without `posted`, a year's balance or an offset may pass the limit. The next case couldn't run.
-  if not unwind(records, corrections).corrected_books_fit() { fail TooLarge {} }
+  statement = unwind(records, corrections)
+  proof fits_as_the_replay_does(statement, replay)
+  if not statement.corrected_books_fit() { fail TooLarge {} }
 
   history = History.of(records)
   taxes = corrected_taxes(history, corrections)
+  prove taxes.map(tax => tax.units)
+    == records.oldest_first().map(year => corrected_cents(year, corrections))
   after = Ledger.replay(history, taxes, offset_through: history.as_of)
-  spec replay = Replay.of(records, taxes.map(tax => tax.units), history.as_of)
+  proof years_are_distinct(after.books, history)
   proof books_are_cut(after.books, history, replay)
   by_year = Map.of(after.books, book => (book.year.year, book.account.tax))
+  prove every one in records.oldest_first() {
+    by_year.get(one.year) is some(tax) and tax.units == corrected_cents(one, corrections)
+  }
+
+  posted = entries_of(after.books)
+  proof entries_follow(posted, after.books, replay)
   Records {
     ..records,
     assessments: records.assessments.map(one => Assessment { ..one, tax: by_year[one.year] }),
     offset_through: none,
-    posted: entries_of(after.books),
+    posted,
   }
 }
 
 // An entry for every stretch, in order of date, then of year, and then of item.
 fn entries_of(books: [Book]) -> List<PostedEntry> {
   proved require every book in books { book.is_cut_at_entries() }
+  proved require books.all_distinct(book => book.year.year)
+
+  claim never panics
+  claim every k in 1..result.size { result[k - 1].through <= result[k].through }
+  claim are_entries_of(result, books)
 
   var entries = List<PostedEntry>()
-  for book in books {
-    for item in Item.all { entries.append(for_item(book, item)) }
+  for at, book in books {
+    invariant are_entries_of(entries, books[..at])
+
+    own = for_year(book)
+    proof one_more_year(entries, own, books, at)
+    entries.append(own)
   }
 
+  spec unsorted = entries
   entries.sort_by(entry => entry.through)
+  proof order_is_ignored(entries, unsorted, books)
   entries
+}
+
+fn for_year(book: Book) -> List<PostedEntry> {
+  proved require book.is_cut_at_entries()
+
+  claim never panics
+  claim result.all(entry => entry.year == book.year.year) and hold(result, book)
+
+  debt = for_item(book, :debt_interest)
+  credit = for_item(book, :credit_interest)
+  penalty = for_item(book, :penalty)
+  proof items_join(debt, credit, penalty, book)
+  debt + credit + penalty
 }
 
 fn for_item(book: Book, item: Item) -> List<PostedEntry> {
   proved require book.is_cut_at_entries()
 
-  stretches.of(book, item).map(stretch => {
+  claim never panics
+  claim every entry in result { entry.year == book.year.year and entry.item == item }
+  claim hold_item(result, book, item)
+
+  all = stretches.of(book, item)
+  entries = all.map(stretch => {
     PostedEntry { year: book.year.year, item, through: stretch.through, amount: stretch.now }
   })
+
+  proof stretches_hold_item(entries, all, book, item, book.last_day())
+  entries
 }

@@ -161,6 +161,10 @@ pub fn unwind(records: Records, corrections: [Correction]) -> Statement fails Pr
     succeeds
   }
 
+  claim if succeeds {
+    records.has_small_totals() and as_corrected(records, corrections).is_within_limits()
+  }
+
   // Every assessed year is listed once, oldest first, with its tax as assessed and as corrected.
   claim if succeeds {
     result.years.size == records.assessments.size and every i, each in records.oldest_first() {
@@ -288,9 +292,7 @@ fn compare(history: History, taxes: [Amount], offset_through: Date?) -> Statemen
     overlaps.are_those_of(result.overlaps, corrected, history.as_of)
   }
 
-  claim if fails {
-    not (assessed.is_within_limits() and corrected.is_within_limits())
-  }
+  claim succeeds == (assessed.is_within_limits() and corrected.is_within_limits())
 
   claim never panics
 
@@ -346,6 +348,7 @@ fn compare_with_posted(history: History, taxes: [Amount]) -> Statement fails Too
       and overlaps.are_those_of(result.overlaps, corrected, history.as_of)
   }
 
+  claim if succeeds { corrected.is_within_limits() }
   claim if fails {
     not (corrected.is_within_limits()
       and corrected.has_small_balances()

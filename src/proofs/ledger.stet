@@ -35,6 +35,15 @@ proof fn none_yet(replay: Replay, first_due: Date) {
   claim overlaps.are_those_of([], replay, first_due)
 }
 
+proof fn fits_one_more_day(books: [Book], replay: Replay, day: Day) {
+  require day.previous == calendar.day_before(day.date) and replay.fits_through(day.previous)
+  require standings(books) == replay.on(day.date)
+
+  claim replay.fits_through(day.date)
+
+  prove every book in books { book.standing().fits() }
+}
+
 proof fn overlaps_follow(now: [Overlap], was: [Overlap], replay: Replay, day: Day) {
   require day.previous == calendar.day_before(day.date) and day.previous < day.date
   require replay.start.all_distinct(year => year.year)

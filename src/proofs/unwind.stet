@@ -12,6 +12,8 @@ proof fn counts_all_payments(statement: Statement, records: Records, corrections
       and (year.before.payments, year.before.refunds) == (year.after.payments, year.after.refunds)
   }
 
+  claim if as_corrected(records, corrections).is_within_limits() { records.has_small_totals() }
+
   rules.payments_count_once(as_assessed(records), records.as_of)
   rules.payments_count_once(as_corrected(records, corrections), records.as_of)
   prove every each in records.oldest_first() {
