@@ -1,12 +1,15 @@
 // What must never happen to a taxpayer. The claims of `unwind` say that it follows rules.stet, so
 // they'd hold even if a rule there were wrong. These wouldn't.
-part proofs/harm
+part proofs/harm, proofs/settled
 
 import time { Date, Year }
 import ./calendar { day_before }
-import ./corrections { Correction }
+import ./corrections { Correction, are_acceptable, corrected_cents }
+import ./money
+import ./next { carries_over, follow, next_records }
 import ./overlaps { listed }
-import ./records { Payment, Records, in_effect, is_suspended }
+import ./posted { is_posted_on, is_stretch, posted_by, posted_on, posted_total }
+import ./records { Assessment, Payment, Records, are_valid_for, in_effect, is_suspended }
 import ./rules { Replay, Stake, Standing, as_assessed, as_corrected, side }
 import ./schedule { Item }
 import ./unwind { Figures, Statement, unwind }
@@ -176,6 +179,35 @@ pub proof fn posted_leaves_after_alone(
     end_alike(first, second, replay, other_replay)
     offsets_agree(first, second, replay, other_replay)
   }
+}
+
+// Run as it is, my next case is accepted, has nothing to post, and starts from my "after" figures.
+// Only the proof of this function matters, so nothing calls it.
+pub fn next_case_is_settled(records: Records, corrections: [Correction]) -> Bool {
+  claim result
+
+  following = next_records(records, corrections) catch _ { return true }
+  first = unwind(records, corrections) catch _ { return false }
+
+  spec replay = as_corrected(following, [])
+  proof {
+    next_is_alike(following, records, corrections)
+    stays_posted(following, as_corrected(records, corrections), replay)
+    next_is_sound(following, records, corrections)
+  }
+
+  second = unwind(following, []) catch _ { return false }
+  proof {
+    nothing_to_post(second, replay)
+    days_agree(as_corrected(records, corrections), replay, records.as_of)
+    end_alike(first, second, as_corrected(records, corrections), replay)
+    starts_as_it_ends(second, replay)
+  }
+
+  second.schedule.is_empty()
+    and second.years.map(year => (year.year, year.before))
+      == first.years.map(year => (year.year, year.after))
+    and second.balance_before == first.balance_after
 }
 
 spec fn list_same_offsets(one: Statement, other: Statement) -> Bool {

@@ -1,0 +1,239 @@
+part of harm
+
+// The replay's own records have entries that follow it.
+spec fn is_posted(replay: Replay) -> Bool {
+  every at, year in replay.start {
+    follow(replay.records.entries_for(year.year), replay, at)
+      and year.due <= replay.records.as_of
+      and every item: Item { year.cents(item) == 0 }
+  }
+}
+
+spec fn corrected(one: Assessment, corrections: [Correction]) -> (Year, Date, Int) {
+  (one.year, one.due, corrected_cents(one, corrections))
+}
+
+proof fn next_is_alike(following: Records, records: Records, corrections: [Correction]) {
+  require records.has_valid_years() and carries_over(following, records, corrections)
+
+  claim are_alike(as_corrected(records, corrections), as_corrected(following, []))
+
+  spec was = records.oldest_first().map(one => corrected(one, corrections))
+  spec now = following.oldest_first().map(one => corrected(one, []))
+  spec all = records.assessments.map(one => corrected(one, corrections))
+  prove following.assessments.map(one => corrected(one, [])) == all
+  permutation_map(records.oldest_first(), records.assessments, one => corrected(one, corrections))
+  permutation_map(following.oldest_first(), following.assessments, one => corrected(one, []))
+  permutation_transitive(now, all, was)
+  permutation_distinct(records.oldest_first(), records.assessments, one => one.year)
+  permutation_sorted(now, was, (a, b) => a.0 < b.0)
+  prove every i, one in records.oldest_first() {
+    corrected(following.oldest_first()[i], []) == corrected(one, corrections)
+  } by {
+    prove now[i] == was[i]
+  }
+}
+
+proof fn stays_posted(following: Records, first: Replay, second: Replay) {
+  require are_alike(first, second) and second.records == following
+  require every at, year in first.start {
+    follow(following.entries_for(year.year), first, at)
+      and year.due <= following.as_of
+      and (year.penalty, year.debt_parts, year.credit_parts) == (0, 0, 0)
+  }
+
+  claim is_posted(second)
+  claim first.is_within_limits() == second.is_within_limits()
+  claim first.has_small_balances() == second.has_small_balances()
+
+  prove every date: Date { first.on(date) == second.on(date) } by {
+    days_agree(first, second, date)
+  }
+
+  prove every date: Date {
+    every at in 0..first.start.size { first.offset_on(date, at) == second.offset_on(date, at) }
+  } by {
+    days_agree(first, second, date)
+  }
+}
+
+proof fn next_is_sound(following: Records, records: Records, corrections: [Correction]) {
+  spec replay = as_corrected(following, [])
+
+  require records.is_valid()
+    and records.has_small_totals()
+    and carries_over(following, records, corrections)
+  require following.posted is some(entries)
+    and every entry in entries { records.assesses(entry.year) }
+  require is_posted(replay) and replay.is_within_limits() and replay.has_small_balances()
+
+  claim following.is_valid()
+    and are_acceptable(following, [])
+    and rules.is_within_limits(following, [])
+
+  prove every year: Year { following.assesses(year) == records.assesses(year) }
+  prove following.has_valid_years()
+  prove following.has_valid_rates()
+  prove following.has_small_totals()
+  prove every at in 0..replay.start.size {
+    every item: Item {
+      spec cents = posted_total(following.entries_for(replay.start[at].year), item)
+      cents == replay.on(following.as_of)[at].cents(item)
+        and cents >= 0
+        and replay.has_small_item(at, item)
+    }
+  } by {
+    total_is_posted(replay, at, item)
+    item_is_small(replay, at, item)
+  }
+
+  prove every i, one in following.oldest_first() {
+    are_valid_for(following.entries_for(one.year), one.due, following.as_of)
+  } by {
+    prove (replay.start[i].year, replay.start[i].due) == (one.year, one.due)
+  }
+
+  prove following.has_valid_entries()
+  spec years = replay.on(following.as_of)
+  prove every at, year in years { replay.posted_balance(at) == year.balance() } by {
+    total_is_posted(replay, at, :debt_interest)
+    total_is_posted(replay, at, :credit_interest)
+    total_is_posted(replay, at, :penalty)
+  }
+
+  prove range_list(0, years.size).sum(at => replay.posted_balance(at))
+    == years.sum(year => year.balance())
+  prove replay.has_small_postings()
+}
+
+// On the due date and at each entry, what's been posted is the replay's total.
+proof fn edge_is_posted(replay: Replay, at: Int, item: Item, date: Date) {
+  require is_posted(replay) and 0 <= at < replay.start.size
+
+  spec entries = replay.records.entries_for(replay.start[at].year)
+
+  require date == replay.start[at].due or is_posted_on(entries, item, date)
+
+  claim posted_by(entries, item, date) == replay.on(date)[at].cents(item)
+  claim 0 <= posted_by(entries, item, date) <= money.max_amount.units
+
+  prove follow(entries, replay, at)
+  if date == replay.start[at].due { rules.waits_until_due(replay, at, date) }
+}
+
+proof fn total_is_posted(replay: Replay, at: Int, item: Item) {
+  require is_posted(replay) and 0 <= at < replay.start.size
+
+  spec entries = replay.records.entries_for(replay.start[at].year)
+  claim posted_total(entries, item) == replay.on(replay.records.as_of)[at].cents(item)
+  claim 0 <= posted_total(entries, item) <= money.max_amount.units
+
+  prove follow(entries, replay, at)
+  edge_is_posted(replay, at, item, replay.records.as_of)
+  prove posted_total(entries, item) == posted_by(entries, item, replay.records.as_of)
+}
+
+proof fn stretch_is_posted(replay: Replay, at: Int, item: Item, from: Date, through: Date) {
+  require is_posted(replay) and 0 <= at < replay.start.size
+
+  spec entries = replay.records.entries_for(replay.start[at].year)
+
+  require is_stretch(entries, item, replay.start[at].due, from, through)
+    and through <= replay.records.as_of
+
+  claim posted_on(entries, item, through) == replay.accrued(at, item, from, through)
+  claim rules.is_small(posted_on(entries, item, through))
+
+  prove follow(entries, replay, at)
+  prove is_posted_on(entries, item, replay.records.as_of)
+  edge_is_posted(replay, at, item, through)
+  edge_is_posted(replay, at, item, day_before(from))
+  posted.stretch_has_one_date(entries, item, replay.start[at].due, from, through)
+}
+
+// What's been posted by any day is what had been at the latest entry, or else nothing.
+proof fn any_day_is_small(replay: Replay, at: Int, item: Item, date: Date) {
+  require is_posted(replay) and 0 <= at < replay.start.size
+  decreases calendar.days_so_far(date)
+
+  spec entries = replay.records.entries_for(replay.start[at].year)
+  claim 0 <= posted_by(entries, item, date) <= money.max_amount.units
+  claim rules.is_small(posted_on(entries, item, date))
+
+  prove follow(entries, replay, at)
+  if replay.start[at].due < date {
+    any_day_is_small(replay, at, item, day_before(date))
+    prove posted_by(entries, item, date)
+      == posted_by(entries, item, day_before(date)) + posted_on(entries, item, date)
+    if is_posted_on(entries, item, date) {
+      edge_is_posted(replay, at, item, date)
+    } else {
+      prove posted_on(entries, item, date) == 0
+    }
+  }
+}
+
+proof fn item_is_small(replay: Replay, at: Int, item: Item) {
+  require is_posted(replay) and 0 <= at < replay.start.size
+
+  claim replay.has_small_item(at, item)
+
+  spec entries = replay.records.entries_for(replay.start[at].year)
+  total_is_posted(replay, at, item)
+  prove every date: Date { rules.is_small(posted_on(entries, item, date)) } by {
+    any_day_is_small(replay, at, item, date)
+  }
+
+  prove every through: Date {
+    every from: Date {
+      if is_stretch(entries, item, replay.start[at].due, from, through)
+          and through <= replay.records.as_of {
+        posted_on(entries, item, through) == replay.accrued(at, item, from, through)
+      }
+    }
+  } by {
+    stretch_is_posted(replay, at, item, from, through)
+  }
+}
+
+proof fn nothing_to_post(statement: Statement, replay: Replay) {
+  require is_posted(replay) and statement.has_posted_lines_of(replay)
+
+  claim statement.schedule.is_empty()
+
+  if statement.schedule.first() is some(line) {
+    prove line.compares_posted(replay) and line.posts_the_change()
+    spec entries = replay.records.entries_for(line.year)
+    prove every at, year in replay.start {
+      if year.year == line.year
+          and is_stretch(entries, line.item, year.due, line.from, line.through)
+          and line.through <= replay.records.as_of {
+        line.was.units == replay.accrued(at, line.item, line.from, line.through)
+      }
+    } by {
+      stretch_is_posted(replay, at, line.item, line.from, line.through)
+    }
+  }
+}
+
+proof fn starts_as_it_ends(statement: Statement, replay: Replay) {
+  require is_posted(replay) and statement.as_of == replay.records.as_of
+  require statement.starts_from_posted(replay.records)
+    and statement.ends_at(replay)
+    and statement.has_totals()
+  require every i, year in statement.years {
+    year.year == replay.start[i].year and year.before.tax == year.after.tax
+  }
+
+  claim every year in statement.years { year.before == year.after }
+  claim statement.balance_before == statement.balance_after
+
+  prove every i, year in statement.years { year.before == year.after } by {
+    total_is_posted(replay, i, :debt_interest)
+    total_is_posted(replay, i, :credit_interest)
+    total_is_posted(replay, i, :penalty)
+    prove year.before.cents(:debt_interest) == year.after.cents(:debt_interest)
+    prove year.before.cents(:credit_interest) == year.after.cents(:credit_interest)
+    prove year.before.cents(:penalty) == year.after.cents(:penalty)
+  }
+}
