@@ -9,7 +9,9 @@ import ./money
 import ./next { carries_over, follow, next_records }
 import ./overlaps { listed }
 import ./posted { is_posted_on, is_stretch, posted_by, posted_on, posted_total }
-import ./records { Assessment, Payment, Records, are_valid_for, in_effect, is_suspended }
+import ./records {
+  Assessment, Payment, PostedEntry, Records, are_valid_for, in_effect, is_suspended,
+}
 import ./rules { Replay, Stake, Standing, as_assessed, as_corrected, side }
 import ./schedule { Item }
 import ./unwind { Figures, Statement, unwind }
@@ -98,10 +100,6 @@ pub proof fn nothing_is_offset_twice(records: Records, corrections: [Correction]
       listed(statement.overlaps, date, year.year, is_debt: true) <= max(year.balance(), 0)
         and listed(statement.overlaps, date, year.year, is_debt: false) <= max(-year.balance(), 0)
     }
-  }
-
-  if unwind(records, corrections) returns statement {
-    unfold overlaps.are_those_of(statement.overlaps, replay, records.as_of)
   }
 }
 
@@ -199,7 +197,6 @@ pub fn next_case_is_settled(records: Records, corrections: [Correction]) -> Bool
   second = unwind(following, []) catch _ { return false }
   proof {
     nothing_to_post(second, replay)
-    days_agree(as_corrected(records, corrections), replay, records.as_of)
     end_alike(first, second, as_corrected(records, corrections), replay)
     starts_as_it_ends(second, replay)
   }

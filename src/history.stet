@@ -255,8 +255,6 @@ fn rate_table(records: Records, first_due: Date) -> List<RateChange> fails Probl
   proof permutation_distinct(rates, records.rates, change => change.from)
 
   for i in 1..rates.size {
-    invariant are_in_order(rates[..min(i, rates.size)])
-
     if rates[i - 1].from == rates[i].from { fail :two_rates(rates[i].from) }
   }
 

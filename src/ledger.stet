@@ -73,9 +73,7 @@ pub fn Ledger.replay(history: History, taxes: [Amount], offset_through: Date?) -
     )
   }
 
-  prove every k, one in ledger.books { one.has_periods_of(replay, k, previous) } by {
-    unfold book.spans(replay.records, one.year, previous)
-  }
+  prove every k, one in ledger.books { one.has_periods_of(replay, k, previous) }
 
   while previous < history.as_of {
     decreases calendar.days_so_far(history.as_of) - calendar.days_so_far(previous)

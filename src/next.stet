@@ -100,6 +100,7 @@ fn entries_of(books: [Book]) -> List<PostedEntry> {
 
   var entries = List<PostedEntry>()
   for at, book in books {
+    // The entries so far are those of the years so far.
     invariant are_entries_of(entries, books[..at])
 
     own = for_year(book)

@@ -56,7 +56,8 @@ pub spec fn taken(shares: [Share], year: Year, is_debt: Bool) -> Int {
     + if last.year == year { size_on(last.amount.units, is_debt) } else { 0 }
 }
 
-// For each of the replay's years, they list just the offsets that it makes through `last`.
+// For each of the replay's years, they list just the offsets that it makes through `last`. So their
+// amounts are within the limit just if those are.
 pub spec fn are_those_of(stretches: [Overlap], replay: Replay, last: Date) -> Bool {
   opaque
 

@@ -318,10 +318,8 @@ fn for_item(book: Book, item: Item) -> List<Line> fails TooLarge {
     cents_by_edge(book, item, book.periods.size)
   }
 
-  prove posted_by(entries, item, book.last_day()) == posted_total(entries, item)
   var lines = List<Line>()
   for at, stretch in all {
-    invariant every line in lines { line.item == item and line.is_from_posted(book) }
     invariant total_effect(lines) == signed(
       item,
       all[..at].sum(each => each.now.units)

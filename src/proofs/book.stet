@@ -117,7 +117,6 @@ proof fn spans_follow(case: Records, year: TaxYear, date: Date) {
     span.follows(if k == 0 { year.due } else { all[k - 1].through }, year)
   }
 
-  unfold spans(case, year, date)
   if year.due < date { spans_follow(case, year, day_before(date)) }
 }
 
@@ -129,9 +128,6 @@ pub proof fn ends_at_entries(book: Book, replay: Replay, at: Int, as_of: Date) {
 
   unfold book.has_periods_of(replay, at, as_of)
   spans_follow(replay.records, book.year, as_of)
-  prove every k, period in book.periods {
-    period.span() == spans(replay.records, book.year, as_of)[k]
-  }
 }
 
 pub proof fn edges_rise(book: Book, first: Int, last: Int) {
@@ -160,9 +156,7 @@ pub proof fn cents_by_edge(book: Book, item: Item, at: Int) {
     edges_rise(book, min(k + 1, at), max(k + 1, at))
   }
 
-  prove book.periods.sum(period => period.cents(item)) == book.standing().cents(item) by {
-    cases item
-  }
+  prove book.periods.sum(period => period.cents(item)) == book.standing().cents(item)
 }
 
 // At the end of each period, the periods so far add up to the replay's total.
@@ -195,7 +189,6 @@ proof fn periods_add_up(book: Book, replay: Replay, at: Int, item: Item, count: 
   claim book.periods[..count].sum(period => period.cents(item))
     == replay.on(book.edge(count))[at].cents(item)
 
-  unfold book.has_periods_of(replay, at, book.last_day())
   if count == 0 {
     rules.waits_until_due(replay, at, book.year.due)
   } else {

@@ -28,7 +28,6 @@ proof fn the_past_stays(records: Records, corrections: [Correction], last: Date,
   claim as_corrected(later, corrections).on(date) == as_corrected(records, corrections).on(date)
   claim as_assessed(later).on(date) == as_assessed(records).on(date)
 
-  prove later.oldest_first() == records.oldest_first()
   replays_agree(as_corrected(records, corrections), as_corrected(later, corrections), date)
   replays_agree(as_assessed(records), as_assessed(later), date)
 }
@@ -45,16 +44,6 @@ spec fn are_alike(one: Replay, other: Replay) -> Bool {
     and have_same_terms(one.records, other.records)
 }
 
-proof fn days_agree(one: Replay, other: Replay, date: Date) {
-  require are_alike(one, other)
-
-  claim one.on(date) == other.on(date)
-  claim every at in 0..one.start.size { one.offset_on(date, at) == other.offset_on(date, at) }
-
-  replays_agree(one, other, date)
-  replays_agree(one, other, day_before(date))
-}
-
 proof fn end_alike(first: Statement, second: Statement, one: Replay, other: Replay) {
   require first.ends_at(one)
     and second.ends_at(other)
@@ -64,8 +53,6 @@ proof fn end_alike(first: Statement, second: Statement, one: Replay, other: Repl
   claim first.years.size == second.years.size
   claim every i, year in first.years { year.after == second.years[i].after }
   claim first.balance_after == second.balance_after
-
-  prove every i, year in first.years { year.after == second.years[i].after }
 }
 
 proof fn offsets_agree(first: Statement, second: Statement, one: Replay, other: Replay) {
@@ -78,12 +65,6 @@ proof fn offsets_agree(first: Statement, second: Statement, one: Replay, other: 
   claim list_same_offsets(first, second)
 
   unfold overlaps.are_those_of(first.overlaps, one, one.records.as_of)
-  unfold overlaps.are_those_of(second.overlaps, other, one.records.as_of)
-  prove every date: Date {
-    every at in 0..one.start.size { one.offset_on(date, at) == other.offset_on(date, at) }
-  } by {
-    days_agree(one, other, date)
-  }
 }
 
 proof fn replays_agree(one: Replay, other: Replay, date: Date) {
@@ -143,16 +124,7 @@ proof fn same_entries_same_interest(
   require first.years.size == second.years.size
     and every i, year in first.years { year.year == second.years[i].year }
 
-  claim every i, year in first.years {
-    show_same_interest(second.years[i].before, year.before)
-  } by {
-    prove every item: Item {
-      second.years[i].before.cents(item) == year.before.cents(item)
-    }
-
-    prove second.years[i].before.cents(:debt_interest) == year.before.cents(:debt_interest)
-    prove second.years[i].before.cents(:credit_interest) == year.before.cents(:credit_interest)
-  }
+  claim every i, year in first.years { show_same_interest(second.years[i].before, year.before) }
 }
 
 proof fn paid_years_stay_clear(replay: Replay, date: Date) {
@@ -259,7 +231,6 @@ proof fn stays_no_worse(
     rules.days_in_year(date),
   )
   if 0 <= one.tax <= other.tax {
-    prove one.surplus() >= other.surplus()
     prove one.penalty_on(records.penalty, date) <= other.penalty_on(records.penalty, date)
   }
 }

@@ -40,8 +40,6 @@ proof fn fits_one_more_day(books: [Book], replay: Replay, day: Day) {
   require standings(books) == replay.on(day.date)
 
   claim replay.fits_through(day.date)
-
-  prove every book in books { book.standing().fits() }
 }
 
 proof fn overlaps_follow(now: [Overlap], was: [Overlap], replay: Replay, day: Day) {

@@ -54,7 +54,6 @@ proof fn stretches_hold_item(
     stretches_hold_item(entries[..count], all[..count], book, item, eve)
     stretches.add_up(all, book, item, last)
     prove eve < last and entries[count].through == last
-    prove every k in 0..count { entries[k].through <= eve }
     prove posted_by(entries, item, last) == all.sum(each => each.now.units)
     prove every k in 0..count {
       posted_by(entries, item, entries[k].through)
@@ -76,23 +75,18 @@ proof fn items_join(
 
   claim hold(debt + credit + penalty, book)
 
+  // Each item's totals ignore the entries for the other two.
   others_add_nothing(debt, credit, book, :debt_interest)
   others_add_nothing(credit, debt, book, :credit_interest)
   others_add_nothing(debt + credit, penalty, book, :debt_interest)
   others_add_nothing(debt + credit, penalty, book, :credit_interest)
   others_add_nothing(penalty, debt + credit, book, :penalty)
-  unfold hold(debt + credit + penalty, book)
 }
 
 proof fn others_add_nothing(entries: [PostedEntry], others: [PostedEntry], book: Book, item: Item) {
   require hold_item(entries, book, item) and others.all(entry => entry.item != item)
 
   claim hold_item(entries + others, book, item) and hold_item(others + entries, book, item)
-
-  prove every date: Date { posted_by(others, item, date) == 0 }
-  prove every date: Date {
-    posted_by(entries + others, item, date) == posted_by(entries, item, date)
-  }
 
   prove every date: Date {
     posted_by(others + entries, item, date) == posted_by(entries, item, date)
@@ -107,13 +101,6 @@ proof fn one_more_year(entries: [PostedEntry], added: [PostedEntry], books: [Boo
   claim are_entries_of(entries + added, books[..at + 1])
 
   prove own(entries, books[at].year.year).is_empty()
-  prove own(added, books[at].year.year) == added
-  prove own(entries + added, books[at].year.year) == added
-  prove every k in 0..at {
-    own(entries + added, books[k].year.year) == own(entries, books[k].year.year)
-  } by {
-    prove own(added, books[k].year.year).is_empty()
-  }
 }
 
 proof fn order_is_ignored(sorted: [PostedEntry], entries: [PostedEntry], books: [Book]) {
@@ -122,7 +109,6 @@ proof fn order_is_ignored(sorted: [PostedEntry], entries: [PostedEntry], books: 
   claim are_entries_of(sorted, books)
 
   prove every book in books { hold(own(sorted, book.year.year), book) } by {
-    permutation_filter(sorted, entries, entry => entry.year == book.year.year)
     still_hold(own(sorted, book.year.year), own(entries, book.year.year), book)
   }
 }
@@ -134,11 +120,6 @@ proof fn still_hold(sorted: [PostedEntry], entries: [PostedEntry], book: Book) {
 
   unfold hold(entries, book)
   unfold hold(sorted, book)
-  prove every item: Item {
-    every date: Date {
-      posted_by(sorted, item, date) == posted_by(entries, item, date)
-    }
-  }
 }
 
 proof fn entries_follow(entries: [PostedEntry], books: [Book], replay: Replay) {
@@ -148,7 +129,6 @@ proof fn entries_follow(entries: [PostedEntry], books: [Book], replay: Replay) {
   claim every at, year in replay.start { follow(own(entries, year.year), replay, at) } by {
     spec book = books[at]
     prove (book.year.year, book.year.due) == (year.year, year.due)
-    unfold hold(own(entries, year.year), book)
     prove every entry in own(entries, year.year) {
       spec cents = posted_by(own(entries, year.year), entry.item, entry.through)
       year.due < entry.through <= replay.records.as_of
@@ -168,6 +148,4 @@ proof fn fits_as_the_replay_does(statement: Statement, replay: Replay) {
   claim replay.has_small_balances()
     == (statement.years.all(year => rules.is_small(year.after.balance.units))
       and overlaps.all_small(statement.overlaps))
-
-  unfold overlaps.are_those_of(statement.overlaps, replay, statement.as_of)
 }

@@ -7,7 +7,6 @@ pub proof fn follows_the_day_before(replay: Replay, date: Date) {
   }
 
   unfold replay.on(date)
-  unfold replay.on(day_before(date))
 }
 
 pub proof fn waits_until_due(replay: Replay, at: Int, date: Date) {
@@ -18,7 +17,6 @@ pub proof fn waits_until_due(replay: Replay, at: Int, date: Date) {
 
   if not replay.start.all(year => date <= year.due) {
     waits_until_due(replay, at, day_before(date))
-    follows_the_day_before(replay, date)
   }
 }
 

@@ -22,16 +22,9 @@ proof fn next_is_alike(following: Records, records: Records, corrections: [Corre
   spec now = following.oldest_first().map(one => corrected(one, []))
   spec all = records.assessments.map(one => corrected(one, corrections))
   prove following.assessments.map(one => corrected(one, [])) == all
-  permutation_map(records.oldest_first(), records.assessments, one => corrected(one, corrections))
-  permutation_map(following.oldest_first(), following.assessments, one => corrected(one, []))
-  permutation_transitive(now, all, was)
-  permutation_distinct(records.oldest_first(), records.assessments, one => one.year)
+
+  // Both lists are `all` in order of year, and no year is there twice.
   permutation_sorted(now, was, (a, b) => a.0 < b.0)
-  prove every i, one in records.oldest_first() {
-    corrected(following.oldest_first()[i], []) == corrected(one, corrections)
-  } by {
-    prove now[i] == was[i]
-  }
 }
 
 proof fn stays_posted(following: Records, first: Replay, second: Replay) {
@@ -46,14 +39,13 @@ proof fn stays_posted(following: Records, first: Replay, second: Replay) {
   claim first.is_within_limits() == second.is_within_limits()
   claim first.has_small_balances() == second.has_small_balances()
 
+  // A replay never reads what was posted, so the two agree on every day.
   prove every date: Date { first.on(date) == second.on(date) } by {
-    days_agree(first, second, date)
+    replays_agree(first, second, date)
   }
 
   prove every date: Date {
     every at in 0..first.start.size { first.offset_on(date, at) == second.offset_on(date, at) }
-  } by {
-    days_agree(first, second, date)
   }
 }
 
@@ -117,7 +109,6 @@ proof fn edge_is_posted(replay: Replay, at: Int, item: Item, date: Date) {
   claim posted_by(entries, item, date) == replay.on(date)[at].cents(item)
   claim 0 <= posted_by(entries, item, date) <= money.max_amount.units
 
-  prove follow(entries, replay, at)
   if date == replay.start[at].due { rules.waits_until_due(replay, at, date) }
 }
 
@@ -128,9 +119,7 @@ proof fn total_is_posted(replay: Replay, at: Int, item: Item) {
   claim posted_total(entries, item) == replay.on(replay.records.as_of)[at].cents(item)
   claim 0 <= posted_total(entries, item) <= money.max_amount.units
 
-  prove follow(entries, replay, at)
   edge_is_posted(replay, at, item, replay.records.as_of)
-  prove posted_total(entries, item) == posted_by(entries, item, replay.records.as_of)
 }
 
 proof fn stretch_is_posted(replay: Replay, at: Int, item: Item, from: Date, through: Date) {
@@ -144,8 +133,6 @@ proof fn stretch_is_posted(replay: Replay, at: Int, item: Item, from: Date, thro
   claim posted_on(entries, item, through) == replay.accrued(at, item, from, through)
   claim rules.is_small(posted_on(entries, item, through))
 
-  prove follow(entries, replay, at)
-  prove is_posted_on(entries, item, replay.records.as_of)
   edge_is_posted(replay, at, item, through)
   edge_is_posted(replay, at, item, day_before(from))
   posted.stretch_has_one_date(entries, item, replay.start[at].due, from, through)
@@ -163,14 +150,22 @@ proof fn any_day_is_small(replay: Replay, at: Int, item: Item, date: Date) {
   prove follow(entries, replay, at)
   if replay.start[at].due < date {
     any_day_is_small(replay, at, item, day_before(date))
-    prove posted_by(entries, item, date)
-      == posted_by(entries, item, day_before(date)) + posted_on(entries, item, date)
+
+    // The day adds its own entries to those of the day before.
+    one_more_day(entries, item, day_before(date), date)
     if is_posted_on(entries, item, date) {
       edge_is_posted(replay, at, item, date)
     } else {
       prove posted_on(entries, item, date) == 0
     }
   }
+}
+
+proof fn one_more_day(entries: [PostedEntry], item: Item, eve: Date, date: Date) {
+  require eve < date and every entry in entries { not (eve < entry.through < date) }
+
+  claim posted_by(entries, item, date)
+    == posted_by(entries, item, eve) + posted_on(entries, item, date)
 }
 
 proof fn item_is_small(replay: Replay, at: Int, item: Item) {
@@ -202,7 +197,6 @@ proof fn nothing_to_post(statement: Statement, replay: Replay) {
   claim statement.schedule.is_empty()
 
   if statement.schedule.first() is some(line) {
-    prove line.compares_posted(replay) and line.posts_the_change()
     spec entries = replay.records.entries_for(line.year)
     prove every at, year in replay.start {
       if year.year == line.year
@@ -232,8 +226,5 @@ proof fn starts_as_it_ends(statement: Statement, replay: Replay) {
     total_is_posted(replay, i, :debt_interest)
     total_is_posted(replay, i, :credit_interest)
     total_is_posted(replay, i, :penalty)
-    prove year.before.cents(:debt_interest) == year.after.cents(:debt_interest)
-    prove year.before.cents(:credit_interest) == year.after.cents(:credit_interest)
-    prove year.before.cents(:penalty) == year.after.cents(:penalty)
   }
 }

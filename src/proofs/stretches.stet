@@ -12,7 +12,5 @@ pub proof fn add_up(stretches: [Stretch], book: Book, item: Item, last: Date) {
   if stretches.last() is some(final) {
     add_up(stretches[..stretches.size - 1], book, item, day_before(final.from))
     posted.stretch_has_one_date(entries, item, book.year.due, final.from, final.through)
-  } else {
-    cents_by_edge(book, item, 0)
   }
 }
