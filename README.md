@@ -40,8 +40,8 @@ if output was lost.
 | `offset_through` | Only without `posted`: the last day that the books already have offsets for |
 
 An entry's `item` is `debt_interest`, `credit_interest` or `penalty`. `through` is the last day that
-it was worked out for, and a reversal has a negative `amount`. An empty `posted` means that the books
-hold none.
+it was worked out for, and a reversal has a negative `amount`. An empty `posted` means that the
+books hold none.
 
 ### A second correction
 
@@ -95,40 +95,55 @@ fn main() {
 
 ## What's proved
 
-The proofs are about `unwind`, for every input. They begin with the `Records` and the corrections,
-and end with the `Statement`.
+The proofs are about `unwind` and `next_records`, for every input. They begin with the `Records` and
+the corrections, and end with the `Statement` or the next `Records`.
 
 **It follows the rules.** src/rules.stet says how each day follows from the one before: the rate,
 the offset, the interest and the penalty, with their rounding. It's written apart from the code.
 - Every assessed year is listed once, oldest first. Its corrected tax is its assessed tax plus its
   corrections.
-- Its figures, before and after, are what those rules give for `as_of`. So each day counts once,
-  and every day of the corrected books is offset.
+- Its "after" figures are what those rules give for `as_of`. So each day counts once, and every day
+  of the corrected books is offset.
+- With `posted`, its "before" penalty and interest are the totals of its entries, and its balance
+  follows from them. Without, its "before" figures are what the rules give too.
 - Each payment and refund counts once, from its effective date, or from the due date if it's early.
 - `balance_before` and `balance_after` are the totals of the years' balances.
-- Each line's `was` and `now` are what its days added to its year, and its action and amount make
-  up the difference. The lines are in order of their first days.
+- Each line's `now` is what its days added to its year, and so is its `was` without `posted`. Its
+  action and amount make up the difference. The lines are in order of their first days.
+- With `posted`, a line's `was` is the sum of its year's entries for that item on its last day. Up
+  to the last of those entries, a line runs from just after one, or the due date, through the next.
 - For each assessed year and each day, the offset that's listed is the one that the rules make.
 
 **It answers.** A call always ends, and never panics, unless memory runs out. A case with one of the
-faults that `Problem` lists is refused. Any other is accepted, unless a total passes 10^15.
+faults that `Problem` lists is refused. Any other is accepted, unless a total passes 10^15. With
+`posted`, that limit holds for every figure of the statement, which is checked on every call.
+
+**The next case is settled.** Run as it is, it's accepted, its schedule is empty, and its "before"
+figures are the first case's "after" figures.
+- It has the corrected taxes, entries in order of date and no `offset_through`. All else is carried
+  over. At each entry's date, the entries so far total what the rules give for that year and item.
+- A case that's refused has no next case. Any other has one, unless a year's corrected balance or
+  an offset passes 10^15 (NOTES.md, question 1).
 
 **It does no harm of these kinds.** These claims, in src/harm.stet and src/unwind.stet, check the
 rules themselves. They do share the rules' meaning of a balance, a suspended day and a payment's
 date.
+- What the office posted changes no "after" figure, and no year's offset on any day.
 - In the corrected books, a day that begins with equal debt and credit adds no interest to any
   year, not even a fraction of a cent. If a statement comes to nothing, the same case a day later
   shows the same interest.
-- A day adds no interest to a year that's suspended, before the corrections or after. No line of
-  interest includes such a day, and a later statement of the same case shows the same interest for
-  a year that was suspended in between.
+- A day adds no interest to a year that's suspended, and a later statement of the same case shows
+  the same interest for a year that was suspended in between. Without `posted`, such a day adds none
+  to the "before" books either, and no line of interest includes it.
 - No day's offsets use more of a year's debt or credit than it has. Each listed offset takes the
   same sum from debts as from credits, and no day is listed twice.
 - The same corrections in any order give the same statement, or are refused in every order.
 - No year's rebuilt penalty is above its cap on the corrected tax.
-- A year's penalty only rises if that year's tax does, and only falls if it does. An offset or a
-  correction to another year never changes it, even after a refund.
+- A year's rebuilt penalty only rises if that year's tax does, and only falls if it does. An offset
+  or a correction to another year never changes it, even after a refund. That holds between any two
+  lists of corrections, and without `posted`, between "before" and "after".
 - `balance_before`, the corrections and the schedule's lines add up to `balance_after`, to the cent.
+  Each year's lines for an item make up just that item's change.
 - A year whose corrected tax was paid by its due date, and that had no refund, ends up with no
   penalty and no interest to pay.
 
@@ -136,20 +151,26 @@ date.
 
 Tests compare whole statements with a plain model, on random records that run for five months or
 for up to ten years, and with cases worked by hand. Only tests cover:
-- where one line of the schedule ends and the next begins, that no day is on two lines for the same
-  year and item, and that no line is missing. The proof only shows that the lines add up in all.
-- that days with the same offsets are joined into one stretch
-- that the order of the other lists, such as the payments, changes nothing
+- where lines break after the last entry or with none, that no day is on two lines for the same
+  year and item, and that no line is missing. The proof shows that each year's lines for an item
+  add up.
+- that the next case has just one entry for each stretch, and the order of lines or entries that
+  share a date
+- that days with the same offsets are joined into one stretch, whatever was posted
+- that the order of the other lists, such as the payments or `posted`, changes nothing
 - that cutting a tax leaves `balance_after` no higher than it would be without the cut. It can still
-  be above `balance_before`, since an offset may cost the taxpayer (NOTES.md says when).
-- that a second run grants nothing twice, and that two runs come to the same as one
+  be above `balance_before`, since an offset may cost the taxpayer (NOTES.md says when), and the
+  office may have posted too little.
+- that a second run with `offset_through` grants nothing twice, and that two runs come to the same
+  as one
 - which `Problem` a refusal names
 - that another project can add the library and call it
-- the command: reading the case, printing the statement, and its exit codes
+- the command: reading the case, printing the statement or the next case, and its exit codes
 
 Nothing shows that the rules are your country's law. The rules, the model and the code all share
 one reading of the spec, and a change to a rule has to be made in all three.
 
 Time grows with the days replayed times the number of years. A century of 100 tax years, with
-100,000 payments and refunds, takes about a second. Each day also looks through every suspension,
-and for each year through those in force, so thousands of them add seconds or more.
+100,000 payments and refunds, takes about a second, with or without 100,000 posted entries or
+`--next`. Each day also looks through every suspension, and for each year through those in force,
+so thousands of them add seconds or more.
