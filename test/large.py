@@ -38,7 +38,8 @@ def check_schedule_adds_up(case, statement):
 def check_next_case(case, first):
     second = json.loads(run("--json", run("--next", encode(case))), parse_float=Decimal)
     assert second["schedule"] == []
-    assert [year["before"] for year in second["years"]] == [year["after"] for year in first["years"]]
+    for was, now in zip(first["years"], second["years"], strict=True):
+        assert now["before"] == was["after"]
 
 
 def with_entries(case, count):
