@@ -1,10 +1,11 @@
 # Notes
 
 ## Open questions about the spec
-1. **Does the limit of 10^15 on every figure apply without `posted`?** No, since such a case keeps
-   its old answer: a year's balance or an offset may pass the limit there. But its next case has
-   `posted`, and would be refused, so `--next` refuses to make it. The alternative is to hold every
-   case to the limit, which would refuse a few that are accepted today.
+1. **What becomes of a line that's still under `least_line` when its stretches run out?** It's
+   listed, through `as_of`, unless it nets to zero. The ticket says that no line is for less, but
+   leaving it off would break rule 6, since the schedule would no longer add up. So a year's last
+   line for an item may be too small. The alternative is to fold it into the line before. That
+   changes a line that was large enough, and still leaves a small one if the whole change is small.
 
 ## Rules that must always hold
 1. On a day when I owe as much as I'm owed, I bear no interest and earn none.
@@ -20,6 +21,8 @@
 9. What the office posted never changes my "after" figures or my offsets.
 10. Run as it is, the next case has an empty schedule, and its "before" figures are the first
     case's "after" figures.
+11. `least_line` never changes my "before" or "after" figures, my offsets or the next case's entries.
+12. No day is on two lines for the same year and item.
 
 ## Other rules
 - Interest compounds daily on a year's whole balance, penalties included.
@@ -50,16 +53,21 @@
 - A month's penalty is charged on the first day of that month of lateness, and is rounded half up.
   Months count from the due date. The cap is rounded down.
 - Interest that a credit should no longer have earned is listed as a charge.
-- A schedule line covers one stretch of days, for one year and item. The date of each of their
-  entries ends a stretch, even if its amount is zero, and up to the last such date nothing else
-  does, so that line may span suspended days. After it, or with no entry, a stretch ends at a
-  payment, a refund, a change of rate, the edge of a suspension or the end of a calendar year.
-- With `posted`, a line's `was` is the sum of the entries dated on its last day, which may be zero
-  or negative. Nothing is listed for a stretch whose figure didn't change.
+- Each year's days are cut into stretches, for each item. The date of each of their entries ends a
+  stretch, even if its amount is zero, and up to the last such date nothing else does, so that
+  stretch may span suspended days. After it, or with no entry, a stretch ends at a payment, a
+  refund, a change of rate, the edge of a suspension or the end of a calendar year.
+- With `posted`, a stretch's `was` is the sum of the entries dated on its last day, which may be
+  zero or negative.
+- A schedule line is for one year and item, and begins at a stretch whose figure changed. While its
+  amount is under `least_line`, it takes in the next stretch, changed or not, and so it may span
+  suspended days. Exactly `least_line` is enough. With none, or 0, each line is one stretch.
+- A line's `was` and `now` are the sums of its stretches', and its action and amount follow from
+  those. So a charge and a cancellation within it are netted.
 - The next case has the corrected taxes, no corrections and no `offset_through`. It has an entry for
   every stretch, zeros included, with its last day and its `now`. They're ordered by date, then by
   year, and then as debt interest, credit interest and penalty. All else is carried over, in its
-  own order. A case that's refused has no next case.
+  own order, and that includes any `least_line`. A case that's refused has no next case.
 - These are refused: a due date, payment or refund after `as_of`; an entry for a year with no
   assessment; two assessments for a year; two rates from one day; a rate table that begins later
   than the day after the first due date; and a JSON field that isn't known.
@@ -67,5 +75,8 @@
   entries for an item total less than zero; and `posted` together with `offset_through`.
 - Amounts have two decimal places, and go up to 10^15. So do a year's corrected tax, payments,
   refunds, penalty and each kind of interest, and the balance of all the years together. With
-  `posted`, so do an entry and every figure of the statement, either side of zero.
+  `posted`, so do an entry, a stretch's `was` and every figure of the statement, either side of
+  zero. That includes the figures of a joined line.
+- Without `posted`, a year's balance or an offset may pass 10^15. Such a case has a statement but no
+  next case, since that would have `posted` and be refused.
 - Percentages have four decimal places, and run from 0 to 1,000.

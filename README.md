@@ -123,7 +123,7 @@ figures are the first case's "after" figures.
 - It has the corrected taxes, entries in order of date and no `offset_through`. All else is carried
   over. At each entry's date, the entries so far total what the rules give for that year and item.
 - A case that's refused has no next case. Any other has one, unless a year's corrected balance or
-  an offset passes 10^15 (NOTES.md, question 1).
+  an offset passes 10^15.
 
 **It does no harm of these kinds.** These claims, in src/harm.stet and src/unwind.stet, check the
 rules themselves. They do share the rules' meaning of a balance, a suspended day and a payment's
