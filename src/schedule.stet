@@ -24,6 +24,9 @@ pub data Line {
   amount: Money,
 }
 
+// What one stretch of days came to for an item, and what it should have come to.
+data Comparison { from: Date, through: Date, was: Money, now: Money }
+
 // What posting the line does to the taxpayer's balance, in cents.
 pub spec fn Line.effect(self) -> Int {
   if @action == :charge { @amount.units } else { -@amount.units }
@@ -171,80 +174,34 @@ pub fn between(before: [Book], after: [Book]) -> List<Line> {
       }
     }
 
-    lines.append(for_year(before[i], after[i]))
+    lines.append(item_between(before[i], after[i], :debt_interest))
+    lines.append(item_between(before[i], after[i], :credit_interest))
+    lines.append(item_between(before[i], after[i], :penalty))
   }
 
   lines.sort_by(line => line.from)
   lines
 }
 
-fn for_year(before: Book, after: Book) -> List<Line> {
+// With nothing posted, each period is a stretch.
+fn item_between(before: Book, after: Book, item: Item) -> List<Line> {
   require before.periods.size == after.periods.size
 
-  claim every line in result { line.is_between(before, after) }
-  claim total_effect(result) == charges(after) - charges(before)
+  claim every line in result { line.item == item and line.is_between(before, after) }
+  claim total_effect(result) == change(before, after, item)
   claim every year: Year {
-    every item: Item {
-      effect_on(result, year, item)
-        == if year == after.year.year { change(before, after, item) } else { 0 }
+    every other: Item {
+      effect_on(result, year, other)
+        == if year == after.year.year and other == item { change(before, after, item) } else { 0 }
     }
   }
 
-  var lines = List<Line>()
-  for i in 0..before.periods.size {
-    invariant every line in lines { line.is_between(before, after) }
-    invariant total_effect(lines)
-      == charges_in(after.periods[..i]) - charges_in(before.periods[..i])
+  compared = List.filled_by(after.periods.size, i => {
+    (was, now) = (before.periods[i].amount(item), after.periods[i].amount(item))
+    Comparison { from: after.periods[i].from, through: after.periods[i].through, was, now }
+  })
 
-    invariant every item: Item {
-      effect_on(lines, after.year.year, item)
-        == signed(item, cents_in(after.periods[..i], item) - cents_in(before.periods[..i], item))
-    }
-
-    for_period(edit lines, after.year.year, before.periods[i], after.periods[i])
-  }
-
-  prove every item: Item {
-    cents_in(before.periods, item) == before.standing().cents(item)
-  } by {
-    cases item
-  }
-
-  prove every item: Item {
-    cents_in(after.periods, item) == after.standing().cents(item)
-  } by {
-    cases item
-  }
-
-  lines
-}
-
-spec fn cents_in(periods: [Period], item: Item) -> Int { periods.sum(period => period.cents(item)) }
-
-spec fn charges_in(periods: [Period]) -> Int {
-  periods.sum(period => period.penalty.units)
-    + periods.sum(period => period.debt_interest.units)
-    - periods.sum(period => period.credit_interest.units)
-}
-
-fn for_period(edit lines: List<Line>, year: Year, before: Period, after: Period) {
-  require before.from == after.from and before.through == after.through
-
-  claim (old lines).is_prefix_of(lines)
-  claim every k in (old lines).size..lines.size {
-    lines[k].year == year and lines[k].is_for(before, after)
-  }
-
-  claim total_effect(lines) == total_effect(old lines) + charges_in([after]) - charges_in([before])
-  claim every item: Item {
-    effect_on(lines, year, item)
-      == effect_on(old lines, year, item) + signed(item, after.cents(item) - before.cents(item))
-  }
-
-  days = (after.from, after.through)
-  add(edit lines, year, days, :debt_interest, before.debt_interest, after.debt_interest)
-  add(edit lines, year, days, :credit_interest, before.credit_interest, after.credit_interest)
-  add(edit lines, year, days, :penalty, before.penalty, after.penalty)
+  lines_for(after.year.year, item, compared)
 }
 
 // Compares a replay with what the office posted. The lines are in the same order as `between`'s.
@@ -283,16 +240,16 @@ pub fn from_posted(after: [Book]) -> List<Line> fails TooLarge {
       }
     }
 
-    lines.append(for_item(book, :debt_interest))
-    lines.append(for_item(book, :credit_interest))
-    lines.append(for_item(book, :penalty))
+    lines.append(item_from_posted(book, :debt_interest))
+    lines.append(item_from_posted(book, :credit_interest))
+    lines.append(item_from_posted(book, :penalty))
   }
 
   lines.sort_by(line => line.from)
   lines
 }
 
-fn for_item(book: Book, item: Item) -> List<Line> fails TooLarge {
+fn item_from_posted(book: Book, item: Item) -> List<Line> fails TooLarge {
   proved require book.is_cut_at_entries()
 
   claim never panics
@@ -312,22 +269,29 @@ fn for_item(book: Book, item: Item) -> List<Line> fails TooLarge {
   }
 
   all = stretches.of(book, item)
-  spec entries = book.year.posted.entries
   proof {
     stretches.add_up(all, book, item, book.last_day())
     cents_by_edge(book, item, book.periods.size)
   }
 
-  var lines = List<Line>()
-  for at, stretch in all {
-    invariant total_effect(lines) == signed(
-      item,
-      all[..at].sum(each => each.now.units)
-        - all[..at].sum(each => posted_on(entries, item, each.through)),
-    )
-
+  var compared = List<Comparison>()
+  for stretch in all {
     was = money.balance_of(book.year.posted.dated(item, stretch.through))
-    add(edit lines, book.year.year, (stretch.from, stretch.through), item, was, stretch.now)
+    compared.push(Comparison {
+      from: stretch.from,
+      through: stretch.through,
+      was,
+      now: stretch.now,
+    })
+  }
+
+  lines_for(book.year.year, item, compared)
+}
+
+fn lines_for(year: Year, item: Item, compared: [Comparison]) -> List<Line> {
+  var lines = List<Line>()
+  for each in compared {
+    add(edit lines, year, (each.from, each.through), item, each.was, each.now)
   }
 
   lines
