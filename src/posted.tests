@@ -4,8 +4,8 @@ import ./money { Money, TooLarge, max_amount }
 import ./next { next_records }
 import ./penalty
 import ./records { Records }
-import ./samples { assessed, date, entry, paid, rate, suspension }
-import ./unwind { Statement, unwind }
+import ./samples { assessed, balances, date, entry, lines, paid, rate, suspension }
+import ./unwind { unwind }
 
 // 10,000 has been unpaid since 2021-04-15.
 fn unpaid(posted: [PostedEntry]) -> Records {
@@ -15,17 +15,6 @@ fn unpaid(posted: [PostedEntry]) -> Records {
     rates: [rate("2021-01-01", 5, 3)],
     posted: copy posted,
   }
-}
-
-fn balances(statement: Statement) -> (Money, Money) {
-  (statement.balance_before, statement.balance_after)
-}
-
-fn lines(statement: Statement) -> List<Text> {
-  statement.schedule.map(line => {
-    "{line.from} {line.through} {line.year} {line.item.name} {line.was} {line.now} "
-      + "{line.action.name} {line.amount}"
-  })
 }
 
 test "what was posted for a payment that was credited late is canceled" {

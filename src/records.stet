@@ -17,6 +17,7 @@ pub data Records {
   penalty: penalty.Rule = penalty.no_penalty,
   offset_through: Date? = none,       // The office's books already have offsets through this day.
   posted: List<PostedEntry>? = none,  // If it's given, it's all their interest and penalty.
+  least_line: Amount? = none,         // A line for less takes in the stretches that follow it.
 }
 
 pub Records is Json

@@ -6,6 +6,7 @@ import ./money { Amount, Money, Percent, SignedAmount }
 import ./penalty
 import ./records { Assessment, Payment, PostedEntry, RateChange, Records, Suspension }
 import ./schedule { Item }
+import ./unwind { Statement }
 
 pub fn date(text: Str) -> Date { Date.read(text) else panic("a test's date is valid") }
 
@@ -32,6 +33,17 @@ pub fn entry(year: Year, item: Item, through: Str, amount: SignedAmount) -> Post
 // Outside leap years, debts bear 0.1% a day and credits 0.05%, which is easy to follow by hand.
 pub fn records_of(as_of: Str, assessments: [Assessment]) -> Records {
   Records { as_of: date(as_of), assessments, rates: [rate("2000-01-01", 36.5, 18.25)] }
+}
+
+pub fn balances(statement: Statement) -> (Money, Money) {
+  (statement.balance_before, statement.balance_after)
+}
+
+pub fn lines(statement: Statement) -> List<Text> {
+  statement.schedule.map(line => {
+    "{line.from} {line.through} {line.year} {line.item.name} {line.was} {line.now} "
+      + "{line.action.name} {line.amount}"
+  })
 }
 
 // How long a random case runs for.

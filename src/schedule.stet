@@ -1,7 +1,7 @@
 // The entries that take an office's books from what they held to what they should have held.
 import time { Date, Year }
 import ./book { Book, Period, cents_by_edge }
-import ./money { Money, TooLarge }
+import ./money { Amount, Money, TooLarge }
 import ./posted { is_stretch, posted_by, posted_on, posted_total }
 import ./records { Suspension, is_suspended }
 import ./rules { Replay }
@@ -140,7 +140,7 @@ pub spec fn line_up(before: Book, after: Book) -> Bool {
 }
 
 // Compares two replays of the same history. The lines are in order of date, and then of year.
-pub fn between(before: [Book], after: [Book]) -> List<Line> {
+pub fn between(before: [Book], after: [Book], least: Amount) -> List<Line> {
   require before.size == after.size
   proved require every i, book in before { line_up(book, after[i]) }
   proved require after.all_distinct(book => book.year.year)
@@ -174,9 +174,9 @@ pub fn between(before: [Book], after: [Book]) -> List<Line> {
       }
     }
 
-    lines.append(item_between(before[i], after[i], :debt_interest))
-    lines.append(item_between(before[i], after[i], :credit_interest))
-    lines.append(item_between(before[i], after[i], :penalty))
+    lines.append(item_between(before[i], after[i], :debt_interest, least))
+    lines.append(item_between(before[i], after[i], :credit_interest, least))
+    lines.append(item_between(before[i], after[i], :penalty, least))
   }
 
   lines.sort_by(line => line.from)
@@ -184,7 +184,7 @@ pub fn between(before: [Book], after: [Book]) -> List<Line> {
 }
 
 // With nothing posted, each period is a stretch.
-fn item_between(before: Book, after: Book, item: Item) -> List<Line> {
+fn item_between(before: Book, after: Book, item: Item, least: Amount) -> List<Line> {
   require before.periods.size == after.periods.size
 
   claim every line in result { line.item == item and line.is_between(before, after) }
@@ -201,11 +201,11 @@ fn item_between(before: Book, after: Book, item: Item) -> List<Line> {
     Comparison { from: after.periods[i].from, through: after.periods[i].through, was, now }
   })
 
-  lines_for(after.year.year, item, compared)
+  lines_for(after.year.year, item, compared, least)
 }
 
 // Compares a replay with what the office posted. The lines are in the same order as `between`'s.
-pub fn from_posted(after: [Book]) -> List<Line> fails TooLarge {
+pub fn from_posted(after: [Book], least: Amount) -> List<Line> fails TooLarge {
   proved require every book in after { book.is_cut_at_entries() }
   proved require after.all_distinct(book => book.year.year)
 
@@ -240,16 +240,16 @@ pub fn from_posted(after: [Book]) -> List<Line> fails TooLarge {
       }
     }
 
-    lines.append(item_from_posted(book, :debt_interest))
-    lines.append(item_from_posted(book, :credit_interest))
-    lines.append(item_from_posted(book, :penalty))
+    lines.append(item_from_posted(book, :debt_interest, least))
+    lines.append(item_from_posted(book, :credit_interest, least))
+    lines.append(item_from_posted(book, :penalty, least))
   }
 
   lines.sort_by(line => line.from)
   lines
 }
 
-fn item_from_posted(book: Book, item: Item) -> List<Line> fails TooLarge {
+fn item_from_posted(book: Book, item: Item, least: Amount) -> List<Line> fails TooLarge {
   proved require book.is_cut_at_entries()
 
   claim never panics
@@ -285,13 +285,23 @@ fn item_from_posted(book: Book, item: Item) -> List<Line> fails TooLarge {
     })
   }
 
-  lines_for(book.year.year, item, compared)
+  lines_for(book.year.year, item, compared, least)
 }
 
-fn lines_for(year: Year, item: Item, compared: [Comparison]) -> List<Line> {
-  var lines = List<Line>()
-  for each in compared {
-    add(edit lines, year, (each.from, each.through), item, each.was, each.now)
+// A line begins at a stretch that changed, and takes in those that follow until it comes to
+// `least`. If they run out first, it's listed as it is, or the schedule wouldn't add up.
+fn lines_for(year: Year, item: Item, compared: [Comparison], least: Amount) -> List<Line> {
+  var lines = List<Line>(), first = 0, was = Money(0), now = Money(0)
+  for at, stretch in compared {
+    was += stretch.was
+    now += stretch.now
+    has_begun = compared[first].was != compared[first].now
+    if has_begun and (now - was).abs() < least and at + 1 < compared.size { continue }
+
+    add(edit lines, year, (compared[first].from, stretch.through), item, was, now)
+    first = at + 1
+    was = 0
+    now = 0
   }
 
   lines

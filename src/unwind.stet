@@ -228,10 +228,11 @@ pub fn unwind(records: Records, corrections: [Correction]) -> Statement fails Pr
     == records.oldest_first().map(year => corrected_cents(year, corrections))
   prove history.years.map(year => year.tax.units)
     == records.oldest_first().map(year => year.tax.units)
+  least = records.least_line else 0
   statement = if records.posted is none {
-    compare(history, taxes, records.offset_through)
+    compare(history, taxes, records.offset_through, least)
   } else {
-    compare_with_posted(history, taxes)
+    compare_with_posted(history, taxes, least)
   }
 
   proof {
@@ -258,7 +259,8 @@ pub fn order_is_ignored(records: Records, first: [Correction], second: [Correcti
   one == other
 }
 
-fn compare(history: History, taxes: [Amount], offset_through: Date?) -> Statement fails TooLarge {
+fn compare(history: History, taxes: [Amount], offset_through: Date?, least: Amount) -> Statement
+    fails TooLarge {
   require taxes.size == history.years.size
 
   claim if succeeds {
@@ -317,12 +319,13 @@ fn compare(history: History, taxes: [Amount], offset_through: Date?) -> Statemen
     history.as_of,
     years,
     after.overlaps.stretches,
-    schedule.between(before.books, after.books),
+    schedule.between(before.books, after.books, least),
   )
 }
 
 // The uncorrected taxes aren't replayed, so interest that nobody posted can't be too large.
-fn compare_with_posted(history: History, taxes: [Amount]) -> Statement fails TooLarge {
+fn compare_with_posted(history: History, taxes: [Amount], least: Amount) -> Statement
+    fails TooLarge {
   require taxes.size == history.years.size
 
   claim if succeeds {
@@ -388,7 +391,7 @@ fn compare_with_posted(history: History, taxes: [Amount]) -> Statement fails Too
   }
 
   proof posted_years_add_up(years, after.books, corrected)
-  lines = schedule.from_posted(after.books)
+  lines = schedule.from_posted(after.books, least)
   proof posted_lines_are_right(lines, after.books, corrected)
   prove overlaps.all_small(after.overlaps.stretches)
       == corrected.has_small_offsets(history.as_of) by {

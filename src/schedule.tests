@@ -1,0 +1,138 @@
+// Cases worked by hand, in which the office says how small a line is worth posting.
+import ./corrections { Correction }
+import ./next { next_records }
+import ./penalty
+import ./records { Records }
+import ./samples { assessed, balances, date, entry, lines, paid, rate, suspension }
+import ./unwind { unwind }
+
+// 10,000 has been unpaid since 2021-04-15, and the rates change each quarter.
+fn unpaid(least_line: Amount?) -> Records {
+  Records {
+    as_of: date("2021-12-31"),
+    assessments: [assessed(2020, "2021-04-15", 10_000)],
+    rates: [rate("2021-01-01", 5, 3), rate("2021-07-01", 6, 4), rate("2021-10-01", 7, 5)],
+    least_line,
+  }
+}
+
+const cut: List<Correction> = [Correction { year: 2020, change: -100 }]
+
+test "a line for just the least amount is listed" {
+  statement = unwind(unpaid(each<Amount?>(1.05, 0, none)), cut)
+  expect balances(statement) == (10_441.20, 10_336.79)
+  expect lines(statement) == [
+    "2021-04-16 2021-06-30 2020 debt_interest 104.65 103.60 cancel 1.05",
+    "2021-07-01 2021-09-30 2020 debt_interest 153.96 152.42 cancel 1.54",
+    "2021-10-01 2021-12-31 2020 debt_interest 182.59 180.77 cancel 1.82",
+  ]
+}
+
+test "a line that's a cent short takes in the next stretch" {
+  statement = unwind(unpaid(1.06), cut)
+  expect balances(statement) == (10_441.20, 10_336.79)
+  expect lines(statement) == [
+    "2021-04-16 2021-09-30 2020 debt_interest 258.61 256.02 cancel 2.59",
+    "2021-10-01 2021-12-31 2020 debt_interest 182.59 180.77 cancel 1.82",
+  ]
+}
+
+test "a joined line spans a suspension" {
+  records = Records { ..unpaid(2), suspensions: [suspension("2021-06-01", "2021-09-30")] }
+  statement = unwind(records, cut)
+  expect balances(statement) == (10_242.32, 10_139.90)
+  expect lines(statement) == ["2021-04-16 2021-12-31 2020 debt_interest 242.32 239.90 cancel 2.42"]
+}
+
+// There's no interest. The penalty should be 500 in each month through August, and then nothing.
+fn with_penalties(least_line: Amount, amounts: [Money; 6]) -> Records {
+  days = ["04-30", "05-31", "06-30", "07-31", "08-31", "12-31"]
+  Records {
+    ..unpaid(least_line),
+    rates: [rate("2021-01-01", 0, 0)],
+    penalty: penalty.Rule { monthly: 5, cap: 25 },
+    posted: List.filled_by(6, i => entry(2020, :penalty, "2021-{days[i]}", amounts[i])),
+  }
+}
+
+test "posted entries that are out both ways are netted" {
+  statement = unwind(with_penalties(2, [500, 499.60, 500, 501, 502, 0]), [])
+  expect balances(statement) == (12_502.60, 12_500)
+  expect lines(statement) == ["2021-05-01 2021-08-31 2020 penalty 2002.60 2000.00 cancel 2.60"]
+}
+
+test "each item is joined on its own" {
+  statement =
+    unwind(Records { ..unpaid(1.50), penalty: penalty.Rule { monthly: 0.5, cap: 25 } }, cut)
+  expect balances(statement) == (10_902.26, 10_793.24)
+  expect lines(statement) == [
+    "2021-04-16 2021-09-30 2020 debt_interest 262.95 260.32 cancel 2.63",
+    "2021-04-16 2021-06-30 2020 penalty 150.00 148.50 cancel 1.50",
+    "2021-07-01 2021-09-30 2020 penalty 150.00 148.50 cancel 1.50",
+    "2021-10-01 2021-12-31 2020 debt_interest 189.31 187.42 cancel 1.89",
+    "2021-10-01 2021-12-31 2020 penalty 150.00 148.50 cancel 1.50",
+  ]
+}
+
+test "each year is joined on its own" {
+  records = Records {
+    ..unpaid(1.20),
+    assessments: [assessed(2020, "2021-04-15", 10_000), assessed(2019, "2021-04-15", 10_000)],
+    payments: [paid(2019, "2021-04-15", 10_000), paid(2020, "2021-04-15", 10_000)],
+  }
+
+  corrections = [Correction { year: 2019, change: -100 }, Correction { year: 2020, change: -200 }]
+  statement = unwind(records, corrections)
+  expect balances(statement) == (0, -308.81)
+  expect lines(statement) == [
+    "2021-04-16 2021-09-30 2019 credit_interest 0.00 1.65 pay 1.65",
+    "2021-04-16 2021-06-30 2020 credit_interest 0.00 1.25 pay 1.25",
+    "2021-07-01 2021-09-30 2020 credit_interest 0.00 2.04 pay 2.04",
+    "2021-10-01 2021-12-31 2019 credit_interest 0.00 1.29 pay 1.29",
+    "2021-10-01 2021-12-31 2020 credit_interest 0.00 2.58 pay 2.58",
+  ]
+}
+
+test "the next case keeps the least amount, and has an entry for every stretch" {
+  expect lines(unwind(unpaid(4), cut))
+    == ["2021-04-16 2021-12-31 2020 debt_interest 441.20 436.79 cancel 4.41"]
+
+  interest: List<(Str, Money)> = [
+    ("2021-06-30", 103.60),
+    ("2021-09-30", 152.42),
+    ("2021-12-31", 180.77),
+  ]
+  posted = interest.flat_map(((through, amount)) => [
+    entry(2020, :debt_interest, through, amount),
+    entry(2020, :credit_interest, through, 0),
+    entry(2020, :penalty, through, 0),
+  ])
+
+  records = unpaid(each<Amount?>(4, 0, none))
+  next = next_records(records, cut)
+  expect next == Records { ..records, assessments: [assessed(2020, "2021-04-15", 9900)], posted }
+  expect unwind(next, []).schedule.is_empty()
+}
+
+test "a last line that's still too small is listed, so that the schedule adds up" {
+  expect lines(unwind(unpaid(2), cut)) == [
+    "2021-04-16 2021-09-30 2020 debt_interest 258.61 256.02 cancel 2.59",
+    "2021-10-01 2021-12-31 2020 debt_interest 182.59 180.77 cancel 1.82",
+  ]
+}
+
+test "so is a whole change that's too small" {
+  expect lines(unwind(unpaid(each<Amount>(4.42, money.max_amount)), cut))
+    == ["2021-04-16 2021-12-31 2020 debt_interest 441.20 436.79 cancel 4.41"]
+}
+
+test "such a line has taken in every stretch after it, changed or not" {
+  expect lines(unwind(with_penalties(2, [500, 499.60, 500, 500, 500, 0]), []))
+    == ["2021-05-01 2021-12-31 2020 penalty 1999.60 2000.00 charge 0.40"]
+}
+
+test "a line that nets to zero goes on, and isn't listed if it ends that way" {
+  expect lines(unwind(with_penalties(2, [499, 501, 500, 502, 500, 0]), []))
+    == ["2021-04-16 2021-07-31 2020 penalty 2002.00 2000.00 cancel 2.00"]
+  expect unwind(with_penalties(2, [499, 501, 500, 500, 500, 0]), []).schedule.is_empty()
+}
