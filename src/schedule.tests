@@ -1,5 +1,6 @@
 // Cases worked by hand, in which the office says how small a line is worth posting.
 import ./corrections { Correction }
+import ./money { TooLarge }
 import ./next { next_records }
 import ./penalty
 import ./records { Records }
@@ -135,4 +136,22 @@ test "a line that nets to zero goes on, and isn't listed if it ends that way" {
   expect lines(unwind(with_penalties(2, [499, 501, 500, 502, 500, 0]), []))
     == ["2021-04-16 2021-07-31 2020 penalty 2002.00 2000.00 cancel 2.00"]
   expect unwind(with_penalties(2, [499, 501, 500, 500, 500, 0]), []).schedule.is_empty()
+}
+
+test "a joined line's figures may reach the limit, but not pass it by a cent" {
+  (most, extra) = (money.max_amount, each<Money>(0, 0.01))
+  (amounts, figures) = each<([Money; 6], Str)>(
+    ([501, most - 501 + extra, -1001, 500, 500, 0], "{most} 1000.00 cancel {most - 1000}"),
+    ([499, 501 - most - extra, most, 500, 500, 0], "{1000 - most} 1000.00 charge {most}"),
+  )
+
+  // The payment keeps the year's balance within the limit.
+  records = Records { ..with_penalties(2, amounts), payments: [paid(2020, "2021-12-31", 20_000)] }
+  expect unwind(Records { ..records, least_line: none }, []) succeeds
+  if extra == 0 {
+    expect lines(unwind(records, []))[0] == "2021-04-16 2021-05-31 2020 penalty {figures}"
+  } else {
+    expect unwind(records, []) fails TooLarge {}
+    expect next_records(records, []) fails TooLarge {}
+  }
 }

@@ -408,7 +408,7 @@ fn compare_with_posted(history: History, taxes: [Amount], least: Amount) -> Stat
 fn Statement.fits(self) -> Bool {
   @corrected_books_fit()
     and @years.all(year => money.fits(year.before.balance))
-    and @schedule.all(line => money.fits(line.amount))
+    and @schedule.all(line => money.fits(line.was) and money.fits(line.amount))
 }
 
 internal fn Statement.corrected_books_fit(self) -> Bool {
