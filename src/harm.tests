@@ -3,7 +3,8 @@ import random
 import ./corrections { Correction }
 import ./next { next_records }
 import ./records { Assessment, Payment, Records, Suspension }
-import ./samples { Span, date, random_case, shuffled, with_random_entries }
+import ./samples { Span, date, random_case, random_least, shuffled, with_random_entries }
+import ./schedule { Item }
 import ./unwind { Statement, unwind }
 
 test "the order of entry changes nothing, in any list" (seed: u64) {
@@ -130,4 +131,36 @@ test "corrections posted through the next case come to the same as in one run" (
   next = next_records(records, corrections.filter(one => one.year % 2 == 0))
   expect next_records(next, corrections.filter(one => one.year % 2 != 0))
     == next_records(records, corrections)
+}
+
+// A random case, with or without `posted`, and the same with a least amount.
+fn with_and_without_least(seed: u64) -> (Records, Records, List<Correction>) {
+  (drawn, corrections) = random_case(seed, each(Span.all))
+  plain = if each(false, true) { with_random_entries(drawn, seed) } else { drawn }
+  least_line = random_least(unwind(plain, corrections), seed)
+  (Records { ..plain, least_line }, plain, corrections)
+}
+
+test "the least amount changes nothing but the schedule, and 0 not even that" (seed: u64) {
+  (records, plain, corrections) = with_and_without_least(seed)
+  statement = unwind(plain, corrections)
+  expect Statement { ..unwind(records, corrections), schedule: statement.schedule } == statement
+  expect unwind(Records { ..plain, least_line: 0 }, corrections) == statement
+  expect next_records(records, corrections)
+    == Records { ..next_records(plain, corrections), least_line: records.least_line }
+}
+
+test "joined lines add up and share no day, and only the last can be too small" (seed: u64) {
+  (records, plain, corrections) = with_and_without_least(seed)
+  (joined, separate) = (unwind(records, corrections), unwind(plain, corrections))
+  for year in joined.years {
+    for item in Item.all {
+      own = joined.schedule.filter(line => (line.year, line.item) == (year.year, item))
+      parts = separate.schedule.filter(line => (line.year, line.item) == (year.year, item))
+      expect own.sum(line => line.now - line.was) == parts.sum(line => line.now - line.was)
+      for i in 1..own.size {
+        expect own[i - 1].through < own[i].from and own[i - 1].amount >= (records.least_line else 0)
+      }
+    }
+  }
 }

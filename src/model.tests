@@ -4,7 +4,7 @@ import ./corrections { Correction }
 import ./money { Money, Percent }
 import ./next { next_records }
 import ./records { Assessment, Payment, PostedEntry, Records }
-import ./samples { Span, random_case, with_random_entries }
+import ./samples { Span, random_case, random_least, with_random_entries }
 import ./schedule { Action, Item }
 import ./unwind { Figures, Statement }
 
@@ -292,17 +292,55 @@ test "a statement that starts from posted entries matches the model" (seed: u64)
   expect statement.balance_after == statement.years.sum(year => year.after.balance)
 
   changed = all_stretches(records, corrected, after).filter(one => one.was != one.now)
-  expect statement.schedule
-    == changed.sorted_by(one => (one.from, one.year, Int(one.item))).map(one => {
-      Stretch { from, through, year, item, was, now } = one
-      action: Action = match (item, now > was) {
-        (:credit_interest, true) => :pay
-        (:credit_interest, false) | (_, true) => :charge
-        (_, false) => :cancel
-      }
+  expect statement.schedule == as_schedule(changed)
+}
 
-      schedule.Line { from, through, year, item, was, now, action, amount: (now - was).abs() }
-    })
+fn as_schedule(listed: [Stretch]) -> List<schedule.Line> {
+  listed.sorted_by(one => (one.from, one.year, Int(one.item))).map(one => {
+    Stretch { from, through, year, item, was, now } = one
+    action: Action = match (item, now > was) {
+      (:credit_interest, true) => :pay
+      (:credit_interest, false) | (_, true) => :charge
+      (_, false) => :cancel
+    }
+
+    schedule.Line { from, through, year, item, was, now, action, amount: (now - was).abs() }
+  })
+}
+
+// A stretch goes into the line before it if that's too small, and else begins one if it changed.
+fn joined(all: [Stretch], least: Money) -> List<Stretch> {
+  var listed = List<Stretch>()
+  for one in all {
+    if edit listed.last() is some(line)
+        and (line.year, line.item) == (one.year, one.item)
+        and (line.now - line.was).abs() < least {
+      line.through = one.through
+      line.was += one.was
+      line.now += one.now
+    } else if one.was != one.now {
+      listed.push(one)
+    }
+  }
+
+  listed.filter(line => line.was != line.now)
+}
+
+test "joined lines match the model, with or without posted" (seed: u64) {
+  set_time_limit(120s)
+  (drawn, corrections) = random_case(seed, each(Span.all))
+  records = if each(false, true) { with_random_entries(drawn, seed) } else { drawn }
+  least = random_least(unwind.unwind(records, corrections), seed)
+
+  (assessed, corrected) = (tallies_of(records, []), tallies_of(records, corrections))
+  var all = all_stretches(records, corrected, model(records, corrected, records.as_of))
+  if records.posted is none {
+    before = all_stretches(records, assessed, model(records, assessed, records.offset_through))
+    for i in 0..all.size { all[i].was = before[i].now }
+  }
+
+  expect unwind.unwind(Records { ..records, least_line: least }, corrections).schedule
+    == as_schedule(joined(all, least))
 }
 
 test "the next case matches the model" (seed: u64) {

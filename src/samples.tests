@@ -219,6 +219,13 @@ pub fn with_random_entries(records: Records, seed: u64) -> Records {
   Records { ..records, posted, offset_through: none }
 }
 
+// The amount of one of the statement's lines, a cent more, or a few times as much.
+pub fn random_least(statement: Statement, seed: u64) -> Amount {
+  var rng = random.new(seed)
+  line = rng.choice(statement.schedule) else return 1
+  [line.amount, line.amount + 0.01, line.amount * (2 + rng.below(4))][rng.below(3)]
+}
+
 pub fn shuffled(take records: Records, edit rng: Rng) -> Records {
   if edit records.posted is some(entries) { rng.shuffle(edit entries) }
   rng.shuffle(edit records.assessments)
