@@ -107,6 +107,33 @@ test "a mistake in what was posted is explained, and exits with 1" with scenario
   })
 }
 
+fn with_least_line(amount: Str) -> Text {
+  example.replace(`"as_of"`, "\"least_line\": {amount}, \"as_of\"")
+}
+
+test "least_line joins the printed lines, and --next prints it only if the case has one" {
+  expect render(with_least_line("0"), as_json: false) == example_report
+  expect render(with_least_line("100"), as_json: false)
+    .contains("2020-04-16  2020-10-01  2019  cancel  penalty          360.00  210.00  150.00")
+  expect render(with_least_line("4"), as_json: false, next: true).contains(`"least_line": 4.00`)
+  expect not render(example, as_json: false, next: true).contains("least_line")
+}
+
+table WrongLeast | amount: Str        | message: Str {
+  negative       | "-1"               | "must be 0 to 1000000000000000"
+  fraction       | "0.001"            | "must have at most 2 digits after the point"
+  huge           | "1000000000000001" | "must be 0 to 1000000000000000"
+}
+
+test "a least_line that isn't an amount is explained, and exits with 1" with scenarios {
+  wrong = each(WrongLeast.all)
+  option = each("", "--next")
+  with_tool(() => {
+    expect run_command(option, input: with_least_line(wrong.amount))
+      == CommandResult { exit_code: 1, stderr: "unwind: \"least_line\": {wrong.message}\n" }
+  })
+}
+
 test "a missing file or a wrong option exits with 2" with scenarios {
   with_tool(() => {
     expect run_command("x")

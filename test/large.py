@@ -42,6 +42,16 @@ def check_next_case(case, first):
         assert now["before"] == was["after"]
 
 
+def check_least_line(case, plain, least):
+    case = {**case, "least_line": least}
+    joined = unwind(case)
+    assert {**joined, "schedule": plain["schedule"]} == plain
+    assert len(joined["schedule"]) < len(plain["schedule"])
+    for line in joined["schedule"]:
+        assert line["amount"] >= least or line["through"] == case["as_of"], line
+    check_schedule_adds_up(case, joined)
+
+
 def with_entries(case, count):
     as_of = date.fromisoformat(case["as_of"])
     posted = [
@@ -97,6 +107,7 @@ case = busy_century()
 statement = unwind(case)
 assert statement["overlaps"] and statement["schedule"]
 check_schedule_adds_up(case, statement)
+check_least_line(case, statement, 100)
 
 for entries in case.values():
     if isinstance(entries, list):
@@ -110,6 +121,7 @@ assert posted["overlaps"] == statement["overlaps"]
 assert posted["balance_after"] == statement["balance_after"]
 check_schedule_adds_up(case, posted)
 check_next_case(case, posted)
+check_least_line(case, posted, 5000)
 
 # An equal debt and credit stay level from the calendar's first day to its last.
 case = {
@@ -122,3 +134,4 @@ case = {
 statement = unwind(case)
 assert statement["balance_after"] == 0 and len(statement["overlaps"]) == 1
 check_schedule_adds_up(case, statement)
+check_least_line(case, statement, 10**15)
