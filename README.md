@@ -38,10 +38,26 @@ if output was lost.
 | `penalty` | `monthly`, in percent of the unpaid tax, and `cap`, in percent of the tax |
 | `posted` | All the interest and penalty on the books: `year`, `item`, `through` and `amount` |
 | `offset_through` | Only without `posted`: the last day that the books already have offsets for |
+| `least_line` | The smallest amount that's worth a line of the schedule |
 
 An entry's `item` is `debt_interest`, `credit_interest` or `penalty`. `through` is the last day that
 it was worked out for, and a reversal has a negative `amount`. An empty `posted` means that the
 books hold none.
+
+### Fewer lines
+
+A line for less than `least_line` takes in the days that follow it, for the same year and item,
+until it's large enough. The balances stay the same. With `"least_line": 100`, the eight lines of
+examples/reduced.json become four:
+
+    From        Through     Year  Action  Item                Was     Now  Amount
+    2020-04-16  2020-10-01  2019  cancel  penalty          360.00  210.00  150.00
+    2020-07-16  2021-12-31  2019  cancel  debt interest    131.61   76.77   54.84
+    2020-10-02  2021-12-31  2019  pay     credit interest    4.27  223.51  219.24
+    2021-04-16  2021-12-31  2020  cancel  debt interest     34.22    0.00   34.22
+
+Two of them reached `as_of` while they were still under 100. They're listed anyway, since the
+schedule has to add up (NOTES.md, question 1).
 
 ### A second correction
 

@@ -49,3 +49,9 @@ cp "$project/examples/posted.json" examples
 expect_exit 0 sh -ec "$(section '### A second correction' 'That prints')"
 section 'That prints' '## ' > shown
 sed '1,/^Schedule$/d; /^$/d' out | diff shown -
+
+# And its example of least_line.
+sed '1s/{/{ "least_line": 100,/' "$project/examples/reduced.json" > least.json
+expect_exit 0 "$PROGRAM" least.json
+section '### Fewer lines' '### A second' > shown
+sed '1,/^Schedule$/d; /^$/,$d' out | diff shown -
