@@ -8,7 +8,9 @@ import ./corrections { Correction, are_acceptable, corrected_cents }
 import ./money
 import ./next { carries_over, follow, next_records }
 import ./overlaps { listed }
-import ./posted { is_posted_on, is_stretch, posted_by, posted_on, posted_total }
+import ./posted {
+  is_posted_on, is_run, is_stretch, posted_by, posted_on, posted_over, posted_total,
+}
 import ./records {
   Assessment, Payment, PostedEntry, Records, are_valid_for, in_effect, is_suspended,
 }
@@ -177,6 +179,58 @@ pub proof fn posted_leaves_after_alone(
     end_alike(first, second, replay, other_replay)
     offsets_agree(first, second, replay, other_replay)
   }
+}
+
+// Nor does the least amount for a line, and it leaves my "before" figures alone too.
+pub proof fn least_line_leaves_figures_alone(
+  records: Records,
+  other: Records,
+  corrections: [Correction],
+) {
+  require other == Records { ..records, least_line: other.least_line }
+
+  claim if unwind(records, corrections) returns first
+      and unwind(other, corrections) returns second {
+    first.years == second.years
+      and (first.balance_before, first.balance_after)
+        == (second.balance_before, second.balance_after)
+      and list_same_offsets(first, second)
+  }
+
+  spec replay = as_corrected(records, corrections)
+  spec other_replay = as_corrected(other, corrections)
+  prove other.oldest_first() == records.oldest_first()
+  if unwind(records, corrections) returns first and unwind(other, corrections) returns second {
+    replays_agree(replay, other_replay, records.as_of)
+    replays_agree(as_assessed(records), as_assessed(other), records.as_of)
+    end_alike(first, second, replay, other_replay)
+    offsets_agree(first, second, replay, other_replay)
+    start_alike(first, second, records, other)
+  }
+}
+
+// Whatever the least amount, my next case's entries come to the same by each date that they share.
+pub proof fn least_line_leaves_entries_alone(
+  records: Records,
+  other: Records,
+  corrections: [Correction],
+  year: Year,
+  item: Item,
+  date: Date,
+) {
+  require other == Records { ..records, least_line: other.least_line }
+
+  claim if next_records(records, corrections) returns first
+      and next_records(other, corrections) returns second
+      and is_posted_on(first.entries_for(year), item, date)
+      and is_posted_on(second.entries_for(year), item, date) {
+    posted_by(first.entries_for(year), item, date)
+      == posted_by(second.entries_for(year), item, date)
+  }
+
+  prove other.oldest_first() == records.oldest_first()
+
+  replays_agree(as_corrected(records, corrections), as_corrected(other, corrections), date)
 }
 
 // Run as it is, my next case is accepted, has nothing to post, and starts from my "after" figures.

@@ -25,6 +25,11 @@ pub spec fn posted_by(entries: [PostedEntry], item: Item, date: Date) -> Int {
   })
 }
 
+// The same, for the days from one through another.
+pub spec fn posted_over(entries: [PostedEntry], item: Item, from: Date, through: Date) -> Int {
+  posted_by(entries, item, through) - posted_by(entries, item, day_before(from))
+}
+
 pub spec fn is_posted_on(entries: [PostedEntry], item: Item, date: Date) -> Bool {
   entries.any(entry => entry.item == item and entry.through == date)
 }
@@ -38,11 +43,23 @@ pub spec fn is_stretch(
   from: Date,
   through: Date,
 ) -> Bool {
+  is_run(entries, item, due, from, through) and every entry in entries {
+    not (entry.item == item and day_before(from) < entry.through < through)
+  }
+}
+
+// Whether they can be a run of one or more whole stretches.
+pub spec fn is_run(
+  entries: [PostedEntry],
+  item: Item,
+  due: Date,
+  from: Date,
+  through: Date,
+) -> Bool {
   eve = day_before(from)
   due <= eve < from <= through
     and (eve == due or may_end_stretch(entries, item, eve))
     and may_end_stretch(entries, item, through)
-    and every entry in entries { not (entry.item == item and eve < entry.through < through) }
 }
 
 pub spec fn may_end_stretch(entries: [PostedEntry], item: Item, date: Date) -> Bool {

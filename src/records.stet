@@ -74,6 +74,9 @@ pub spec fn Records.entries_for(self, year: Year) -> [PostedEntry] {
   entries.filter(entry => entry.year == year)
 }
 
+// Whether a line may be more than one stretch.
+pub spec fn Records.joins_lines(self) -> Bool { (@least_line else 0) > 0 }
+
 pub spec fn Records.assesses(self, year: Year) -> Bool {
   @assessments.any(each => each.year == year)
 }

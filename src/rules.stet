@@ -8,7 +8,7 @@ import ./calendar { day_before }
 import ./corrections { Correction, corrected_cents }
 import ./money { max_amount }
 import ./penalty
-import ./posted { is_stretch, posted_on, posted_total }
+import ./posted { is_run, is_stretch, posted_on, posted_over, posted_total }
 import ./records { Records, in_effect, is_suspended }
 import ./schedule { Item }
 
@@ -275,7 +275,9 @@ pub spec fn Replay.has_small_offsets(self, last: Date) -> Bool {
 pub spec fn Replay.has_small_postings(self) -> Bool {
   years = @on(@records.as_of)
   is_small(range_list(0, years.size).sum(at => @posted_balance(at))) and every at in 0..years.size {
-    is_small(@posted_balance(at)) and every item: Item { @has_small_item(at, item) }
+    is_small(@posted_balance(at)) and every item: Item {
+      @has_small_item(at, item) and (if @records.joins_lines() { @has_small_runs(at, item) })
+    }
   }
 }
 
@@ -288,6 +290,21 @@ pub spec fn Replay.has_small_item(self, at: Int, item: Item) -> Bool {
     is_small(was) and every from: Date {
       if is_stretch(entries, item, @start[at].due, from, through) and through <= @records.as_of {
         is_small(@accrued(at, item, from, through) - was)
+      }
+    }
+  }
+}
+
+// Where lines are joined, the same goes for any run of stretches that might be one.
+pub spec fn Replay.has_small_runs(self, at: Int, item: Item) -> Bool {
+  require 0 <= at < @start.size
+
+  entries = @records.entries_for(@start[at].year)
+  every through: Date {
+    every from: Date {
+      if is_run(entries, item, @start[at].due, from, through) and through <= @records.as_of {
+        was = posted_over(entries, item, from, through)
+        is_small(was) and is_small(@accrued(at, item, from, through) - was)
       }
     }
   }

@@ -1,9 +1,12 @@
 // The entries that take an office's books from what they held to what they should have held.
+part proofs/schedule
+
 import time { Date, Year }
-import ./book { Book, Period, cents_by_edge }
+import ./book { Book, Period, cents_by_edge, edges_rise }
+import ./calendar { day_before }
 import ./money { Amount, Money, TooLarge }
-import ./posted { is_stretch, posted_by, posted_on, posted_total }
-import ./records { Suspension, is_suspended }
+import ./posted { is_run, is_stretch, posted_by, posted_on, posted_over, posted_total }
+import ./records { PostedEntry, Suspension, is_suspended }
 import ./rules { Replay }
 import ./stretches { Stretch }
 
@@ -39,6 +42,25 @@ pub spec fn effect_on(lines: [Line], year: Year, item: Item) -> Int {
   lines.sum(line => if line.year == year and line.item == item { line.effect() } else { 0 })
 }
 
+// How many of a year's lines for an item include a day.
+pub spec fn lines_on(lines: [Line], year: Year, item: Item, date: Date) -> Int {
+  lines.count(line => line.year == year and line.item == item and line.from <= date <= line.through)
+}
+
+// No day is on two lines for the same year and item.
+pub spec fn lists_days_once(lines: [Line]) -> Bool {
+  every year: Year {
+    every item: Item {
+      every date: Date { lines_on(lines, year, item, date) <= 1 }
+    }
+  }
+}
+
+// A line is only for less than `least` if it has run to the last day, with nothing left to take in.
+pub spec fn Line.is_worth_posting(self, least: Money, last: Date) -> Bool {
+  @amount >= least or @through == last
+}
+
 // `was` and `now` are what the line's days added to its year, in the two replays.
 internal spec fn Line.compares(self, before: Replay, after: Replay) -> Bool {
   any at, year in after.start {
@@ -50,16 +72,22 @@ internal spec fn Line.compares(self, before: Replay, after: Replay) -> Bool {
   }
 }
 
-// The line's days are a stretch. `was` is what was posted on the last of them, and `now` is what
-// they added to its year in the replay.
+// The line's days are whole stretches, and just one unless lines are joined. `was` is what was
+// posted over those days, and `now` is what they added to its year in the replay.
 internal spec fn Line.compares_posted(self, after: Replay) -> Bool {
   entries = after.records.entries_for(@year)
-  @was.units == posted_on(entries, @item, @through) and any at, year in after.start {
+  @was.units == posted_over(entries, @item, @from, @through) and any at, year in after.start {
     year.year == @year
-      and is_stretch(entries, @item, year.due, @from, @through)
+      and is_run(entries, @item, year.due, @from, @through)
+      and (after.records.joins_lines() or @is_one_stretch(entries, year.due))
       and @through <= after.records.as_of
       and @now.units == after.accrued(at, @item, @from, @through)
   }
+}
+
+spec fn Line.is_one_stretch(self, entries: [PostedEntry], due: Date) -> Bool {
+  is_stretch(entries, @item, due, @from, @through)
+    and @was.units == posted_on(entries, @item, @through)
 }
 
 // The action and the amount take the books from `was` to `now`.
@@ -76,29 +104,34 @@ pub spec fn Line.has_a_suspended_day(self, suspensions: [Suspension]) -> Bool {
   }
 }
 
-// The line is the difference between two periods of a year's books.
-internal spec fn Line.is_between(self, before: Book, after: Book) -> Bool {
-  @year == after.year.year and any k, period in after.periods {
-    k < before.periods.size and @is_for(before.periods[k], period)
-  }
-}
+// The line is the difference between a year's two books, over one period unless lines are joined.
+internal spec fn Line.is_between(self, before: Book, after: Book, least: Money) -> Bool {
+  opaque
 
-internal spec fn Line.is_for(self, before: Period, after: Period) -> Bool {
-  (@from, @through) == (before.from, before.through)
-    and (@from, @through) == (after.from, after.through)
-    and @was.units == before.cents(@item)
-    and @now.units == after.cents(@item)
+  @year == after.year.year
+    and before.adds(@item, @from, @through, @was.units)
+    and after.adds(@item, @from, @through, @now.units)
+    and (least > 0
+      or after.periods.any(
+        period => (period.from, period.through) == (@from, @through)
+          and (@item == :penalty or not period.is_suspended)
+      ))
     and @posts_the_change()
+    and @is_worth_posting(least, after.last_day())
 }
 
-// The line is the difference between a stretch of a year's book and what was posted for it.
-internal spec fn Line.is_from_posted(self, book: Book) -> Bool {
+// The line is the difference between some stretches of a year's book and what was posted for them.
+internal spec fn Line.is_from_posted(self, book: Book, least: Money) -> Bool {
+  opaque
+
+  entries = book.year.posted.entries
   @year == book.year.year
-    and 0 <= @now <= money.max_amount
-    and Stretch { from: @from, through: @through, now: @now }.is_of(book, @item)
-    and @was.units == posted_on(book.year.posted.entries, @item, @through)
-    and money.fits(@was)
+    and is_run(entries, @item, book.year.due, @from, @through)
+    and (least > 0 or @is_one_stretch(entries, book.year.due))
+    and @was.units == posted_over(entries, @item, @from, @through)
+    and book.adds(@item, @from, @through, @now.units)
     and @posts_the_change()
+    and @is_worth_posting(least, book.last_day())
 }
 
 // What some cents of an item do to a balance.
@@ -134,9 +167,17 @@ internal spec fn change(before: Book, after: Book, item: Item) -> Int {
 }
 
 pub spec fn line_up(before: Book, after: Book) -> Bool {
-  before.periods.size == after.periods.size and every k, period in before.periods {
-    period.from == after.periods[k].from and period.through == after.periods[k].through
-  }
+  before.year.due == after.year.due
+    and before.is_cut_at_entries()
+    and after.is_cut_at_entries()
+    and before.periods.size == after.periods.size
+    and every k, period in before.periods {
+      period.span() == after.periods[k].span() and every book in [before, after] {
+        if period.is_suspended {
+          book.periods[k].debt_interest == 0 and book.periods[k].credit_interest == 0
+        }
+      }
+    }
 }
 
 // Compares two replays of the same history. The lines are in order of date, and then of year.
@@ -147,10 +188,11 @@ pub fn between(before: [Book], after: [Book], least: Amount) -> List<Line> {
 
   claim never panics
   claim every line in result {
-    any i, book in after { line.is_between(before[i], book) }
+    any i, book in after { line.is_between(before[i], book, least) }
   }
 
   claim every k in 1..result.size { result[k - 1].from <= result[k].from }
+  claim lists_days_once(result)
   claim total_effect(result) == after.sum(book => charges(book)) - before.sum(book => charges(book))
   claim every i, book in after {
     every item: Item {
@@ -161,7 +203,7 @@ pub fn between(before: [Book], after: [Book], least: Amount) -> List<Line> {
   var lines = List<Line>()
   for i in 0..before.size {
     invariant every line in lines {
-      any k, book in after { line.is_between(before[k], book) }
+      any k, book in after { line.is_between(before[k], book, least) }
     }
 
     invariant total_effect(lines)
@@ -174,9 +216,17 @@ pub fn between(before: [Book], after: [Book], least: Amount) -> List<Line> {
       }
     }
 
-    lines.append(item_between(before[i], after[i], :debt_interest, least))
-    lines.append(item_between(before[i], after[i], :credit_interest, least))
-    lines.append(item_between(before[i], after[i], :penalty, least))
+    invariant lists_days_once(lines) and every line in lines {
+      any k in 0..i { line.year == after[k].year.year }
+    }
+
+    debt = item_between(before[i], after[i], :debt_interest, least)
+    credit = item_between(before[i], after[i], :credit_interest, least)
+    penalty = item_between(before[i], after[i], :penalty, least)
+    proof one_more_year(lines, debt, credit, penalty, after[i].year.year)
+    lines.append(debt)
+    lines.append(credit)
+    lines.append(penalty)
   }
 
   lines.sort_by(line => line.from)
@@ -185,9 +235,14 @@ pub fn between(before: [Book], after: [Book], least: Amount) -> List<Line> {
 
 // With nothing posted, each period is a stretch.
 fn item_between(before: Book, after: Book, item: Item, least: Amount) -> List<Line> {
-  require before.periods.size == after.periods.size
+  proved require line_up(before, after)
 
-  claim every line in result { line.item == item and line.is_between(before, after) }
+  claim never panics
+  claim lists_days_once(result)
+  claim every line in result {
+    line.year == after.year.year and line.item == item and line.is_between(before, after, least)
+  }
+
   claim total_effect(result) == change(before, after, item)
   claim every year: Year {
     every other: Item {
@@ -201,7 +256,10 @@ fn item_between(before: Book, after: Book, item: Item, least: Amount) -> List<Li
     Comparison { from: after.periods[i].from, through: after.periods[i].through, was, now }
   })
 
-  lines_for(after.year.year, item, compared, least)
+  proof periods_compare(compared, before, after, item)
+  lines = lines_for(after.year.year, item, compared, least)
+  proof lines_are_between(lines, compared, before, after, item, least)
+  lines
 }
 
 // Compares a replay with what the office posted. The lines are in the same order as `between`'s.
@@ -213,9 +271,10 @@ pub fn from_posted(after: [Book], least: Amount) -> List<Line> fails TooLarge {
   claim if fails { not after.all(book => has_small_entries(book)) }
   claim if succeeds {
     (every line in result {
-      any book in after { line.is_from_posted(book) }
+      any book in after { line.is_from_posted(book, least) }
     })
       and (every k in 1..result.size { result[k - 1].from <= result[k].from })
+      and lists_days_once(result)
       and total_effect(result) == after.sum(book => all_unposted(book))
   }
 
@@ -230,7 +289,7 @@ pub fn from_posted(after: [Book], least: Amount) -> List<Line> fails TooLarge {
   var lines = List<Line>()
   for at, book in after {
     invariant every line in lines {
-      any one in after { line.is_from_posted(one) }
+      any one in after { line.is_from_posted(one, least) }
     }
 
     invariant total_effect(lines) == after[..at].sum(one => all_unposted(one))
@@ -240,9 +299,17 @@ pub fn from_posted(after: [Book], least: Amount) -> List<Line> fails TooLarge {
       }
     }
 
-    lines.append(item_from_posted(book, :debt_interest, least))
-    lines.append(item_from_posted(book, :credit_interest, least))
-    lines.append(item_from_posted(book, :penalty, least))
+    invariant lists_days_once(lines) and every line in lines {
+      any k in 0..at { line.year == after[k].year.year }
+    }
+
+    debt = item_from_posted(book, :debt_interest, least)
+    credit = item_from_posted(book, :credit_interest, least)
+    penalty = item_from_posted(book, :penalty, least)
+    proof one_more_year(lines, debt, credit, penalty, after[at].year.year)
+    lines.append(debt)
+    lines.append(credit)
+    lines.append(penalty)
   }
 
   lines.sort_by(line => line.from)
@@ -256,7 +323,10 @@ fn item_from_posted(book: Book, item: Item, least: Amount) -> List<Line> fails T
   claim if fails { not has_small_entries(book) }
   claim if succeeds {
     total_effect(result) == unposted(book, item)
-      and every line in result { line.item == item and line.is_from_posted(book) }
+      and lists_days_once(result)
+      and every line in result {
+        line.year == book.year.year and line.item == item and line.is_from_posted(book, least)
+      }
   }
 
   claim if succeeds {
@@ -269,13 +339,10 @@ fn item_from_posted(book: Book, item: Item, least: Amount) -> List<Line> fails T
   }
 
   all = stretches.of(book, item)
-  proof {
-    stretches.add_up(all, book, item, book.last_day())
-    cents_by_edge(book, item, book.periods.size)
-  }
-
   var compared = List<Comparison>()
-  for stretch in all {
+  for at, stretch in all {
+    invariant are_from_posted(compared, all[..at], book, item)
+
     was = money.balance_of(book.year.posted.dated(item, stretch.through))
     compared.push(Comparison {
       from: stretch.from,
@@ -285,20 +352,79 @@ fn item_from_posted(book: Book, item: Item, least: Amount) -> List<Line> fails T
     })
   }
 
-  lines_for(book.year.year, item, compared, least)
+  proof stretches_compare(compared, all, book, item)
+  lines = lines_for(book.year.year, item, compared, least)
+  proof lines_are_from_posted(lines, compared, all, book, item, least)
+  lines
+}
+
+// The line is the stretches from `first` up to `end`. The first of them changed, and no fewer of
+// them would have come to `least`.
+spec fn Line.joins(self, compared: [Comparison], first: Int, end: Int, least: Money) -> Bool {
+  0 <= first < end <= compared.size
+    and (@from, @through) == (compared[first].from, compared[end - 1].through)
+    and @was.units == was_before(compared, end) - was_before(compared, first)
+    and @now.units == now_before(compared, end) - now_before(compared, first)
+    and @posts_the_change()
+    and compared[first].was != compared[first].now
+    and (every k in first + 1..end { growth(compared, first, k).abs() < least.units })
+    and (@amount >= least or end == compared.size)
+}
+
+spec fn Line.is_joined_from(self, compared: [Comparison], least: Money) -> Bool {
+  opaque
+
+  any first in 0..compared.size {
+    any end in 0..=compared.size { @joins(compared, first, end, least) }
+  }
 }
 
 // A line begins at a stretch that changed, and takes in those that follow until it comes to
 // `least`. If they run out first, it's listed as it is, or the schedule wouldn't add up.
 fn lines_for(year: Year, item: Item, compared: [Comparison], least: Amount) -> List<Line> {
+  proved require are_sound(compared)
+
+  claim never panics
+  claim every line in result {
+    line.year == year and line.item == item and line.is_joined_from(compared, least)
+  }
+
+  claim total_effect(result) == signed(item, growth(compared, 0, compared.size))
+  claim lists_days_once(result)
+
   var lines = List<Line>(), first = 0, was = Money(0), now = Money(0)
   for at, stretch in compared {
+    // The stretches from `first` up to `at` are waiting for a line.
+    invariant 0 <= first <= at and (at < compared.size or first == at)
+    invariant was.units == was_before(compared, at) - was_before(compared, first)
+    invariant now.units == now_before(compared, at) - now_before(compared, first)
+    invariant first == at or compared[first].was != compared[first].now
+    invariant every k in first + 1..at + 1 { growth(compared, first, k).abs() < least.units }
+    invariant first == at or compared[first].from <= compared[at - 1].through
+    invariant 0 <= now <= money.max_amount and (now.units - was.units).abs() <= least.units
+
+    // Those before them have their lines.
+    invariant every line in lines {
+      line.year == year and line.item == item and line.is_joined_from(compared, least)
+    }
+
+    invariant every line in lines { first > 0 and line.through <= compared[first - 1].through }
+    invariant total_effect(lines) == signed(item, growth(compared, 0, first))
+    invariant lists_days_once(lines)
+
+    proof one_more_stretch(compared, first, at)
     was += stretch.was
     now += stretch.now
     has_begun = compared[first].was != compared[first].now
     if has_begun and (now - was).abs() < least and at + 1 < compared.size { continue }
 
+    spec earlier = lines
     add(edit lines, year, (compared[first].from, stretch.through), item, was, now)
+    proof if was != now {
+      is_joined(lines[lines.size - 1], compared, first, at + 1, least)
+      one_more_line(earlier, lines[lines.size - 1])
+    }
+
     first = at + 1
     was = 0
     now = 0

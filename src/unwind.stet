@@ -103,20 +103,29 @@ spec fn Figures.shows(self, year: Standing) -> Bool {
     and @balance.units == year.balance()
 }
 
-// Each line is right for its own days, and no line of interest has a suspended day.
+// Each line is right for its own days. Unless lines are joined, none of interest has a suspended
+// day.
 internal spec fn Statement.has_lines_of(self, before: Replay, after: Replay) -> Bool {
   (every k in 1..@schedule.size { @schedule[k - 1].from <= @schedule[k].from })
     and every line in @schedule {
       line.compares(before, after)
         and line.posts_the_change()
-        and (line.item == :penalty or not line.has_a_suspended_day(after.records.suspensions))
+        and (after.records.joins_lines()
+          or line.item == :penalty
+          or not line.has_a_suspended_day(after.records.suspensions))
     }
 }
 
-// Each line is right for its own stretch.
+// Each line is right for its own stretches.
 internal spec fn Statement.has_posted_lines_of(self, after: Replay) -> Bool {
   (every k in 1..@schedule.size { @schedule[k - 1].from <= @schedule[k].from })
     and every line in @schedule { line.compares_posted(after) and line.posts_the_change() }
+}
+
+// No day is on two lines for a year and item, and so only the last of them can be under `least`.
+pub spec fn Statement.has_few_lines(self, least: Money) -> Bool {
+  schedule.lists_days_once(@schedule)
+    and every line in @schedule { line.is_worth_posting(least, @as_of) }
 }
 
 // No figure passes the largest amount, either way.
@@ -192,6 +201,8 @@ pub fn unwind(records: Records, corrections: [Correction]) -> Statement fails Pr
       and result.is_within_limits()
   }
 
+  claim if succeeds { result.has_few_lines(records.least_line else 0) }
+
   // For each year and each day, it lists just the offset that the corrected replay makes.
   claim if succeeds {
     overlaps.are_those_of(result.overlaps, as_corrected(records, corrections), records.as_of)
@@ -262,7 +273,9 @@ pub fn order_is_ignored(records: Records, first: [Correction], second: [Correcti
 fn compare(history: History, taxes: [Amount], offset_through: Date?, least: Amount) -> Statement
     fails TooLarge {
   require taxes.size == history.years.size
+  proved require least == (history.records.least_line else 0)
 
+  claim if succeeds { result.has_few_lines(least) }
   claim if succeeds {
     overlaps.offset_once(result.overlaps) and result.reconciles() and result.reconciles_each_item()
   }
@@ -313,8 +326,10 @@ fn compare(history: History, taxes: [Amount], offset_through: Date?, least: Amou
   prove years.sum(year => year.after.balance.units)
     == corrected.on(history.as_of).sum(year => year.balance())
   proof years_are_distinct(after.books, history)
+  proof books_are_cut(before.books, history, assessed)
+  proof books_are_cut(after.books, history, corrected)
   proof books_line_up(before.books, after.books, assessed, corrected)
-  proof lines_are_right(before.books, after.books, assessed, corrected)
+  proof lines_are_right(before.books, after.books, assessed, corrected, least)
   Statement.of(
     history.as_of,
     years,
@@ -327,7 +342,9 @@ fn compare(history: History, taxes: [Amount], offset_through: Date?, least: Amou
 fn compare_with_posted(history: History, taxes: [Amount], least: Amount) -> Statement
     fails TooLarge {
   require taxes.size == history.years.size
+  proved require least == (history.records.least_line else 0)
 
+  claim if succeeds { result.has_few_lines(least) }
   claim if succeeds {
     overlaps.offset_once(result.overlaps) and result.reconciles() and result.reconciles_each_item()
   }
@@ -392,7 +409,7 @@ fn compare_with_posted(history: History, taxes: [Amount], least: Amount) -> Stat
 
   proof posted_years_add_up(years, after.books, corrected)
   lines = schedule.from_posted(after.books, least)
-  proof posted_lines_are_right(lines, after.books, corrected)
+  proof posted_lines_are_right(lines, after.books, corrected, least)
   prove overlaps.all_small(after.overlaps.stretches)
       == corrected.has_small_offsets(history.as_of) by {
     unfold overlaps.are_those_of(after.overlaps.stretches, corrected, history.as_of)

@@ -95,6 +95,15 @@ pub spec fn Book.cents_by(self, item: Item, date: Date) -> Int {
   @periods.sum(period => if period.through <= date { period.cents(item) } else { 0 })
 }
 
+// These days are whole periods, and they add `cents` to an item.
+pub spec fn Book.adds(self, item: Item, from: Date, through: Date, cents: Int) -> Bool {
+  eve = day_before(from)
+  @year.due <= eve < from <= through <= @last_day()
+    and @is_edge(eve)
+    and @is_edge(through)
+    and cents == @cents_by(item, through) - @cents_by(item, eve)
+}
+
 // The periods follow on from the due date with no gap, and each posted entry ends one.
 pub spec fn Book.is_cut_at_entries(self) -> Bool {
   (every k, period in @periods { period.span().follows(@edge(k), @year) })

@@ -55,6 +55,25 @@ proof fn end_alike(first: Statement, second: Statement, one: Replay, other: Repl
   claim first.balance_after == second.balance_after
 }
 
+proof fn start_alike(first: Statement, second: Statement, one: Records, other: Records) {
+  require first.has_totals() and second.has_totals() and first.years.size == second.years.size
+  require every i, year in first.years {
+    (year.year, year.before.tax, year.after)
+      == (second.years[i].year, second.years[i].before.tax, second.years[i].after)
+  }
+
+  require one.posted == other.posted
+    and if one.posted is none {
+      first.starts_from(as_assessed(one))
+        and second.starts_from(as_assessed(other))
+        and as_assessed(one).on(first.as_of) == as_assessed(other).on(second.as_of)
+    } else {
+      first.starts_from_posted(one) and second.starts_from_posted(other)
+    }
+
+  claim first.years == second.years and first.balance_before == second.balance_before
+}
+
 proof fn offsets_agree(first: Statement, second: Statement, one: Replay, other: Replay) {
   require are_alike(one, other)
   require first.years.size == one.start.size

@@ -73,10 +73,12 @@ proof fn next_is_sound(following: Records, records: Records, corrections: [Corre
       cents == replay.on(following.as_of)[at].cents(item)
         and cents >= 0
         and replay.has_small_item(at, item)
+        and replay.has_small_runs(at, item)
     }
   } by {
     total_is_posted(replay, at, item)
     item_is_small(replay, at, item)
+    runs_are_small(replay, at, item)
   }
 
   prove every i, one in following.oldest_first() {
@@ -122,6 +124,21 @@ proof fn total_is_posted(replay: Replay, at: Int, item: Item) {
   edge_is_posted(replay, at, item, replay.records.as_of)
 }
 
+proof fn run_is_posted(replay: Replay, at: Int, item: Item, from: Date, through: Date) {
+  require is_posted(replay) and 0 <= at < replay.start.size
+
+  spec entries = replay.records.entries_for(replay.start[at].year)
+
+  require is_run(entries, item, replay.start[at].due, from, through)
+    and through <= replay.records.as_of
+
+  claim posted_over(entries, item, from, through) == replay.accrued(at, item, from, through)
+  claim rules.is_small(posted_over(entries, item, from, through))
+
+  edge_is_posted(replay, at, item, through)
+  edge_is_posted(replay, at, item, day_before(from))
+}
+
 proof fn stretch_is_posted(replay: Replay, at: Int, item: Item, from: Date, through: Date) {
   require is_posted(replay) and 0 <= at < replay.start.size
 
@@ -133,8 +150,7 @@ proof fn stretch_is_posted(replay: Replay, at: Int, item: Item, from: Date, thro
   claim posted_on(entries, item, through) == replay.accrued(at, item, from, through)
   claim rules.is_small(posted_on(entries, item, through))
 
-  edge_is_posted(replay, at, item, through)
-  edge_is_posted(replay, at, item, day_before(from))
+  run_is_posted(replay, at, item, from, through)
   posted.stretch_has_one_date(entries, item, replay.start[at].due, from, through)
 }
 
@@ -191,6 +207,25 @@ proof fn item_is_small(replay: Replay, at: Int, item: Item) {
   }
 }
 
+proof fn runs_are_small(replay: Replay, at: Int, item: Item) {
+  require is_posted(replay) and 0 <= at < replay.start.size
+
+  claim replay.has_small_runs(at, item)
+
+  spec entries = replay.records.entries_for(replay.start[at].year)
+  prove every through: Date {
+    every from: Date {
+      if is_run(entries, item, replay.start[at].due, from, through)
+          and through <= replay.records.as_of {
+        posted_over(entries, item, from, through) == replay.accrued(at, item, from, through)
+          and rules.is_small(posted_over(entries, item, from, through))
+      }
+    }
+  } by {
+    run_is_posted(replay, at, item, from, through)
+  }
+}
+
 proof fn nothing_to_post(statement: Statement, replay: Replay) {
   require is_posted(replay) and statement.has_posted_lines_of(replay)
 
@@ -200,12 +235,12 @@ proof fn nothing_to_post(statement: Statement, replay: Replay) {
     spec entries = replay.records.entries_for(line.year)
     prove every at, year in replay.start {
       if year.year == line.year
-          and is_stretch(entries, line.item, year.due, line.from, line.through)
+          and is_run(entries, line.item, year.due, line.from, line.through)
           and line.through <= replay.records.as_of {
         line.was.units == replay.accrued(at, line.item, line.from, line.through)
       }
     } by {
-      stretch_is_posted(replay, at, line.item, line.from, line.through)
+      run_is_posted(replay, at, line.item, line.from, line.through)
     }
   }
 }

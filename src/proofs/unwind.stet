@@ -65,45 +65,48 @@ proof fn changes_add_up(years: [Assessment], corrections: [Correction]) {
   }
 }
 
-proof fn lines_are_right(was: [Book], now: [Book], before: Replay, after: Replay) {
-  spec as_of = after.records.as_of
-
-  require was.size == now.size and before.records == after.records
-  require ledger.standings(was) == before.on(as_of) and ledger.standings(now) == after.on(as_of)
-  require every i, book in was {
-    book.has_periods_of(before, i, as_of) and book.year.year == now[i].year.year
-  }
-
-  require every i, book in now { book.has_periods_of(after, i, as_of) }
+proof fn lines_are_right(was: [Book], now: [Book], before: Replay, after: Replay, least: Money) {
+  require are_books_of(was, before) and are_books_of(now, after) and before.records == after.records
+  require least == (after.records.least_line else 0)
 
   claim every line: Line {
-    if any i, book in now { line.is_between(was[i], book) } {
+    if any i, book in now { line.is_between(was[i], book, least) } {
       line.compares(before, after)
         and line.posts_the_change()
-        and (line.item == :penalty or not line.has_a_suspended_day(after.records.suspensions))
+        and line.is_worth_posting(least, after.records.as_of)
+        and (least > 0
+          or line.item == :penalty
+          or not line.has_a_suspended_day(after.records.suspensions))
     }
   } by {
-    if range_list(0, now.size).first_where(i => line.is_between(was[i], now[i])) is some(i) {
-      unfold was[i].has_periods_of(before, i, as_of)
-      unfold now[i].has_periods_of(after, i, as_of)
-      prove now[i].year.year == after.start[i].year == before.start[i].year
+    if range_list(0, now.size).first_where(i => line.is_between(was[i], now[i], least)) is some(i) {
+      unfold line.is_between(was[i], now[i], least)
+      unfold now[i].has_periods_of(after, i, after.records.as_of)
+      days_add_up(was, before, i, line, line.was.units)
+      days_add_up(now, after, i, line, line.now.units)
     }
   }
 }
 
+// What a line's days add to a book is what they add to its year in the replay.
+proof fn days_add_up(books: [Book], replay: Replay, at: Int, line: Line, cents: Int) {
+  require are_books_of(books, replay) and 0 <= at < books.size
+  require books[at].adds(line.item, line.from, line.through, cents)
+
+  claim (replay.start[at].year, replay.start[at].due) == (books[at].year.year, books[at].year.due)
+  claim cents == replay.accrued(at, line.item, line.from, line.through) and is_small(cents)
+
+  edges_have_totals(books[at], replay, at, line.item, line.through)
+  edges_have_totals(books[at], replay, at, line.item, calendar.day_before(line.from))
+}
+
 proof fn books_line_up(was: [Book], now: [Book], before: Replay, after: Replay) {
-  spec as_of = after.records.as_of
-
-  require was.size == now.size and before.records == after.records
-  require every i, book in was {
-    book.has_periods_of(before, i, as_of) and identical(book.year, now[i].year)
-  }
-
-  require every i, book in now { book.has_periods_of(after, i, as_of) }
+  require are_books_of(was, before) and are_books_of(now, after) and before.records == after.records
+  require every i, book in was { identical(book.year, now[i].year) }
 
   claim every i, book in was { schedule.line_up(book, now[i]) } by {
-    unfold book.has_periods_of(before, i, as_of)
-    unfold now[i].has_periods_of(after, i, as_of)
+    unfold book.has_periods_of(before, i, after.records.as_of)
+    unfold now[i].has_periods_of(after, i, after.records.as_of)
   }
 }
 
@@ -207,25 +210,27 @@ proof fn posted_years_add_up(years: [YearChange], books: [Book], replay: Replay)
   }
 }
 
-proof fn posted_lines_are_right(lines: [Line], books: [Book], replay: Replay) {
-  require are_books_of(books, replay)
+proof fn posted_lines_are_right(lines: [Line], books: [Book], replay: Replay, least: Money) {
+  require are_books_of(books, replay) and least == (replay.records.least_line else 0)
   require every line in lines {
-    any book in books { line.is_from_posted(book) }
+    any book in books { line.is_from_posted(book, least) }
   }
 
   claim every line in lines {
     line.compares_posted(replay)
       and line.posts_the_change()
-      and is_small(line.was.units)
+      and line.is_worth_posting(least, replay.records.as_of)
       and is_small(line.now.units)
-      and if replay.has_small_postings() { is_small(line.amount.units) }
+      and if replay.has_small_postings() {
+        is_small(line.was.units) and is_small(line.amount.units)
+      }
   } by {
-    if books.find_where(book => line.is_from_posted(book)) is some(i) {
-      edges_have_totals(books[i], replay, i, line.item, line.through)
-      edges_have_totals(books[i], replay, i, line.item, calendar.day_before(line.from))
-      prove replay.start[i].year == line.year and replay.start[i].due == books[i].year.due
-      prove line.now.units == replay.accrued(i, line.item, line.from, line.through)
-      prove if replay.has_small_postings() { replay.has_small_item(i, line.item) }
+    if books.find_where(book => line.is_from_posted(book, least)) is some(i) {
+      unfold line.is_from_posted(books[i], least)
+      days_add_up(books, replay, i, line, line.now.units)
+      prove if replay.has_small_postings() {
+        replay.has_small_item(i, line.item) and (least == 0 or replay.has_small_runs(i, line.item))
+      }
     }
   }
 }
