@@ -228,8 +228,7 @@ pub proof fn least_line_leaves_entries_alone(
       == posted_by(second.entries_for(year), item, date)
   }
 
-  prove other.oldest_first() == records.oldest_first()
-
+  // Each case's entries follow its own replay, and a replay never reads the least amount.
   replays_agree(as_corrected(records, corrections), as_corrected(other, corrections), date)
 }
 

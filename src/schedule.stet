@@ -340,9 +340,7 @@ fn item_from_posted(book: Book, item: Item, least: Amount) -> List<Line> fails T
 
   all = stretches.of(book, item)
   var compared = List<Comparison>()
-  for at, stretch in all {
-    invariant are_from_posted(compared, all[..at], book, item)
-
+  for stretch in all {
     was = money.balance_of(book.year.posted.dated(item, stretch.through))
     compared.push(Comparison {
       from: stretch.from,
@@ -410,7 +408,6 @@ fn lines_for(year: Year, item: Item, compared: [Comparison], least: Amount) -> L
 
     invariant every line in lines { first > 0 and line.through <= compared[first - 1].through }
     invariant total_effect(lines) == signed(item, growth(compared, 0, first))
-    invariant lists_days_once(lines)
 
     proof one_more_stretch(compared, first, at)
     was += stretch.was

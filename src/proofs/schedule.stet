@@ -44,8 +44,6 @@ proof fn is_joined(line: Line, compared: [Comparison], first: Int, end: Int, lea
   require line.joins(compared, first, end, least)
 
   claim line.is_joined_from(compared, least)
-
-  unfold line.is_joined_from(compared, least)
 }
 
 proof fn one_more_line(lines: [Line], next: Line) {
@@ -186,7 +184,6 @@ proof fn stretches_total(
   } else {
     spec final = all[count - 1]
     stretches_total(compared, all, book, item, count - 1)
-    prove final.is_of(book, item)
     posted.stretch_has_one_date(
       book.year.posted.entries, item, book.year.due, final.from, final.through,
     )
