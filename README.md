@@ -126,13 +126,18 @@ the offset, the interest and the penalty, with their rounding. It's written apar
 - `balance_before` and `balance_after` are the totals of the years' balances.
 - Each line's `now` is what its days added to its year, and so is its `was` without `posted`. Its
   action and amount make up the difference. The lines are in order of their first days.
-- With `posted`, a line's `was` is the sum of its year's entries for that item on its last day. Up
-  to the last of those entries, a line runs from just after one, or the due date, through the next.
+- With `posted`, a line's `was` is the sum of its year's entries for that item on its days. Up to
+  the last of those entries, a line runs from just after one, or the due date, through a later one.
+  That's the very next one, unless `least_line` is above 0.
+- No day is on two lines for the same year and item. A line is only for less than `least_line` if it
+  runs through `as_of`, so a year and item have at most one such line.
 - For each assessed year and each day, the offset that's listed is the one that the rules make.
 
 **It answers.** A call always ends, and never panics, unless memory runs out. A case with one of the
 faults that `Problem` lists is refused. Any other is accepted, unless a total passes 10^15. With
-`posted`, that limit holds for every figure of the statement, which is checked on every call.
+`posted`, that limit holds for every figure of the statement, which is checked on every call. If
+such a case has a `least_line` above 0, it's only proved to be accepted where no run of stretches
+passes the limit, whether or not that run makes a line.
 
 **The next case is settled.** Run as it is, it's accepted, its schedule is empty, and its "before"
 figures are the first case's "after" figures.
@@ -145,12 +150,15 @@ figures are the first case's "after" figures.
 rules themselves. They do share the rules' meaning of a balance, a suspended day and a payment's
 date.
 - What the office posted changes no "after" figure, and no year's offset on any day.
+- Nor does `least_line`, and it changes no "before" figure. Next cases that differ in it have the
+  same total by any date on which both have an entry. All that is of cases that are accepted, since
+  with `posted` a joined line can pass 10^15.
 - In the corrected books, a day that begins with equal debt and credit adds no interest to any
   year, not even a fraction of a cent. If a statement comes to nothing, the same case a day later
   shows the same interest.
 - A day adds no interest to a year that's suspended, and a later statement of the same case shows
   the same interest for a year that was suspended in between. Without `posted`, such a day adds none
-  to the "before" books either, and no line of interest includes it.
+  to the "before" books either, and no line of interest includes it unless `least_line` is above 0.
 - No day's offsets use more of a year's debt or credit than it has. Each listed offset takes the
   same sum from debts as from credits, and no day is listed twice.
 - The same corrections in any order give the same statement, or are refused in every order.
@@ -167,9 +175,12 @@ date.
 
 Tests compare whole statements with a plain model, on random records that run for five months or
 for up to ten years, and with cases worked by hand. Only tests cover:
-- where lines break after the last entry or with none, that no day is on two lines for the same
-  year and item, and that no line is missing. The proof shows that each year's lines for an item
-  add up.
+- where stretches break after the last entry or with none, and that no line is missing. The proof
+  shows that each year's lines for an item add up.
+- that a statement's lines are joined just as NOTES.md says. The function that joins them is proved
+  to begin each at a changed stretch, and to take in no more than it needs.
+- that a `least_line` of 0 gives the same schedule as none, and that no `least_line` changes the
+  dates of the next case's entries
 - that the next case has just one entry for each stretch, and the order of lines or entries that
   share a date
 - that days with the same offsets are joined into one stretch, whatever was posted
@@ -187,6 +198,6 @@ Nothing shows that the rules are your country's law. The rules, the model and th
 one reading of the spec, and a change to a rule has to be made in all three.
 
 Time grows with the days replayed times the number of years. A century of 100 tax years, with
-100,000 payments and refunds, takes about a second, with or without 100,000 posted entries or
-`--next`. Each day also looks through every suspension, and for each year through those in force,
-so thousands of them add seconds or more.
+100,000 payments and refunds, takes about a second, with or without 100,000 posted entries,
+`least_line` or `--next`. Each day also looks through every suspension, and for each year through
+those in force, so thousands of them add seconds or more.
