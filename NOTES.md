@@ -21,7 +21,8 @@
 9. What the office posted never changes my "after" figures or my offsets.
 10. Run as it is, the next case has an empty schedule, and its "before" figures are the first
     case's "after" figures.
-11. `least_line` never changes my "before" or "after" figures, my offsets or the next case's entries.
+11. `least_line` never changes my "before" or "after" figures, my offsets or the next case's
+    entries.
 12. No day is on two lines for the same year and item.
 
 ## Other rules

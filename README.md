@@ -179,7 +179,7 @@ for up to ten years, and with cases worked by hand. Only tests cover:
   shows that each year's lines for an item add up.
 - that a statement's lines are joined just as NOTES.md says. The function that joins them is proved
   to begin each at a changed stretch, and to take in no more than it needs.
-- that a `least_line` of 0 gives the same schedule as none, and that no `least_line` changes the
+- that a `least_line` of 0 gives the same schedule as none, and that `least_line` never changes the
   dates of the next case's entries
 - that the next case has just one entry for each stretch, and the order of lines or entries that
   share a date
