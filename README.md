@@ -114,6 +114,10 @@ fn main() {
 The proofs are about `unwind` and `next_records`, for every input. They begin with the `Records` and
 the corrections, and end with the `Statement` or the next `Records`.
 
+A *stretch* is a run of one year's days that's compared as a whole, such as the days between two
+posted entries (NOTES.md says where they break). A line is one stretch, or several if `least_line`
+joins them.
+
 **It follows the rules.** src/rules.stet says how each day follows from the one before: the rate,
 the offset, the interest and the penalty, with their rounding. It's written apart from the code.
 - Every assessed year is listed once, oldest first. Its corrected tax is its assessed tax plus its
@@ -124,20 +128,21 @@ the offset, the interest and the penalty, with their rounding. It's written apar
   follows from them. Without, its "before" figures are what the rules give too.
 - Each payment and refund counts once, from its effective date, or from the due date if it's early.
 - `balance_before` and `balance_after` are the totals of the years' balances.
-- Each line's `now` is what its days added to its year, and so is its `was` without `posted`. Its
-  action and amount make up the difference. The lines are in order of their first days.
-- With `posted`, a line's `was` is the sum of its year's entries for that item on its days. Up to
-  the last of those entries, a line runs from just after one, or the due date, through a later one.
-  That's the very next one, unless `least_line` is above 0.
+- A line's `now` is what its days add in the corrected books. Its `was` is what was posted for those
+  days, or without `posted`, what they add in the "before" books. Its action and amount make up the
+  difference. The lines are in order of their first days.
+- A line never splits the days that an entry for its year and item covers. It only spans such
+  entries of different dates if `least_line` is above 0.
 - No day is on two lines for the same year and item. A line is only for less than `least_line` if it
   runs through `as_of`, so a year and item have at most one such line.
 - For each assessed year and each day, the offset that's listed is the one that the rules make.
 
-**It answers.** A call always ends, and never panics, unless memory runs out. A case with one of the
-faults that `Problem` lists is refused. Any other is accepted, unless a total passes 10^15. With
-`posted`, that limit holds for every figure of the statement, which is checked on every call. If
-such a case has a `least_line` above 0, it's only proved to be accepted where no run of stretches
-passes the limit, whether or not that run makes a line.
+**It answers.** A call always ends, and never panics, unless memory runs out.
+- A case with one of the faults that `Problem` lists is refused. Any other is accepted, unless a
+  total passes 10^15.
+- With `posted`, no figure of the statement passes 10^15, which is checked on every call. If
+  `least_line` is above 0 too, the proof that a case is accepted asks for more: that any line which
+  could be joined from its stretches would be within that limit.
 
 **The next case is settled.** Run as it is, it's accepted, its schedule is empty, and its "before"
 figures are the first case's "after" figures.
@@ -148,24 +153,24 @@ figures are the first case's "after" figures.
 
 **It does no harm of these kinds.** These claims, in src/harm.stet and src/unwind.stet, check the
 rules themselves. They do share the rules' meaning of a balance, a suspended day and a payment's
-date.
+date. Those that compare two statements hold where both cases are accepted: near 10^15, adding
+`posted` or `least_line` can get a case refused.
 - What the office posted changes no "after" figure, and no year's offset on any day.
-- Nor does `least_line`, and it changes no "before" figure. Next cases that differ in it have the
-  same total by any date on which both have an entry. All that is of cases that are accepted, since
-  with `posted` a joined line can pass 10^15.
+- `least_line` changes no "before" or "after" figure, and no offset. Nor does it change what the
+  next case's entries total by each of their dates, given that those dates stay the same.
 - In the corrected books, a day that begins with equal debt and credit adds no interest to any
-  year, not even a fraction of a cent. If a statement comes to nothing, the same case a day later
-  shows the same interest.
-- A day adds no interest to a year that's suspended, and a later statement of the same case shows
-  the same interest for a year that was suspended in between. Without `posted`, such a day adds none
-  to the "before" books either, and no line of interest includes it unless `least_line` is above 0.
+  year, not even a fraction of a cent. So if `balance_after` is zero, the same case a day later
+  shows the same "after" interest. Its "before" interest and its penalty may still grow.
+- A suspended day adds no interest to its year. So two statements of the same case show the same
+  interest for a year that was suspended on every day between them.
+- Without `posted`, and with no `least_line` above 0, no line of interest includes a suspended day.
 - No day's offsets use more of a year's debt or credit than it has. Each listed offset takes the
   same sum from debts as from credits, and no day is listed twice.
 - The same corrections in any order give the same statement, or are refused in every order.
 - No year's rebuilt penalty is above its cap on the corrected tax.
-- A year's rebuilt penalty only rises if that year's tax does, and only falls if it does. An offset
-  or a correction to another year never changes it, even after a refund. That holds between any two
-  lists of corrections, and without `posted`, between "before" and "after".
+- Cutting a year's tax never raises its rebuilt penalty, and raising the tax never lowers it. An
+  offset or a correction to another year never changes it, even after a refund. A penalty in
+  `posted` isn't rebuilt, so it may be higher or lower.
 - `balance_before`, the corrections and the schedule's lines add up to `balance_after`, to the cent.
   Each year's lines for an item make up just that item's change.
 - A year whose corrected tax was paid by its due date, and that had no refund, ends up with no
