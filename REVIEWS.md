@@ -44,3 +44,47 @@ penalty. "With the penalty" means 0.5 monthly, with a cap of 25.
 `least_line` can also get a case refused at 10^15, as README.md says. That took entries of 1, 10^15
 and -10^15 with a `least_line` of 2, so no real taxpayer should meet it. Nor does it hurt that a
 single correction may pass 10^15, if others bring the year's tax back within it.
+
+## 2027-01-09, second review, at bf8b24c
+**No bug found.** This one looked where the first didn't.
+
+### What was tried
+- 2,000 random taxpayers, each corrected three times through `--next`, in two orders, with `as_of`
+  moving on and payments added. Each chain ended at the figures and offsets of a single run, and its
+  schedules added up to them. Posting each line by hand as an entry left nothing more to post.
+- The same cases with one thing changed. Paying more or earlier, a higher credit rate or no penalty
+  never raised the balance, and a refund or a higher debt rate never lowered it. Splitting payments
+  or repeating suspensions changed nothing. The printed offsets and balances matched the JSON.
+- The program from before `least_line` (3099410). Without that field, it printed the same bytes. So
+  did the build from `stet release`, against the plain build, on 500 cases.
+- About 60 inputs such as other programs write: a byte-order mark, UTF-16, quoted amounts, floating
+  point noise, dates with times, and a statement given as a case. None was misread.
+- From another project: matching on `Problem` and `TooLarge`, corrections at the ends of `Money`'s
+  range, and saving `Records` or a `Statement` as JSON and reading it back.
+- Size. 30 years of daily rates, with their next case of 58 MB, 500,000 corrections, and 10,000
+  suspensions of single years each took under a second.
+
+### For the owner to decide
+The five points above still stand. These too follow NOTES.md or a ticket, but could hurt a user.
+They start from the same case as those.
+
+6. **A posted penalty that the rule doesn't explain is canceled in full, with no warning.** With the
+   penalty, the books rightly hold 450.00 of it and 371.11 of interest. If they also hold a penalty
+   of 2,000 for late filing, the schedule cancels that, with no correction at all. Yet `posted` is
+   described as all the penalty on the books. And if the optional `penalty` field is forgotten, it
+   cancels the 450.00 and 8.55 of interest.
+7. **The penalty can be more than the sum that was late,** since its cap is on the whole tax. Take 5
+   monthly with a cap of 25, and an `as_of` of 2025-12-31. If 9,000 is paid on time, the other 1,000
+   draws 2,500.00. An unpaid tax of 1,000 draws 250.00. This rule is already the owner's decision,
+   but the question didn't show that cost.
+8. **Interest posted under a wrong due date can't always be unwound.** The office posted 20.57
+   through 04-30, and the due date turns out to be 05-17. That case is refused, as the ticket on
+   `posted` asks. The clerk has to give the entry a false date to get it canceled.
+9. **A mistyped or repeated payment passes unnoticed.** With the penalty, 10,000 paid on 2021-12-01
+   leaves 729.83 owing. Typed as 2012-12-01, eight years before the tax year, it counts as on time,
+   and nothing is owed. With no penalty, 10,000 paid on 04-15 and listed twice has the office owing
+   10,215.99. The statement lists no single payment, and so no such date.
+10. **A joined line comes apart if `least_line` is later dropped.** Post the two lines of the
+    ticket's case 2 as entries on their last days, beside the original three, and set the tax to
+    9,900. With 1.06 there's no line. With no `least_line`, it cancels 1.05 and charges 1.05. The
+    balance is right, and books taken from `--next` don't do this.
