@@ -1,4 +1,7 @@
-import ./samples { date }
+import ./corrections { Correction }
+import ./records { Payment, Records }
+import ./samples { assessed, balances, date, lines, paid, rate }
+import ./unwind { unwind }
 
 const rule = Rule { monthly: 0.5, cap: 25 }
 
@@ -21,4 +24,44 @@ test "months from the 31st end on the last day of a shorter month" {
   days = date("2019-12-01").through(date("2020-04-30"))
   expect days.filter(day => ends_month(date("2020-01-31"), day))
     == [date("2020-01-31"), date("2020-02-29"), date("2020-03-31"), date("2020-04-30")]
+}
+
+// A tax of 10,000 fell due on 2021-04-15.
+fn case_with(penalty: Rule, payment: Payment) -> Records {
+  Records {
+    as_of: date("2021-12-31"),
+    assessments: [assessed(2020, "2021-04-15", 10_000)],
+    payments: [payment],
+    rates: [rate("2021-01-01", 5, 3)],
+    penalty,
+  }
+}
+
+const steep = Rule { monthly: 5, cap: 25 }
+
+test "the cap is on the tax that was late" {
+  records = case_with(steep, paid(2020, each("2021-04-15", "2020-12-31"), 9000))
+  statement = unwind(Records { ..records, as_of: date("2025-12-31") }, [])
+  year = statement.years[0]
+  expect (year.after.penalty, year.after.debt_interest) == (250, 329.42)
+  expect year.before == year.after
+  expect balances(statement) == (1579.42, 1579.42)
+  expect statement.schedule.is_empty()
+}
+
+test "a payment that's a day late doesn't lower the cap" {
+  records = case_with(steep, paid(2020, "2021-04-16", 9000))
+  year = unwind(Records { ..records, as_of: date("2025-12-31") }, []).years[0]
+  expect (year.before.penalty, year.after.penalty) == (2500, 2500)
+}
+
+test "a cut lowers the late tax, and so the cap" {
+  records = Records {
+    ..case_with(steep, paid(2020, "2021-04-15", 9000)),
+    rates: [rate("2021-01-01", 0, 0)],
+  }
+
+  statement = unwind(records, [Correction { year: 2020, change: -599.97 }])
+  expect balances(statement) == (1250, 500.03)
+  expect lines(statement) == ["2021-04-16 2021-12-31 2020 penalty 250.00 100.00 cancel 150.00"]
 }
