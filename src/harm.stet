@@ -121,6 +121,22 @@ pub proof fn paid_on_time_costs_nothing(records: Records, corrections: [Correcti
   paid_years_stay_clear(as_corrected(records, corrections), records.as_of)
 }
 
+// My rebuilt penalty never passes its cap on the tax that I paid late, or not at all. So if I paid
+// on time I have none. The same goes for the "before" books, where they're worked out.
+pub proof fn penalty_is_capped_on_late_tax(records: Records, corrections: [Correction]) {
+  claim if unwind(records, corrections) returns statement {
+    every i, year in statement.years {
+      spec on_time = in_effect(records.payments, year.year, records.oldest_first()[i].due)
+      is_capped(year.after.penalty.units, year.after.tax.units - on_time, records)
+        and (records.posted is not none
+          or is_capped(year.before.penalty.units, year.before.tax.units - on_time, records))
+    }
+  }
+
+  stays_capped(as_assessed(records), records.as_of)
+  stays_capped(as_corrected(records, corrections), records.as_of)
+}
+
 // My penalty for a year only rises if that year's tax does, and only falls if it does. So neither
 // an offset nor a correction to another year changes it, whatever was paid or refunded.
 // A penalty that the office says it posted may be anything, so that's left out.
@@ -258,6 +274,11 @@ pub fn next_case_is_settled(records: Records, corrections: [Correction]) -> Bool
     and second.years.map(year => (year.year, year.before))
       == first.years.map(year => (year.year, year.after))
     and second.balance_before == first.balance_after
+}
+
+// The sums are in cents, and `late` is negative for a year that was overpaid.
+spec fn is_capped(penalty: Int, late: Int, records: Records) -> Bool {
+  0 <= penalty * money.hundred_percent <= max(late, 0) * records.penalty.cap.units
 }
 
 spec fn list_same_offsets(one: Statement, other: Statement) -> Bool {

@@ -182,6 +182,20 @@ proof fn paid_years_stay_clear(replay: Replay, date: Date) {
   }
 }
 
+proof fn stays_capped(replay: Replay, date: Date) {
+  require every year in replay.start { year.penalty == 0 }
+  decreases calendar.days_so_far(date)
+
+  claim every i, year in replay.on(date) {
+    year.tax < 0 or is_capped(year.penalty, year.tax - replay.start[i].payments, replay.records)
+  }
+
+  if not replay.start.all(year => date <= year.due) {
+    stays_capped(replay, day_before(date))
+    rules.follows_the_day_before(replay, date)
+  }
+}
+
 proof fn in_effect_grows(payments: [Payment], year: Year, earlier: Date, later: Date) {
   claim if earlier <= later {
     0 <= in_effect(payments, year, earlier) <= in_effect(payments, year, later)
