@@ -35,7 +35,7 @@ if output was lost.
 | `corrections` | `year` and `change`, which is negative for a reduction |
 | `payments`, `refunds` | `year`, `effective` and `amount` |
 | `suspensions` | `from` and `through`, both included, and a `year` unless it's for all of them |
-| `penalty` | `monthly`, in percent of the unpaid tax, and `cap`, in percent of the tax |
+| `penalty` | `monthly`, in percent of the unpaid tax, and `cap`, in percent of the tax that wasn't paid by its due date |
 | `posted` | All the interest and penalty on the books: `year`, `item`, `through` and `amount` |
 | `offset_through` | Only without `posted`: the last day that the books already have offsets for |
 | `least_line` | The smallest amount that's worth a line of the schedule |
@@ -167,7 +167,9 @@ date. Those that compare two statements hold where both cases are accepted: near
 - No day's offsets use more of a year's debt or credit than it has. Each listed offset takes the
   same sum from debts as from credits, and no day is listed twice.
 - The same corrections in any order give the same statement, or are refused in every order.
-- No year's rebuilt penalty is above its cap on the corrected tax.
+- No year's rebuilt penalty is above its cap on the corrected tax that wasn't paid by the due date.
+  So a year that was paid on time has none. Without `posted`, the same goes for the "before" penalty
+  and the assessed tax.
 - Cutting a year's tax never raises its rebuilt penalty, and raising the tax never lowers it. An
   offset or a correction to another year never changes it, even after a refund. A penalty in
   `posted` isn't rebuilt, so it may be higher or lower.

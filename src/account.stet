@@ -9,8 +9,9 @@ pub data Rates { on_debt: Percent, on_credit: Percent }
 
 pub type Account {
   pub readonly tax: Amount,
-  pub readonly payments: Amount = 0,
-  pub readonly refunds: Amount = 0,
+  pub readonly paid_on_time: Amount,
+  pub readonly payments: Amount,
+  pub readonly refunds: Amount,
   pub readonly debt_interest: Accrual,
   pub readonly credit_interest: Accrual,
   pub readonly surplus_interest: Accrual,  // It's never paid, and only decides what tax is unpaid.
@@ -18,14 +19,23 @@ pub type Account {
   pub readonly penalty_rule: penalty.Rule,
 }
   // The penalty never passes its cap.
-  claim @penalty_rule.allows(@penalty, @tax)
+  claim @penalty_rule.allows(@penalty, @late_tax())
 
   // Refunding a credit with its interest never leaves tax unpaid.
   claim @credit_interest.parts() <= @surplus_interest.parts()
 
-pub fn Account.new(tax: Amount, penalty_rule: penalty.Rule) -> Account {
+// The account at the end of its due date, with what has been paid and refunded by then.
+pub fn Account.new(
+  tax: Amount,
+  payments: Amount,
+  refunds: Amount,
+  penalty_rule: penalty.Rule,
+) -> Account {
   Account {
     tax,
+    paid_on_time: payments,
+    payments,
+    refunds,
     debt_interest: Accrual.new(),
     credit_interest: Accrual.new(),
     surplus_interest: Accrual.new(),
@@ -41,6 +51,8 @@ pub fn Account.balance(self) -> Money {
 // What was paid beyond the tax and hasn't been refunded, with all the interest that it could have
 // earned. An offset takes credit interest back, maybe after a refund of it, but leaves this alone.
 fn Account.surplus(self) -> Money { @payments + @surplus_interest.total - @refunds - @tax }
+
+fn Account.late_tax(self) -> Amount { max(@tax - @paid_on_time, 0) }
 
 // Payments go to the tax first, and only then to the penalty and interest.
 pub fn Account.unpaid_tax(self) -> Amount {
@@ -98,5 +110,5 @@ pub fn Account.add_late_month(edit self) fails TooLarge {
   claim @penalty >= old @penalty
   claim if (old self).balance() <= 0 { @penalty == old @penalty }
 
-  @penalty = @penalty_rule.add_month(@penalty, @unpaid_tax(), @tax)
+  @penalty = @penalty_rule.add_month(@penalty, @unpaid_tax(), @late_tax())
 }

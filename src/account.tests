@@ -3,7 +3,7 @@ const rates = Rates { on_debt: 36.5, on_credit: 18.25 }
 const penalty_rule = penalty.Rule { monthly: 1, cap: 25 }
 
 test "a debt and a credit each bear their own rate" {
-  var account = Account.new(1000, penalty_rule)
+  var account = Account.new(1000, payments: 0, refunds: 0, penalty_rule)
   account.add_interest(account.balance(), rates, 365)
   expect account.balance() == 1001
 
@@ -14,7 +14,7 @@ test "a debt and a credit each bear their own rate" {
 }
 
 test "refunding a credit with its interest settles the year" {
-  var account = Account.new(1000, penalty_rule)
+  var account = Account.new(1000, payments: 0, refunds: 0, penalty_rule)
   account.post(payment: 3000, refund: 0)
   account.add_interest(account.balance(), rates, 365)
   account.post(payment: 0, refund: 2001)
@@ -22,7 +22,7 @@ test "refunding a credit with its interest settles the year" {
 }
 
 test "a payment goes to the tax first, so the penalty stops while interest is still owed" {
-  var account = Account.new(1000, penalty_rule)
+  var account = Account.new(1000, payments: 0, refunds: 0, penalty_rule)
   account.add_interest(account.balance(), rates, 365)
   account.add_late_month()
   account.post(payment: 1000, refund: 0)
@@ -31,7 +31,7 @@ test "a payment goes to the tax first, so the penalty stops while interest is st
 }
 
 test "a refund makes tax unpaid again, but never more than the tax" {
-  var account = Account.new(1000, penalty_rule)
+  var account = Account.new(1000, payments: 0, refunds: 0, penalty_rule)
   account.post(payment: 1000, refund: 300)
   expect account.unpaid_tax() == 300
   account.post(payment: 0, refund: 5000)

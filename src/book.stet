@@ -4,7 +4,7 @@ part proofs/book
 import time { Date }
 import ./account { Account, Rates }
 import ./calendar { day_before }
-import ./history { TaxYear }
+import ./history { Movement, TaxYear }
 import ./interest { YearLength }
 import ./money { Amount, Money, TooLarge }
 import ./penalty
@@ -81,6 +81,7 @@ pub spec fn Book.standing(self) -> Standing {
     year: @year.year,
     due: @year.due,
     tax: @account.tax.units,
+    paid_on_time: @account.paid_on_time.units,
     payments: @account.payments.units,
     refunds: @account.refunds.units,
     penalty: @account.penalty.units,
@@ -100,25 +101,19 @@ pub spec fn Book.has_periods_of(self, replay: Replay, at: Int, date: Date) -> Bo
 }
 
 // Returns the book as it stands at the end of the due date.
-pub fn Book.open(year: TaxYear, tax: Amount, rule: penalty.Rule) -> Book fails TooLarge {
-  claim never fails
-  claim if succeeds {
-    result.is_for(tax, rule) and identical(result.year, year) and result.periods.is_empty()
+pub fn Book.open(year: TaxYear, tax: Amount, rule: penalty.Rule) -> Book {
+  claim result.is_for(tax, rule) and identical(result.year, year) and result.periods.is_empty()
+  claim result.standing() == Standing {
+    year: year.year,
+    due: year.due,
+    tax: tax.units,
+    paid_on_time: year.moved_on(year.due).payment.units,
+    payments: year.moved_on(year.due).payment.units,
+    refunds: year.moved_on(year.due).refund.units,
   }
 
-  claim if succeeds {
-    result.standing() == Standing {
-      year: year.year,
-      due: year.due,
-      tax: tax.units,
-      payments: year.moved_on(year.due).payment.units,
-      refunds: year.moved_on(year.due).refund.units,
-    }
-  }
-
-  var account = Account.new(tax, rule)
-  if year.movements.get(year.due) is some(early) { account.post(early.payment, early.refund) }
-  Book { year, account }
+  early = year.movements.get(year.due) else Movement {}
+  Book { year, account: Account.new(tax, early.payment, early.refund, rule) }
 }
 
 // The balance that the day begins with. A year is neither a debt nor a credit until it's past due.

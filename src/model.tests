@@ -72,6 +72,14 @@ fn after_offsets(balances: [Int], suspended: [Bool]) -> List<Int> {
   left
 }
 
+fn Tally.late_tax(self, records: Records) -> Int {
+  on_time = records.payments.filter(one => {
+    one.year == @assessment.year and one.effective <= @assessment.due
+  })
+
+  max(@tax - on_time.sum(one => one.amount.units), 0)
+}
+
 fn Tally.penalty_on(self, records: Records, date: Date) -> Int {
   var months = 0
   while @assessment.due.plus_months(months)?.plus_days(1) is some(start) and start <= date {
@@ -79,7 +87,7 @@ fn Tally.penalty_on(self, records: Records, date: Date) -> Int {
     if start != date { continue }
     unpaid = min(max(-@surplus(records, date), 0), @tax)
     month = unpaid.mul_div(records.penalty.monthly.units, 1_000_000, :half_up) else panic("small")
-    return min(month, @tax * records.penalty.cap.units / 1_000_000 - @penalty)
+    return min(month, @late_tax(records) * records.penalty.cap.units / 1_000_000 - @penalty)
   }
 
   0
@@ -378,10 +386,10 @@ test "the long cases have slow caps, and offsets and suspensions that outlast a 
     if records.offset_through is not none and statement.overlaps.size > 0 { second_runs += 1 }
 
     rule = records.penalty
-    is_capped = statement.years.any(year => {
-      year.after.tax > 0
-        and year.after.penalty.units == year.after.tax.units * rule.cap.units / 1_000_000
-    })
+    is_capped = any i, tally in tallies_of(records, corrections) {
+      late = tally.late_tax(records)
+      late > 0 and statement.years[i].after.penalty.units == late * rule.cap.units / 1_000_000
+    }
 
     if is_capped and rule.cap.units > 24 * rule.monthly.units { slow_caps += 1 }
   }

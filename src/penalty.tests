@@ -6,13 +6,13 @@ import ./unwind { unwind }
 const rule = Rule { monthly: 0.5, cap: 25 }
 
 test "a month is rounded to the nearest cent" {
-  expect rule.add_month(so_far: 0, unpaid: 0.99, tax: 1000) == 0
-  expect rule.add_month(so_far: 0, unpaid: 1, tax: 1000) == 0.01
+  expect rule.add_month(so_far: 0, unpaid: 0.99, late: 1000) == 0
+  expect rule.add_month(so_far: 0, unpaid: 1, late: 1000) == 0.01
 }
 
 test "the month that reaches the cap is cut short, and the cap is rounded down" {
-  expect rule.add_month(so_far: 248, unpaid: 1000.03, tax: 1000.03) == 250
-  expect rule.add_month(so_far: 250, unpaid: 1000.03, tax: 1000.03) == 250
+  expect rule.add_month(so_far: 248, unpaid: 1000.03, late: 1000.03) == 250
+  expect rule.add_month(so_far: 250, unpaid: 1000.03, late: 1000.03) == 250
 }
 
 test "a penalty beyond the largest amount is refused" {

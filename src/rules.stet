@@ -42,6 +42,7 @@ pub spec fn Replay.of(records: Records, taxes: [Int], offset_through: Date?) -> 
     year: years[i].year,
     due: years[i].due,
     tax: taxes[i],
+    paid_on_time: in_effect(records.payments, years[i].year, years[i].due),
     payments: in_effect(records.payments, years[i].year, years[i].due),
     refunds: in_effect(records.refunds, years[i].year, years[i].due),
   })
@@ -117,6 +118,7 @@ pub spec data Standing {
   year: Year,
   due: Date,
   tax: Int,
+  paid_on_time: Int,
   payments: Int,
   refunds: Int,
   penalty: Int = 0,
@@ -197,17 +199,17 @@ pub spec fn Standing.penalty_on(self, rule: penalty.Rule, date: Date) -> Int {
   eve = day_before(date)
   if eve.day != min(@due.day, time.month_length(eve.year, eve.month)) { return @penalty }
   unpaid = min(max(-@surplus(), 0), @tax)
-  with_late_month(rule, @penalty, unpaid, @tax)
+  with_late_month(rule, @penalty, unpaid, late: max(@tax - @paid_on_time, 0))
 }
 
 // The month's penalty is rounded half up, and the cap down.
-pub spec fn with_late_month(rule: penalty.Rule, so_far: Int, unpaid: Int, tax: Int) -> Int {
+pub spec fn with_late_month(rule: penalty.Rule, so_far: Int, unpaid: Int, late: Int) -> Int {
   opaque
 
-  claim if so_far == 0 and unpaid == 0 and tax >= 0 { result == 0 }
+  claim if so_far == 0 and unpaid == 0 and late >= 0 { result == 0 }
 
   month = (unpaid * rule.monthly.units + 500_000) / 1_000_000
-  min(so_far + month, tax * rule.cap.units / 1_000_000)
+  min(so_far + month, late * rule.cap.units / 1_000_000)
 }
 
 // One year's balance as a day begins, which is positive for a debt and negative for a credit.

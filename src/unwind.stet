@@ -229,10 +229,6 @@ pub fn unwind(records: Records, corrections: [Correction]) -> Statement fails Pr
     overlaps.offset_once(result.overlaps) and result.reconciles() and result.reconciles_each_item()
   }
 
-  claim if succeeds {
-    every year in result.years { records.penalty.allows(year.after.penalty, year.after.tax) }
-  }
-
   history = History.of(records)
   taxes = corrected_taxes(history, corrections)
   prove taxes.map(tax => tax.units)
@@ -281,9 +277,7 @@ fn compare(history: History, taxes: [Amount], offset_through: Date?, least: Amou
   }
 
   claim if succeeds {
-    every i, year in result.years {
-      year.after.tax == taxes[i] and history.penalty.allows(year.after.penalty, taxes[i])
-    }
+    every i, year in result.years { year.after.tax == taxes[i] }
   }
 
   claim if succeeds {
@@ -352,8 +346,7 @@ fn compare_with_posted(history: History, taxes: [Amount], least: Amount) -> Stat
   claim if succeeds {
     result.years.size == history.years.size and every i, year in result.years {
       (year.year, year.before.tax, year.after.tax)
-          == (history.years[i].year, history.years[i].tax, taxes[i])
-        and history.penalty.allows(year.after.penalty, taxes[i])
+        == (history.years[i].year, history.years[i].tax, taxes[i])
     }
   }
 

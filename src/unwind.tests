@@ -142,7 +142,7 @@ test "an offset doesn't turn a refund of interest into unpaid tax" {
   expect (year.before.penalty, year.after.penalty) == (0, 0)
 }
 
-test "a refund of more than the surplus and its interest draws a penalty on the excess" {
+test "a year that was paid on time has no penalty, even after a refund that was too large" {
   records = Records {
     ..old_debt(),
     as_of: date("2021-05-16"),
@@ -150,7 +150,7 @@ test "a refund of more than the surplus and its interest draws a penalty on the 
     refunds: [paid(2020, "2021-04-16", 200_100 + 400)],
   }
 
-  expect unwind(records, []).years[0].after.penalty == 2
+  expect unwind(records, []).years[0].after.penalty == 0
 }
 
 test "a year that was settled late isn't refused, however long ago that was" {

@@ -187,7 +187,8 @@ proof fn stays_capped(replay: Replay, date: Date) {
   decreases calendar.days_so_far(date)
 
   claim every i, year in replay.on(date) {
-    year.tax < 0 or is_capped(year.penalty, year.tax - replay.start[i].payments, replay.records)
+    year.paid_on_time == replay.start[i].paid_on_time
+      and is_capped(year.penalty, year.tax - year.paid_on_time, replay.records)
   }
 
   if not replay.start.all(year => date <= year.due) {
@@ -234,8 +235,8 @@ proof fn less_tax_less_penalty(one: Replay, other: Replay, date: Date) {
 }
 
 spec fn is_no_worse(one: Standing, other: Standing) -> Bool {
-  (one.year, one.due, one.payments, one.refunds)
-      == (other.year, other.due, other.payments, other.refunds)
+  (one.year, one.due, one.paid_on_time, one.payments, one.refunds)
+      == (other.year, other.due, other.paid_on_time, other.payments, other.refunds)
     and if 0 <= one.tax <= other.tax {
       one.surplus_parts >= other.surplus_parts and one.penalty <= other.penalty
     }
