@@ -107,6 +107,36 @@ test "a mistake in what was posted is explained, and exits with 1" with scenario
   })
 }
 
+// The books rightly hold a penalty of 0.5 monthly, with a cap of 25.
+const penalized_case = """
+  \{
+    "as_of": "2021-12-31",
+    "assessments": [\{ "year": 2020, "due": "2021-04-15", "tax": 10000 }],
+    "rates": [\{ "from": "2021-01-01", "on_debt": 5, "on_credit": 3 }],
+    "posted": [
+      \{ "year": 2020, "item": "debt_interest", "through": "2021-12-31", "amount": 371.11 },
+      \{ "year": 2020, "item": "penalty", "through": "2021-12-31", "amount": 450 }
+    ]
+  }
+  """
+
+test "a posted penalty with no rule is refused, and exits with 1" with scenarios {
+  option = each("", "--next")
+  with_tool(() => {
+    expect run_command(option, input: penalized_case) == CommandResult {
+      exit_code: 1,
+      stderr: "unwind: a penalty is posted for 2020, so the field penalty is needed\n",
+    }
+  })
+}
+
+test "--next prints penalty only if the case has one, even of 0 and 0" {
+  given = penalized_case.replace(`"as_of"`, `"penalty": { "monthly": 0, "cap": 0 }, "as_of"`)
+  expect render(given, as_json: false, next: true)
+    .contains("\"penalty\": \{\n    \"monthly\": 0.0000,\n    \"cap\": 0.0000\n  }")
+  expect not render(posted_case, as_json: false, next: true).contains(`"penalty":`)
+}
+
 fn with_least_line(amount: Str) -> Text {
   example.replace(`"as_of"`, "\"least_line\": {amount}, \"as_of\"")
 }

@@ -121,6 +121,37 @@ test "an empty list means that nothing was posted, and no list that the books ar
   expect missing.schedule.is_empty()
 }
 
+fn penalized(rule: penalty.Rule) -> Records {
+  posted = [
+    entry(2020, :debt_interest, "2021-12-31", 371.11),
+    entry(2020, :penalty, "2021-12-31", 450),
+  ]
+  Records { ..unpaid(posted), penalty: rule }
+}
+
+test "a posted penalty stands under its rule, and a rule of 0 and 0 cancels it" {
+  expect unwind(penalized(penalty.Rule { monthly: 0.5, cap: 25 }), []).schedule.is_empty()
+
+  statement = unwind(penalized(penalty.Rule { monthly: 0, cap: 0 }), [])
+  expect balances(statement) == (10_821.11, 10_362.56)
+  expect lines(statement) == [
+    "2021-04-16 2021-12-31 2020 debt_interest 371.11 362.56 cancel 8.55",
+    "2021-04-16 2021-12-31 2020 penalty 450.00 0.00 cancel 450.00",
+  ]
+}
+
+test "a penalty that was reversed needs no rule, and nor does its next case" {
+  records = unpaid([
+    entry(2020, :debt_interest, "2021-12-31", 362.56),
+    entry(2020, :penalty, "2021-12-31", 450),
+    entry(2020, :penalty, "2021-12-31", -450),
+  ])
+
+  statement = unwind(each(records, next_records(records, [])), [])
+  expect balances(statement) == (10_362.56, 10_362.56)
+  expect statement.schedule.is_empty()
+}
+
 test "a reversal may come before what it reverses" {
   posted = [entry(2020, :penalty, "2021-04-16", -100), entry(2020, :penalty, "2021-12-31", 100)]
   expect lines(unwind(unpaid(posted), [])) == [
