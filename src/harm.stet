@@ -137,6 +137,21 @@ pub proof fn penalty_is_capped_on_late_tax(records: Records, corrections: [Corre
   stays_capped(as_corrected(records, corrections), records.as_of)
 }
 
+// A case that gives no penalty rule is only accepted if no year has a penalty on the books. So its
+// schedule takes none off them, and adds none.
+pub proof fn no_rule_cancels_no_penalty(records: Records, corrections: [Correction]) {
+  require records.penalty is none
+
+  claim if unwind(records, corrections) returns statement {
+    every year in statement.years {
+      (year.before.penalty, year.after.penalty) == (0, 0)
+        and schedule.effect_on(statement.schedule, year.year, :penalty) == 0
+    }
+  }
+
+  penalty_is_capped_on_late_tax(records, corrections)
+}
+
 // My penalty for a year only rises if that year's tax does, and only falls if it does. So neither
 // an offset nor a correction to another year changes it, whatever was paid or refunded.
 // A penalty that the office says it posted may be anything, so that's left out.
@@ -278,7 +293,7 @@ pub fn next_case_is_settled(records: Records, corrections: [Correction]) -> Bool
 
 // The sums are in cents, and `late` is negative for a year that was overpaid.
 spec fn is_capped(penalty: Int, late: Int, records: Records) -> Bool {
-  0 <= penalty * money.hundred_percent <= max(late, 0) * records.penalty.cap.units
+  0 <= penalty * money.hundred_percent <= max(late, 0) * (records.penalty?.cap else 0).units
 }
 
 spec fn list_same_offsets(one: Statement, other: Statement) -> Bool {

@@ -24,7 +24,7 @@ pub type History {
 }
   // It says just what the records do.
   claim @records.is_valid()
-  claim @as_of == @records.as_of and @penalty == @records.penalty
+  claim @as_of == @records.as_of and @penalty == @records.penalty_rule()
   claim @suspensions == @records.suspensions
   claim are_years_of(@years, @records)
   claim is_first_due(@first_due, @records)
@@ -56,7 +56,7 @@ pub fn History.of(records: Records) -> History fails Problem | TooLarge {
     as_of: records.as_of,
     years,
     suspensions: records.suspensions,
-    penalty: records.penalty,
+    penalty: records.penalty_rule(),
     rates: rate_table(records, first_due),
     records: proof_only(records),
   }

@@ -81,13 +81,14 @@ fn Tally.late_tax(self, records: Records) -> Int {
 }
 
 fn Tally.penalty_on(self, records: Records, date: Date) -> Int {
+  rule = records.penalty else return 0
   var months = 0
   while @assessment.due.plus_months(months)?.plus_days(1) is some(start) and start <= date {
     months += 1
     if start != date { continue }
     unpaid = min(max(-@surplus(records, date), 0), @tax)
-    month = unpaid.mul_div(records.penalty.monthly.units, 1_000_000, :half_up) else panic("small")
-    return min(month, @late_tax(records) * records.penalty.cap.units / 1_000_000 - @penalty)
+    month = unpaid.mul_div(rule.monthly.units, 1_000_000, :half_up) else panic("small")
+    return min(month, @late_tax(records) * rule.cap.units / 1_000_000 - @penalty)
   }
 
   0
@@ -385,7 +386,7 @@ test "the long cases have slow caps, and offsets and suspensions that outlast a 
     if records.suspensions.any(one => one.through.year > one.from.year) { long_suspensions += 1 }
     if records.offset_through is not none and statement.overlaps.size > 0 { second_runs += 1 }
 
-    rule = records.penalty
+    rule = records.penalty else panic("a long case has a rule")
     is_capped = any i, tally in tallies_of(records, corrections) {
       late = tally.late_tax(records)
       late > 0 and statement.years[i].after.penalty.units == late * rule.cap.units / 1_000_000

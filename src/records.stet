@@ -14,7 +14,7 @@ pub data Records {
   refunds: List<Payment> = [],
   rates: List<RateChange>,
   suspensions: List<Suspension> = [],
-  penalty: penalty.Rule = penalty.no_penalty,
+  penalty: penalty.Rule? = none,
   offset_through: Date? = none,       // The office's books already have offsets through this day.
   posted: List<PostedEntry>? = none,  // If it's given, it's all their interest and penalty.
   least_line: Amount? = none,         // A line for less takes in the stretches that follow it.
@@ -73,6 +73,8 @@ pub spec fn Records.entries_for(self, year: Year) -> [PostedEntry] {
   entries = @posted else return []
   entries.filter(entry => entry.year == year)
 }
+
+internal fn Records.penalty_rule(self) -> penalty.Rule { @penalty else penalty.no_penalty }
 
 // Whether a line may be more than one stretch.
 pub spec fn Records.joins_lines(self) -> Bool { (@least_line else 0) > 0 }

@@ -160,7 +160,7 @@ pub spec fn Standing.after_day(self, records: Records, date: Date, offset: Int) 
 
   Standing {
     ..accrued,
-    penalty: @penalty_on(records.penalty, date),
+    penalty: @penalty_on(records.penalty_rule(), date),
     payments: in_effect(records.payments, @year, date),
     refunds: in_effect(records.refunds, @year, date),
   }

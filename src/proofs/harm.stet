@@ -265,6 +265,7 @@ proof fn stays_no_worse(
     rules.days_in_year(date),
   )
   if 0 <= one.tax <= other.tax {
-    prove one.penalty_on(records.penalty, date) <= other.penalty_on(records.penalty, date)
+    prove one.penalty_on(records.penalty_rule(), date)
+      <= other.penalty_on(records.penalty_rule(), date)
   }
 }
