@@ -6,6 +6,11 @@
    leaving it off would break rule 6, since the schedule would no longer add up. So a year's last
    line for an item may be too small. The alternative is to fold it into the line before. That
    changes a line that was large enough, and still leaves a small one if the whole change is small.
+2. **With no `penalty`, should a penalty that was posted and later reversed have lines?** Say that
+   450.00 is posted through 06-30, and -450.00 through 12-31. The year's total is zero, so the case
+   is accepted, and its schedule cancels 450.00 in the first stretch and charges it in the second.
+   I read rule 13 as being about the year's total, which those lines leave at zero. The alternatives
+   are to refuse such a case too, or to leave both lines off.
 
 ## Rules that must always hold
 1. On a day when I owe as much as I'm owed, I bear no interest and earn none.
@@ -25,6 +30,7 @@
 11. `least_line` never changes my "before" or "after" figures, my offsets or the next case's
     entries.
 12. No day is on two lines for the same year and item.
+13. No posted penalty is canceled by a case that gives no penalty rule.
 
 ## Other rules
 - Interest compounds daily on a year's whole balance, penalties included.
@@ -41,6 +47,8 @@
 - `posted` is all the interest and penalty that the books hold, so an empty list means none. A
   year's "before" figures are the totals of its entries, even above the cap, on suspended days or
   for an offset debt. Entries for the same year, item and date add up, in any order.
+- A case with no `penalty` is refused if any year's posted penalty totals more than zero, and the
+  oldest such year is named. A `penalty` of 0 and 0 counts as given, and one of `null` doesn't.
 - Without `posted`, the "before" books are worked out from the uncorrected assessments, by the same
   rules. They have every payment, rate and suspension, and no offsets after `offset_through`.
 - A correction counts from its year's due date, whenever it was decided. Two equal ones both count.
@@ -71,7 +79,8 @@
 - The next case has the corrected taxes, no corrections and no `offset_through`. It has an entry for
   every stretch, zeros included, with its last day and its `now`. They're ordered by date, then by
   year, and then as debt interest, credit interest and penalty. All else is carried over, in its
-  own order, and that includes any `least_line`. A case that's refused has no next case.
+  own order, and that includes any `least_line` or `penalty`. A case that's refused has no next
+  case.
 - These are refused: a due date, payment or refund after `as_of`; an entry for a year with no
   assessment; two assessments for a year; two rates from one day; a rate table that begins later
   than the day after the first due date; and a JSON field that isn't known.

@@ -36,13 +36,20 @@ if output was lost.
 | `payments`, `refunds` | `year`, `effective` and `amount` |
 | `suspensions` | `from` and `through`, both included, and a `year` unless it's for all of them |
 | `penalty` | `monthly`, in percent of the unpaid tax, and `cap`, in percent of the tax that wasn't paid by its due date |
-| `posted` | All the interest and penalty on the books: `year`, `item`, `through` and `amount` |
+| `posted` | All the interest and late-payment penalty on the books: `year`, `item`, `through` and `amount` |
 | `offset_through` | Only without `posted`: the last day that the books already have offsets for |
 | `least_line` | The smallest amount that's worth a line of the schedule |
 
 An entry's `item` is `debt_interest`, `credit_interest` or `penalty`. `through` is the last day that
 it was worked out for, and a reversal has a negative `amount`. An empty `posted` means that the
 books hold none.
+
+`posted` is for the late-payment penalty alone. Any other kind that's entered there, such as one for
+late filing, gets canceled, and so does interest on it.
+
+If a year's posted penalty totals more than zero, the case needs `penalty`, and is refused without
+it. To cancel that penalty on purpose, give a `monthly` and a `cap` of 0. `--next` prints `penalty`
+only if the case has one.
 
 ### Fewer lines
 
@@ -170,6 +177,9 @@ date. Those that compare two statements hold where both cases are accepted: near
 - No year's rebuilt penalty is above its cap on the corrected tax that wasn't paid by the due date.
   So a year that was paid on time has none. Without `posted`, the same goes for the "before" penalty
   and the assessed tax.
+- If a case with no `penalty` is accepted, every year's penalty is zero before and after, so its
+  penalty lines net to zero. It can still have some, for an entry that a later one reverses
+  (NOTES.md, question 2).
 - Cutting a year's tax never raises its rebuilt penalty, and raising the tax never lowers it. An
   offset or a correction to another year never changes it, even after a refund. A penalty in
   `posted` isn't rebuilt, so it may be higher or lower.

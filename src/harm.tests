@@ -2,7 +2,7 @@
 import random
 import ./corrections { Correction }
 import ./next { next_records }
-import ./records { Assessment, Payment, Records, Suspension }
+import ./records { Assessment, Payment, Problem, Records, Suspension }
 import ./samples { Span, date, random_case, random_least, shuffled, with_random_entries }
 import ./schedule { Item }
 import ./unwind { Statement, unwind }
@@ -26,6 +26,23 @@ test "what the office posted changes neither the corrected figures nor the offse
   posted = unwind(with_random_entries(records, seed), corrections)
   expect posted.years.map(year => year.after) == plain.years.map(year => year.after)
   expect (posted.overlaps, posted.balance_after) == (plain.overlaps, plain.balance_after)
+}
+
+test "with no penalty rule, the oldest year that has a penalty on the books is named" (seed: u64) {
+  (drawn, corrections) = random_case(seed, each(Span.all))
+  records = Records { ..with_random_entries(drawn, seed), penalty: none }
+  penalties = (records.posted else []).filter(one => one.item == :penalty)
+  penalized = penalties.map(one => one.year).filter(year => {
+    penalties.filter(one => one.year == year).sum(one => one.amount) > 0
+  })
+
+  if penalized.min() is some(oldest) {
+    expect unwind(records, corrections) fails Problem.no_penalty_rule(oldest)
+    expect next_records(records, corrections) fails Problem.no_penalty_rule(oldest)
+  } else {
+    expect unwind(records, corrections).years.all(year => year.before.penalty == year.after.penalty)
+    expect next_records(records, corrections).penalty is none
+  }
 }
 
 test "cutting a tax never leaves the taxpayer worse off" (seed: u64) {

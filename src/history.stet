@@ -206,6 +206,12 @@ fn with_entries(take years: List<TaxYear>, records: Records) -> List<TaxYear> fa
     are_valid_for(records.entries_for(each.year), each.due, records.as_of)
   }
 
+  // With no rule, none of a posted penalty would be rebuilt, and the schedule would cancel it all.
+  if records.penalty is none
+      and years.first_where(year => year.posted.total(:penalty) > 0) is some(year) {
+    fail :no_penalty_rule(year.year)
+  }
+
   years
 }
 

@@ -76,7 +76,7 @@ test "every day that can bear interest needs exactly one rate" {
 }
 
 fn with_posted(posted: [PostedEntry]) -> History {
-  History.of(Records { ..two_years(), posted: copy posted })
+  History.of(Records { ..two_years(), penalty: penalty.no_penalty, posted: copy posted })
 }
 
 test "posted entries are gathered by year, and add up by item" {

@@ -74,6 +74,7 @@ const posted_case = """
     "as_of": "2021-12-31",
     "assessments": [\{ "year": 2020, "due": "2021-04-15", "tax": 10000 }],
     "rates": [\{ "from": "2021-01-01", "on_debt": 5, "on_credit": 3 }],
+    "penalty": \{ "monthly": 0, "cap": 0 },
     "posted": [
       \{ "year": 2020, "item": "penalty", "through": "2021-04-16", "amount": -100 },
       \{ "year": 2020, "item": "penalty", "through": "2021-12-31", "amount": 100 }
@@ -131,10 +132,11 @@ test "a posted penalty with no rule is refused, and exits with 1" with scenarios
 }
 
 test "--next prints penalty only if the case has one, even of 0 and 0" {
-  given = penalized_case.replace(`"as_of"`, `"penalty": { "monthly": 0, "cap": 0 }, "as_of"`)
-  expect render(given, as_json: false, next: true)
+  expect render(posted_case, as_json: false, next: true)
     .contains("\"penalty\": \{\n    \"monthly\": 0.0000,\n    \"cap\": 0.0000\n  }")
-  expect not render(posted_case, as_json: false, next: true).contains(`"penalty":`)
+
+  no_rule = posted_case.replace(`"penalty": { "monthly": 0, "cap": 0 },`, "")
+  expect not render(no_rule, as_json: false, next: true).contains(`"penalty":`)
 }
 
 fn with_least_line(amount: Str) -> Text {

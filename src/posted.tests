@@ -215,6 +215,7 @@ fn at_the_limit(figure: Figure, extra: Money) -> Records {
     ..unpaid([]),
     assessments: [assessed(2019, due, 0), assessed(2020, due, 0)],
     rates: [rate("2021-01-01", 0, 0)],
+    penalty: penalty.no_penalty,
   }
 
   (one, two) = (entry(2020, :penalty, may, most), entry(2020, :penalty, may, extra))

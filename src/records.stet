@@ -14,7 +14,7 @@ pub data Records {
   refunds: List<Payment> = [],
   rates: List<RateChange>,
   suspensions: List<Suspension> = [],
-  penalty: penalty.Rule? = none,
+  penalty: penalty.Rule? = none,      // It's needed if the books hold a penalty.
   offset_through: Date? = none,       // The office's books already have offsets through this day.
   posted: List<PostedEntry>? = none,  // If it's given, it's all their interest and penalty.
   least_line: Amount? = none,         // A line for less takes in the stretches that follow it.
@@ -61,6 +61,12 @@ pub spec fn Records.has_valid_entries(self) -> Bool {
   @offset_through is none
     and entries.all(entry => @assesses(entry.year))
     and every each in @assessments { are_valid_for(@entries_for(each.year), each.due, @as_of) }
+    and @has_rule_for_penalties()
+}
+
+pub spec fn Records.has_rule_for_penalties(self) -> Bool {
+  @penalty is not none
+    or every each in @assessments { posted_total(@entries_for(each.year), :penalty) <= 0 }
 }
 
 // One year's entries fall on days when it's past due, and no item totals less than zero.
@@ -145,6 +151,7 @@ pub type Problem =
   | posted_too_late(Year, Date)
   | negative_total(Year, Item)
   | posted_with_offset_through
+  | no_penalty_rule(Year)
 
 Problem is Shown {
   fn text(self) -> Text {
@@ -162,6 +169,7 @@ Problem is Shown {
         "an entry for {year} is posted through {date}, which is after as_of"
       :negative_total(year, item) => "the {item.name} posted for {year} totals less than zero"
       :posted_with_offset_through => "posted and offset_through can't both be given"
+      :no_penalty_rule(year) => "a penalty is posted for {year}, so the field penalty is needed"
     }
   }
 }

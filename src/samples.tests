@@ -189,9 +189,11 @@ fn random_corrections(edit rng: Rng, year: Year, tax: Amount) -> List<Correction
 }
 
 // The same case, with books that have nothing to do with the rules. Entries often share a date, or
-// fall on a first or last day, or beside a break. Some are zero, and some are reversals.
+// fall on a first or last day, or beside a break. Some are zero, and some are reversals. A case
+// with no penalty rule either gets one of 0 and 0, or has each year's penalty reversed in the end.
 pub fn with_random_entries(records: Records, seed: u64) -> Records {
-  var rng = random.new(seed), posted = List<PostedEntry>()
+  var rng = random.new(seed), posted = List<PostedEntry>(), rule = records.penalty
+  if rule is none and rng.below(2) == 0 { rule = penalty.no_penalty }
   for one in records.assessments.filter(one => one.due < records.as_of) {
     first = days_after(one.due, 1)
     likely = [first, records.as_of, day_between(edit rng, first, records.as_of)]
@@ -212,11 +214,16 @@ pub fn with_random_entries(records: Records, seed: u64) -> Records {
         through = min(max(day, first), records.as_of)
         posted.push(PostedEntry { year: one.year, item, through, amount })
       }
+
+      if item == :penalty and rule is none and total > 0 {
+        through = max(day_between(edit rng, first, records.as_of), first)
+        posted.push(PostedEntry { year: one.year, item, through, amount: -total })
+      }
     }
   }
 
   rng.shuffle(edit posted)
-  Records { ..records, posted, offset_through: none }
+  Records { ..records, penalty: rule, posted, offset_through: none }
 }
 
 // The amount of one of the statement's lines, a cent more, or a few times as much.

@@ -1,5 +1,6 @@
 import ./history { History }
 import ./ledger { Ledger }
+import ./penalty
 import ./records { PostedEntry, Records }
 import ./samples { assessed, entry, paid, rate, records_of, suspension }
 
@@ -10,6 +11,7 @@ fn cut(item: Item, posted: [PostedEntry]) -> List<Text> {
     payments: [paid(2020, "2021-12-23", 503)],
     suspensions: [suspension("2021-12-26", "2021-12-27")],
     rates: [rate("2021-01-01", 36.5, 0), rate("2022-01-03", 0, 0)],
+    penalty: penalty.no_penalty,
     posted: copy posted,
   })
 
