@@ -1,6 +1,6 @@
 import ./corrections { Correction }
 import ./records { Payment, Records }
-import ./samples { assessed, balances, date, lines, paid, rate }
+import ./samples { assessed, balances, date, lines, entry, paid, rate, suspension }
 import ./unwind { unwind }
 
 const rule = Rule { monthly: 0.5, cap: 25 }
@@ -64,4 +64,42 @@ test "a cut lowers the late tax, and so the cap" {
   statement = unwind(records, [Correction { year: 2020, change: -599.97 }])
   expect balances(statement) == (1250, 500.03)
   expect lines(statement) == ["2021-04-16 2021-12-31 2020 penalty 250.00 100.00 cancel 150.00"]
+}
+
+test "interest that the office refunded and takes back draws no penalty" {
+  records = Records {
+    ..case_with(rule, paid(2020, "2021-04-15", 20_000)),
+    refunds: [paid(2020, "2021-06-30", 10_062.66)],
+    suspensions: [suspension("2021-04-16", "2021-06-30")],
+    posted: [entry(2020, :credit_interest, "2021-06-30", 62.66)],
+  }
+
+  statement = unwind(records, [])
+  expect balances(statement) == (0, 64.26)
+  expect lines(statement) == [
+    "2021-04-16 2021-06-30 2020 credit_interest 62.66 0.00 charge 62.66",
+    "2021-07-01 2021-12-31 2020 debt_interest 0.00 1.60 charge 1.60",
+  ]
+}
+
+test "a refund doesn't add to the tax that's unpaid" {
+  records = Records {
+    ..case_with(rule, paid(2020, "2021-04-15", 12_000)),
+    refunds: [paid(2020, "2021-04-01", 2000)],
+    rates: [rate("2021-01-01", 0, 0)],
+  }
+
+  statement = unwind(records, [Correction { year: 2020, change: 3000 }])
+  expect balances(statement) == (0, 3045)
+  expect lines(statement) == ["2021-04-16 2021-12-31 2020 penalty 0.00 45.00 charge 45.00"]
+}
+
+test "nor does a refund of the tax itself, though the year was paid late" {
+  records = Records {
+    ..case_with(rule, paid(2020, "2021-04-16", 10_000)),
+    refunds: [paid(2020, "2021-04-20", 10_000)],
+  }
+
+  year = unwind(records, []).years[0]
+  expect (year.before.penalty, year.after.penalty) == (50, 50)
 }
