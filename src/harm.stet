@@ -8,6 +8,7 @@ import ./corrections { Correction, are_acceptable, corrected_cents }
 import ./money
 import ./next { carries_over, follow, next_records }
 import ./overlaps { listed }
+import ./penalty
 import ./posted {
   is_posted_on, is_run, is_stretch, posted_by, posted_on, posted_over, posted_total,
 }
@@ -184,6 +185,38 @@ pub proof fn rebuilt_penalty_follows_its_own_tax(
   }
 
   less_tax_less_penalty(as_corrected(records, one), as_corrected(records, other), records.as_of)
+}
+
+// Whatever is refunded to me, and whenever, my penalty is the same, before and after.
+pub proof fn refunds_leave_penalty_alone(
+  records: Records,
+  other: Records,
+  corrections: [Correction],
+) {
+  require other == Records { ..records, refunds: other.refunds }
+
+  claim if unwind(records, corrections) returns first
+      and unwind(other, corrections) returns second {
+    every i, year in first.years {
+      year.before.penalty == second.years[i].before.penalty
+        and year.after.penalty == second.years[i].after.penalty
+    }
+  }
+
+  prove other.oldest_first() == records.oldest_first()
+
+  less_tax_less_penalty(as_assessed(records), as_assessed(other), records.as_of)
+  less_tax_less_penalty(as_assessed(other), as_assessed(records), records.as_of)
+  less_tax_less_penalty(
+    as_corrected(records, corrections),
+    as_corrected(other, corrections),
+    records.as_of,
+  )
+  less_tax_less_penalty(
+    as_corrected(other, corrections),
+    as_corrected(records, corrections),
+    records.as_of,
+  )
 }
 
 // What the office posted, and whether it says, changes neither my "after" figures nor my offsets.

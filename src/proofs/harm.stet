@@ -203,13 +203,12 @@ proof fn in_effect_grows(payments: [Payment], year: Year, earlier: Date, later: 
   }
 }
 
-// The replays may differ in their taxes and their offsets.
+// The replays may differ in their taxes, their refunds and their offsets.
 proof fn less_tax_less_penalty(one: Replay, other: Replay, date: Date) {
-  require one.records == other.records and one.start.size == other.start.size
-  require every i, year in one.start {
-    other.start[i] == Standing { ..year, tax: other.start[i].tax }
-  }
-
+  require (one.records.payments, one.records.penalty)
+    == (other.records.payments, other.records.penalty)
+  require one.start.size == other.start.size
+  require every i, year in one.start { is_no_worse(year, other.start[i]) }
   decreases calendar.days_so_far(date)
 
   claim every i, year in one.on(date) { is_no_worse(year, other.on(date)[i]) }
@@ -222,50 +221,19 @@ proof fn less_tax_less_penalty(one: Replay, other: Replay, date: Date) {
     rules.follows_the_day_before(one, date)
     rules.follows_the_day_before(other, date)
     prove every i, year in one.on(date) { is_no_worse(year, other.on(date)[i]) } by {
-      stays_no_worse(
-        one.on(eve)[i],
-        other.on(eve)[i],
-        one.records,
-        date,
-        one.offset_on(date, i),
-        other.offset_on(date, i),
-      )
+      stays_no_worse(one.on(eve)[i], other.on(eve)[i], one.records.penalty_rule(), date)
     }
   }
 }
 
 spec fn is_no_worse(one: Standing, other: Standing) -> Bool {
-  (one.year, one.due, one.paid_on_time, one.payments, one.refunds)
-      == (other.year, other.due, other.paid_on_time, other.payments, other.refunds)
-    and if 0 <= one.tax <= other.tax {
-      one.surplus_parts >= other.surplus_parts and one.penalty <= other.penalty
-    }
+  (one.year, one.due, one.paid_on_time, one.payments)
+      == (other.year, other.due, other.paid_on_time, other.payments)
+    and if one.tax <= other.tax { one.penalty <= other.penalty }
 }
 
-proof fn stays_no_worse(
-  one: Standing,
-  other: Standing,
-  records: Records,
-  date: Date,
-  offset: Int,
-  other_offset: Int,
-) {
+proof fn stays_no_worse(one: Standing, other: Standing, rule: penalty.Rule, date: Date) {
   require is_no_worse(one, other)
 
-  claim is_no_worse(
-    one.after_day(records, date, offset),
-    other.after_day(records, date, other_offset),
-  )
-
-  spec rate = records.rates_on(date).on_credit.units
-  rules.more_earns_more(
-    max(other.surplus(), 0),
-    max(one.surplus(), 0),
-    rate,
-    rules.days_in_year(date),
-  )
-  if 0 <= one.tax <= other.tax {
-    prove one.penalty_on(records.penalty_rule(), date)
-      <= other.penalty_on(records.penalty_rule(), date)
-  }
+  claim if one.tax <= other.tax { one.penalty_on(rule, date) <= other.penalty_on(rule, date) }
 }

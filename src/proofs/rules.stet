@@ -47,9 +47,3 @@ pub proof fn sides_split(stakes: [Stake], at: Int) {
   claim side(stakes[..at], is_debt, stake.is_suspended) + stake.balance.abs()
     <= side(stakes, is_debt, stake.is_suspended)
 }
-
-pub proof fn more_earns_more(less: Int, more: Int, rate: Int, year_length: Int) {
-  claim if less <= more and rate >= 0 {
-    daily_parts(less, rate, year_length) <= daily_parts(more, rate, year_length)
-  }
-}
