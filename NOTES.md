@@ -18,8 +18,8 @@
    and never more from a year than its balance.
 3. A suspended day adds no interest, though what the office posted for it is shown as it was.
 4. The same corrections, entered in any order, leave me the same balance to the cent.
-5. My rebuilt penalty never passes its cap on the corrected tax that was late. So if I paid that tax
-   on time, I have none.
+5. My rebuilt penalty never passes its cap on the corrected tax that was late, and no refund changes
+   it. So if I paid that tax on time, I have none.
 6. The books, the corrections and the schedule add up to my corrected balance, to the cent, and
    each year's lines for an item make up just that item's change.
 7. A payment counts from its effective date, whenever it was entered.
@@ -41,9 +41,8 @@
   one, up to a percentage of the late tax. Neither a suspension nor an offset stops it.
 - The late tax is the year's tax, less its payments effective by the due date, and never below zero.
   Later payments don't lower it.
-- A refund that proves too large makes tax unpaid again, and so draws the penalty from then on. It's
-  too large only where it passes what was paid beyond the tax, plus interest on that at the credit
-  rate, even if an offset has taken that interest back.
+- The unpaid tax is the year's tax less its payments so far, and never below zero. A refund adds to
+  the balance and bears interest, but never makes tax unpaid or late.
 - `posted` is all the interest and penalty that the books hold, so an empty list means none. A
   year's "before" figures are the totals of its entries, even above the cap, on suspended days or
   for an offset debt. Entries for the same year, item and date add up, in any order.

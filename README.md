@@ -40,6 +40,9 @@ if output was lost.
 | `offset_through` | Only without `posted`: the last day that the books already have offsets for |
 | `least_line` | The smallest amount that's worth a line of the schedule |
 
+A refund adds to the balance and bears interest, but never makes tax unpaid. Even a refund of the
+tax itself draws no penalty, so leave a bounced payment out, and don't enter it as a refund.
+
 An entry's `item` is `debt_interest`, `credit_interest` or `penalty`. `through` is the last day that
 it was worked out for, and a reversal has a negative `amount`. An empty `posted` means that the
 books hold none.
@@ -177,12 +180,13 @@ date. Those that compare two statements hold where both cases are accepted: near
 - No year's rebuilt penalty is above its cap on the corrected tax that wasn't paid by the due date.
   So a year that was paid on time has none. Without `posted`, the same goes for the "before" penalty
   and the assessed tax.
+- Two cases that differ only in their refunds have the same penalties, before and after.
 - If a case with no `penalty` is accepted, every year's penalty is zero before and after, so its
   penalty lines net to zero. It can still have some, for an entry that a later one reverses
   (NOTES.md, question 2).
 - Cutting a year's tax never raises its rebuilt penalty, and raising the tax never lowers it. An
-  offset or a correction to another year never changes it, even after a refund. A penalty in
-  `posted` isn't rebuilt, so it may be higher or lower.
+  offset or a correction to another year never changes it. A penalty in `posted` isn't rebuilt, so
+  it may be higher or lower.
 - `balance_before`, the corrections and the schedule's lines add up to `balance_after`, to the cent.
   Each year's lines for an item make up just that item's change.
 - A year whose corrected tax was paid by its due date, and that had no refund, ends up with no

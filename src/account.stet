@@ -2,7 +2,7 @@
 import ./interest { Accrual, YearLength }
 import ./money { Amount, Money, Percent, TooLarge }
 import ./penalty
-import ./rules { daily_parts, most_parts, with_late_month }
+import ./rules { daily_parts, with_late_month }
 
 // Yearly rates of interest.
 pub data Rates { on_debt: Percent, on_credit: Percent }
@@ -14,15 +14,14 @@ pub type Account {
   pub readonly refunds: Amount,
   pub readonly debt_interest: Accrual,
   pub readonly credit_interest: Accrual,
-  pub readonly surplus_interest: Accrual,  // It's never paid, and only decides what tax is unpaid.
   pub readonly penalty: Amount = 0,
   pub readonly penalty_rule: penalty.Rule,
 }
   // The penalty never passes its cap.
   claim @penalty_rule.allows(@penalty, @late_tax())
 
-  // Refunding a credit with its interest never leaves tax unpaid.
-  claim @credit_interest.parts() <= @surplus_interest.parts()
+  // Only a year whose tax is all paid can have been a credit.
+  claim @payments >= @tax or @credit_interest.parts() == 0
 
 // The account at the end of its due date, with what has been paid and refunded by then.
 pub fn Account.new(
@@ -38,7 +37,6 @@ pub fn Account.new(
     refunds,
     debt_interest: Accrual.new(),
     credit_interest: Accrual.new(),
-    surplus_interest: Accrual.new(),
     penalty_rule,
   }
 }
@@ -48,18 +46,15 @@ pub fn Account.balance(self) -> Money {
   @tax + @penalty + @debt_interest.total - @credit_interest.total - @payments + @refunds
 }
 
-// What was paid beyond the tax and hasn't been refunded, with all the interest that it could have
-// earned. An offset takes credit interest back, maybe after a refund of it, but leaves this alone.
-fn Account.surplus(self) -> Money { @payments + @surplus_interest.total - @refunds - @tax }
-
 fn Account.late_tax(self) -> Amount { max(@tax - @paid_on_time, 0) }
 
-// Payments go to the tax first, and only then to the penalty and interest.
+// Payments go to the tax first, and only then to the penalty and interest. A refund never makes tax
+// unpaid again, since it may have been the office's own mistake.
 pub fn Account.unpaid_tax(self) -> Amount {
   // A year that's settled or in credit has no unpaid tax to be penalized.
   claim result <= max(@balance(), 0)
 
-  (-@surplus()).clamp(0, @tax)
+  max(@tax - @payments, 0)
 }
 
 pub fn Account.post(edit self, payment: Amount, refund: Amount) fails TooLarge {
@@ -69,7 +64,7 @@ pub fn Account.post(edit self, payment: Amount, refund: Amount) fails TooLarge {
   @refunds = money.amount_of((@refunds + refund).units)
 }
 
-// Adds a day's interest on `bearing`, which has the sign of a balance, and on any surplus.
+// Adds a day's interest on `bearing`, which has the sign of a balance.
 pub fn Account.add_interest(edit self, bearing: Money, rates: Rates, year_length: YearLength)
     fails TooLarge {
   proved require bearing >= min(@balance(), 0)
@@ -83,22 +78,11 @@ pub fn Account.add_interest(edit self, bearing: Money, rates: Rates, year_length
           + daily_parts(max(-bearing.units, 0), rates.on_credit.units, year_length)
   }
 
-  claim @surplus_interest.parts() == min(
-    (old @surplus_interest).parts()
-      + daily_parts(max((old self).surplus().units, 0), rates.on_credit.units, year_length),
-    most_parts(),
-  )
-
   claim @debt_interest.total >= old @debt_interest.total
   claim @credit_interest.total >= old @credit_interest.total
 
   claim if bearing <= 0 { identical(@debt_interest, old @debt_interest) }
   claim if bearing >= 0 { identical(@credit_interest, old @credit_interest) }
-
-  surplus = @surplus()
-  if surplus > 0 {
-    @surplus_interest.add_day_up_to_limit(surplus, rates.on_credit, year_length)
-  }
 
   if bearing > 0 { @debt_interest.add_day(bearing, rates.on_debt, year_length) }
   if bearing < 0 {

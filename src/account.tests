@@ -30,10 +30,10 @@ test "a payment goes to the tax first, so the penalty stops while interest is st
   expect (account.penalty, account.balance()) == (10, 11)
 }
 
-test "a refund makes tax unpaid again, but never more than the tax" {
+test "a refund adds to the balance, but never makes tax unpaid" {
   var account = Account.new(1000, payments: 0, refunds: 0, penalty_rule)
-  account.post(payment: 1000, refund: 300)
-  expect account.unpaid_tax() == 300
-  account.post(payment: 0, refund: 5000)
-  expect account.unpaid_tax() == 1000
+  account.post(payment: 900, refund: 300)
+  expect (account.unpaid_tax(), account.balance()) == (100, 400)
+  account.post(payment: 200, refund: 5000)
+  expect (account.unpaid_tax(), account.balance()) == (0, 5200)
 }

@@ -87,7 +87,6 @@ pub spec fn Book.standing(self) -> Standing {
     penalty: @account.penalty.units,
     debt_parts: @account.debt_interest.parts(),
     credit_parts: @account.credit_interest.parts(),
-    surplus_parts: @account.surplus_interest.parts(),
   }
 }
 

@@ -1,6 +1,6 @@
 // Interest that builds up a day at a time, with no fraction of a cent lost.
 import ./money { Amount, Money, Percent, TooLarge }
-import ./rules { daily_parts, most_parts, nearest_cent }
+import ./rules { daily_parts, nearest_cent }
 
 pub type YearLength = Int where 365 <= it <= 366
 
@@ -47,21 +47,4 @@ pub fn Accrual.add_day(edit self, principal: Money, rate: Percent, year_length: 
   parts = i128(principal.units) * rate.units * weight + @carried
   @total = money.amount_of(parts / parts_per_cent + @total.units)
   @carried = Int(parts % parts_per_cent)
-}
-
-// Like `add_day`, but the total stops at the largest amount, which is enough to cover any refund.
-pub fn Accrual.add_day_up_to_limit(
-  edit self,
-  principal: Money,
-  rate: Percent,
-  year_length: YearLength,
-) {
-  require principal >= 0
-
-  claim @parts()
-    == min((old self).parts() + daily_parts(principal.units, rate.units, year_length), most_parts())
-
-  @add_day(principal, rate, year_length) catch _ {
-    self = Accrual { total: money.max_amount, carried: parts_per_cent - 1 }
-  }
 }

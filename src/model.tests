@@ -18,7 +18,6 @@ data Tally {
   penalty: Int = 0,
   exact_debt: i128 = 0,
   exact_credit: i128 = 0,
-  exact_surplus: i128 = 0,
 }
 
 fn nearest_cent(exact: i128) -> Int {
@@ -32,11 +31,6 @@ fn paid_before(payments: [Payment], year: Int, date: Date) -> Int {
 fn Tally.net_paid(self, records: Records, date: Date) -> Int {
   year = @assessment.year
   paid_before(records.payments, year, date) - paid_before(records.refunds, year, date)
-}
-
-fn Tally.surplus(self, records: Records, date: Date) -> Int {
-  if date <= @assessment.due { return 0 }
-  @net_paid(records, date) + nearest_cent(@exact_surplus) - @tax
 }
 
 fn Tally.balance(self, records: Records, date: Date) -> Int {
@@ -86,7 +80,7 @@ fn Tally.penalty_on(self, records: Records, date: Date) -> Int {
   while @assessment.due.plus_months(months)?.plus_days(1) is some(start) and start <= date {
     months += 1
     if start != date { continue }
-    unpaid = min(max(-@surplus(records, date), 0), @tax)
+    unpaid = max(@tax - paid_before(records.payments, @assessment.year, date), 0)
     month = unpaid.mul_div(rule.monthly.units, 1_000_000, :half_up) else panic("small")
     return min(month, @late_tax(records) * rule.cap.units / 1_000_000 - @penalty)
   }
@@ -111,8 +105,6 @@ fn model(records: Records, take tallies: List<Tally>, offset_through: Date?) -> 
       if not suspended[i] {
         tally.exact_debt += i128(max(left[i], 0)) * on_debt.units * 365 * 366 / days
         tally.exact_credit += i128(max(-left[i], 0)) * on_credit.units * 365 * 366 / days
-        surplus = max(tally.surplus(records, date), 0)
-        tally.exact_surplus += i128(surplus) * on_credit.units * 365 * 366 / days
       }
 
       entries.push(Entry {

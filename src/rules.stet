@@ -15,9 +15,6 @@ import ./schedule { Item }
 // Interest is kept exactly, in parts of a cent.
 const parts_per_cent = 1_000_000 * 365 * 366
 
-// The most parts that round to the largest amount.
-pub spec fn most_parts() -> Int { max_amount.units * parts_per_cent + parts_per_cent / 2 - 1 }
-
 // A taxpayer's years, followed from their due dates. Debts and credits are offset on the days
 // through `offset_through`.
 pub spec data Replay { records: Records, start: List<Standing>, offset_through: Date? }
@@ -124,7 +121,6 @@ pub spec data Standing {
   penalty: Int = 0,
   debt_parts: Int = 0,
   credit_parts: Int = 0,
-  surplus_parts: Int = 0,
 }
 
 pub spec fn Standing.debt_interest(self) -> Int { nearest_cent(@debt_parts) }
@@ -142,11 +138,6 @@ pub spec fn nearest_cent(parts: Int) -> Int { (parts + parts_per_cent / 2) / par
 
 pub spec fn Standing.balance(self) -> Int {
   @tax + @penalty + @debt_interest() - @credit_interest() - @payments + @refunds
-}
-
-// What was paid beyond the tax, less refunds, with the interest that it would earn as a credit.
-pub spec fn Standing.surplus(self) -> Int {
-  @payments - @refunds - @tax + nearest_cent(@surplus_parts)
 }
 
 // Interest and the penalty go by the opening balance, so the day of a payment still bears them.
@@ -172,10 +163,6 @@ pub spec fn Standing.with_interest(self, bearing: Int, rates: Rates, year_length
     ..self,
     debt_parts: @debt_parts + daily_parts(max(bearing, 0), rates.on_debt.units, year_length),
     credit_parts: @credit_parts + daily_parts(max(-bearing, 0), rates.on_credit.units, year_length),
-    surplus_parts: min(
-      @surplus_parts + daily_parts(max(@surplus(), 0), rates.on_credit.units, year_length),
-      most_parts(),
-    ),
   }
 }
 
@@ -198,7 +185,7 @@ pub spec fn days_in_year(date: Date) -> Int {
 pub spec fn Standing.penalty_on(self, rule: penalty.Rule, date: Date) -> Int {
   eve = day_before(date)
   if eve.day != min(@due.day, time.month_length(eve.year, eve.month)) { return @penalty }
-  unpaid = min(max(-@surplus(), 0), @tax)
+  unpaid = max(@tax - @payments, 0)
   with_late_month(rule, @penalty, unpaid, late: max(@tax - @paid_on_time, 0))
 }
 

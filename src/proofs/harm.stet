@@ -152,7 +152,6 @@ proof fn paid_years_stay_clear(replay: Replay, date: Date) {
       and year.penalty == 0
       and year.debt_parts == 0
       and year.credit_parts == 0
-      and year.surplus_parts == 0
   }
 
   decreases calendar.days_so_far(date)
@@ -162,7 +161,6 @@ proof fn paid_years_stay_clear(replay: Replay, date: Date) {
       year.debt_parts == 0
         and year.penalty == 0
         and year.credit_parts >= 0
-        and year.surplus_parts >= 0
         and year.payments >= year.tax
     }
   }
