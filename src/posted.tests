@@ -3,7 +3,7 @@ import ./corrections { Correction }
 import ./money { Money, TooLarge, max_amount }
 import ./next { next_records }
 import ./penalty
-import ./records { Records }
+import ./records { Problem, Records }
 import ./samples { assessed, balances, date, entry, lines, paid, rate, suspension }
 import ./unwind { unwind }
 
@@ -203,6 +203,45 @@ test "a taxpayer is corrected again from the next case" {
 test "a year that falls due on as_of has no days, and so no entries" {
   records = Records { ..unpaid([]), as_of: date("2021-04-15") }
   expect next_records(Records { ..records, posted: none }, []) == records
+}
+
+// The office took the tax to be due in April.
+fn due_in_may(posted: [PostedEntry]) -> Records {
+  Records { ..unpaid(posted), assessments: [assessed(2020, "2021-05-17", 10_000)] }
+}
+
+test "what was posted before the due date is part of the first stretch" {
+  records = due_in_may([
+    entry(2020, :debt_interest, "2021-04-30", 20.57),
+    entry(2020, :debt_interest, "2021-06-30", 84.08),
+  ])
+
+  statement = unwind(records, [])
+  expect balances(statement) == (10_104.65, 10_317.24)
+  expect lines(statement) == [
+    "2021-05-18 2021-06-30 2020 debt_interest 104.65 60.45 cancel 44.20",
+    "2021-07-01 2021-12-31 2020 debt_interest 0.00 256.79 charge 256.79",
+  ]
+  expect next_records(records, []) == due_in_may([
+    entry(2020, :debt_interest, "2021-06-30", 60.45),
+    entry(2020, :debt_interest, "2021-12-31", 256.79),
+    entry(2020, :credit_interest, "2021-12-31", 0),
+    entry(2020, :penalty, "2021-12-31", 0),
+  ])
+}
+
+test "early entries end no stretch, and are refused only if the year has none" {
+  posted = [
+    entry(2020, :debt_interest, "2021-04-30", 20.57),
+    entry(2020, :debt_interest, "2021-05-17", 23.36),
+  ]
+  records = Records { ..due_in_may(posted), payments: [paid(2020, "2021-05-17", 10_000)] }
+  statement = unwind(records, [])
+  expect balances(statement) == (43.93, 0)
+  expect lines(statement) == ["2021-05-18 2021-12-31 2020 debt_interest 43.93 0.00 cancel 43.93"]
+
+  no_days = Records { ..records, as_of: date("2021-05-17") }
+  expect unwind(no_days, []) fails Problem.posted_too_early(2020, date("2021-04-30"))
 }
 
 // Each names the one figure that reaches the limit.
