@@ -28,6 +28,30 @@ test "what the office posted changes neither the corrected figures nor the offse
   expect (posted.overlaps, posted.balance_after) == (plain.overlaps, plain.balance_after)
 }
 
+test "whatever the dates of the entries, the schedule takes the books to my balance" (seed: u64) {
+  (drawn, corrections) = random_case(seed, each(Span.all))
+  records = with_random_entries(drawn, seed)
+  statement = unwind(records, corrections)
+  expect statement.balance_after
+    == statement.balance_before
+      + corrections.sum(one => one.change)
+      + statement.schedule.sum(line => if line.action == :charge {
+        line.amount
+      } else {
+        -line.amount
+      })
+
+  for year in statement.years {
+    rebuilt = [year.after.debt_interest, year.after.credit_interest, year.after.penalty]
+    for item in Item.all {
+      entries = (records.posted else []).filter(one => (one.year, one.item) == (year.year, item))
+      own = statement.schedule.filter(line => (line.year, line.item) == (year.year, item))
+      expect entries.sum(one => one.amount) + own.sum(line => line.now - line.was)
+        == rebuilt[Int(item)]
+    }
+  }
+}
+
 test "with no penalty rule, the oldest year that has a penalty on the books is named" (seed: u64) {
   (drawn, corrections) = random_case(seed, each(Span.all))
   records = Records { ..with_random_entries(drawn, seed), penalty: none }

@@ -264,7 +264,8 @@ fn all_stretches(records: Records, tallies: [Tally], after: [Entry]) -> List<Str
         is_break = i + 1 == days.size or terms[i] != terms[i + 1]
         if own.any(one => one.through == day.date)
             or (is_break and own.all(one => one.through < day.date)) {
-          was = own.filter(one => one.through == day.date).sum(one => one.amount)
+          early = own.filter(one => first == 0 and one.through <= tally.assessment.due)
+          was = (early + own.filter(one => one.through == day.date)).sum(one => one.amount)
           now = Money.units(days[first..=i].sum(one => one.cents(item)))
           found.push(Stretch { from: days[first].date, through: day.date, year, item, was, now })
           first = i + 1

@@ -69,9 +69,10 @@ pub spec fn Records.has_rule_for_penalties(self) -> Bool {
     or every each in @assessments { posted_total(@entries_for(each.year), :penalty) <= 0 }
 }
 
-// One year's entries fall on days when it's past due, and no item totals less than zero.
+// One year's entries may have any date up to `as_of`, so long as the year has a day past due to
+// compare them with. No item totals less than zero.
 pub spec fn are_valid_for(entries: [PostedEntry], due: Date, as_of: Date) -> Bool {
-  entries.all(entry => due < entry.through <= as_of)
+  entries.all(entry => due < as_of and entry.through <= as_of)
     and every item: Item { posted_total(entries, item) >= 0 }
 }
 

@@ -189,14 +189,16 @@ fn random_corrections(edit rng: Rng, year: Year, tax: Amount) -> List<Correction
 }
 
 // The same case, with books that have nothing to do with the rules. Entries often share a date, or
-// fall on a first or last day, or beside a break. Some are zero, and some are reversals. A case
-// with no penalty rule either gets one of 0 and 0, or has each year's penalty reversed in the end.
+// fall on a first or last day, or beside a break, or on or before the due date. Some are zero, and
+// some are reversals. A case with no penalty rule either gets one of 0 and 0, or has each year's
+// penalty reversed.
 pub fn with_random_entries(records: Records, seed: u64) -> Records {
   var rng = random.new(seed), posted = List<PostedEntry>(), rule = records.penalty
   if rule is none and rng.below(2) == 0 { rule = penalty.no_penalty }
   for one in records.assessments.filter(one => one.due < records.as_of) {
     first = days_after(one.due, 1)
-    likely = [first, records.as_of, day_between(edit rng, first, records.as_of)]
+    earliest = if rng.below(2) == 0 { first } else { days_after(one.due, -rng.below(400)) }
+    likely = [first, earliest, records.as_of, day_between(edit rng, first, records.as_of)]
       + records.payments.map(payment => payment.effective)
       + records.rates.map(change => change.from)
       + records.suspensions.map(suspension => suspension.through)
@@ -204,19 +206,19 @@ pub fn with_random_entries(records: Records, seed: u64) -> Records {
       var total = Money(0)
       for _ in 0..rng.below(3) * rng.below(4) {
         day = if rng.below(2) == 0 {
-          day_between(edit rng, first, records.as_of)
+          day_between(edit rng, earliest, records.as_of)
         } else {
           days_after(likely[rng.below(likely.size)], -rng.below(2))
         }
 
         amount = random_amount(edit rng) - total
         total += amount
-        through = min(max(day, first), records.as_of)
+        through = min(day, records.as_of)
         posted.push(PostedEntry { year: one.year, item, through, amount })
       }
 
       if item == :penalty and rule is none and total > 0 {
-        through = max(day_between(edit rng, first, records.as_of), first)
+        through = day_between(edit rng, earliest, records.as_of)
         posted.push(PostedEntry { year: one.year, item, through, amount: -total })
       }
     }
