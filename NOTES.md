@@ -20,8 +20,9 @@
 4. The same corrections, entered in any order, leave me the same balance to the cent.
 5. My rebuilt penalty never passes its cap on the corrected tax that was late, and no refund changes
    it. So if I paid that tax on time, I have none.
-6. The books, the corrections and the schedule add up to my corrected balance, to the cent, and
-   each year's lines for an item make up just that item's change.
+6. Whatever the dates of the entries, the books, the corrections and the schedule add up to my
+   corrected balance, to the cent, and each year's lines for an item make up just that item's
+   change.
 7. A payment counts from its effective date, whenever it was entered.
 8. No offset, and no correction to another year, changes my rebuilt penalty for a year.
 9. What the office posted never changes my "after" figures or my offsets.
@@ -70,6 +71,8 @@
   refund, a change of rate, the edge of a suspension or the end of a calendar year.
 - With `posted`, a stretch's `was` is the sum of the entries dated on its last day, which may be
   zero or negative.
+- An entry dated on or before its year's due date ends no stretch. It counts in the "before" totals,
+  and in the `was` of the first stretch for its year and item.
 - A schedule line is for one year and item, and begins at a stretch whose figure changed. While its
   amount is under `least_line`, it takes in the next stretch, changed or not, and so it may span
   suspended days. Exactly `least_line` is enough. With none, or 0, each line is one stretch.
@@ -83,7 +86,7 @@
 - These are refused: a due date, payment or refund after `as_of`; an entry for a year with no
   assessment; two assessments for a year; two rates from one day; a rate table that begins later
   than the day after the first due date; and a JSON field that isn't known.
-- So are a posted entry dated on or before its year's due date, or after `as_of`; a year whose
+- So are a posted entry dated after `as_of`, or for a year that's due on `as_of`; a year whose
   entries for an item total less than zero; and `posted` together with `offset_through`.
 - Amounts have two decimal places, and go up to 10^15. So do a year's corrected tax, payments,
   refunds, penalty and each kind of interest, and the balance of all the years together. With

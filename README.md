@@ -45,7 +45,8 @@ tax itself draws no penalty, so leave a bounced payment out, and don't enter it 
 
 An entry's `item` is `debt_interest`, `credit_interest` or `penalty`. `through` is the last day that
 it was worked out for, and a reversal has a negative `amount`. An empty `posted` means that the
-books hold none.
+books hold none. An entry dated on or before its year's due date, as when the office had that date
+wrong, is compared along with the first days after it. It's refused if the year is due on `as_of`.
 
 `posted` is for the late-payment penalty alone. Any other kind that's entered there, such as one for
 late filing, gets canceled, and so does interest on it.
@@ -139,10 +140,11 @@ the offset, the interest and the penalty, with their rounding. It's written apar
 - Each payment and refund counts once, from its effective date, or from the due date if it's early.
 - `balance_before` and `balance_after` are the totals of the years' balances.
 - A line's `now` is what its days add in the corrected books. Its `was` is what was posted for those
-  days, or without `posted`, what they add in the "before" books. Its action and amount make up the
+  days, or without `posted`, what they add in the "before" books. What was posted on or before the
+  due date counts as posted for the first stretch. A line's action and amount make up the
   difference. The lines are in order of their first days.
 - A line never splits the days that an entry for its year and item covers. It only spans such
-  entries of different dates if `least_line` is above 0.
+  entries of different dates after the due date if `least_line` is above 0.
 - No day is on two lines for the same year and item. A line is only for less than `least_line` if it
   runs through `as_of`, so a year and item have at most one such line.
 - For each assessed year and each day, the offset that's listed is the one that the rules make.
@@ -187,8 +189,8 @@ date. Those that compare two statements hold where both cases are accepted: near
 - Cutting a year's tax never raises its rebuilt penalty, and raising the tax never lowers it. An
   offset or a correction to another year never changes it. A penalty in `posted` isn't rebuilt, so
   it may be higher or lower.
-- `balance_before`, the corrections and the schedule's lines add up to `balance_after`, to the cent.
-  Each year's lines for an item make up just that item's change.
+- `balance_before`, the corrections and the schedule's lines add up to `balance_after`, to the cent,
+  whatever the dates of the entries. Each year's lines for an item make up just that item's change.
 - A year whose corrected tax was paid by its due date, and that had no refund, ends up with no
   penalty and no interest to pay.
 

@@ -10,7 +10,7 @@ import ./next { carries_over, follow, next_records }
 import ./overlaps { listed }
 import ./penalty
 import ./posted {
-  is_posted_on, is_run, is_stretch, posted_by, posted_on, posted_over, posted_total,
+  is_posted_on, is_run, is_stretch, posted_by, posted_for, posted_over, posted_total,
 }
 import ./records {
   Assessment, Payment, PostedEntry, Records, are_valid_for, in_effect, is_suspended,

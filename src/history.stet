@@ -219,7 +219,10 @@ fn TaxYear.check_entries(self, as_of: Date) fails Problem {
   claim succeeds == are_valid_for(@posted.entries, @due, as_of)
 
   dates = @posted.entries.map(entry => entry.through)
-  if dates.min() is some(date) and date <= @due { fail :posted_too_early(@year, date) }
+  if @due >= as_of and dates.min() is some(date) and date <= @due {
+    fail :posted_too_early(@year, date)
+  }
+
   if dates.max() is some(date) and date > as_of { fail :posted_too_late(@year, date) }
   for item in Item.all {
     if @posted.total(item) < 0 { fail :negative_total(@year, item) }

@@ -91,14 +91,17 @@ test "posted entries are gathered by year, and add up by item" {
     == [[0, 0, 700], [300, 0, 1]]
 }
 
-test "a posted entry needs an assessed year, and a day on which that year was past due" {
+test "a posted entry needs an assessed year that's past due, and a date no later than as_of" {
   expect with_posted([entry(2019, :penalty, "2022-06-30", 0)]) fails Problem.not_assessed(2019)
 
   early = each("2022-04-15", "2021-06-30")
-  expect with_posted([entry(2021, :penalty, early, 0)]) fails Problem.posted_too_early(
-    2021,
-    date(early),
-  )
+  records = Records { ..two_years(), posted: [entry(2021, :penalty, early, 0)] }
+  expect History.of(Records { ..records, as_of: date("2022-04-16") }) succeeds
+  expect History.of(Records {
+    ..records,
+    as_of: date("2022-04-15"),
+  }) fails Problem.posted_too_early(2021, date(early))
+
   expect with_posted([entry(2021, :penalty, "2023-01-02", 0)]) fails Problem.posted_too_late(
     2021,
     date("2023-01-02"),
@@ -115,7 +118,7 @@ test "a year's total for an item can't be negative, whatever the other totals ar
 
 test "the same fault is named in any order of the entries" {
   year = each<Year>(2018, 2020, 2021)
-  entries = [entry(year, :penalty, "2021-01-01", 1), entry(year - 1, :penalty, "2021-01-02", 1)]
+  entries = [entry(year, :penalty, "2023-01-02", 1), entry(year - 1, :penalty, "2023-01-03", 1)]
   first: Problem? = {
     _ = with_posted(entries)
     none

@@ -90,7 +90,6 @@ test "a reversal is printed with its sign" {
 // Each row makes one mistake in `posted_case`.
 table PostedMistake | right: Str     | wrong: Str                                 | message: Str {
   unknown           | `2020, "item"` | `2018, "item"`                             | "an entry names 2018, which has no assessment"
-  early             | "2021-04-16"   | "2021-04-15"                               | "an entry for 2020 is posted through 2021-04-15, which isn't after its due date"
   late              | "2021-04-16"   | "2022-01-01"                               | "an entry for 2020 is posted through 2022-01-01, which is after as_of"
   negative          | "-100"         | "-100.01"                                  | "the penalty posted for 2020 totals less than zero"
   offset            | `"posted"`     | `"offset_through": "2021-06-30", "posted"` | "posted and offset_through can't both be given"
@@ -105,6 +104,18 @@ test "a mistake in what was posted is explained, and exits with 1" with scenario
   with_tool(() => {
     expect run_command(option, input: posted_case.replace(mistake.right, mistake.wrong))
       == CommandResult { exit_code: 1, stderr: "unwind: {mistake.message}\n" }
+  })
+}
+
+test "an entry for a year that's due on as_of is explained, and exits with 1" with scenarios {
+  option = each("", "--next")
+  with_tool(() => {
+    expect run_command(option, input: posted_case.replace("2021-04-15", "2021-12-31"))
+      == CommandResult {
+        exit_code: 1,
+        stderr: "unwind: an entry for 2020 is posted through 2021-04-16, which isn't after its due "
+          + "date, and that year is due on as_of, so it has no days to compare the entry with\n",
+      }
   })
 }
 

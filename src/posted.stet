@@ -25,9 +25,28 @@ pub spec fn posted_by(entries: [PostedEntry], item: Item, date: Date) -> Int {
   })
 }
 
-// The same, for the days from one through another.
-pub spec fn posted_over(entries: [PostedEntry], item: Item, from: Date, through: Date) -> Int {
-  posted_by(entries, item, through) - posted_by(entries, item, day_before(from))
+// The same, for a run of days. Entries dated on or before the due date count in the first run.
+pub spec fn posted_over(
+  entries: [PostedEntry],
+  item: Item,
+  due: Date,
+  from: Date,
+  through: Date,
+) -> Int {
+  eve = day_before(from)
+  posted_by(entries, item, through) - if eve == due { 0 } else { posted_by(entries, item, eve) }
+}
+
+// What that comes to for a single stretch.
+pub spec fn posted_for(
+  entries: [PostedEntry],
+  item: Item,
+  due: Date,
+  from: Date,
+  through: Date,
+) -> Int {
+  posted_on(entries, item, through)
+    + if day_before(from) == due { posted_by(entries, item, due) } else { 0 }
 }
 
 pub spec fn is_posted_on(entries: [PostedEntry], item: Item, date: Date) -> Bool {
@@ -76,8 +95,8 @@ pub proof fn stretch_has_one_date(
 ) {
   require is_stretch(entries, item, due, from, through)
 
-  claim posted_on(entries, item, through)
-    == posted_by(entries, item, through) - posted_by(entries, item, day_before(from))
+  claim posted_for(entries, item, due, from, through)
+    == posted_over(entries, item, due, from, through)
 }
 
 pub type Posted { pub readonly entries: List<PostedEntry>, by_date: Map<Date, List<PostedEntry>> }
@@ -116,6 +135,12 @@ pub fn Posted.total(self, item: Item) -> i128 {
   claim result == posted_total(@entries, item)
 
   cents_of(@entries, item)
+}
+
+pub fn Posted.total_by(self, item: Item, date: Date) -> i128 {
+  claim result == posted_by(@entries, item, date)
+
+  cents_of(@entries.filter(entry => entry.through <= date), item)
 }
 
 pub fn Posted.dated(self, item: Item, date: Date) -> i128 {

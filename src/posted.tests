@@ -245,7 +245,16 @@ test "early entries end no stretch, and are refused only if the year has none" {
 }
 
 // Each names the one figure that reaches the limit.
-type Figure = total | was | reversal | amount | year_before | year_after | offset | net_before
+type Figure =
+  | total
+  | was
+  | early_was
+  | reversal
+  | amount
+  | year_before
+  | year_after
+  | offset
+  | net_before
 
 // The figure is `extra` beyond the limit. There's no interest, and no penalty unless it's needed.
 fn at_the_limit(figure: Figure, extra: Money) -> Records {
@@ -265,6 +274,10 @@ fn at_the_limit(figure: Figure, extra: Money) -> Records {
       posted: [one, entry(2020, :penalty, june, extra)],
     }
     :was => Records { ..base, posted: [one, two, entry(2020, :penalty, june, -1)] }
+    :early_was => Records {
+      ..base,
+      posted: [entry(2020, :penalty, due, most), two, entry(2020, :penalty, june, -1)],
+    }
     :reversal => Records {
       ..base,
       posted: [one, entry(2020, :penalty, "2021-04-20", 1)]
@@ -315,7 +328,8 @@ test "without posted, a year's balance or an offset may pass the limit, but has 
 
 test "entries that pass the limit on the way to a small sum are accepted" {
   many = List.filled(200, entry(2020, :penalty, "2021-06-30", max_amount))
-  reversals = many.map(one => PostedEntry { ..one, amount: -max_amount })
+  through = date(each("2021-06-30", "2021-04-15"))
+  reversals = many.map(one => PostedEntry { ..one, through, amount: -max_amount })
   expect unwind(unpaid(many + reversals), []) == unwind(unpaid([]), [])
 }
 

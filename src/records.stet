@@ -165,7 +165,8 @@ Problem is Shown {
       :two_rates(date) => "more than one rate begins on {date}"
       :no_rate_after(date) => "no rate covers the day after {date}, the first due date"
       :posted_too_early(year, date) =>
-        "an entry for {year} is posted through {date}, which isn't after its due date"
+        "an entry for {year} is posted through {date}, which isn't after its due date, "
+          + "and that year is due on as_of, so it has no days to compare the entry with"
       :posted_too_late(year, date) =>
         "an entry for {year} is posted through {date}, which is after as_of"
       :negative_total(year, item) => "the {item.name} posted for {year} totals less than zero"

@@ -8,7 +8,7 @@ import ./calendar { day_before }
 import ./corrections { Correction, corrected_cents }
 import ./money { max_amount }
 import ./penalty
-import ./posted { is_run, is_stretch, posted_on, posted_over, posted_total }
+import ./posted { is_run, is_stretch, posted_for, posted_over, posted_total }
 import ./records { Records, in_effect, is_suspended }
 import ./schedule { Item }
 
@@ -275,10 +275,10 @@ pub spec fn Replay.has_small_item(self, at: Int, item: Item) -> Bool {
 
   entries = @records.entries_for(@start[at].year)
   is_small(posted_total(entries, item)) and every through: Date {
-    was = posted_on(entries, item, through)
-    is_small(was) and every from: Date {
+    every from: Date {
       if is_stretch(entries, item, @start[at].due, from, through) and through <= @records.as_of {
-        is_small(@accrued(at, item, from, through) - was)
+        was = posted_for(entries, item, @start[at].due, from, through)
+        is_small(was) and is_small(@accrued(at, item, from, through) - was)
       }
     }
   }
@@ -292,7 +292,7 @@ pub spec fn Replay.has_small_runs(self, at: Int, item: Item) -> Bool {
   every through: Date {
     every from: Date {
       if is_run(entries, item, @start[at].due, from, through) and through <= @records.as_of {
-        was = posted_over(entries, item, from, through)
+        was = posted_over(entries, item, @start[at].due, from, through)
         is_small(was) and is_small(@accrued(at, item, from, through) - was)
       }
     }

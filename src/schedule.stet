@@ -5,7 +5,9 @@ import time { Date, Year }
 import ./book { Book, Period, cents_by_edge, edges_rise }
 import ./calendar { day_before }
 import ./money { Amount, Money, TooLarge }
-import ./posted { is_run, is_stretch, posted_by, posted_on, posted_over, posted_total }
+import ./posted {
+  is_run, is_stretch, posted_by, posted_for, posted_over, posted_total, stretch_has_one_date,
+}
 import ./records { PostedEntry, Suspension, is_suspended }
 import ./rules { Replay }
 import ./stretches { Stretch }
@@ -76,8 +78,9 @@ internal spec fn Line.compares(self, before: Replay, after: Replay) -> Bool {
 // posted over those days, and `now` is what they added to its year in the replay.
 internal spec fn Line.compares_posted(self, after: Replay) -> Bool {
   entries = after.records.entries_for(@year)
-  @was.units == posted_over(entries, @item, @from, @through) and any at, year in after.start {
+  any at, year in after.start {
     year.year == @year
+      and @was.units == posted_over(entries, @item, year.due, @from, @through)
       and is_run(entries, @item, year.due, @from, @through)
       and (after.records.joins_lines() or @is_one_stretch(entries, year.due))
       and @through <= after.records.as_of
@@ -87,7 +90,7 @@ internal spec fn Line.compares_posted(self, after: Replay) -> Bool {
 
 spec fn Line.is_one_stretch(self, entries: [PostedEntry], due: Date) -> Bool {
   is_stretch(entries, @item, due, @from, @through)
-    and @was.units == posted_on(entries, @item, @through)
+    and @was.units == posted_for(entries, @item, due, @from, @through)
 }
 
 // The action and the amount take the books from `was` to `now`.
@@ -128,7 +131,7 @@ internal spec fn Line.is_from_posted(self, book: Book, least: Money) -> Bool {
   @year == book.year.year
     and is_run(entries, @item, book.year.due, @from, @through)
     and (least > 0 or @is_one_stretch(entries, book.year.due))
-    and @was.units == posted_over(entries, @item, @from, @through)
+    and @was.units == posted_over(entries, @item, book.year.due, @from, @through)
     and book.adds(@item, @from, @through, @now.units)
     and @posts_the_change()
     and @is_worth_posting(least, book.last_day())
@@ -149,9 +152,14 @@ internal spec fn all_unposted(book: Book) -> Int {
 }
 
 internal spec fn has_small_entries(book: Book) -> Bool {
+  (entries, due) = (book.year.posted.entries, book.year.due)
   every item: Item {
-    every date: Date {
-      posted_on(book.year.posted.entries, item, date).abs() <= money.max_amount.units
+    every through: Date {
+      every from: Date {
+        if is_stretch(entries, item, due, from, through) and through <= book.last_day() {
+          rules.is_small(posted_for(entries, item, due, from, through))
+        }
+      }
     }
   }
 }
@@ -340,12 +348,21 @@ fn item_from_posted(book: Book, item: Item, least: Amount) -> List<Line> fails T
 
   all = stretches.of(book, item)
   var compared = List<Comparison>()
-  for stretch in all {
-    was = money.balance_of(book.year.posted.dated(item, stretch.through))
+  for at, stretch in all {
+    // The first stretch also has whatever was posted on or before the due date.
+    cents = if at == 0 {
+      book.year.posted.total_by(item, stretch.through)
+    } else {
+      book.year.posted.dated(item, stretch.through)
+    }
+
+    proof stretch_has_one_date(
+      book.year.posted.entries, item, book.year.due, stretch.from, stretch.through,
+    )
     compared.push(Comparison {
       from: stretch.from,
       through: stretch.through,
-      was,
+      was: money.balance_of(cents),
       now: stretch.now,
     })
   }

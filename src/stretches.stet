@@ -5,7 +5,7 @@ import time { Date }
 import ./book { Book, cents_by_edge, edges_rise }
 import ./calendar { day_before }
 import ./money { Amount, Money }
-import ./posted { is_stretch, may_end_stretch, posted_by, posted_on, posted_total }
+import ./posted { is_stretch, may_end_stretch }
 import ./schedule { Item }
 
 // `now` is what the book adds over these days.
@@ -27,8 +27,8 @@ pub spec fn cover(stretches: [Stretch], book: Book, item: Item, last: Date) -> B
   }
 }
 
-// Each of the item's entries ends a stretch, and up to the last one nothing else does. A period
-// ends at an entry for any item, so a stretch is always a run of whole periods.
+// Each of the item's entries after the due date ends a stretch, and up to the last one nothing else
+// does. A period ends at an entry for any item, so a stretch is always a run of whole periods.
 pub fn of(book: Book, item: Item) -> List<Stretch> {
   proved require book.is_cut_at_entries()
 

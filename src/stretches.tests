@@ -36,6 +36,11 @@ test "up to the last entry only entries end a stretch, even one of zero" {
     == ["21-21 1.00", "22-29 4.01", "30-31 1.00", "1-2 1.01", "3-4 0.00"]
 }
 
+test "an entry on or before the due date ends no stretch" {
+  through = each("2021-12-20", "2020-06-30")
+  expect cut(:debt_interest, [entry(2020, :debt_interest, through, 5)]) == unposted
+}
+
 test "an entry on the last day leaves one stretch" {
   expect cut(:debt_interest, [entry(2020, :debt_interest, "2022-01-04", 5)]) == ["21-4 7.02"]
 }

@@ -104,10 +104,12 @@ pub spec fn Book.adds(self, item: Item, from: Date, through: Date, cents: Int) -
     and cents == @cents_by(item, through) - @cents_by(item, eve)
 }
 
-// The periods follow on from the due date with no gap, and each posted entry ends one.
+// The periods follow on from the due date with no gap, and each posted entry after it ends one.
 pub spec fn Book.is_cut_at_entries(self) -> Bool {
   (every k, period in @periods { period.span().follows(@edge(k), @year) })
-    and every entry in @year.posted.entries { @year.due < entry.through <= @last_day() }
+    and every entry in @year.posted.entries {
+      @year.due < @last_day() and entry.through <= @last_day()
+    }
 }
 
 pub spec fn Span.follows(self, eve: Date, year: TaxYear) -> Bool {
@@ -131,7 +133,9 @@ proof fn spans_follow(case: Records, year: TaxYear, date: Date) {
 
 pub proof fn ends_at_entries(book: Book, replay: Replay, at: Int, as_of: Date) {
   require book.has_periods_of(replay, at, as_of) and book.year.due <= as_of
-  require every entry in book.year.posted.entries { book.year.due < entry.through <= as_of }
+  require every entry in book.year.posted.entries {
+    book.year.due < as_of and entry.through <= as_of
+  }
 
   claim book.is_cut_at_entries() and book.last_day() == as_of
 

@@ -157,7 +157,8 @@ proof fn lines_are_between(
 spec fn are_from_posted(compared: [Comparison], all: [Stretch], book: Book, item: Item) -> Bool {
   compared.size == all.size and every k, each in compared {
     (each.from, each.through, each.now.units) == (all[k].from, all[k].through, all[k].now.units)
-      and each.was.units == posted_on(book.year.posted.entries, item, each.through)
+      and each.was.units
+        == posted_for(book.year.posted.entries, item, book.year.due, each.from, each.through)
       and rules.is_small(each.was.units)
   }
 }
@@ -176,7 +177,8 @@ proof fn stretches_total(
   decreases count
 
   spec last = if count == 0 { book.year.due } else { all[count - 1].through }
-  claim was_before(compared, count) == posted_by(book.year.posted.entries, item, last)
+  claim was_before(compared, count)
+    == if count == 0 { 0 } else { posted_by(book.year.posted.entries, item, last) }
   claim now_before(compared, count) == book.cents_by(item, last)
 
   if count == 0 {
@@ -184,9 +186,7 @@ proof fn stretches_total(
   } else {
     spec final = all[count - 1]
     stretches_total(compared, all, book, item, count - 1)
-    posted.stretch_has_one_date(
-      book.year.posted.entries, item, book.year.due, final.from, final.through,
-    )
+    stretch_has_one_date(book.year.posted.entries, item, book.year.due, final.from, final.through)
   }
 }
 
@@ -238,7 +238,7 @@ proof fn lines_are_from_posted(
       prove all[first].is_of(book, item) and all[end - 1].is_of(book, item)
       prove least > 0 or end == first + 1 by { prove growth(compared, first, first + 1).abs() >= 0 }
 
-      posted.stretch_has_one_date(
+      stretch_has_one_date(
         book.year.posted.entries,
         item,
         book.year.due,

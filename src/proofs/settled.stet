@@ -132,8 +132,9 @@ proof fn run_is_posted(replay: Replay, at: Int, item: Item, from: Date, through:
   require is_run(entries, item, replay.start[at].due, from, through)
     and through <= replay.records.as_of
 
-  claim posted_over(entries, item, from, through) == replay.accrued(at, item, from, through)
-  claim rules.is_small(posted_over(entries, item, from, through))
+  claim posted_over(entries, item, replay.start[at].due, from, through)
+    == replay.accrued(at, item, from, through)
+  claim rules.is_small(posted_over(entries, item, replay.start[at].due, from, through))
 
   edge_is_posted(replay, at, item, through)
   edge_is_posted(replay, at, item, day_before(from))
@@ -147,41 +148,12 @@ proof fn stretch_is_posted(replay: Replay, at: Int, item: Item, from: Date, thro
   require is_stretch(entries, item, replay.start[at].due, from, through)
     and through <= replay.records.as_of
 
-  claim posted_on(entries, item, through) == replay.accrued(at, item, from, through)
-  claim rules.is_small(posted_on(entries, item, through))
+  claim posted_for(entries, item, replay.start[at].due, from, through)
+    == replay.accrued(at, item, from, through)
+  claim rules.is_small(posted_for(entries, item, replay.start[at].due, from, through))
 
   run_is_posted(replay, at, item, from, through)
   posted.stretch_has_one_date(entries, item, replay.start[at].due, from, through)
-}
-
-// What's been posted by any day is what had been at the latest entry, or else nothing.
-proof fn any_day_is_small(replay: Replay, at: Int, item: Item, date: Date) {
-  require is_posted(replay) and 0 <= at < replay.start.size
-  decreases calendar.days_so_far(date)
-
-  spec entries = replay.records.entries_for(replay.start[at].year)
-  claim 0 <= posted_by(entries, item, date) <= money.max_amount.units
-  claim rules.is_small(posted_on(entries, item, date))
-
-  prove follow(entries, replay, at)
-  if replay.start[at].due < date {
-    any_day_is_small(replay, at, item, day_before(date))
-
-    // The day adds its own entries to those of the day before.
-    one_more_day(entries, item, day_before(date), date)
-    if is_posted_on(entries, item, date) {
-      edge_is_posted(replay, at, item, date)
-    } else {
-      prove posted_on(entries, item, date) == 0
-    }
-  }
-}
-
-proof fn one_more_day(entries: [PostedEntry], item: Item, eve: Date, date: Date) {
-  require eve < date and every entry in entries { not (eve < entry.through < date) }
-
-  claim posted_by(entries, item, date)
-    == posted_by(entries, item, eve) + posted_on(entries, item, date)
 }
 
 proof fn item_is_small(replay: Replay, at: Int, item: Item) {
@@ -191,15 +163,13 @@ proof fn item_is_small(replay: Replay, at: Int, item: Item) {
 
   spec entries = replay.records.entries_for(replay.start[at].year)
   total_is_posted(replay, at, item)
-  prove every date: Date { rules.is_small(posted_on(entries, item, date)) } by {
-    any_day_is_small(replay, at, item, date)
-  }
-
   prove every through: Date {
     every from: Date {
       if is_stretch(entries, item, replay.start[at].due, from, through)
           and through <= replay.records.as_of {
-        posted_on(entries, item, through) == replay.accrued(at, item, from, through)
+        posted_for(entries, item, replay.start[at].due, from, through)
+            == replay.accrued(at, item, from, through)
+          and rules.is_small(posted_for(entries, item, replay.start[at].due, from, through))
       }
     }
   } by {
@@ -217,8 +187,9 @@ proof fn runs_are_small(replay: Replay, at: Int, item: Item) {
     every from: Date {
       if is_run(entries, item, replay.start[at].due, from, through)
           and through <= replay.records.as_of {
-        posted_over(entries, item, from, through) == replay.accrued(at, item, from, through)
-          and rules.is_small(posted_over(entries, item, from, through))
+        posted_over(entries, item, replay.start[at].due, from, through)
+            == replay.accrued(at, item, from, through)
+          and rules.is_small(posted_over(entries, item, replay.start[at].due, from, through))
       }
     }
   } by {

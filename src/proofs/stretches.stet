@@ -4,13 +4,9 @@ pub proof fn add_up(stretches: [Stretch], book: Book, item: Item, last: Date) {
   require book.is_cut_at_entries() and cover(stretches, book, item, last)
   decreases stretches.size
 
-  spec entries = book.year.posted.entries
   claim stretches.sum(each => each.now.units) == book.cents_by(item, last)
-  claim stretches.sum(each => posted_on(entries, item, each.through))
-    == posted_by(entries, item, last)
 
   if stretches.last() is some(final) {
     add_up(stretches[..stretches.size - 1], book, item, day_before(final.from))
-    posted.stretch_has_one_date(entries, item, book.year.due, final.from, final.through)
   }
 }
