@@ -150,6 +150,24 @@ test "--next prints penalty only if the case has one, even of 0 and 0" {
   expect not render(no_rule, as_json: false, next: true).contains(`"penalty":`)
 }
 
+const too_large = "a total is beyond 1,000,000,000,000,000.00, above or below zero"
+
+test "a balance beyond the limit is refused in words that fit either sign" with scenarios {
+  (tax, paid) = each((0, 1_000_000_000_000_000), (1_000_000_000_000_000, 0))
+  case = """
+    \{
+      "as_of": "2021-12-31",
+      "assessments": [\{ "year": 2020, "due": "2021-04-15", "tax": {tax} }],
+      "payments": [\{ "year": 2020, "effective": "2021-04-15", "amount": {paid} }],
+      "rates": [\{ "from": "2021-01-01", "on_debt": 5, "on_credit": 3 }]
+    }
+    """
+  with_tool(() => {
+    expect run_command("", input: case)
+      == CommandResult { exit_code: 1, stderr: "unwind: {too_large}\n" }
+  })
+}
+
 fn with_least_line(amount: Str) -> Text {
   example.replace(`"as_of"`, "\"least_line\": {amount}, \"as_of\"")
 }
