@@ -1,3 +1,4 @@
+import ./money { SignedAmount }
 import ./penalty
 import ./samples { assessed, date, paid, rate, records_of }
 
@@ -75,6 +76,23 @@ test "a year's payments or refunds may come to the largest amount, but not a cen
   } else {
     expect unwind(records, []) fails TooLarge {}
   }
+}
+
+test "the refusal of a balance names the side of zero that it's on" (sums: [SignedAmount; 3]) {
+  var records = records_of("2021-04-15", [])
+  for i, sum in sums {
+    records.assessments.push(assessed(2018 + i, "2021-04-15", max(sum, 0)))
+    records.payments.push(paid(2018 + i, "2021-04-15", max(-sum, 0)))
+  }
+
+  net = sums.sum()
+  statement = unwind(records, []) catch e {
+    expect net.abs() > money.max_amount
+    expect "{e}".contains(if net < 0 { "below" } else { "above" })
+    return
+  }
+
+  expect statement.balance_after == net and net.abs() <= money.max_amount
 }
 
 test "a taxpayer with no assessments owes nothing" {
