@@ -57,7 +57,7 @@ table Mistake | right: Str       | wrong: Str         | message: Str {
   future      | "2021-06-30"     | "2201-06-30"       | "a payment or refund takes effect on 2201-06-30, which is after as_of"
   two_rates   | "2021-07-01"     | "2020-01-01"       | "more than one rate begins on 2020-01-01"
   no_rate     | "2020-01-01"     | "2020-05-01"       | "no rate covers the day after 2020-04-15, the first due date"
-  too_large   | "-5000"          | "1000000000000000" | "a total is above 1,000,000,000,000,000.00"
+  too_large   | "-5000"          | "1000000000000000" | "a total is beyond 1,000,000,000,000,000.00, above or below zero"
 }
 
 test "a mistake in the case is explained, and exits with 1" with scenarios {
@@ -95,7 +95,7 @@ table PostedMistake | right: Str     | wrong: Str                               
   offset            | `"posted"`     | `"offset_through": "2021-06-30", "posted"` | "posted and offset_through can't both be given"
   huge              | "-100"         | "1000000000000000.01"                      | `"posted[0].amount": must be -1000000000000000 to 1000000000000000`
   huge_reversal     | "-100"         | "-1000000000000000.01"                     | `"posted[0].amount": must be -1000000000000000 to 1000000000000000`
-  huge_total        | "-100"         | "1000000000000000"                         | "a total is above 1,000,000,000,000,000.00"
+  huge_total        | "-100"         | "1000000000000000"                         | "a total is beyond 1,000,000,000,000,000.00, above or below zero"
 }
 
 test "a mistake in what was posted is explained, and exits with 1" with scenarios {

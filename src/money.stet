@@ -22,7 +22,9 @@ pub const hundred_percent = 1_000_000
 pub data TooLarge {}
 
 TooLarge is Shown {
-  fn text(self) -> Text { "a total is above {max_amount.text().with_commas()}" }
+  fn text(self) -> Text {
+    "a total is beyond {max_amount.text().with_commas()}, above or below zero"
+  }
 }
 
 pub fn amount_of(cents: i128) -> Amount fails TooLarge {
