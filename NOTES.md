@@ -1,12 +1,7 @@
 # Notes
 
 ## Open questions about the spec
-1. **What becomes of a line that's still under `least_line` when its stretches run out?** It's
-   listed, through `as_of`, unless it nets to zero. The ticket says that no line is for less, but
-   leaving it off would break rule 6, since the schedule would no longer add up. So a year's last
-   line for an item may be too small. The alternative is to fold it into the line before. That
-   changes a line that was large enough, and still leaves a small one if the whole change is small.
-2. **With no `penalty`, should a penalty that was posted and later reversed have lines?** Say that
+1. **With no `penalty`, should a penalty that was posted and later reversed have lines?** Say that
    450.00 is posted through 06-30, and -450.00 through 12-31. The year's total is zero, so the case
    is accepted, and its schedule cancels 450.00 in the first stretch and charges it in the second.
    I read rule 13 as being about the year's total, which those lines leave at zero. The alternatives
@@ -76,6 +71,8 @@
 - A schedule line is for one year and item, and begins at a stretch whose figure changed. While its
   amount is under `least_line`, it takes in the next stretch, changed or not, and so it may span
   suspended days. Exactly `least_line` is enough. With none, or 0, each line is one stretch.
+- A line that's still under `least_line` when its stretches run out is listed, through `as_of`,
+  unless it nets to zero. So a year's last line for an item may be too small.
 - A line's `was` and `now` are the sums of its stretches', and its action and amount follow from
   those. So a charge and a cancellation within it are netted.
 - The next case has the corrected taxes, no corrections and no `offset_through`. It has an entry for

@@ -68,7 +68,7 @@ examples/reduced.json become four:
     2021-04-16  2021-12-31  2020  cancel  debt interest     34.22    0.00   34.22
 
 Two of them reached `as_of` while they were still under 100. They're listed anyway, since the
-schedule has to add up (NOTES.md, question 1).
+schedule has to add up.
 
 ### A second correction
 
@@ -185,7 +185,7 @@ date. Those that compare two statements hold where both cases are accepted: near
 - Two cases that differ only in their refunds have the same penalties, before and after.
 - If a case with no `penalty` is accepted, every year's penalty is zero before and after, so its
   penalty lines net to zero. It can still have some, for an entry that a later one reverses
-  (NOTES.md, question 2).
+  (NOTES.md, question 1).
 - Cutting a year's tax never raises its rebuilt penalty, and raising the tax never lowers it. An
   offset or a correction to another year never changes it. A penalty in `posted` isn't rebuilt, so
   it may be higher or lower.
