@@ -150,7 +150,16 @@ pub proof fn no_rule_cancels_no_penalty(records: Records, corrections: [Correcti
     }
   }
 
+  // With no rule the cap is zero, and accepted books total neither more nor less than that.
   penalty_is_capped_on_late_tax(records, corrections)
+  if unwind(records, corrections) returns statement {
+    prove every year in statement.years { year.after.penalty == 0 }
+    prove every i, year in statement.years { year.before.penalty == 0 } by {
+      prove records.assessments.has(records.oldest_first()[i])
+      prove posted_total(records.entries_for(year.year), :penalty) == 0
+      prove records.posted is none or year.before.cents(:penalty) == 0
+    }
+  }
 }
 
 // My penalty for a year only rises if that year's tax does, and only falls if it does. So neither
@@ -217,6 +226,14 @@ pub proof fn refunds_leave_penalty_alone(
     as_corrected(records, corrections),
     records.as_of,
   )
+
+  if unwind(records, corrections) returns first
+      and unwind(other, corrections) returns second
+      and records.posted is not none {
+    prove every i, year in first.years {
+      year.before.cents(:penalty) == second.years[i].before.cents(:penalty)
+    }
+  }
 }
 
 // What the office posted, and whether it says, changes neither my "after" figures nor my offsets.

@@ -6,7 +6,7 @@ import ./account { Rates }
 import ./calendar { day_before }
 import ./money { Amount, TooLarge }
 import ./penalty
-import ./posted { Posted }
+import ./posted { Posted, posted_total }
 import ./records {
   Assessment, Payment, PostedEntry, Problem, RateChange, Records, Suspension, are_valid_for,
   in_effect, is_suspended, total_for,
@@ -212,6 +212,11 @@ fn with_entries(take years: List<TaxYear>, records: Records) -> List<TaxYear> fa
     fail :no_penalty_rule(year.year)
   }
 
+  prove every i, each in records.oldest_first() {
+    years[i].posted.total(:penalty) == posted_total(records.entries_for(each.year), :penalty)
+  }
+
+  prove records.has_rule_for_penalties()
   years
 }
 

@@ -349,6 +349,8 @@ fn item_from_posted(book: Book, item: Item, least: Amount) -> List<Line> fails T
   all = stretches.of(book, item)
   var compared = List<Comparison>()
   for at, stretch in all {
+    invariant are_from_posted(compared, all[..at], book, item)
+
     // The first stretch also has whatever was posted on or before the due date.
     cents = if at == 0 {
       book.year.posted.total_by(item, stretch.through)
@@ -356,9 +358,15 @@ fn item_from_posted(book: Book, item: Item, least: Amount) -> List<Line> fails T
       book.year.posted.dated(item, stretch.through)
     }
 
-    proof stretch_has_one_date(
+    prove cents == posted_for(
       book.year.posted.entries, item, book.year.due, stretch.from, stretch.through,
-    )
+    ) by {
+      prove stretch.is_of(book, item) and (day_before(stretch.from) == book.year.due) == (at == 0)
+      stretch_has_one_date(
+        book.year.posted.entries, item, book.year.due, stretch.from, stretch.through,
+      )
+    }
+
     compared.push(Comparison {
       from: stretch.from,
       through: stretch.through,

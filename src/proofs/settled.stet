@@ -87,6 +87,14 @@ proof fn next_is_sound(following: Records, records: Records, corrections: [Corre
     prove (replay.start[i].year, replay.start[i].due) == (one.year, one.due)
   }
 
+  stays_capped(replay, following.as_of)
+  prove every i, one in following.oldest_first() {
+    following.penalty is not none or posted_total(following.entries_for(one.year), :penalty) == 0
+  } by {
+    total_is_posted(replay, i, :penalty)
+  }
+
+  prove following.has_rule_for_penalties()
   prove following.has_valid_entries()
   spec years = replay.on(following.as_of)
   prove every at, year in years { replay.posted_balance(at) == year.balance() } by {
