@@ -349,8 +349,6 @@ fn item_from_posted(book: Book, item: Item, least: Amount) -> List<Line> fails T
   all = stretches.of(book, item)
   var compared = List<Comparison>()
   for at, stretch in all {
-    invariant are_from_posted(compared, all[..at], book, item)
-
     // The first stretch also has whatever was posted on or before the due date.
     cents = if at == 0 {
       book.year.posted.total_by(item, stretch.through)

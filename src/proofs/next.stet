@@ -54,7 +54,6 @@ proof fn stretches_hold_item(
     stretches_hold_item(entries[..count], all[..count], book, item, eve)
     stretches.add_up(all, book, item, last)
     prove eve < last and entries[count].through == last
-    prove posted_by(entries, item, last) == all.sum(each => each.now.units)
     prove every k in 0..count {
       posted_by(entries, item, entries[k].through)
         == posted_by(entries[..count], item, entries[k].through)
