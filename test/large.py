@@ -58,7 +58,7 @@ def with_entries(case, count):
         {
             "year": each["year"],
             "item": rng.choice(["debt_interest", "credit_interest", "penalty"]),
-            "through": as_of - timedelta(rng.randrange((as_of - each["due"]).days)),
+            "through": as_of - timedelta(rng.randrange((as_of - each["due"]).days + 365)),
             "amount": rng.randrange(1000),
         }
         for each in rng.choices(case["assessments"], k=count)
@@ -114,7 +114,7 @@ for entries in case.values():
         rng.shuffle(entries)
 assert unwind(case) == statement, "the order of entry changed the statement"
 
-# The same century, with 100,000 posted entries.
+# The same century, with 100,000 posted entries. Some are dated up to a year before the due date.
 case = with_entries(case, 100_000)
 posted = unwind(case)
 assert posted["overlaps"] == statement["overlaps"]
