@@ -39,9 +39,9 @@
   Later payments don't lower it.
 - The unpaid tax is the year's tax less its payments so far, and never below zero. A refund adds to
   the balance and bears interest, but never makes tax unpaid or late.
-- `posted` is all the interest and penalty that the books hold, so an empty list means none. A
-  year's "before" figures are the totals of its entries, even above the cap, on suspended days or
-  for an offset debt. Entries for the same year, item and date add up, in any order.
+- `posted` is all the interest and late-payment penalty that the books hold, so an empty list means
+  none. A year's "before" figures are the totals of its entries, even above the cap, on suspended
+  days or for an offset debt. Entries for the same year, item and date add up, in any order.
 - A case with no `penalty` is refused if any year's posted penalty totals more than zero, and the
   oldest such year is named. A `penalty` of 0 and 0 counts as given, and one of `null` doesn't.
 - Without `posted`, the "before" books are worked out from the uncorrected assessments, by the same
@@ -60,14 +60,13 @@
 - A month's penalty is charged on the first day of that month of lateness, and is rounded half up.
   Months count from the due date. The cap is rounded down.
 - Interest that a credit should no longer have earned is listed as a charge.
-- Each year's days are cut into stretches, for each item. The date of each of their entries ends a
-  stretch, even if its amount is zero, and up to the last such date nothing else does, so that
-  stretch may span suspended days. After it, or with no entry, a stretch ends at a payment, a
-  refund, a change of rate, the edge of a suspension or the end of a calendar year.
+- Each year's days after its due date are cut into stretches, for each item. An entry dated on one
+  of them ends a stretch, even if its amount is zero, and up to the last such date nothing else
+  does, so that stretch may span suspended days. After it, or with no such entry, a stretch ends at
+  a payment, a refund, a change of rate, the edge of a suspension or the end of a calendar year.
 - With `posted`, a stretch's `was` is the sum of the entries dated on its last day, which may be
-  zero or negative.
-- An entry dated on or before its year's due date ends no stretch. It counts in the "before" totals,
-  and in the `was` of the first stretch for its year and item.
+  zero or negative. The first stretch also has those dated on or before the due date, which end no
+  stretch.
 - A schedule line is for one year and item, and begins at a stretch whose figure changed. While its
   amount is under `least_line`, it takes in the next stretch, changed or not, and so it may span
   suspended days. Exactly `least_line` is enough. With none, or 0, each line is one stretch.

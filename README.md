@@ -213,7 +213,7 @@ for up to ten years, and with cases worked by hand. Only tests cover:
   office may have posted too little.
 - that a second run with `offset_through` grants nothing twice, and that two runs come to the same
   as one
-- which `Problem` a refusal names
+- which `Problem` a refusal names, and which year
 - that another project can add the library and call it
 - the command: reading the case, printing the statement or the next case, and its exit codes
 

@@ -214,6 +214,7 @@ pub proof fn refunds_leave_penalty_alone(
 
   prove other.oldest_first() == records.oldest_first()
 
+  // The taxes are the same, so neither case can have the higher penalty.
   less_tax_less_penalty(as_assessed(records), as_assessed(other), records.as_of)
   less_tax_less_penalty(as_assessed(other), as_assessed(records), records.as_of)
   less_tax_less_penalty(
