@@ -40,6 +40,8 @@ if output was lost.
 | `offset_through` | Only without `posted`: the last day that the books already have offsets for |
 | `least_line` | The smallest amount that's worth a line of the schedule |
 
+A `penalty`, `posted`, `offset_through` or `least_line` of `null` counts as not given.
+
 A refund adds to the balance and bears interest, but never makes tax unpaid. Even a refund of the
 tax itself draws no penalty, so leave a bounced payment out, and don't enter it as a refund.
 
@@ -184,8 +186,7 @@ date. Those that compare two statements hold where both cases are accepted: near
   and the assessed tax.
 - Two cases that differ only in their refunds have the same penalties, before and after.
 - If a case with no `penalty` is accepted, every year's penalty is zero before and after, so its
-  penalty lines net to zero. It can still have some, for an entry that a later one reverses
-  (NOTES.md, question 1).
+  penalty lines net to zero. It can still have some, for an entry that a later one reverses.
 - Cutting a year's tax never raises its rebuilt penalty, and raising the tax never lowers it. An
   offset or a correction to another year never changes it. A penalty in `posted` isn't rebuilt, so
   it may be higher or lower.
