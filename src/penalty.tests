@@ -1,6 +1,5 @@
-import ./corrections { Correction }
 import ./records { Payment, Records }
-import ./samples { assessed, balances, date, lines, entry, paid, rate, suspension }
+import ./samples { assessed, balances, change, date, entry, lines, paid, rate, suspension, unpaid }
 import ./unwind { unwind }
 
 const rule = Rule { monthly: 0.5, cap: 25 }
@@ -26,21 +25,14 @@ test "months from the 31st end on the last day of a shorter month" {
     == [date("2020-01-31"), date("2020-02-29"), date("2020-03-31"), date("2020-04-30")]
 }
 
-// A tax of 10,000 fell due on 2021-04-15.
-fn case_with(penalty: Rule, payment: Payment) -> Records {
-  Records {
-    as_of: date("2021-12-31"),
-    assessments: [assessed(2020, "2021-04-15", 10_000)],
-    payments: [payment],
-    rates: [rate("2021-01-01", 5, 3)],
-    penalty,
-  }
+fn with_payment(penalty: Rule, payment: Payment) -> Records {
+  Records { ..unpaid(), payments: [payment], penalty }
 }
 
 const steep = Rule { monthly: 5, cap: 25 }
 
 test "the cap is on the tax that was late" {
-  records = case_with(steep, paid(2020, each("2021-04-15", "2020-12-31"), 9000))
+  records = with_payment(steep, paid(2020, each("2021-04-15", "2020-12-31"), 9000))
   statement = unwind(Records { ..records, as_of: date("2025-12-31") }, [])
   year = statement.years[0]
   expect (year.after.penalty, year.after.debt_interest) == (250, 329.42)
@@ -50,25 +42,25 @@ test "the cap is on the tax that was late" {
 }
 
 test "a payment that's a day late doesn't lower the cap" {
-  records = case_with(steep, paid(2020, "2021-04-16", 9000))
+  records = with_payment(steep, paid(2020, "2021-04-16", 9000))
   year = unwind(Records { ..records, as_of: date("2025-12-31") }, []).years[0]
   expect (year.before.penalty, year.after.penalty) == (2500, 2500)
 }
 
 test "a cut lowers the late tax, and so the cap" {
   records = Records {
-    ..case_with(steep, paid(2020, "2021-04-15", 9000)),
+    ..with_payment(steep, paid(2020, "2021-04-15", 9000)),
     rates: [rate("2021-01-01", 0, 0)],
   }
 
-  statement = unwind(records, [Correction { year: 2020, change: -599.97 }])
+  statement = unwind(records, [change(2020, -599.97)])
   expect balances(statement) == (1250, 500.03)
   expect lines(statement) == ["2021-04-16 2021-12-31 2020 penalty 250.00 100.00 cancel 150.00"]
 }
 
 test "interest that the office refunded and takes back draws no penalty" {
   records = Records {
-    ..case_with(rule, paid(2020, "2021-04-15", 20_000)),
+    ..with_payment(rule, paid(2020, "2021-04-15", 20_000)),
     refunds: [paid(2020, "2021-06-30", 10_062.66)],
     suspensions: [suspension("2021-04-16", "2021-06-30")],
     posted: [entry(2020, :credit_interest, "2021-06-30", 62.66)],
@@ -84,19 +76,19 @@ test "interest that the office refunded and takes back draws no penalty" {
 
 test "a refund doesn't add to the tax that's unpaid" {
   records = Records {
-    ..case_with(rule, paid(2020, "2021-04-15", 12_000)),
+    ..with_payment(rule, paid(2020, "2021-04-15", 12_000)),
     refunds: [paid(2020, "2021-04-01", 2000)],
     rates: [rate("2021-01-01", 0, 0)],
   }
 
-  statement = unwind(records, [Correction { year: 2020, change: 3000 }])
+  statement = unwind(records, [change(2020, 3000)])
   expect balances(statement) == (0, 3045)
   expect lines(statement) == ["2021-04-16 2021-12-31 2020 penalty 0.00 45.00 charge 45.00"]
 }
 
 test "nor does a refund of the tax itself, though the year was paid late" {
   records = Records {
-    ..case_with(rule, paid(2020, "2021-04-16", 10_000)),
+    ..with_payment(rule, paid(2020, "2021-04-16", 10_000)),
     refunds: [paid(2020, "2021-04-20", 10_000)],
   }
 

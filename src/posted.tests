@@ -1,21 +1,12 @@
 // Cases worked by hand, in which the office supplies what it posted.
-import ./corrections { Correction }
 import ./money { Money, TooLarge, max_amount }
 import ./next { next_records }
 import ./penalty
 import ./records { Problem, Records }
-import ./samples { assessed, balances, date, entry, lines, paid, rate, suspension }
-import ./unwind { unwind }
-
-// 10,000 has been unpaid since 2021-04-15.
-fn unpaid(posted: [PostedEntry]) -> Records {
-  Records {
-    as_of: date("2021-12-31"),
-    assessments: [assessed(2020, "2021-04-15", 10_000)],
-    rates: [rate("2021-01-01", 5, 3)],
-    posted: copy posted,
-  }
+import ./samples {
+  assessed, balances, change, date, entry, lines, paid, rate, suspension, unpaid, with_posted,
 }
+import ./unwind { unwind }
 
 test "what was posted for a payment that was credited late is canceled" {
   posted = [
@@ -23,7 +14,7 @@ test "what was posted for a payment that was credited late is canceled" {
     entry(2020, :penalty, "2021-06-30", 150),
   ]
   records = Records {
-    ..unpaid(posted),
+    ..with_posted(posted),
     payments: [paid(2020, "2021-04-15", 10_000)],
     penalty: penalty.Rule { monthly: 0.5, cap: 25 },
   }
@@ -41,11 +32,11 @@ fn paid_in_october() -> Records {
     entry(2020, :debt_interest, "2021-06-30", 104.11),
     entry(2020, :debt_interest, "2021-10-01", 127.40),
   ]
-  Records { ..unpaid(posted), payments: [paid(2020, "2021-10-01", 10_000)] }
+  Records { ..with_posted(posted), payments: [paid(2020, "2021-10-01", 10_000)] }
 }
 
 test "a reduction has a line for each posted stretch" {
-  statement = unwind(paid_in_october(), [Correction { year: 2020, change: -4000 }])
+  statement = unwind(paid_in_october(), [change(2020, -4000)])
   expect balances(statement) == (231.51, -3888.46)
   expect lines(statement) == [
     "2021-04-16 2021-06-30 2020 debt_interest 104.11 62.79 cancel 41.32",
@@ -56,7 +47,7 @@ test "a reduction has a line for each posted stretch" {
 
 test "a line spans a suspension that the books missed" {
   records = Records {
-    ..unpaid([entry(2020, :debt_interest, "2021-09-30", 230.14)]),
+    ..with_posted([entry(2020, :debt_interest, "2021-09-30", 230.14)]),
     suspensions: [suspension("2021-05-01", "2021-07-31")],
     rates: [rate("2021-01-01", 5, 3), rate("2021-11-01", 6, 4)],
   }
@@ -78,7 +69,7 @@ test "reversals and a penalty above its cap are taken as they are" {
     entry(2020, :penalty, "2021-12-31", -200),
   ]
   records = Records {
-    ..unpaid(posted),
+    ..with_posted(posted),
     rates: [rate("2021-01-01", 0, 0)],
     penalty: penalty.Rule { monthly: 5, cap: 25 },
   }
@@ -98,7 +89,7 @@ test "books with no offset lose their interest on both sides" {
     entry(2019, :credit_interest, "2021-12-31", 213.70),
   ]
   records = Records {
-    ..unpaid(posted),
+    ..with_posted(posted),
     assessments: [assessed(2020, "2021-04-15", 10_000), assessed(2019, "2021-04-15", 0)],
     payments: [paid(2019, "2021-04-15", 10_000)],
   }
@@ -112,11 +103,11 @@ test "books with no offset lose their interest on both sides" {
 }
 
 test "an empty list means that nothing was posted, and no list that the books are as worked out" {
-  empty = unwind(unpaid([]), [])
+  empty = unwind(with_posted([]), [])
   expect balances(empty) == (10_000, 10_362.56)
   expect lines(empty) == ["2021-04-16 2021-12-31 2020 debt_interest 0.00 362.56 charge 362.56"]
 
-  missing = unwind(Records { ..unpaid([]), posted: none }, [])
+  missing = unwind(unpaid(), [])
   expect balances(missing) == (10_362.56, 10_362.56)
   expect missing.schedule.is_empty()
 }
@@ -126,7 +117,7 @@ fn penalized(rule: penalty.Rule) -> Records {
     entry(2020, :debt_interest, "2021-12-31", 371.11),
     entry(2020, :penalty, "2021-12-31", 450),
   ]
-  Records { ..unpaid(posted), penalty: rule }
+  Records { ..with_posted(posted), penalty: rule }
 }
 
 test "a posted penalty stands under its rule, and a rule of 0 and 0 cancels it" {
@@ -141,7 +132,7 @@ test "a posted penalty stands under its rule, and a rule of 0 and 0 cancels it" 
 }
 
 test "a penalty that was reversed needs no rule, and nor does its next case" {
-  records = unpaid([
+  records = with_posted([
     entry(2020, :debt_interest, "2021-12-31", 362.56),
     entry(2020, :penalty, "2021-12-31", 450),
     entry(2020, :penalty, "2021-12-31", -450),
@@ -154,7 +145,7 @@ test "a penalty that was reversed needs no rule, and nor does its next case" {
 
 test "a reversal may come before what it reverses" {
   posted = [entry(2020, :penalty, "2021-04-16", -100), entry(2020, :penalty, "2021-12-31", 100)]
-  expect lines(unwind(unpaid(posted), [])) == [
+  expect lines(unwind(with_posted(posted), [])) == [
     "2021-04-16 2021-12-31 2020 debt_interest 0.00 362.56 charge 362.56",
     "2021-04-16 2021-04-16 2020 penalty -100.00 0.00 charge 100.00",
     "2021-04-17 2021-12-31 2020 penalty 100.00 0.00 cancel 100.00",
@@ -162,9 +153,8 @@ test "a reversal may come before what it reverses" {
 }
 
 test "the next case has an entry for each item, zeros included, with or without posted" {
-  records =
-    each(unpaid([]), Records { ..unpaid([]), posted: none, offset_through: date("2021-06-30") })
-  expect next_records(records, []) == unpaid([
+  records = each(with_posted([]), Records { ..unpaid(), offset_through: date("2021-06-30") })
+  expect next_records(records, []) == with_posted([
     entry(2020, :debt_interest, "2021-12-31", 362.56),
     entry(2020, :credit_interest, "2021-12-31", 0),
     entry(2020, :penalty, "2021-12-31", 0),
@@ -172,7 +162,7 @@ test "the next case has an entry for each item, zeros included, with or without 
 }
 
 test "a taxpayer is corrected again from the next case" {
-  next = next_records(paid_in_october(), [Correction { year: 2020, change: -4000 }])
+  next = next_records(paid_in_october(), [change(2020, -4000)])
   expect next == Records {
     ..paid_in_october(),
     assessments: [assessed(2020, "2021-04-15", 6000)],
@@ -190,7 +180,7 @@ test "a taxpayer is corrected again from the next case" {
   expect balances(unwind(next, [])) == (-3888.46, -3888.46)
   expect unwind(next, []).schedule.is_empty()
 
-  again = unwind(next, [Correction { year: 2020, change: 4000 }])
+  again = unwind(next, [change(2020, 4000)])
   expect balances(again) == (-3888.46, 237.13)
   expect lines(again) == [
     "2021-04-16 2021-06-30 2020 debt_interest 62.79 104.65 charge 41.86",
@@ -201,13 +191,13 @@ test "a taxpayer is corrected again from the next case" {
 }
 
 test "a year that falls due on as_of has no days, and so no entries" {
-  records = Records { ..unpaid([]), as_of: date("2021-04-15") }
+  records = Records { ..with_posted([]), as_of: date("2021-04-15") }
   expect next_records(Records { ..records, posted: none }, []) == records
 }
 
 // The office took the tax to be due in April.
 fn due_in_may(posted: [PostedEntry]) -> Records {
-  Records { ..unpaid(posted), assessments: [assessed(2020, "2021-05-17", 10_000)] }
+  Records { ..with_posted(posted), assessments: [assessed(2020, "2021-05-17", 10_000)] }
 }
 
 test "what was posted before the due date is part of the first stretch" {
@@ -260,7 +250,7 @@ type Figure =
 fn at_the_limit(figure: Figure, extra: Money) -> Records {
   (most, due, may, june) = (max_amount, "2021-04-15", "2021-05-01", "2021-06-01")
   base = Records {
-    ..unpaid([]),
+    ..with_posted([]),
     assessments: [assessed(2019, due, 0), assessed(2020, due, 0)],
     rates: [rate("2021-01-01", 0, 0)],
     penalty: penalty.no_penalty,
@@ -330,17 +320,17 @@ test "entries that pass the limit on the way to a small sum are accepted" {
   many = List.filled(200, entry(2020, :penalty, "2021-06-30", max_amount))
   through = date(each("2021-06-30", "2021-04-15"))
   reversals = many.map(one => PostedEntry { ..one, through, amount: -max_amount })
-  expect unwind(unpaid(many + reversals), []) == unwind(unpaid([]), [])
+  expect unwind(with_posted(many + reversals), []) == unwind(with_posted([]), [])
 }
 
 test "interest on the uncorrected tax that nobody posted isn't too large" {
   records = Records {
-    ..unpaid([]),
+    ..with_posted([]),
     rates: [rate("2021-01-01", 1000, 0)],
     as_of: date("2031-01-01"),
   }
 
-  withdrawn = [Correction { year: 2020, change: -10_000 }]
+  withdrawn = [change(2020, -10_000)]
   expect unwind(Records { ..records, posted: none }, withdrawn) fails TooLarge {}
   expect balances(unwind(records, withdrawn)) == (10_000, 0)
 }

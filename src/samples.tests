@@ -35,6 +35,19 @@ pub fn records_of(as_of: Str, assessments: [Assessment]) -> Records {
   Records { as_of: date(as_of), assessments, rates: [rate("2000-01-01", 36.5, 18.25)] }
 }
 
+// The case that most of those worked by hand start from: 10,000 has been unpaid since 2021-04-15.
+pub fn unpaid() -> Records {
+  Records {
+    as_of: date("2021-12-31"),
+    assessments: [assessed(2020, "2021-04-15", 10_000)],
+    rates: [rate("2021-01-01", 5, 3)],
+  }
+}
+
+pub fn with_posted(posted: [PostedEntry]) -> Records { Records { ..unpaid(), posted: copy posted } }
+
+pub fn change(year: Year, change: Money) -> Correction { Correction { year, change } }
+
 pub fn balances(statement: Statement) -> (Money, Money) {
   (statement.balance_before, statement.balance_after)
 }

@@ -4,23 +4,18 @@ import ./money { TooLarge }
 import ./next { next_records }
 import ./penalty
 import ./records { Records }
-import ./samples { assessed, balances, date, entry, lines, paid, rate, suspension }
+import ./samples { assessed, balances, date, entry, lines, paid, rate, suspension, unpaid }
 import ./unwind { unwind }
 
-// 10,000 has been unpaid since 2021-04-15, and the rates change each quarter.
-fn unpaid(least_line: Amount?) -> Records {
-  Records {
-    as_of: date("2021-12-31"),
-    assessments: [assessed(2020, "2021-04-15", 10_000)],
-    rates: [rate("2021-01-01", 5, 3), rate("2021-07-01", 6, 4), rate("2021-10-01", 7, 5)],
-    least_line,
-  }
+fn quarterly_rates(least_line: Amount?) -> Records {
+  rates = [rate("2021-01-01", 5, 3), rate("2021-07-01", 6, 4), rate("2021-10-01", 7, 5)]
+  Records { ..unpaid(), rates, least_line }
 }
 
 const cut: List<Correction> = [Correction { year: 2020, change: -100 }]
 
 test "a line for just the least amount is listed" {
-  statement = unwind(unpaid(each<Amount?>(1.05, 0, none)), cut)
+  statement = unwind(quarterly_rates(each<Amount?>(1.05, 0, none)), cut)
   expect balances(statement) == (10_441.20, 10_336.79)
   expect lines(statement) == [
     "2021-04-16 2021-06-30 2020 debt_interest 104.65 103.60 cancel 1.05",
@@ -30,7 +25,7 @@ test "a line for just the least amount is listed" {
 }
 
 test "a line that's a cent short takes in the next stretch" {
-  statement = unwind(unpaid(1.06), cut)
+  statement = unwind(quarterly_rates(1.06), cut)
   expect balances(statement) == (10_441.20, 10_336.79)
   expect lines(statement) == [
     "2021-04-16 2021-09-30 2020 debt_interest 258.61 256.02 cancel 2.59",
@@ -39,7 +34,7 @@ test "a line that's a cent short takes in the next stretch" {
 }
 
 test "a joined line spans a suspension" {
-  records = Records { ..unpaid(2), suspensions: [suspension("2021-06-01", "2021-09-30")] }
+  records = Records { ..quarterly_rates(2), suspensions: [suspension("2021-06-01", "2021-09-30")] }
   statement = unwind(records, cut)
   expect balances(statement) == (10_242.32, 10_139.90)
   expect lines(statement) == ["2021-04-16 2021-12-31 2020 debt_interest 242.32 239.90 cancel 2.42"]
@@ -49,7 +44,8 @@ test "a joined line spans a suspension" {
 fn with_penalties(least_line: Amount, amounts: [Money; 6]) -> Records {
   days = ["04-30", "05-31", "06-30", "07-31", "08-31", "12-31"]
   Records {
-    ..unpaid(least_line),
+    ..unpaid(),
+    least_line,
     rates: [rate("2021-01-01", 0, 0)],
     penalty: penalty.Rule { monthly: 5, cap: 25 },
     posted: List.filled_by(6, i => entry(2020, :penalty, "2021-{days[i]}", amounts[i])),
@@ -63,8 +59,10 @@ test "posted entries that are out both ways are netted" {
 }
 
 test "each item is joined on its own" {
-  statement =
-    unwind(Records { ..unpaid(1.50), penalty: penalty.Rule { monthly: 0.5, cap: 25 } }, cut)
+  statement = unwind(
+    Records { ..quarterly_rates(1.50), penalty: penalty.Rule { monthly: 0.5, cap: 25 } },
+    cut,
+  )
   expect balances(statement) == (10_902.26, 10_793.24)
   expect lines(statement) == [
     "2021-04-16 2021-09-30 2020 debt_interest 262.95 260.32 cancel 2.63",
@@ -77,7 +75,7 @@ test "each item is joined on its own" {
 
 test "each year is joined on its own" {
   records = Records {
-    ..unpaid(1.20),
+    ..quarterly_rates(1.20),
     assessments: [assessed(2020, "2021-04-15", 10_000), assessed(2019, "2021-04-15", 10_000)],
     payments: [paid(2019, "2021-04-15", 10_000), paid(2020, "2021-04-15", 10_000)],
   }
@@ -95,7 +93,7 @@ test "each year is joined on its own" {
 }
 
 test "the next case keeps the least amount, and has an entry for every stretch" {
-  expect lines(unwind(unpaid(4), cut))
+  expect lines(unwind(quarterly_rates(4), cut))
     == ["2021-04-16 2021-12-31 2020 debt_interest 441.20 436.79 cancel 4.41"]
 
   interest: List<(Str, Money)> = [
@@ -109,21 +107,21 @@ test "the next case keeps the least amount, and has an entry for every stretch" 
     entry(2020, :penalty, through, 0),
   ])
 
-  records = unpaid(each<Amount?>(4, 0, none))
+  records = quarterly_rates(each<Amount?>(4, 0, none))
   next = next_records(records, cut)
   expect next == Records { ..records, assessments: [assessed(2020, "2021-04-15", 9900)], posted }
   expect unwind(next, []).schedule.is_empty()
 }
 
 test "a last line that's still too small is listed, so that the schedule adds up" {
-  expect lines(unwind(unpaid(2), cut)) == [
+  expect lines(unwind(quarterly_rates(2), cut)) == [
     "2021-04-16 2021-09-30 2020 debt_interest 258.61 256.02 cancel 2.59",
     "2021-10-01 2021-12-31 2020 debt_interest 182.59 180.77 cancel 1.82",
   ]
 }
 
 test "so is a whole change that's too small" {
-  expect lines(unwind(unpaid(each<Amount>(4.42, money.max_amount)), cut))
+  expect lines(unwind(quarterly_rates(each<Amount>(4.42, money.max_amount)), cut))
     == ["2021-04-16 2021-12-31 2020 debt_interest 441.20 436.79 cancel 4.41"]
 }
 

@@ -1,8 +1,6 @@
 import ./money { SignedAmount }
 import ./penalty
-import ./samples { assessed, date, paid, rate, records_of }
-
-fn change(year: Year, change: Money) -> Correction { Correction { year, change } }
+import ./samples { assessed, change, date, lines, paid, rate, records_of }
 
 // 1,000 has gone unpaid for five years, which is long enough for the penalty to reach its cap.
 fn old_debt() -> Records {
@@ -100,16 +98,10 @@ test "a taxpayer with no assessments owes nothing" {
     == 0
 }
 
-fn Statement.lines(self) -> List<Text> {
-  @schedule.map(line => {
-    "{line.from} {line.through} {line.year} {line.action.name} {line.amount} {line.item.name}"
-  })
-}
-
 test "a reduction cancels interest on the debt, and pays it on the credit that's left" {
-  expect unwind(two_years(), [change(2019, -3000)]).lines() == [
-    "2021-04-16 2021-04-17 2019 pay 2.00 credit_interest",
-    "2021-04-16 2021-04-17 2020 cancel 2.00 debt_interest",
+  expect lines(unwind(two_years(), [change(2019, -3000)])) == [
+    "2021-04-16 2021-04-17 2019 credit_interest 0.00 2.00 pay 2.00",
+    "2021-04-16 2021-04-17 2020 debt_interest 2.00 0.00 cancel 2.00",
   ]
 }
 
@@ -120,10 +112,10 @@ test "an increase charges back the interest that a credit had earned" {
     payments: [paid(2020, "2021-04-15", 3000)],
   }
 
-  expect unwind(overpaid, [change(2020, 5000)]).lines() == [
-    "2021-04-16 2021-04-16 2020 charge 3.00 debt_interest",
-    "2021-04-16 2021-04-16 2020 charge 1.00 credit_interest",
-    "2021-04-16 2021-04-16 2020 charge 15.00 penalty",
+  expect lines(unwind(overpaid, [change(2020, 5000)])) == [
+    "2021-04-16 2021-04-16 2020 debt_interest 0.00 3.00 charge 3.00",
+    "2021-04-16 2021-04-16 2020 credit_interest 1.00 0.00 charge 1.00",
+    "2021-04-16 2021-04-16 2020 penalty 0.00 15.00 charge 15.00",
   ]
 }
 
@@ -134,10 +126,10 @@ test "a late payment is reapplied, and turns out to have overpaid the year" {
     payments: [paid(2020, "2021-04-16", 1006)],
   }
 
-  expect unwind(late, [change(2020, -1000)]).lines() == [
-    "2021-04-16 2021-04-16 2020 cancel 1.00 debt_interest",
-    "2021-04-16 2021-04-16 2020 cancel 5.00 penalty",
-    "2021-04-17 2021-04-18 2020 pay 1.01 credit_interest",
+  expect lines(unwind(late, [change(2020, -1000)])) == [
+    "2021-04-16 2021-04-16 2020 debt_interest 1.00 0.00 cancel 1.00",
+    "2021-04-16 2021-04-16 2020 penalty 5.00 0.00 cancel 5.00",
+    "2021-04-17 2021-04-18 2020 credit_interest 0.00 1.01 pay 1.01",
   ]
 }
 
