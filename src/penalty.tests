@@ -1,5 +1,9 @@
+import ./next { next_records }
 import ./records { Payment, Records }
-import ./samples { assessed, balances, change, date, entry, lines, paid, rate, suspension, unpaid }
+import ./samples {
+  assessed, balances, change, date, entry, lines, paid, rate, records_of, suspension, unpaid,
+  with_posted,
+}
 import ./unwind { unwind }
 
 const rule = Rule { monthly: 0.5, cap: 25 }
@@ -94,4 +98,61 @@ test "nor does a refund of the tax itself, though the year was paid late" {
 
   year = unwind(records, []).years[0]
   expect (year.before.penalty, year.after.penalty) == (50, 50)
+}
+
+test "an offset doesn't turn a refund of interest into unpaid tax" {
+  // 2019 was overpaid on time. A day later the office refunded that, with 100 of interest.
+  assessments = [assessed(2019, "2021-04-15", 1000), assessed(2020, "2021-04-15", 300_000)]
+  records = Records {
+    ..records_of("2021-05-16", assessments),
+    payments: [paid(2019, "2021-04-15", 201_000)],
+    refunds: [paid(2019, "2021-04-16", 200_100)],
+    penalty: Rule { monthly: 1, cap: 25 },
+  }
+
+  year = unwind(records, [change(2020, -100_000)]).years[0]
+  expect (year.before.credit_interest, year.after.credit_interest) == (100, 0)
+  expect (year.before.penalty, year.after.penalty) == (0, 0)
+}
+
+test "a year that was paid on time has no penalty, even after a refund that was too large" {
+  records = Records {
+    ..records_of("2021-05-16", [assessed(2020, "2021-04-15", 1000)]),
+    penalty: rule,
+    payments: [paid(2020, "2021-04-15", 201_000)],
+    refunds: [paid(2020, "2021-04-16", 200_100 + 400)],
+  }
+
+  expect unwind(records, []).years[0].after.penalty == 0
+}
+
+fn penalized(penalty: Rule) -> Records {
+  posted = [
+    entry(2020, :debt_interest, "2021-12-31", 371.11),
+    entry(2020, :penalty, "2021-12-31", 450),
+  ]
+  Records { ..with_posted(posted), penalty }
+}
+
+test "a posted penalty stands under its rule, and a rule of 0 and 0 cancels it" {
+  expect unwind(penalized(rule), []).schedule.is_empty()
+
+  statement = unwind(penalized(Rule { monthly: 0, cap: 0 }), [])
+  expect balances(statement) == (10_821.11, 10_362.56)
+  expect lines(statement) == [
+    "2021-04-16 2021-12-31 2020 debt_interest 371.11 362.56 cancel 8.55",
+    "2021-04-16 2021-12-31 2020 penalty 450.00 0.00 cancel 450.00",
+  ]
+}
+
+test "a penalty that was reversed needs no rule, and nor does its next case" {
+  records = with_posted([
+    entry(2020, :debt_interest, "2021-12-31", 362.56),
+    entry(2020, :penalty, "2021-12-31", 450),
+    entry(2020, :penalty, "2021-12-31", -450),
+  ])
+
+  statement = unwind(each(records, next_records(records, [])), [])
+  expect balances(statement) == (10_362.56, 10_362.56)
+  expect statement.schedule.is_empty()
 }

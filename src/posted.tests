@@ -4,7 +4,8 @@ import ./next { next_records }
 import ./penalty
 import ./records { Problem, Records }
 import ./samples {
-  assessed, balances, change, date, entry, lines, paid, rate, suspension, unpaid, with_posted,
+  assessed, balances, change, date, due_in_may, entry, lines, paid, paid_in_october, rate,
+  suspension, unpaid, with_posted,
 }
 import ./unwind { unwind }
 
@@ -25,14 +26,6 @@ test "what was posted for a payment that was credited late is canceled" {
     "2021-04-16 2021-06-30 2020 debt_interest 104.11 0.00 cancel 104.11",
     "2021-04-16 2021-06-30 2020 penalty 150.00 0.00 cancel 150.00",
   ]
-}
-
-fn paid_in_october() -> Records {
-  posted = [
-    entry(2020, :debt_interest, "2021-06-30", 104.11),
-    entry(2020, :debt_interest, "2021-10-01", 127.40),
-  ]
-  Records { ..with_posted(posted), payments: [paid(2020, "2021-10-01", 10_000)] }
 }
 
 test "a reduction has a line for each posted stretch" {
@@ -112,37 +105,6 @@ test "an empty list means that nothing was posted, and no list that the books ar
   expect missing.schedule.is_empty()
 }
 
-fn penalized(rule: penalty.Rule) -> Records {
-  posted = [
-    entry(2020, :debt_interest, "2021-12-31", 371.11),
-    entry(2020, :penalty, "2021-12-31", 450),
-  ]
-  Records { ..with_posted(posted), penalty: rule }
-}
-
-test "a posted penalty stands under its rule, and a rule of 0 and 0 cancels it" {
-  expect unwind(penalized(penalty.Rule { monthly: 0.5, cap: 25 }), []).schedule.is_empty()
-
-  statement = unwind(penalized(penalty.Rule { monthly: 0, cap: 0 }), [])
-  expect balances(statement) == (10_821.11, 10_362.56)
-  expect lines(statement) == [
-    "2021-04-16 2021-12-31 2020 debt_interest 371.11 362.56 cancel 8.55",
-    "2021-04-16 2021-12-31 2020 penalty 450.00 0.00 cancel 450.00",
-  ]
-}
-
-test "a penalty that was reversed needs no rule, and nor does its next case" {
-  records = with_posted([
-    entry(2020, :debt_interest, "2021-12-31", 362.56),
-    entry(2020, :penalty, "2021-12-31", 450),
-    entry(2020, :penalty, "2021-12-31", -450),
-  ])
-
-  statement = unwind(each(records, next_records(records, [])), [])
-  expect balances(statement) == (10_362.56, 10_362.56)
-  expect statement.schedule.is_empty()
-}
-
 test "a reversal may come before what it reverses" {
   posted = [entry(2020, :penalty, "2021-04-16", -100), entry(2020, :penalty, "2021-12-31", 100)]
   expect lines(unwind(with_posted(posted), [])) == [
@@ -150,54 +112,6 @@ test "a reversal may come before what it reverses" {
     "2021-04-16 2021-04-16 2020 penalty -100.00 0.00 charge 100.00",
     "2021-04-17 2021-12-31 2020 penalty 100.00 0.00 cancel 100.00",
   ]
-}
-
-test "the next case has an entry for each item, zeros included, with or without posted" {
-  records = each(with_posted([]), Records { ..unpaid(), offset_through: date("2021-06-30") })
-  expect next_records(records, []) == with_posted([
-    entry(2020, :debt_interest, "2021-12-31", 362.56),
-    entry(2020, :credit_interest, "2021-12-31", 0),
-    entry(2020, :penalty, "2021-12-31", 0),
-  ])
-}
-
-test "a taxpayer is corrected again from the next case" {
-  next = next_records(paid_in_october(), [change(2020, -4000)])
-  expect next == Records {
-    ..paid_in_october(),
-    assessments: [assessed(2020, "2021-04-15", 6000)],
-    posted: [
-      entry(2020, :debt_interest, "2021-06-30", 62.79),
-      entry(2020, :debt_interest, "2021-10-01", 77.72),
-      entry(2020, :credit_interest, "2021-10-01", 0),
-      entry(2020, :penalty, "2021-10-01", 0),
-      entry(2020, :debt_interest, "2021-12-31", 0),
-      entry(2020, :credit_interest, "2021-12-31", 28.97),
-      entry(2020, :penalty, "2021-12-31", 0),
-    ],
-  }
-
-  expect balances(unwind(next, [])) == (-3888.46, -3888.46)
-  expect unwind(next, []).schedule.is_empty()
-
-  again = unwind(next, [change(2020, 4000)])
-  expect balances(again) == (-3888.46, 237.13)
-  expect lines(again) == [
-    "2021-04-16 2021-06-30 2020 debt_interest 62.79 104.65 charge 41.86",
-    "2021-07-01 2021-10-01 2020 debt_interest 77.72 129.54 charge 51.82",
-    "2021-10-02 2021-12-31 2020 debt_interest 0.00 2.94 charge 2.94",
-    "2021-10-02 2021-12-31 2020 credit_interest 28.97 0.00 charge 28.97",
-  ]
-}
-
-test "a year that falls due on as_of has no days, and so no entries" {
-  records = Records { ..with_posted([]), as_of: date("2021-04-15") }
-  expect next_records(Records { ..records, posted: none }, []) == records
-}
-
-// The office took the tax to be due in April.
-fn due_in_may(posted: [PostedEntry]) -> Records {
-  Records { ..with_posted(posted), assessments: [assessed(2020, "2021-05-17", 10_000)] }
 }
 
 test "what was posted before the due date is part of the first stretch" {
@@ -212,12 +126,6 @@ test "what was posted before the due date is part of the first stretch" {
     "2021-05-18 2021-06-30 2020 debt_interest 104.65 60.45 cancel 44.20",
     "2021-07-01 2021-12-31 2020 debt_interest 0.00 256.79 charge 256.79",
   ]
-  expect next_records(records, []) == due_in_may([
-    entry(2020, :debt_interest, "2021-06-30", 60.45),
-    entry(2020, :debt_interest, "2021-12-31", 256.79),
-    entry(2020, :credit_interest, "2021-12-31", 0),
-    entry(2020, :penalty, "2021-12-31", 0),
-  ])
 }
 
 test "early entries end no stretch, and are refused only if the year has none" {

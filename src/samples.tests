@@ -46,6 +46,25 @@ pub fn unpaid() -> Records {
 
 pub fn with_posted(posted: [PostedEntry]) -> Records { Records { ..unpaid(), posted: copy posted } }
 
+// The tax was paid late, and the office posted interest on it up to then.
+pub fn paid_in_october() -> Records {
+  posted = [
+    entry(2020, :debt_interest, "2021-06-30", 104.11),
+    entry(2020, :debt_interest, "2021-10-01", 127.40),
+  ]
+  Records { ..with_posted(posted), payments: [paid(2020, "2021-10-01", 10_000)] }
+}
+
+// The office took the tax to be due in April.
+pub fn due_in_may(posted: [PostedEntry]) -> Records {
+  Records { ..with_posted(posted), assessments: [assessed(2020, "2021-05-17", 10_000)] }
+}
+
+pub fn quarterly_rates(least_line: Amount?) -> Records {
+  rates = [rate("2021-01-01", 5, 3), rate("2021-07-01", 6, 4), rate("2021-10-01", 7, 5)]
+  Records { ..unpaid(), rates, least_line }
+}
+
 pub fn change(year: Year, change: Money) -> Correction { Correction { year, change } }
 
 pub fn balances(statement: Statement) -> (Money, Money) {

@@ -4,13 +4,10 @@ import ./money { TooLarge }
 import ./next { next_records }
 import ./penalty
 import ./records { Records }
-import ./samples { assessed, balances, date, entry, lines, paid, rate, suspension, unpaid }
-import ./unwind { unwind }
-
-fn quarterly_rates(least_line: Amount?) -> Records {
-  rates = [rate("2021-01-01", 5, 3), rate("2021-07-01", 6, 4), rate("2021-10-01", 7, 5)]
-  Records { ..unpaid(), rates, least_line }
+import ./samples {
+  assessed, balances, date, entry, lines, paid, quarterly_rates, rate, suspension, unpaid,
 }
+import ./unwind { unwind }
 
 const cut: List<Correction> = [Correction { year: 2020, change: -100 }]
 
@@ -90,27 +87,6 @@ test "each year is joined on its own" {
     "2021-10-01 2021-12-31 2019 credit_interest 0.00 1.29 pay 1.29",
     "2021-10-01 2021-12-31 2020 credit_interest 0.00 2.58 pay 2.58",
   ]
-}
-
-test "the next case keeps the least amount, and has an entry for every stretch" {
-  expect lines(unwind(quarterly_rates(4), cut))
-    == ["2021-04-16 2021-12-31 2020 debt_interest 441.20 436.79 cancel 4.41"]
-
-  interest: List<(Str, Money)> = [
-    ("2021-06-30", 103.60),
-    ("2021-09-30", 152.42),
-    ("2021-12-31", 180.77),
-  ]
-  posted = interest.flat_map(((through, amount)) => [
-    entry(2020, :debt_interest, through, amount),
-    entry(2020, :credit_interest, through, 0),
-    entry(2020, :penalty, through, 0),
-  ])
-
-  records = quarterly_rates(each<Amount?>(4, 0, none))
-  next = next_records(records, cut)
-  expect next == Records { ..records, assessments: [assessed(2020, "2021-04-15", 9900)], posted }
-  expect unwind(next, []).schedule.is_empty()
 }
 
 test "a last line that's still too small is listed, so that the schedule adds up" {

@@ -137,32 +137,6 @@ test "corrections that cancel out leave nothing to post" {
   expect unwind(old_debt(), [change(2020, -300), change(2020, 300)]).schedule.is_empty()
 }
 
-test "an offset doesn't turn a refund of interest into unpaid tax" {
-  // 2019 was overpaid on time. A day later the office refunded that, with 100 of interest.
-  assessments = [assessed(2019, "2021-04-15", 1000), assessed(2020, "2021-04-15", 300_000)]
-  records = Records {
-    ..records_of("2021-05-16", assessments),
-    payments: [paid(2019, "2021-04-15", 201_000)],
-    refunds: [paid(2019, "2021-04-16", 200_100)],
-    penalty: penalty.Rule { monthly: 1, cap: 25 },
-  }
-
-  year = unwind(records, [change(2020, -100_000)]).years[0]
-  expect (year.before.credit_interest, year.after.credit_interest) == (100, 0)
-  expect (year.before.penalty, year.after.penalty) == (0, 0)
-}
-
-test "a year that was paid on time has no penalty, even after a refund that was too large" {
-  records = Records {
-    ..old_debt(),
-    as_of: date("2021-05-16"),
-    payments: [paid(2020, "2021-04-15", 201_000)],
-    refunds: [paid(2020, "2021-04-16", 200_100 + 400)],
-  }
-
-  expect unwind(records, []).years[0].after.penalty == 0
-}
-
 test "a year that was settled late isn't refused, however long ago that was" {
   records = Records {
     ..old_debt(),
