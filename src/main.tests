@@ -9,6 +9,26 @@ fn with_tool(scene: fn()) {
   scenarios.run(main, autostart: false, files: [("case.json", example)], scene)
 }
 
+// With or without --next, the command prints just this message, and exits with 1.
+fn expect_refusal(case: Str, message: Str) {
+  option = each("", "--next")
+  with_tool(() => {
+    expect run_command(option, input: case)
+      == CommandResult { exit_code: 1, stderr: "unwind: {message}\n" }
+  })
+}
+
+// 10,000 has been unpaid since 2021-04-15.
+const unpaid_case = """
+  \{
+    "as_of": "2021-12-31",
+    "assessments": [\{ "year": 2020, "due": "2021-04-15", "tax": 10000 }],
+    "rates": [\{ "from": "2021-01-01", "on_debt": 5, "on_credit": 3 }]
+  }
+  """
+
+fn with_fields(case: Str, fields: Str) -> Text { case.replace(`"as_of"`, "{fields}, \"as_of\"") }
+
 test "a case is read from a file or from standard input" with scenarios {
   case = json.decode<Case>(example)
   expected = unwind(case.records.value, case.corrections)
@@ -62,25 +82,18 @@ table Mistake | right: Str       | wrong: Str         | message: Str {
 
 test "a mistake in the case is explained, and exits with 1" with scenarios {
   mistake = each(Mistake.all)
-  option = each("", "--next")
-  with_tool(() => {
-    expect run_command(option, input: example.replace(mistake.right, mistake.wrong))
-      == CommandResult { exit_code: 1, stderr: "unwind: {mistake.message}\n" }
-  })
+  expect_refusal(example.replace(mistake.right, mistake.wrong), mistake.message)
 }
 
-const posted_case = """
-  \{
-    "as_of": "2021-12-31",
-    "assessments": [\{ "year": 2020, "due": "2021-04-15", "tax": 10000 }],
-    "rates": [\{ "from": "2021-01-01", "on_debt": 5, "on_credit": 3 }],
-    "penalty": \{ "monthly": 0, "cap": 0 },
-    "posted": [
-      \{ "year": 2020, "item": "penalty", "through": "2021-04-16", "amount": -100 },
-      \{ "year": 2020, "item": "penalty", "through": "2021-12-31", "amount": 100 }
-    ]
-  }
+const reversal = """
+  "penalty": \{ "monthly": 0, "cap": 0 },
+  "posted": [
+    \{ "year": 2020, "item": "penalty", "through": "2021-04-16", "amount": -100 },
+    \{ "year": 2020, "item": "penalty", "through": "2021-12-31", "amount": 100 }
+  ]
   """
+
+const posted_case: Text = with_fields(unpaid_case, reversal)
 
 test "a reversal is printed with its sign" {
   expect render(posted_case, as_json: false)
@@ -100,46 +113,30 @@ table PostedMistake | right: Str     | wrong: Str                               
 
 test "a mistake in what was posted is explained, and exits with 1" with scenarios {
   mistake = each(PostedMistake.all)
-  option = each("", "--next")
-  with_tool(() => {
-    expect run_command(option, input: posted_case.replace(mistake.right, mistake.wrong))
-      == CommandResult { exit_code: 1, stderr: "unwind: {mistake.message}\n" }
-  })
+  expect_refusal(posted_case.replace(mistake.right, mistake.wrong), mistake.message)
 }
 
 test "an entry for a year that's due on as_of is explained, and exits with 1" with scenarios {
-  option = each("", "--next")
-  with_tool(() => {
-    expect run_command(option, input: posted_case.replace("2021-04-15", "2021-12-31"))
-      == CommandResult {
-        exit_code: 1,
-        stderr: "unwind: an entry for 2020 is posted through 2021-04-16, which isn't after its due "
-          + "date, and that year is due on as_of, so it has no days to compare the entry with\n",
-      }
-  })
+  expect_refusal(
+    posted_case.replace("2021-04-15", "2021-12-31"),
+    "an entry for 2020 is posted through 2021-04-16, which isn't after its due date, "
+      + "and that year is due on as_of, so it has no days to compare the entry with",
+  )
 }
 
 // The books rightly hold a penalty of 0.5 monthly, with a cap of 25.
-const penalized_case = """
-  \{
-    "as_of": "2021-12-31",
-    "assessments": [\{ "year": 2020, "due": "2021-04-15", "tax": 10000 }],
-    "rates": [\{ "from": "2021-01-01", "on_debt": 5, "on_credit": 3 }],
-    "posted": [
-      \{ "year": 2020, "item": "debt_interest", "through": "2021-12-31", "amount": 371.11 },
-      \{ "year": 2020, "item": "penalty", "through": "2021-12-31", "amount": 450 }
-    ]
-  }
+const posted_penalty = """
+  "posted": [
+    \{ "year": 2020, "item": "debt_interest", "through": "2021-12-31", "amount": 371.11 },
+    \{ "year": 2020, "item": "penalty", "through": "2021-12-31", "amount": 450 }
+  ]
   """
 
 test "a posted penalty with no rule is refused, and exits with 1" with scenarios {
-  option = each("", "--next")
-  with_tool(() => {
-    expect run_command(option, input: penalized_case) == CommandResult {
-      exit_code: 1,
-      stderr: "unwind: a penalty is posted for 2020, so the field penalty is needed\n",
-    }
-  })
+  expect_refusal(
+    with_fields(unpaid_case, posted_penalty),
+    "a penalty is posted for 2020, so the field penalty is needed",
+  )
 }
 
 test "--next prints penalty only if the case has one, even of 0 and 0" {
@@ -150,27 +147,18 @@ test "--next prints penalty only if the case has one, even of 0 and 0" {
   expect not render(no_rule, as_json: false, next: true).contains(`"penalty":`)
 }
 
-const too_large = "a total is beyond 1,000,000,000,000,000.00, above or below zero"
-
 test "a balance beyond the limit is refused in words that fit either sign" with scenarios {
   (tax, paid) = each((0, 1_000_000_000_000_000), (1_000_000_000_000_000, 0))
-  case = """
-    \{
-      "as_of": "2021-12-31",
-      "assessments": [\{ "year": 2020, "due": "2021-04-15", "tax": {tax} }],
-      "payments": [\{ "year": 2020, "effective": "2021-04-15", "amount": {paid} }],
-      "rates": [\{ "from": "2021-01-01", "on_debt": 5, "on_credit": 3 }]
-    }
+  payments = """
+    "payments": [\{ "year": 2020, "effective": "2021-04-15", "amount": {paid} }]
     """
-  with_tool(() => {
-    expect run_command("", input: case)
-      == CommandResult { exit_code: 1, stderr: "unwind: {too_large}\n" }
-  })
+  expect_refusal(
+    with_fields(unpaid_case.replace("10000", "{tax}"), payments),
+    "a total is beyond 1,000,000,000,000,000.00, above or below zero",
+  )
 }
 
-fn with_least_line(amount: Str) -> Text {
-  example.replace(`"as_of"`, "\"least_line\": {amount}, \"as_of\"")
-}
+fn with_least_line(amount: Str) -> Text { with_fields(example, "\"least_line\": {amount}") }
 
 test "least_line joins the printed lines, and --next prints it only if the case has one" {
   expect render(with_least_line("0"), as_json: false) == example_report
@@ -188,11 +176,7 @@ table WrongLeast | amount: Str        | message: Str {
 
 test "a least_line that isn't an amount is explained, and exits with 1" with scenarios {
   wrong = each(WrongLeast.all)
-  option = each("", "--next")
-  with_tool(() => {
-    expect run_command(option, input: with_least_line(wrong.amount))
-      == CommandResult { exit_code: 1, stderr: "unwind: \"least_line\": {wrong.message}\n" }
-  })
+  expect_refusal(with_least_line(wrong.amount), "\"least_line\": {wrong.message}")
 }
 
 test "a missing file or a wrong option exits with 2" with scenarios {

@@ -76,7 +76,7 @@ test "a year's payments or refunds may come to the largest amount, but not a cen
   }
 }
 
-test "the refusal of a balance names the side of zero that it's on" (sums: [SignedAmount; 3]) {
+test "a balance is refused just if it's beyond the limit, either way" (sums: [SignedAmount; 3]) {
   var records = records_of("2021-04-15", [])
   for i, sum in sums {
     records.assessments.push(assessed(2018 + i, "2021-04-15", max(sum, 0)))
@@ -86,7 +86,7 @@ test "the refusal of a balance names the side of zero that it's on" (sums: [Sign
   net = sums.sum()
   statement = unwind(records, []) catch e {
     expect net.abs() > money.max_amount
-    expect "{e}".contains(if net < 0 { "below" } else { "above" })
+    expect "{e}" == "a total is beyond 1,000,000,000,000,000.00, above or below zero"
     return
   }
 
