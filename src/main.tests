@@ -139,6 +139,26 @@ test "a posted penalty with no rule is refused, and exits with 1" with scenarios
   )
 }
 
+test "a field of null counts as not given" with scenarios {
+  nulls = `"penalty": null, "posted": null, "least_line": null, "offset_through": null`
+  option = each("", "--next")
+  with_tool(() => {
+    expect run_command(option, input: with_fields(unpaid_case, nulls))
+      == CommandResult { stdout: run_command(option, input: unpaid_case).stdout }
+  })
+}
+
+test "so a penalty of null is no rule for one that's posted" with scenarios {
+  fields = """
+    "penalty": null,
+    "posted": [\{ "year": 2020, "item": "penalty", "through": "2021-12-31", "amount": 450 }]
+    """
+  expect_refusal(
+    with_fields(unpaid_case, fields),
+    "a penalty is posted for 2020, so the field penalty is needed",
+  )
+}
+
 test "--next prints penalty only if the case has one, even of 0 and 0" {
   expect render(posted_case, as_json: false, next: true)
     .contains("\"penalty\": \{\n    \"monthly\": 0.0000,\n    \"cap\": 0.0000\n  }")

@@ -1,5 +1,6 @@
 // The next case, worked by hand.
 import ./money { Amount, Money }
+import ./penalty
 import ./samples {
   assessed, balances, change, date, due_in_may, entry, lines, paid, paid_in_october,
   quarterly_rates, unpaid, with_posted,
@@ -40,6 +41,25 @@ test "a taxpayer is corrected again from the next case" {
     "2021-07-01 2021-10-01 2020 debt_interest 77.72 129.54 charge 51.82",
     "2021-10-02 2021-12-31 2020 debt_interest 0.00 2.94 charge 2.94",
     "2021-10-02 2021-12-31 2020 credit_interest 28.97 0.00 charge 28.97",
+  ]
+}
+
+test "the next case is moved on, with a payment made since" {
+  records = Records { ..unpaid(), penalty: penalty.Rule { monthly: 0.5, cap: 25 } }
+  next = next_records(records, [change(2020, -4000)])
+  expect next.posted == [
+    entry(2020, :debt_interest, "2021-12-31", 222.67),
+    entry(2020, :credit_interest, "2021-12-31", 0),
+    entry(2020, :penalty, "2021-12-31", 270),
+  ]
+
+  later = Records { ..next, as_of: date("2022-03-31"), payments: [paid(2020, "2022-02-10", 6000)] }
+  statement = unwind(later, [])
+  expect balances(statement) == (492.67, 563.10)
+  expect lines(statement) == [
+    "2022-01-01 2022-02-10 2020 debt_interest 0.00 36.66 charge 36.66",
+    "2022-01-01 2022-02-10 2020 penalty 0.00 30.00 charge 30.00",
+    "2022-02-11 2022-03-31 2020 debt_interest 0.00 3.77 charge 3.77",
   ]
 }
 

@@ -62,6 +62,22 @@ test "a cut lowers the late tax, and so the cap" {
   expect lines(statement) == ["2021-04-16 2021-12-31 2020 penalty 250.00 100.00 cancel 150.00"]
 }
 
+test "a raised tax is late from its due date, and a later payment doesn't lower its cap" {
+  records = Records {
+    ..unpaid(),
+    payments: [paid(2020, "2021-04-15", 10_000), paid(2020, "2021-06-20", 3000)],
+    rates: [rate("2021-01-01", 0, 0)],
+    penalty: steep,
+  }
+
+  statement = unwind(records, [change(2020, 4000)])
+  expect balances(statement) == (-3000, 1900)
+  expect lines(statement) == [
+    "2021-04-16 2021-06-20 2020 penalty 0.00 600.00 charge 600.00",
+    "2021-06-21 2021-12-31 2020 penalty 0.00 300.00 charge 300.00",
+  ]
+}
+
 test "interest that the office refunded and takes back draws no penalty" {
   records = Records {
     ..with_payment(rule, paid(2020, "2021-04-15", 20_000)),
@@ -155,4 +171,19 @@ test "a penalty that was reversed needs no rule, and nor does its next case" {
   statement = unwind(each(records, next_records(records, [])), [])
   expect balances(statement) == (10_362.56, 10_362.56)
   expect statement.schedule.is_empty()
+}
+
+test "a penalty that was reversed later keeps both its lines" {
+  records = with_posted([
+    entry(2020, :debt_interest, "2021-12-31", 362.56),
+    entry(2020, :penalty, "2021-06-30", 450),
+    entry(2020, :penalty, "2021-12-31", -450),
+  ])
+
+  statement = unwind(records, [])
+  expect balances(statement) == (10_362.56, 10_362.56)
+  expect lines(statement) == [
+    "2021-04-16 2021-06-30 2020 penalty 450.00 0.00 cancel 450.00",
+    "2021-07-01 2021-12-31 2020 penalty -450.00 0.00 charge 450.00",
+  ]
 }

@@ -5,7 +5,8 @@ import ./next { next_records }
 import ./penalty
 import ./records { Records }
 import ./samples {
-  assessed, balances, date, entry, lines, paid, quarterly_rates, rate, suspension, unpaid,
+  assessed, balances, date, due_in_may, entry, lines, paid, quarterly_rates, rate, suspension,
+  unpaid,
 }
 import ./unwind { unwind }
 
@@ -53,6 +54,22 @@ test "posted entries that are out both ways are netted" {
   statement = unwind(with_penalties(2, [500, 499.60, 500, 501, 502, 0]), [])
   expect balances(statement) == (12_502.60, 12_500)
   expect lines(statement) == ["2021-05-01 2021-08-31 2020 penalty 2002.60 2000.00 cancel 2.60"]
+}
+
+test "a joined line has what was posted before the due date" {
+  records = due_in_may([
+    entry(2020, :debt_interest, "2021-04-30", 20.57),
+    entry(2020, :debt_interest, "2021-06-30", 40),
+    entry(2020, :debt_interest, "2021-09-30", 130),
+    entry(2020, :debt_interest, "2021-12-31", 129.20),
+  ])
+
+  statement = unwind(Records { ..records, least_line: 1 }, [])
+  expect balances(statement) == (10_319.77, 10_317.24)
+  expect lines(statement) == [
+    "2021-05-18 2021-09-30 2020 debt_interest 190.57 188.03 cancel 2.54",
+    "2021-10-01 2021-12-31 2020 debt_interest 129.20 129.21 charge 0.01",
+  ]
 }
 
 test "each item is joined on its own" {

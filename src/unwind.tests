@@ -1,6 +1,6 @@
 import ./money { SignedAmount }
 import ./penalty
-import ./samples { assessed, change, date, lines, paid, rate, records_of }
+import ./samples { assessed, balances, change, date, lines, paid, rate, records_of, unpaid }
 
 // 1,000 has gone unpaid for five years, which is long enough for the penalty to reach its cap.
 fn old_debt() -> Records {
@@ -36,6 +36,32 @@ test "offsets that are already on the books aren't granted again" {
     each<(Date?, Money)>((none, 1), (date("2021-04-16"), 0.50), (date("2021-04-17"), 0))
   statement = unwind(Records { ..overpaid, offset_through }, [])
   expect (statement.balance_before, statement.balance_after) == (before, 0)
+}
+
+test "the books' offsets may stop partway through a line" {
+  records = Records {
+    ..unpaid(),
+    assessments: unpaid().assessments + [assessed(2019, "2021-04-15", 10_000)],
+    payments: [paid(2019, "2021-04-15", 14_000)],
+    penalty: penalty.Rule { monthly: 0.5, cap: 25 },
+    offset_through: date("2021-08-31"),
+  }
+
+  statement = unwind(records, [])
+  expect statement.overlaps == [
+    Overlap {
+      from: date("2021-04-16"),
+      through: date("2021-12-31"),
+      debts: [overlaps.Share { year: 2020, amount: 4000 }],
+      credits: [overlaps.Share { year: 2019, amount: 4000 }],
+    },
+  ]
+  expect (statement.years[1].before.penalty, statement.years[1].after.penalty) == (450, 450)
+  expect balances(statement) == (6703.18, 6676.09)
+  expect lines(statement) == [
+    "2021-04-16 2021-12-31 2019 credit_interest 40.31 0.00 charge 40.31",
+    "2021-04-16 2021-12-31 2020 debt_interest 293.49 226.09 cancel 67.40",
+  ]
 }
 
 test "the tax may dip below zero between corrections, but can't end there" {
