@@ -18,6 +18,7 @@ pub type Payment = records.Payment
 pub type RateChange = records.RateChange
 pub type Suspension = records.Suspension
 pub type PostedEntry = records.PostedEntry
+pub type Item = records.Item
 pub type PenaltyRule = penalty.Rule
 pub type Correction = corrections.Correction
 
@@ -28,7 +29,6 @@ pub type Figures = proved.Figures
 pub type Overlap = overlaps.Overlap
 pub type Share = overlaps.Share
 pub type Line = schedule.Line
-pub type Item = schedule.Item
 pub type Action = schedule.Action
 
 // Why a case is refused.

@@ -2,7 +2,7 @@
 import ./interest { Accrual, YearLength }
 import ./money { Amount, Money, Percent, TooLarge }
 import ./penalty
-import ./rules { daily_parts, with_late_month }
+import ./rules { daily_parts }
 
 // Yearly rates of interest.
 pub data Rates { on_debt: Percent, on_credit: Percent }

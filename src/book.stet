@@ -8,9 +8,8 @@ import ./history { Movement, TaxYear }
 import ./interest { YearLength }
 import ./money { Amount, Money, TooLarge }
 import ./penalty
-import ./records { Records }
+import ./records { Item, Records }
 import ./rules { Replay, Standing, days_in_year }
-import ./schedule { Item }
 
 // What holds for every year on one day.
 pub data Day { date: Date, previous: Date, rates: Rates, year_length: YearLength }

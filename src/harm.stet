@@ -12,11 +12,9 @@ import ./penalty
 import ./posted {
   is_posted_on, is_run, is_stretch, posted_by, posted_for, posted_over, posted_total,
 }
-import ./records {
-  Assessment, Payment, PostedEntry, Records, are_valid_for, in_effect, is_suspended,
-}
+import ./records { Assessment, Item, Payment, Records, are_valid_for, in_effect, is_suspended }
 import ./rules { Replay, Stake, Standing, as_assessed, as_corrected, side }
-import ./schedule { Item }
+import ./schedule
 import ./unwind { Figures, Statement, unwind }
 
 // On any day that begins with as much owed to me as by me, none of my years gains even a fraction

@@ -2,9 +2,8 @@
 import random
 import ./corrections { Correction }
 import ./next { next_records }
-import ./records { Assessment, Payment, Problem, Records, Suspension }
+import ./records { Assessment, Item, Payment, Problem, Records, Suspension }
 import ./samples { Span, date, random_case, random_least, shuffled, with_random_entries }
-import ./schedule { Item }
 import ./unwind { Statement, unwind }
 
 test "the order of entry changes nothing, in any list" (seed: u64) {

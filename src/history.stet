@@ -8,10 +8,9 @@ import ./money { Amount, TooLarge }
 import ./penalty
 import ./posted { Posted, posted_total }
 import ./records {
-  Assessment, Payment, PostedEntry, Problem, RateChange, Records, Suspension, are_valid_for,
+  Assessment, Item, Payment, PostedEntry, Problem, RateChange, Records, Suspension, are_valid_for,
   in_effect, is_suspended, total_for,
 }
-import ./schedule { Item }
 
 pub type History {
   pub readonly first_due: Date,

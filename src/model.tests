@@ -3,9 +3,9 @@ import time { Date, Year }
 import ./corrections { Correction }
 import ./money { Money, Percent }
 import ./next { next_records }
-import ./records { Assessment, Payment, PostedEntry, Records }
+import ./records { Assessment, Item, Payment, PostedEntry, Records }
 import ./samples { Span, random_case, random_least, with_random_entries }
-import ./schedule { Action, Item }
+import ./schedule { Action }
 import ./unwind { Figures, Statement }
 
 // One year on one day, in cents.

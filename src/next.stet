@@ -10,9 +10,8 @@ import ./ledger { Ledger }
 import ./money { TooLarge, max_amount }
 import ./overlaps
 import ./posted { is_posted_on, posted_by }
-import ./records { Assessment, PostedEntry, Problem, Records }
+import ./records { Assessment, Item, PostedEntry, Problem, Records }
 import ./rules { Replay, as_corrected }
-import ./schedule { Item }
 import ./stretches { Stretch }
 import ./unwind { Statement, are_books_of, books_are_cut, unwind, years_are_distinct }
 

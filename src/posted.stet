@@ -1,8 +1,7 @@
 // The interest and penalty that the office posted for one year.
 import time { Date }
 import ./calendar { day_before }
-import ./records { PostedEntry }
-import ./schedule { Item }
+import ./records { Item, PostedEntry }
 
 // The cents of an item in one year's entries: in all, on one day, and by the end of a day.
 pub spec fn posted_total(entries: [PostedEntry], item: Item) -> Int {

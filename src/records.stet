@@ -5,7 +5,6 @@ import ./account { Rates }
 import ./money { Amount, Percent, SignedAmount, max_amount }
 import ./penalty
 import ./posted { posted_total }
-import ./schedule { Item }
 
 pub data Records {
   as_of: Date,  // Interest and penalties run through this day.
@@ -32,6 +31,9 @@ pub data RateChange { from: Date, on_debt: Percent, on_credit: Percent }
 // Both days are included. With no year, it covers every year.
 pub data Suspension { from: Date, through: Date, year: Year? = none }
   where from <= through, "a suspension can't end before it begins"
+
+// What builds up on a year after its due date.
+pub type Item = debt_interest | credit_interest | penalty
 
 // Interest or penalty that the office worked out through a day. A reversal is negative.
 pub data PostedEntry { year: Year, item: Item, through: Date, amount: SignedAmount }

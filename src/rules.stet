@@ -9,8 +9,7 @@ import ./corrections { Correction, corrected_cents }
 import ./money { max_amount }
 import ./penalty
 import ./posted { is_run, is_stretch, posted_for, posted_over, posted_total }
-import ./records { Records, in_effect, is_suspended }
-import ./schedule { Item }
+import ./records { Item, Records, in_effect, is_suspended }
 
 // Interest is kept exactly, in parts of a cent.
 const parts_per_cent = 1_000_000 * 365 * 366

@@ -4,8 +4,7 @@ import time { Date, Year }
 import ./corrections { Correction }
 import ./money { Amount, Money, Percent, SignedAmount }
 import ./penalty
-import ./records { Assessment, Payment, PostedEntry, RateChange, Records, Suspension }
-import ./schedule { Item }
+import ./records { Assessment, Item, Payment, PostedEntry, RateChange, Records, Suspension }
 import ./unwind { Statement }
 
 pub fn date(text: Str) -> Date { Date.read(text) else panic("a test's date is valid") }

@@ -2,17 +2,15 @@
 part proofs/schedule
 
 import time { Date, Year }
-import ./book { Book, Period, cents_by_edge, edges_rise }
+import ./book { Book, cents_by_edge, edges_rise }
 import ./calendar { day_before }
 import ./money { Amount, Money, TooLarge }
 import ./posted {
   is_run, is_stretch, posted_by, posted_for, posted_over, posted_total, stretch_has_one_date,
 }
-import ./records { PostedEntry, Suspension, is_suspended }
+import ./records { Item, PostedEntry, Suspension, is_suspended }
 import ./rules { Replay }
 import ./stretches { Stretch }
-
-pub type Item = debt_interest | credit_interest | penalty
 
 // Charging raises the taxpayer's balance. Canceling and paying lower it.
 pub type Action = cancel | charge | pay

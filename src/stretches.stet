@@ -6,7 +6,7 @@ import ./book { Book, cents_by_edge, edges_rise }
 import ./calendar { day_before }
 import ./money { Amount, Money }
 import ./posted { is_stretch, may_end_stretch }
-import ./schedule { Item }
+import ./records { Item }
 
 // `now` is what the book adds over these days.
 pub data Stretch { from: Date, through: Date, now: Amount }

@@ -13,9 +13,9 @@ import ./ledger { Ledger }
 import ./money { Amount, Money, TooLarge }
 import ./overlaps { Overlap }
 import ./posted { posted_total }
-import ./records { Assessment, Problem, Records, in_effect, total_for }
+import ./records { Assessment, Item, Problem, Records, in_effect, total_for }
 import ./rules { Replay, Standing, as_assessed, as_corrected, is_small }
-import ./schedule { Item, Line }
+import ./schedule { Line }
 
 // A balance is positive if the taxpayer owes it, and negative if the office does.
 pub data Statement {
