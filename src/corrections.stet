@@ -53,7 +53,7 @@ pub spec fn are_acceptable(records: Records, corrections: [Correction]) -> Bool 
     )
 }
 
-pub proof fn order_is_ignored(history: History, first: [Correction], second: [Correction]) {
+pub proof fn same_taxes_in_any_order(history: History, first: [Correction], second: [Correction]) {
   require is_permutation(first, second)
 
   claim are_acceptable(history.records, first) == are_acceptable(history.records, second)

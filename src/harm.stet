@@ -5,6 +5,7 @@ part proofs/harm, proofs/settled
 import time { Date, Year }
 import ./calendar { day_before }
 import ./corrections { Correction, are_acceptable, corrected_cents }
+import ./history { History }
 import ./money
 import ./next { carries_over, follow, next_records }
 import ./overlaps { listed }
@@ -102,6 +103,22 @@ pub proof fn nothing_is_offset_twice(records: Records, corrections: [Correction]
         and listed(statement.overlaps, date, year.year, is_debt: false) <= max(-year.balance(), 0)
     }
   }
+}
+
+// The same corrections in another order give me the very same statement, or both are refused. Only
+// the proof of this function matters, so nothing calls it.
+pub fn order_is_ignored(records: Records, first: [Correction], second: [Correction]) -> Bool {
+  proved require is_permutation(first, second)
+
+  claim result
+
+  proof if History.of(records) returns history {
+    corrections.same_taxes_in_any_order(history, first, second)
+  }
+
+  one: Statement? = unwind(records, first) catch _ { none }
+  other: Statement? = unwind(records, second) catch _ { none }
+  one == other
 }
 
 // If I paid a year's corrected tax by its due date, and had none of it back, I'm charged no

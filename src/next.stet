@@ -110,7 +110,7 @@ fn entries_of(books: [Book]) -> List<PostedEntry> {
 
   spec unsorted = entries
   entries.sort_by(entry => entry.through)
-  proof order_is_ignored(entries, unsorted, books)
+  proof sorting_keeps_entries(entries, unsorted, books)
   entries
 }
 

@@ -250,22 +250,6 @@ pub fn unwind(records: Records, corrections: [Correction]) -> Statement fails Pr
   statement
 }
 
-// The same corrections in another order give the very same statement, or both are refused. Only
-// the proof of this function matters, so nothing calls it.
-pub fn order_is_ignored(records: Records, first: [Correction], second: [Correction]) -> Bool {
-  proved require is_permutation(first, second)
-
-  claim result
-
-  proof if History.of(records) returns history {
-    corrections.order_is_ignored(history, first, second)
-  }
-
-  one: Statement? = unwind(records, first) catch _ { none }
-  other: Statement? = unwind(records, second) catch _ { none }
-  one == other
-}
-
 fn compare(history: History, taxes: [Amount], offset_through: Date?, least: Amount) -> Statement
     fails TooLarge {
   require taxes.size == history.years.size

@@ -102,7 +102,7 @@ proof fn one_more_year(entries: [PostedEntry], added: [PostedEntry], books: [Boo
   prove own(entries, books[at].year.year).is_empty()
 }
 
-proof fn order_is_ignored(sorted: [PostedEntry], entries: [PostedEntry], books: [Book]) {
+proof fn sorting_keeps_entries(sorted: [PostedEntry], entries: [PostedEntry], books: [Book]) {
   require is_permutation(sorted, entries) and are_entries_of(entries, books)
 
   claim are_entries_of(sorted, books)
