@@ -55,7 +55,7 @@ pub fn History.of(records: Records) -> History fails Problem | TooLarge {
     as_of: records.as_of,
     years,
     suspensions: records.suspensions,
-    penalty: records.penalty_rule(),
+    penalty: records.penalty else penalty.no_penalty,
     rates: rate_table(records, first_due),
     records: proof_only(records),
   }

@@ -83,7 +83,10 @@ pub spec fn Records.entries_for(self, year: Year) -> [PostedEntry] {
   entries.filter(entry => entry.year == year)
 }
 
-internal fn Records.penalty_rule(self) -> penalty.Rule { @penalty else penalty.no_penalty }
+// With no rule, no penalty builds up.
+internal spec fn Records.penalty_rule(self) -> penalty.Rule {
+  @penalty else penalty.Rule { monthly: 0, cap: 0 }
+}
 
 // Whether a line may be more than one stretch.
 pub spec fn Records.joins_lines(self) -> Bool { (@least_line else 0) > 0 }
