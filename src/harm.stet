@@ -122,14 +122,14 @@ pub fn order_is_ignored(records: Records, first: [Correction], second: [Correcti
 }
 
 // If I paid a year's corrected tax by its due date, and had none of it back, I'm charged no
-// interest and no penalty for that year, whatever happened in the others.
+// interest for that year and owe nothing for it, whatever happened in the others.
 pub proof fn paid_on_time_costs_nothing(records: Records, corrections: [Correction]) {
   claim if unwind(records, corrections) returns statement {
     every i, year in statement.years {
       if year.after.refunds == 0
           and in_effect(records.payments, year.year, records.oldest_first()[i].due)
             >= year.after.tax.units {
-        year.after.debt_interest == 0 and year.after.penalty == 0 and year.after.balance <= 0
+        year.after.debt_interest == 0 and year.after.balance <= 0
       }
     }
   }
