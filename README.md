@@ -207,7 +207,7 @@ for up to ten years, and with cases worked by hand. Only tests cover:
   dates of the next case's entries
 - that the next case has just one entry for each stretch, and the order of lines or entries that
   share a date
-- that days with the same offsets are joined into one stretch, whatever was posted
+- that days with the same offsets are listed together, whatever was posted
 - that the order of the other lists, such as the payments or `posted`, changes nothing
 - that cutting a tax leaves `balance_after` no higher than it would be without the cut. It can still
   be above `balance_before`, since an offset may cost the taxpayer (NOTES.md says when), and the

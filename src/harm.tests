@@ -3,24 +3,24 @@ import random
 import ./corrections { Correction }
 import ./next { next_records }
 import ./records { Assessment, Item, Payment, Problem, Records, Suspension }
-import ./samples { Span, date, random_case, random_least, shuffled, with_random_entries }
+import ./samples { Length, date, random_case, random_least, shuffled, with_random_entries }
 import ./unwind { Statement, unwind }
 
 test "the order of entry changes nothing, in any list" (seed: u64) {
-  (records, corrections) = random_case(seed, each(Span.all))
+  (records, corrections) = random_case(seed, each(Length.all))
   var rng = random.new(seed)
   expect unwind(shuffled(records, edit rng), corrections.reversed()) == unwind(records, corrections)
 }
 
 test "nor does the order of what was posted" (seed: u64) {
-  (drawn, corrections) = random_case(seed, each(Span.all))
+  (drawn, corrections) = random_case(seed, each(Length.all))
   records = with_random_entries(drawn, seed)
   var rng = random.new(seed)
   expect unwind(shuffled(records, edit rng), corrections.reversed()) == unwind(records, corrections)
 }
 
 test "what the office posted changes neither the corrected figures nor the offsets" (seed: u64) {
-  (records, corrections) = random_case(seed, each(Span.all))
+  (records, corrections) = random_case(seed, each(Length.all))
   plain = unwind(records, corrections)
   posted = unwind(with_random_entries(records, seed), corrections)
   expect posted.years.map(year => year.after) == plain.years.map(year => year.after)
@@ -28,7 +28,7 @@ test "what the office posted changes neither the corrected figures nor the offse
 }
 
 test "whatever the dates of the entries, the schedule takes the books to my balance" (seed: u64) {
-  (drawn, corrections) = random_case(seed, each(Span.all))
+  (drawn, corrections) = random_case(seed, each(Length.all))
   records = with_random_entries(drawn, seed)
   statement = unwind(records, corrections)
   expect statement.balance_after
@@ -52,7 +52,7 @@ test "whatever the dates of the entries, the schedule takes the books to my bala
 }
 
 test "with no penalty rule, the oldest year that has a penalty on the books is named" (seed: u64) {
-  (drawn, corrections) = random_case(seed, each(Span.all))
+  (drawn, corrections) = random_case(seed, each(Length.all))
   records = Records { ..with_random_entries(drawn, seed), penalty: none }
   penalties = (records.posted else []).filter(one => one.item == :penalty)
   penalized = penalties.map(one => one.year).filter(year => {
@@ -69,7 +69,7 @@ test "with no penalty rule, the oldest year that has a penalty on the books is n
 }
 
 test "cutting a tax never leaves the taxpayer worse off" (seed: u64) {
-  (records, _) = random_case(seed, each(Span.all))
+  (records, _) = random_case(seed, each(Length.all))
   uncut = unwind(records, []).balance_after
   for assessment in records.assessments {
     cut = Correction { year: assessment.year, change: -assessment.tax.div(3, :down) }
@@ -78,7 +78,7 @@ test "cutting a tax never leaves the taxpayer worse off" (seed: u64) {
 }
 
 test "someone who paid the right tax on time ends up owing nothing" (seed: u64) {
-  (records, corrections) = random_case(seed, each(Span.all))
+  (records, corrections) = random_case(seed, each(Length.all))
   payments = records.assessments.map(one => {
     change = corrections.filter(each => each.year == one.year).sum(each => each.change)
     Payment { year: one.year, effective: one.due, amount: one.tax + change }
@@ -99,7 +99,7 @@ fn after_refunds(records: Records) -> Records {
 }
 
 test "a year's penalty is what it would be if it were the only year" (seed: u64) {
-  (drawn, corrections) = random_case(seed, each(Span.all))
+  (drawn, corrections) = random_case(seed, each(Length.all))
   records = after_refunds(drawn)
   for year in unwind(records, corrections).years {
     alone = Records {
@@ -116,7 +116,7 @@ test "a year's penalty is what it would be if it were the only year" (seed: u64)
 }
 
 test "a suspension of every day leaves no interest to cancel, charge or pay" (seed: u64) {
-  (records, corrections) = random_case(seed, each(Span.all))
+  (records, corrections) = random_case(seed, each(Length.all))
   always = Suspension { from: date("1990-01-01"), through: records.as_of }
   statement =
     unwind(Records { ..records, suspensions: records.suspensions + [always] }, corrections)
@@ -137,7 +137,7 @@ fn after_posting(records: Records, statement: Statement) -> Records {
 }
 
 test "a second run starts where the first ended, and grants nothing twice" (seed: u64) {
-  (records, corrections) = random_case(seed, each(Span.all))
+  (records, corrections) = random_case(seed, each(Length.all))
   first = unwind(records, corrections)
   second = unwind(after_posting(records, first), [])
   expect second.balance_before == first.balance_after
@@ -145,7 +145,7 @@ test "a second run starts where the first ended, and grants nothing twice" (seed
 }
 
 test "corrections posted in two runs, either way round, come to the same as in one" (seed: u64) {
-  (records, corrections) = random_case(seed, each(Span.all))
+  (records, corrections) = random_case(seed, each(Length.all))
   parity = each(0, 1)
   first = unwind(records, corrections.filter(one => one.year % 2 == parity))
   second = unwind(after_posting(records, first), corrections.filter(one => one.year % 2 != parity))
@@ -155,7 +155,7 @@ test "corrections posted in two runs, either way round, come to the same as in o
 }
 
 test "the next case has nothing to post, and is its own next case" (seed: u64) {
-  (drawn, corrections) = random_case(seed, each(Span.all))
+  (drawn, corrections) = random_case(seed, each(Length.all))
   records = if each(false, true) { with_random_entries(drawn, seed) } else { drawn }
   next = next_records(records, corrections)
   (first, second) = (unwind(records, corrections), unwind(next, []))
@@ -166,7 +166,7 @@ test "the next case has nothing to post, and is its own next case" (seed: u64) {
 }
 
 test "corrections posted through the next case come to the same as in one run" (seed: u64) {
-  (drawn, corrections) = random_case(seed, each(Span.all))
+  (drawn, corrections) = random_case(seed, each(Length.all))
   records = with_random_entries(drawn, seed)
   next = next_records(records, corrections.filter(one => one.year % 2 == 0))
   expect next_records(next, corrections.filter(one => one.year % 2 != 0))
@@ -175,7 +175,7 @@ test "corrections posted through the next case come to the same as in one run" (
 
 // A random case, with or without `posted`, and the same with a least amount.
 fn with_and_without_least(seed: u64) -> (Records, Records, List<Correction>) {
-  (drawn, corrections) = random_case(seed, each(Span.all))
+  (drawn, corrections) = random_case(seed, each(Length.all))
   plain = if each(false, true) { with_random_entries(drawn, seed) } else { drawn }
   least_line = random_least(unwind(plain, corrections), seed)
   (Records { ..plain, least_line }, plain, corrections)

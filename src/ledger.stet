@@ -31,7 +31,7 @@ pub fn Ledger.replay(history: History, taxes: [Amount], offset_through: Date?) -
   claim if succeeds { standings(result.books) == replay.on(history.as_of) }
   claim succeeds == replay.fits_through(history.as_of)
   claim if succeeds {
-    overlaps.are_those_of(result.overlaps.stretches, replay, history.as_of)
+    overlaps.are_those_of(result.overlaps.list, replay, history.as_of)
   }
 
   claim if succeeds {
@@ -83,7 +83,7 @@ pub fn Ledger.replay(history: History, taxes: [Amount], offset_through: Date?) -
     invariant standings(ledger.books) == replay.on(previous) and replay.fits_through(previous)
 
     // and so are the offsets and the periods.
-    invariant overlaps.are_those_of(ledger.overlaps.stretches, replay, previous)
+    invariant overlaps.are_those_of(ledger.overlaps.list, replay, previous)
     invariant every k, book in ledger.books { book.has_periods_of(replay, k, previous) }
 
     proof calendar.next_day(previous, history.as_of)
@@ -95,14 +95,14 @@ pub fn Ledger.replay(history: History, taxes: [Amount], offset_through: Date?) -
       == rules.after_day(history.records, replay.on(previous), date, replay.is_offsetting(date))
 
     spec was = ledger.books
-    spec listed = ledger.overlaps.stretches
+    spec listed = ledger.overlaps.list
     ledger.run_day(history, day, is_offsetting: offset_through is some(last) and date <= last)
     prove every k, now in ledger.books { now.has_periods_of(replay, k, date) } by {
       book.periods_follow(was[k], now, replay, k, day)
     }
 
     proof fits_one_more_day(ledger.books, replay, day)
-    proof overlaps_follow(ledger.overlaps.stretches, listed, replay, day)
+    proof overlaps_follow(ledger.overlaps.list, listed, replay, day)
     previous = date
   }
 
@@ -144,8 +144,8 @@ fn Ledger.run_day(edit self, history: History, day: Day, is_offsetting: Bool) fa
 
   claim if succeeds {
     has_offsets(
-      @overlaps.stretches,
-      old @overlaps.stretches,
+      @overlaps.list,
+      old @overlaps.list,
       history.records,
       standings(old @books),
       day.date,

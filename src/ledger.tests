@@ -82,14 +82,14 @@ test "a period ends at a payment, a new rate, a suspension's edge or the year's 
 }
 
 fn Ledger.overlap_lines(self) -> List<Text> {
-  @overlaps.stretches.map(each => {
+  @overlaps.list.map(each => {
     debts = each.debts.map(share => (share.year, share.amount))
     credits = each.credits.map(share => (share.year, share.amount))
     "{each.from} {each.through} {debts} {credits}"
   })
 }
 
-test "an overlap lasts until the credit is refunded, and a later one is a new stretch" {
+test "an overlap lasts until the credit is refunded, and a later one is listed apart" {
   start = debt_and_credit("2021-12-31", 400)
   records = Records {
     ..start,

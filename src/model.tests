@@ -4,7 +4,7 @@ import ./corrections { Correction }
 import ./money { Money, Percent }
 import ./next { next_records }
 import ./records { Assessment, Item, Payment, PostedEntry, Records }
-import ./samples { Span, random_case, random_least, with_random_entries }
+import ./samples { Length, random_case, random_least, with_random_entries }
 import ./schedule { Action }
 import ./unwind { Figures, Statement }
 
@@ -160,7 +160,7 @@ fn tallies_of(records: Records, corrections: [Correction]) -> List<Tally> {
 
 test "the whole statement matches the model" (seed: u64) {
   set_time_limit(120s)
-  (records, corrections) = random_case(seed, each(Span.all))
+  (records, corrections) = random_case(seed, each(Length.all))
   statement = unwind.unwind(records, corrections)
 
   (assessed, corrected) = (tallies_of(records, []), tallies_of(records, corrections))
@@ -279,7 +279,7 @@ fn all_stretches(records: Records, tallies: [Tally], after: [Entry]) -> List<Str
 
 test "a statement that starts from posted entries matches the model" (seed: u64) {
   set_time_limit(120s)
-  (drawn, corrections) = random_case(seed, each(Span.all))
+  (drawn, corrections) = random_case(seed, each(Length.all))
   records = with_random_entries(drawn, seed)
   statement = unwind.unwind(records, corrections)
 
@@ -330,7 +330,7 @@ fn joined(all: [Stretch], least: Money) -> List<Stretch> {
 
 test "joined lines match the model, with or without posted" (seed: u64) {
   set_time_limit(120s)
-  (drawn, corrections) = random_case(seed, each(Span.all))
+  (drawn, corrections) = random_case(seed, each(Length.all))
   records = if each(false, true) { with_random_entries(drawn, seed) } else { drawn }
   least = random_least(unwind.unwind(records, corrections), seed)
 
@@ -347,7 +347,7 @@ test "joined lines match the model, with or without posted" (seed: u64) {
 
 test "the next case matches the model" (seed: u64) {
   set_time_limit(120s)
-  (drawn, corrections) = random_case(seed, each(Span.all))
+  (drawn, corrections) = random_case(seed, each(Length.all))
   records = if each(false, true) { with_random_entries(drawn, seed) } else { drawn }
 
   corrected = tallies_of(records, corrections)

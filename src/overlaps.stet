@@ -1,11 +1,11 @@
-// The stretches of days in which one year's debt was offset against another's credit.
+// The days on which one year's debt was offset against another's credit.
 import time { Date, Year }
 import ./book { Day }
 import ./calendar { day_before }
 import ./money { Money }
 import ./rules { Replay, is_small, size_on }
 
-// These amounts were offset on every day of the stretch.
+// These amounts were offset on each of these days.
 pub data Overlap { from: Date, through: Date, debts: List<Share>, credits: List<Share> }
 
 pub data Share { year: Year, amount: Money }
@@ -22,22 +22,22 @@ pub spec fn are_small(shares: [Share]) -> Bool {
   every share in shares { is_small(share.amount.units) }
 }
 
-pub spec fn all_small(stretches: [Overlap]) -> Bool {
-  every each in stretches { each.is_small() }
+pub spec fn all_small(overlaps: [Overlap]) -> Bool {
+  every each in overlaps { each.is_small() }
 }
 
-// Each stretch takes the same sum from debts as from credits, and no day is in two stretches.
-pub spec fn offset_once(stretches: [Overlap]) -> Bool {
-  stretches.all(each => each.from <= each.through and cents(each.debts) == cents(each.credits))
-    and every i in 1..stretches.size { stretches[i - 1].through < stretches[i].from }
+// Each overlap takes the same sum from debts as from credits, and no day is in two of them.
+pub spec fn offset_once(overlaps: [Overlap]) -> Bool {
+  overlaps.all(each => each.from <= each.through and cents(each.debts) == cents(each.credits))
+    and every i in 1..overlaps.size { overlaps[i - 1].through < overlaps[i].from }
 }
 
 spec fn cents(shares: [Share]) -> Int { shares.sum(share => share.amount.units) }
 
-// What the stretches take from one year's debt on one day, or from its credit.
-pub spec fn listed(stretches: [Overlap], date: Date, year: Year, is_debt: Bool) -> Int {
-  last = stretches.last() else return 0
-  listed(stretches[..stretches.size - 1], date, year, is_debt)
+// What the overlaps take from one year's debt on one day, or from its credit.
+pub spec fn listed(overlaps: [Overlap], date: Date, year: Year, is_debt: Bool) -> Int {
+  last = overlaps.last() else return 0
+  listed(overlaps[..overlaps.size - 1], date, year, is_debt)
     + if last.from <= date <= last.through {
       cents_for(if is_debt { last.debts } else { last.credits }, year)
     } else {
@@ -58,14 +58,14 @@ pub spec fn taken(shares: [Share], year: Year, is_debt: Bool) -> Int {
 
 // For each of the replay's years, they list just the offsets that it makes through `last`. So their
 // amounts are within the limit just if those are.
-pub spec fn are_those_of(stretches: [Overlap], replay: Replay, last: Date) -> Bool {
+pub spec fn are_those_of(overlaps: [Overlap], replay: Replay, last: Date) -> Bool {
   opaque
 
-  all_small(stretches) == replay.has_small_offsets(last) and every date: Date {
+  all_small(overlaps) == replay.has_small_offsets(last) and every date: Date {
     every at, year in replay.start {
       spec offset = if date <= last { replay.offset_on(date, at) } else { 0 }
-      listed(stretches, date, year.year, is_debt: true) == max(offset, 0)
-        and listed(stretches, date, year.year, is_debt: false) == max(-offset, 0)
+      listed(overlaps, date, year.year, is_debt: true) == max(offset, 0)
+        and listed(overlaps, date, year.year, is_debt: false) == max(-offset, 0)
     }
   }
 }
@@ -85,18 +85,18 @@ pub spec fn has_added(now: [Overlap], was: [Overlap], date: Date, shares: [Share
   }
 }
 
-pub type Overlaps { pub readonly stretches: List<Overlap> = [] }
-  claim offset_once(@stretches)
+pub type Overlaps { pub readonly list: List<Overlap> = [] }
+  claim offset_once(@list)
 
 pub fn Overlaps.new() -> Overlaps { Overlaps {} }
 
 pub spec fn Overlaps.end_by(self, date: Date) -> Bool {
-  if @stretches.last() is some(last) { last.through <= date }
+  if @list.last() is some(last) { last.through <= date }
 }
 
 // Days have to come in order. A share is positive for a debt and negative for a credit.
 pub fn Overlaps.add(edit self, day: Day, shares: [Share]) {
-  require @stretches.is_empty() or @stretches[@stretches.size - 1].through < day.date
+  require @list.is_empty() or @list[@list.size - 1].through < day.date
   proved require cents(shares) == 0
   proved require every share in shares { money.is_balance(share.amount) }
   proved require @end_by(day.previous)
@@ -104,7 +104,7 @@ pub fn Overlaps.add(edit self, day: Day, shares: [Share]) {
 
   claim never panics
   claim @end_by(day.date)
-  claim has_added(@stretches, old @stretches, day.date, shares)
+  claim has_added(@list, old @list, day.date, shares)
 
   var debts = List<Share>(), credits = List<Share>()
   for at, share in shares {
@@ -122,12 +122,12 @@ pub fn Overlaps.add(edit self, day: Day, shares: [Share]) {
 
   if debts.is_empty() { return }
 
-  if edit @stretches.last() is some(last)
+  if edit @list.last() is some(last)
       and last.through == day.previous
       and last.debts == debts
       and last.credits == credits {
     last.through = day.date
   } else {
-    @stretches.push(Overlap { from: day.date, through: day.date, debts, credits })
+    @list.push(Overlap { from: day.date, through: day.date, debts, credits })
   }
 }

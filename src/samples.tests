@@ -78,12 +78,12 @@ pub fn lines(statement: Statement) -> List<Text> {
 }
 
 // How long a random case runs for.
-pub type Span = months | years
+pub type Length = months | years
 
 // Valid records, with every list out of order.
-pub fn random_case(seed: u64, span: Span) -> (Records, List<Correction>) {
+pub fn random_case(seed: u64, length: Length) -> (Records, List<Correction>) {
   var rng = random.new(seed)
-  (records, corrections) = match span {
+  (records, corrections) = match length {
     :months => crowded_case(edit rng)
     :years => long_case(edit rng)
   }

@@ -1,4 +1,12 @@
 // Cuts a year's days into the stretches over which one item is compared with what was posted.
+//
+// A year's days after its due date are grouped in these steps, on their way to the schedule:
+// - A `Period` is a run of days on the same terms, with what they added to all three items. A book
+//   builds its periods as it's replayed. A `Span` is a period without its amounts, for proofs.
+// - A `Stretch` is one or more whole periods, with what they added to one item. Entries decide
+//   where it ends. If the year has none, each period is a stretch.
+// - A `Comparison` is a stretch's amount beside the one that the office's books had for those days.
+// - A `Line` is a comparison whose amounts differ, or several that `least_line` joins.
 part proofs/stretches
 
 import time { Date }

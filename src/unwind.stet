@@ -311,7 +311,7 @@ fn compare(history: History, taxes: [Amount], offset_through: Date?, least: Amou
   Statement.of(
     history.as_of,
     years,
-    after.overlaps.stretches,
+    after.overlaps.list,
     schedule.between(before.books, after.books, least),
   )
 }
@@ -387,12 +387,11 @@ fn compare_with_posted(history: History, taxes: [Amount], least: Amount) -> Stat
   proof posted_years_add_up(years, after.books, corrected)
   lines = schedule.from_posted(after.books, least)
   proof posted_lines_are_right(lines, after.books, corrected, least)
-  prove overlaps.all_small(after.overlaps.stretches)
-      == corrected.has_small_offsets(history.as_of) by {
-    unfold overlaps.are_those_of(after.overlaps.stretches, corrected, history.as_of)
+  prove overlaps.all_small(after.overlaps.list) == corrected.has_small_offsets(history.as_of) by {
+    unfold overlaps.are_those_of(after.overlaps.list, corrected, history.as_of)
   }
 
-  statement = Statement.of(history.as_of, years, after.overlaps.stretches, lines)
+  statement = Statement.of(history.as_of, years, after.overlaps.list, lines)
   if not statement.fits() { fail TooLarge {} }
   statement
 }
