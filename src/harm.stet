@@ -10,9 +10,7 @@ import ./money
 import ./next { carries_over, follow, next_records }
 import ./overlaps { listed }
 import ./penalty
-import ./posted {
-  is_posted_on, is_run, is_stretch, posted_by, posted_for, posted_over, posted_total,
-}
+import ./posted { has_entry, is_run, is_stretch, posted_for_days, posted_through, posted_total }
 import ./records { Assessment, Item, Payment, Records, are_valid_for, in_effect, is_suspended }
 import ./rules { Replay, Stake, Standing, as_assessed, as_corrected, side }
 import ./schedule
@@ -319,10 +317,10 @@ pub proof fn least_line_leaves_entries_alone(
 
   claim if next_records(records, corrections) returns first
       and next_records(other, corrections) returns second
-      and is_posted_on(first.entries_for(year), item, date)
-      and is_posted_on(second.entries_for(year), item, date) {
-    posted_by(first.entries_for(year), item, date)
-      == posted_by(second.entries_for(year), item, date)
+      and has_entry(first.entries_for(year), item, date)
+      and has_entry(second.entries_for(year), item, date) {
+    posted_through(first.entries_for(year), item, date)
+      == posted_through(second.entries_for(year), item, date)
   }
 
   // Each case's entries follow its own replay, and a replay never reads the least amount.

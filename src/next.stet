@@ -9,7 +9,7 @@ import ./history { History }
 import ./ledger { Ledger }
 import ./money { TooLarge, max_amount }
 import ./overlaps
-import ./posted { is_posted_on, posted_by }
+import ./posted { has_entry, posted_through }
 import ./records { Assessment, Item, PostedEntry, Problem, Records }
 import ./rules { Replay, as_corrected }
 import ./stretches { Stretch }
@@ -36,9 +36,9 @@ pub spec fn follow(entries: [PostedEntry], replay: Replay, at: Int) -> Bool {
   require 0 <= at < replay.start.size
 
   (due, as_of) = (replay.start[at].due, replay.records.as_of)
-  (due == as_of or every item: Item { is_posted_on(entries, item, as_of) })
+  (due == as_of or every item: Item { has_entry(entries, item, as_of) })
     and every entry in entries {
-      spec cents = posted_by(entries, entry.item, entry.through)
+      spec cents = posted_through(entries, entry.item, entry.through)
       due < entry.through <= as_of
         and 0 <= cents <= max_amount.units
         and cents == replay.on(entry.through)[at].cents(entry.item)

@@ -1,22 +1,16 @@
-// The interest and penalty that the office posted for one year.
+// The interest and penalty that the office posted for one year. The code adds them up by
+// `Posted.total` and `Posted.for_days`, which claims know as `posted_total` and `posted_for_days`.
 import time { Date }
 import ./calendar { day_before }
 import ./records { Item, PostedEntry }
 
-// The cents of an item in one year's entries: in all, on one day, and by the end of a day.
+// The cents of an item in all of one year's entries.
 pub spec fn posted_total(entries: [PostedEntry], item: Item) -> Int {
   entries.sum(entry => if entry.item == item { entry.amount.units } else { 0 })
 }
 
-pub spec fn posted_on(entries: [PostedEntry], item: Item, date: Date) -> Int {
-  entries.sum(entry => if entry.item == item and entry.through == date {
-    entry.amount.units
-  } else {
-    0
-  })
-}
-
-pub spec fn posted_by(entries: [PostedEntry], item: Item, date: Date) -> Int {
+// The same, in those that are dated on or before a day.
+pub spec fn posted_through(entries: [PostedEntry], item: Item, date: Date) -> Int {
   entries.sum(entry => if entry.item == item and entry.through <= date {
     entry.amount.units
   } else {
@@ -24,8 +18,9 @@ pub spec fn posted_by(entries: [PostedEntry], item: Item, date: Date) -> Int {
   })
 }
 
-// The same, for a run of days. Entries dated on or before the due date count in the first run.
-pub spec fn posted_over(
+// The same, in those that are dated on some days. An early entry, which is one dated on or before
+// the due date, counts along with the first day after it.
+pub spec fn posted_for_days(
   entries: [PostedEntry],
   item: Item,
   due: Date,
@@ -33,22 +28,11 @@ pub spec fn posted_over(
   through: Date,
 ) -> Int {
   eve = day_before(from)
-  posted_by(entries, item, through) - if eve == due { 0 } else { posted_by(entries, item, eve) }
+  posted_through(entries, item, through)
+    - if eve == due { 0 } else { posted_through(entries, item, eve) }
 }
 
-// What that comes to for a single stretch.
-pub spec fn posted_for(
-  entries: [PostedEntry],
-  item: Item,
-  due: Date,
-  from: Date,
-  through: Date,
-) -> Int {
-  posted_on(entries, item, through)
-    + if day_before(from) == due { posted_by(entries, item, due) } else { 0 }
-}
-
-pub spec fn is_posted_on(entries: [PostedEntry], item: Item, date: Date) -> Bool {
+pub spec fn has_entry(entries: [PostedEntry], item: Item, date: Date) -> Bool {
   entries.any(entry => entry.item == item and entry.through == date)
 }
 
@@ -81,21 +65,8 @@ pub spec fn is_run(
 }
 
 pub spec fn may_end_stretch(entries: [PostedEntry], item: Item, date: Date) -> Bool {
-  is_posted_on(entries, item, date)
+  has_entry(entries, item, date)
     or every entry in entries { entry.item != item or entry.through < date }
-}
-
-pub proof fn stretch_has_one_date(
-  entries: [PostedEntry],
-  item: Item,
-  due: Date,
-  from: Date,
-  through: Date,
-) {
-  require is_stretch(entries, item, due, from, through)
-
-  claim posted_for(entries, item, due, from, through)
-    == posted_over(entries, item, due, from, through)
 }
 
 pub type Posted { pub readonly entries: List<PostedEntry>, by_date: Map<Date, List<PostedEntry>> }
@@ -115,13 +86,13 @@ pub fn Posted.has_date(self, date: Date) -> Bool {
 }
 
 pub fn Posted.has_entry(self, item: Item, date: Date) -> Bool {
-  claim result == is_posted_on(@entries, item, date)
+  claim result == has_entry(@entries, item, date)
 
   @by_date.get(date) is some(entries) and entries.any(entry => entry.item == item)
 }
 
 pub fn Posted.last_date(self, item: Item) -> Date? {
-  claim if result is some(last) { is_posted_on(@entries, item, last) }
+  claim if result is some(last) { has_entry(@entries, item, last) }
   claim every entry in @entries {
     if entry.item == item { result is some(last) and entry.through <= last }
   }
@@ -136,16 +107,21 @@ pub fn Posted.total(self, item: Item) -> i128 {
   cents_of(@entries, item)
 }
 
-pub fn Posted.total_by(self, item: Item, date: Date) -> i128 {
-  claim result == posted_by(@entries, item, date)
+// What was posted for the days of one stretch. Its entries are all dated on its last day, except
+// that the first stretch also has the early ones.
+pub fn Posted.for_days(self, item: Item, due: Date, from: Date, through: Date) -> i128 {
+  proved require is_stretch(@entries, item, due, from, through)
 
-  cents_of(@entries.filter(entry => entry.through <= date), item)
-}
+  claim never panics
+  claim result == posted_for_days(@entries, item, due, from, through)
 
-pub fn Posted.dated(self, item: Item, date: Date) -> i128 {
-  claim result == posted_on(@entries, item, date)
+  proof calendar.next_day(due, from)
+  is_first = due.plus_days(1) == from
+  if is_first {
+    return cents_of(@entries.filter(entry => entry.through <= through), item)
+  }
 
-  if @by_date.get(date) is some(entries) { cents_of(entries, item) } else { 0 }
+  if @by_date.get(through) is some(entries) { cents_of(entries, item) } else { 0 }
 }
 
 fn cents_of(entries: [PostedEntry], item: Item) -> i128 {

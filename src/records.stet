@@ -153,6 +153,7 @@ pub type Problem =
   | in_the_future(Date)
   | two_rates(Date)
   | no_rate_after(Date)
+  // An early entry is only refused if its year is due on `as_of`, and so has no days to compare.
   | posted_too_early(Year, Date)
   | posted_too_late(Year, Date)
   | negative_total(Year, Item)

@@ -8,7 +8,7 @@ import ./calendar { day_before }
 import ./corrections { Correction, corrected_cents }
 import ./money { max_amount }
 import ./penalty
-import ./posted { is_run, is_stretch, posted_for, posted_over, posted_total }
+import ./posted { is_run, is_stretch, posted_for_days, posted_total }
 import ./records { Item, Records, in_effect, is_suspended }
 
 // Interest is kept exactly, in parts of a cent.
@@ -276,7 +276,7 @@ pub spec fn Replay.has_small_item(self, at: Int, item: Item) -> Bool {
   is_small(posted_total(entries, item)) and every through: Date {
     every from: Date {
       if is_stretch(entries, item, @start[at].due, from, through) and through <= @records.as_of {
-        was = posted_for(entries, item, @start[at].due, from, through)
+        was = posted_for_days(entries, item, @start[at].due, from, through)
         is_small(was) and is_small(@accrued(at, item, from, through) - was)
       }
     }
@@ -291,7 +291,7 @@ pub spec fn Replay.has_small_runs(self, at: Int, item: Item) -> Bool {
   every through: Date {
     every from: Date {
       if is_run(entries, item, @start[at].due, from, through) and through <= @records.as_of {
-        was = posted_over(entries, item, @start[at].due, from, through)
+        was = posted_for_days(entries, item, @start[at].due, from, through)
         is_small(was) and is_small(@accrued(at, item, from, through) - was)
       }
     }

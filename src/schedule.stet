@@ -3,12 +3,9 @@ part proofs/schedule
 
 import time { Date, Year }
 import ./book { Book, cents_by_edge, edges_rise }
-import ./calendar { day_before }
 import ./money { Amount, Money, TooLarge }
-import ./posted {
-  is_run, is_stretch, posted_by, posted_for, posted_over, posted_total, stretch_has_one_date,
-}
-import ./records { Item, PostedEntry, Suspension, is_suspended }
+import ./posted { is_run, is_stretch, posted_for_days, posted_through, posted_total }
+import ./records { Item, Suspension, is_suspended }
 import ./rules { Replay }
 import ./stretches { Stretch }
 
@@ -78,17 +75,12 @@ internal spec fn Line.compares_posted(self, after: Replay) -> Bool {
   entries = after.records.entries_for(@year)
   any at, year in after.start {
     year.year == @year
-      and @was.units == posted_over(entries, @item, year.due, @from, @through)
+      and @was.units == posted_for_days(entries, @item, year.due, @from, @through)
       and is_run(entries, @item, year.due, @from, @through)
-      and (after.records.joins_lines() or @is_one_stretch(entries, year.due))
+      and (after.records.joins_lines() or is_stretch(entries, @item, year.due, @from, @through))
       and @through <= after.records.as_of
       and @now.units == after.accrued(at, @item, @from, @through)
   }
-}
-
-spec fn Line.is_one_stretch(self, entries: [PostedEntry], due: Date) -> Bool {
-  is_stretch(entries, @item, due, @from, @through)
-    and @was.units == posted_for(entries, @item, due, @from, @through)
 }
 
 // The action and the amount take the books from `was` to `now`.
@@ -128,8 +120,8 @@ internal spec fn Line.is_from_posted(self, book: Book, least: Money) -> Bool {
   entries = book.year.posted.entries
   @year == book.year.year
     and is_run(entries, @item, book.year.due, @from, @through)
-    and (least > 0 or @is_one_stretch(entries, book.year.due))
-    and @was.units == posted_over(entries, @item, book.year.due, @from, @through)
+    and (least > 0 or is_stretch(entries, @item, book.year.due, @from, @through))
+    and @was.units == posted_for_days(entries, @item, book.year.due, @from, @through)
     and book.adds(@item, @from, @through, @now.units)
     and @posts_the_change()
     and @is_worth_posting(least, book.last_day())
@@ -155,7 +147,7 @@ internal spec fn has_small_entries(book: Book) -> Bool {
     every through: Date {
       every from: Date {
         if is_stretch(entries, item, due, from, through) and through <= book.last_day() {
-          rules.is_small(posted_for(entries, item, due, from, through))
+          rules.is_small(posted_for_days(entries, item, due, from, through))
         }
       }
     }
@@ -346,23 +338,8 @@ fn item_from_posted(book: Book, item: Item, least: Amount) -> List<Line> fails T
 
   all = stretches.of(book, item)
   var compared = List<Comparison>()
-  for at, stretch in all {
-    // The first stretch also has whatever was posted on or before the due date.
-    cents = if at == 0 {
-      book.year.posted.total_by(item, stretch.through)
-    } else {
-      book.year.posted.dated(item, stretch.through)
-    }
-
-    prove cents == posted_for(
-      book.year.posted.entries, item, book.year.due, stretch.from, stretch.through,
-    ) by {
-      prove stretch.is_of(book, item) and (day_before(stretch.from) == book.year.due) == (at == 0)
-      stretch_has_one_date(
-        book.year.posted.entries, item, book.year.due, stretch.from, stretch.through,
-      )
-    }
-
+  for stretch in all {
+    cents = book.year.posted.for_days(item, book.year.due, stretch.from, stretch.through)
     compared.push(Comparison {
       from: stretch.from,
       through: stretch.through,

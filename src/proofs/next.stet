@@ -2,7 +2,7 @@ part of next
 
 // Like `follow`, for one item of a book.
 spec fn hold_item(entries: [PostedEntry], book: Book, item: Item) -> Bool {
-  (book.year.due == book.last_day() or is_posted_on(entries, item, book.last_day()))
+  (book.year.due == book.last_day() or has_entry(entries, item, book.last_day()))
     and has_totals(entries, book, item, book.last_day())
 }
 
@@ -11,7 +11,7 @@ spec fn has_totals(entries: [PostedEntry], book: Book, item: Item, last: Date) -
     if entry.item == item {
       book.year.due < entry.through <= last
         and book.is_edge(entry.through)
-        and posted_by(entries, item, entry.through) == book.cents_by(item, entry.through)
+        and posted_through(entries, item, entry.through) == book.cents_by(item, entry.through)
     }
   }
 }
@@ -46,7 +46,7 @@ proof fn stretches_hold_item(
   decreases all.size
 
   claim has_totals(entries, book, item, last)
-  claim book.year.due == last or is_posted_on(entries, item, last)
+  claim book.year.due == last or has_entry(entries, item, last)
 
   if all.last() is some(final) {
     spec count = all.size - 1
@@ -55,8 +55,8 @@ proof fn stretches_hold_item(
     stretches.add_up(all, book, item, last)
     prove eve < last and entries[count].through == last
     prove every k in 0..count {
-      posted_by(entries, item, entries[k].through)
-        == posted_by(entries[..count], item, entries[k].through)
+      posted_through(entries, item, entries[k].through)
+        == posted_through(entries[..count], item, entries[k].through)
     }
   }
 }
@@ -88,7 +88,7 @@ proof fn others_add_nothing(entries: [PostedEntry], others: [PostedEntry], book:
   claim hold_item(entries + others, book, item) and hold_item(others + entries, book, item)
 
   prove every date: Date {
-    posted_by(others + entries, item, date) == posted_by(entries, item, date)
+    posted_through(others + entries, item, date) == posted_through(entries, item, date)
   }
 }
 
@@ -129,7 +129,7 @@ proof fn entries_follow(entries: [PostedEntry], books: [Book], replay: Replay) {
     spec book = books[at]
     prove (book.year.year, book.year.due) == (year.year, year.due)
     prove every entry in own(entries, year.year) {
-      spec cents = posted_by(own(entries, year.year), entry.item, entry.through)
+      spec cents = posted_through(own(entries, year.year), entry.item, entry.through)
       year.due < entry.through <= replay.records.as_of
         and 0 <= cents <= max_amount.units
         and cents == replay.on(entry.through)[at].cents(entry.item)

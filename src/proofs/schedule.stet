@@ -158,7 +158,7 @@ spec fn are_from_posted(compared: [Comparison], all: [Stretch], book: Book, item
   compared.size == all.size and every k, each in compared {
     (each.from, each.through, each.now.units) == (all[k].from, all[k].through, all[k].now.units)
       and each.was.units
-        == posted_for(book.year.posted.entries, item, book.year.due, each.from, each.through)
+        == posted_for_days(book.year.posted.entries, item, book.year.due, each.from, each.through)
       and rules.is_small(each.was.units)
   }
 }
@@ -178,15 +178,13 @@ proof fn stretches_total(
 
   spec last = if count == 0 { book.year.due } else { all[count - 1].through }
   claim was_before(compared, count)
-    == if count == 0 { 0 } else { posted_by(book.year.posted.entries, item, last) }
+    == if count == 0 { 0 } else { posted_through(book.year.posted.entries, item, last) }
   claim now_before(compared, count) == book.cents_by(item, last)
 
   if count == 0 {
     cents_by_edge(book, item, 0)
   } else {
-    spec final = all[count - 1]
     stretches_total(compared, all, book, item, count - 1)
-    stretch_has_one_date(book.year.posted.entries, item, book.year.due, final.from, final.through)
   }
 }
 
@@ -237,14 +235,6 @@ proof fn lines_are_from_posted(
       stretches_rise(all, book, item, first, end - 1)
       prove all[first].is_of(book, item) and all[end - 1].is_of(book, item)
       prove least > 0 or end == first + 1 by { prove growth(compared, first, first + 1).abs() >= 0 }
-
-      stretch_has_one_date(
-        book.year.posted.entries,
-        item,
-        book.year.due,
-        all[first].from,
-        all[first].through,
-      )
     }
   }
 }

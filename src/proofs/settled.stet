@@ -114,10 +114,10 @@ proof fn edge_is_posted(replay: Replay, at: Int, item: Item, date: Date) {
 
   spec entries = replay.records.entries_for(replay.start[at].year)
 
-  require date == replay.start[at].due or is_posted_on(entries, item, date)
+  require date == replay.start[at].due or has_entry(entries, item, date)
 
-  claim posted_by(entries, item, date) == replay.on(date)[at].cents(item)
-  claim 0 <= posted_by(entries, item, date) <= money.max_amount.units
+  claim posted_through(entries, item, date) == replay.on(date)[at].cents(item)
+  claim 0 <= posted_through(entries, item, date) <= money.max_amount.units
 
   if date == replay.start[at].due { rules.waits_until_due(replay, at, date) }
 }
@@ -140,28 +140,12 @@ proof fn run_is_posted(replay: Replay, at: Int, item: Item, from: Date, through:
   require is_run(entries, item, replay.start[at].due, from, through)
     and through <= replay.records.as_of
 
-  claim posted_over(entries, item, replay.start[at].due, from, through)
+  claim posted_for_days(entries, item, replay.start[at].due, from, through)
     == replay.accrued(at, item, from, through)
-  claim rules.is_small(posted_over(entries, item, replay.start[at].due, from, through))
+  claim rules.is_small(posted_for_days(entries, item, replay.start[at].due, from, through))
 
   edge_is_posted(replay, at, item, through)
   edge_is_posted(replay, at, item, day_before(from))
-}
-
-proof fn stretch_is_posted(replay: Replay, at: Int, item: Item, from: Date, through: Date) {
-  require is_posted(replay) and 0 <= at < replay.start.size
-
-  spec entries = replay.records.entries_for(replay.start[at].year)
-
-  require is_stretch(entries, item, replay.start[at].due, from, through)
-    and through <= replay.records.as_of
-
-  claim posted_for(entries, item, replay.start[at].due, from, through)
-    == replay.accrued(at, item, from, through)
-  claim rules.is_small(posted_for(entries, item, replay.start[at].due, from, through))
-
-  run_is_posted(replay, at, item, from, through)
-  posted.stretch_has_one_date(entries, item, replay.start[at].due, from, through)
 }
 
 proof fn item_is_small(replay: Replay, at: Int, item: Item) {
@@ -175,13 +159,13 @@ proof fn item_is_small(replay: Replay, at: Int, item: Item) {
     every from: Date {
       if is_stretch(entries, item, replay.start[at].due, from, through)
           and through <= replay.records.as_of {
-        posted_for(entries, item, replay.start[at].due, from, through)
+        posted_for_days(entries, item, replay.start[at].due, from, through)
             == replay.accrued(at, item, from, through)
-          and rules.is_small(posted_for(entries, item, replay.start[at].due, from, through))
+          and rules.is_small(posted_for_days(entries, item, replay.start[at].due, from, through))
       }
     }
   } by {
-    stretch_is_posted(replay, at, item, from, through)
+    run_is_posted(replay, at, item, from, through)
   }
 }
 
@@ -195,9 +179,9 @@ proof fn runs_are_small(replay: Replay, at: Int, item: Item) {
     every from: Date {
       if is_run(entries, item, replay.start[at].due, from, through)
           and through <= replay.records.as_of {
-        posted_over(entries, item, replay.start[at].due, from, through)
+        posted_for_days(entries, item, replay.start[at].due, from, through)
             == replay.accrued(at, item, from, through)
-          and rules.is_small(posted_over(entries, item, replay.start[at].due, from, through))
+          and rules.is_small(posted_for_days(entries, item, replay.start[at].due, from, through))
       }
     }
   } by {
