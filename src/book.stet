@@ -6,6 +6,7 @@ import ./account { Account, Rates }
 import ./calendar { day_before }
 import ./history { Movement, TaxYear }
 import ./interest { YearLength }
+import ./limit
 import ./money { Amount, Money, TooLarge }
 import ./penalty
 import ./records { Item, Records }
@@ -159,7 +160,7 @@ pub fn Book.run_day(edit self, day: Day, offset: Money, is_suspended: Bool) fail
   }
 
   claim if fails {
-    not (old self).standing_after(day, offset.units, is_suspended).fits()
+    not limit.standing_fits((old self).standing_after(day, offset.units, is_suspended))
   }
 
   claim if succeeds { @has_periods_after(old self, day, is_suspended) }

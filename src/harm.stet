@@ -6,6 +6,7 @@ import time { Date, Year }
 import ./calendar { day_before }
 import ./corrections { Correction, are_acceptable, corrected_cents }
 import ./history { History }
+import ./limit
 import ./money
 import ./next { carries_over, follow, next_records }
 import ./overlaps { listed }

@@ -4,6 +4,7 @@ part proofs/history
 import time { Date, Year, epoch_day }
 import ./account { Rates }
 import ./calendar { day_before }
+import ./limit
 import ./money { Amount, TooLarge }
 import ./penalty
 import ./posted { Posted, posted_total }
@@ -46,7 +47,7 @@ pub fn History.of(records: Records) -> History fails Problem | TooLarge {
   claim if succeeds { result.records == records }
   claim if fails Problem(_) { not records.is_valid() }
 
-  claim if fails TooLarge(_) { not records.has_small_totals() }
+  claim if fails TooLarge(_) { not limit.payments_fit(records) }
 
   years = with_entries(tax_years(records), records)
   first_due = years.map(year => year.due).min() else records.as_of
@@ -116,7 +117,7 @@ fn tax_years(records: Records) -> List<TaxYear> fails Problem | TooLarge {
   }
 
   claim if fails Problem(_) { not records.has_valid_years() }
-  claim if fails TooLarge(_) { not records.has_small_totals() }
+  claim if fails TooLarge(_) { not limit.payments_fit(records) }
 
   assessments = records.assessments.sorted_by(each => each.year)
   prove assessments == records.oldest_first()

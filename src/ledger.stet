@@ -5,6 +5,7 @@ import time { Date, Year }
 import ./book { Book, Day }
 import ./calendar
 import ./history { History, moved_adds_up }
+import ./limit
 import ./money { Amount, Money, TooLarge }
 import ./offset { Position }
 import ./overlaps { Overlap, Overlaps, Share }
@@ -29,7 +30,7 @@ pub fn Ledger.replay(history: History, taxes: [Amount], offset_through: Date?) -
   // Each day has been run once, by the rules.
   spec replay = Replay.of(history.records, taxes.map(tax => tax.units), offset_through)
   claim if succeeds { standings(result.books) == replay.on(history.as_of) }
-  claim succeeds == replay.fits_through(history.as_of)
+  claim succeeds == limit.days_fit(replay, history.as_of)
   claim if succeeds {
     overlaps.are_those_of(result.overlaps.list, replay, history.as_of)
   }
@@ -63,8 +64,8 @@ pub fn Ledger.replay(history: History, taxes: [Amount], offset_through: Date?) -
   prove replay.on(previous) == replay.start by { unfold replay.on(previous) }
   prove previous == history.as_of or any year in replay.start { year.due == history.first_due }
   proof none_yet(replay, previous)
-  prove replay.start.all(year => year.fits())
-  prove replay.fits_through(previous)
+  prove replay.start.all(year => limit.standing_fits(year))
+  prove limit.days_fit(replay, previous)
   prove replay.start.all_distinct(year => year.year) by {
     permutation_distinct(
       history.records.oldest_first(),
@@ -80,7 +81,7 @@ pub fn Ledger.replay(history: History, taxes: [Amount], offset_through: Date?) -
     invariant history.first_due <= previous <= history.as_of
 
     // Through `previous`, the balances are right,
-    invariant standings(ledger.books) == replay.on(previous) and replay.fits_through(previous)
+    invariant standings(ledger.books) == replay.on(previous) and limit.days_fit(replay, previous)
 
     // and so are the offsets and the periods.
     invariant overlaps.are_those_of(ledger.overlaps.list, replay, previous)
@@ -155,7 +156,7 @@ fn Ledger.run_day(edit self, history: History, day: Day, is_offsetting: Bool) fa
 
   claim if fails {
     not rules.after_day(history.records, standings(old @books), day.date, is_offsetting)
-      .all(year => year.fits())
+      .all(year => limit.standing_fits(year))
   }
 
   claim @books.size == (old @books).size

@@ -7,6 +7,7 @@ import ./calendar
 import ./corrections { Correction, corrected_cents, corrected_taxes }
 import ./history { History }
 import ./ledger { Ledger }
+import ./limit
 import ./money { TooLarge, max_amount }
 import ./overlaps
 import ./posted { has_entry, posted_through }
@@ -52,7 +53,8 @@ pub fn next_records(records: Records, corrections: [Correction]) -> Records
   claim terminates
 
   spec replay = as_corrected(records, corrections)
-  claim succeeds == (unwind(records, corrections) returns _ and replay.has_small_balances())
+  claim succeeds
+    == (unwind(records, corrections) returns _ and limit.balances_and_offsets_fit(replay))
   claim if succeeds { carries_over(result, records, corrections) }
   claim if succeeds {
     result.posted is some(entries)
@@ -64,7 +66,7 @@ pub fn next_records(records: Records, corrections: [Correction]) -> Records
   // Without `posted`, a year's balance or an offset may pass the limit. The next case couldn't run.
   statement = unwind(records, corrections)
   proof fits_as_the_replay_does(statement, replay)
-  if not statement.corrected_books_fit() { fail TooLarge {} }
+  if not statement.balances_and_offsets_fit() { fail TooLarge {} }
 
   history = History.of(records)
   taxes = corrected_taxes(history, corrections)

@@ -44,7 +44,7 @@ pub fn shares(positions: [Position]) -> List<Money> {
   for at, position in positions {
     invariant offsets.size == at
     invariant offsets.sum(share => share.units) == credits.total() - debts.total()
-    invariant debts.fits(positions[at..], 1) and credits.fits(positions[at..], -1)
+    invariant debts.is_part_of(positions[at..], 1) and credits.is_part_of(positions[at..], -1)
     invariant if net <= 0 { debts.is_all_of(positions[at..], 1) }
     invariant if net >= 0 { credits.is_all_of(positions[at..], -1) }
 

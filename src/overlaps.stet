@@ -2,8 +2,9 @@
 import time { Date, Year }
 import ./book { Day }
 import ./calendar { day_before }
+import ./limit
 import ./money { Money }
-import ./rules { Replay, is_small, size_on }
+import ./rules { Replay, size_on }
 
 // These amounts were offset on each of these days.
 pub data Overlap { from: Date, through: Date, debts: List<Share>, credits: List<Share> }
@@ -11,19 +12,9 @@ pub data Overlap { from: Date, through: Date, debts: List<Share>, credits: List<
 pub data Share { year: Year, amount: Money }
 
 pub fn Overlap.fits(self) -> Bool {
-  claim result == @is_small()
+  claim result == (limit.shares_fit(@debts) and limit.shares_fit(@credits))
 
   @debts.all(share => money.fits(share.amount)) and @credits.all(share => money.fits(share.amount))
-}
-
-pub spec fn Overlap.is_small(self) -> Bool { are_small(@debts) and are_small(@credits) }
-
-pub spec fn are_small(shares: [Share]) -> Bool {
-  every share in shares { is_small(share.amount.units) }
-}
-
-pub spec fn all_small(overlaps: [Overlap]) -> Bool {
-  every each in overlaps { each.is_small() }
 }
 
 // Each overlap takes the same sum from debts as from credits, and no day is in two of them.
@@ -61,7 +52,7 @@ pub spec fn taken(shares: [Share], year: Year, is_debt: Bool) -> Int {
 pub spec fn are_those_of(overlaps: [Overlap], replay: Replay, last: Date) -> Bool {
   opaque
 
-  all_small(overlaps) == replay.has_small_offsets(last) and every date: Date {
+  limit.overlaps_fit(overlaps) == limit.offsets_fit(replay, last) and every date: Date {
     every at, year in replay.start {
       spec offset = if date <= last { replay.offset_on(date, at) } else { 0 }
       listed(overlaps, date, year.year, is_debt: true) == max(offset, 0)
@@ -74,15 +65,16 @@ pub spec fn are_those_of(overlaps: [Overlap], replay: Replay, last: Date) -> Boo
 pub spec fn has_added(now: [Overlap], was: [Overlap], date: Date, shares: [Share]) -> Bool {
   opaque
 
-  all_small(now) == (all_small(was) and are_small(shares)) and every day: Date {
-    every year: Year {
-      every is_debt: Bool {
-        listed(now, day, year, is_debt)
-          == listed(was, day, year, is_debt)
-            + if day == date { taken(shares, year, is_debt) } else { 0 }
+  limit.overlaps_fit(now) == (limit.overlaps_fit(was) and limit.shares_fit(shares))
+    and every day: Date {
+      every year: Year {
+        every is_debt: Bool {
+          listed(now, day, year, is_debt)
+            == listed(was, day, year, is_debt)
+              + if day == date { taken(shares, year, is_debt) } else { 0 }
+        }
       }
     }
-  }
 }
 
 pub type Overlaps { pub readonly list: List<Overlap> = [] }
@@ -109,7 +101,8 @@ pub fn Overlaps.add(edit self, day: Day, shares: [Share]) {
   var debts = List<Share>(), credits = List<Share>()
   for at, share in shares {
     invariant cents(debts) - cents(credits) == cents(shares[..at])
-    invariant (are_small(debts) and are_small(credits)) == are_small(shares[..at])
+    invariant (limit.shares_fit(debts) and limit.shares_fit(credits))
+      == limit.shares_fit(shares[..at])
     invariant credits.is_empty() or cents(credits) > 0
     invariant every year: Year {
       cents_for(debts, year) == taken(shares[..at], year, true)

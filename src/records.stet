@@ -2,7 +2,7 @@
 import json { Json }
 import time { Date, Year, epoch_day }
 import ./account { Rates }
-import ./money { Amount, Percent, SignedAmount, max_amount }
+import ./money { Amount, Percent, SignedAmount }
 import ./penalty
 import ./posted { posted_total }
 
@@ -106,14 +106,6 @@ pub spec fn Records.oldest_first(self) -> [Assessment] {
   }
 
   @assessments.sorted_by(each => each.year)
-}
-
-// No year's payments, or refunds, come to more than the largest amount.
-pub spec fn Records.has_small_totals(self) -> Bool {
-  every each in @assessments {
-    total_for(@payments, each.year) <= max_amount.units
-      and total_for(@refunds, each.year) <= max_amount.units
-  }
 }
 
 pub spec fn total_for(payments: [Payment], year: Year) -> Int {

@@ -6,9 +6,7 @@ import time { Date, Year }
 import ./account { Rates }
 import ./calendar { day_before }
 import ./corrections { Correction, corrected_cents }
-import ./money { max_amount }
 import ./penalty
-import ./posted { is_run, is_stretch, posted_for_days, posted_total }
 import ./records { Item, Records, in_effect, is_suspended }
 
 // Interest is kept exactly, in parts of a cent.
@@ -232,101 +230,4 @@ pub spec fn offset_of(stakes: [Stake], at: Int) -> Int {
     + if stake.is_suspended { side(stakes, is_debt, false) } else { 0 }
   left = max(side(stakes, not is_debt, false) + side(stakes, not is_debt, true) - ahead, 0)
   if is_debt { min(stake.balance, left) } else { max(stake.balance, -left) }
-}
-
-// No total passes the largest amount, on any day.
-pub spec fn is_within_limits(records: Records, corrections: [Correction]) -> Bool {
-  corrected = as_corrected(records, corrections)
-  records.has_small_totals()
-    and corrected.is_within_limits()
-    and if records.posted is none {
-      as_assessed(records).is_within_limits()
-    } else {
-      corrected.has_small_balances() and corrected.has_small_postings()
-    }
-}
-
-pub spec fn is_small(cents: Int) -> Bool { -max_amount.units <= cents <= max_amount.units }
-
-// With `posted`, the limit also holds for each year's last balance and for each offset,
-pub spec fn Replay.has_small_balances(self) -> Bool {
-  @on(@records.as_of).all(year => is_small(year.balance())) and @has_small_offsets(@records.as_of)
-}
-
-pub spec fn Replay.has_small_offsets(self, last: Date) -> Bool {
-  every date: Date {
-    every at in 0..@start.size { date > last or is_small(@offset_on(date, at)) }
-  }
-}
-
-// and for the posted totals, the balances that follow from them, and each stretch's difference.
-pub spec fn Replay.has_small_postings(self) -> Bool {
-  years = @on(@records.as_of)
-  is_small(range_list(0, years.size).sum(at => @posted_balance(at))) and every at in 0..years.size {
-    is_small(@posted_balance(at)) and every item: Item {
-      @has_small_item(at, item) and (if @records.joins_lines() { @has_small_runs(at, item) })
-    }
-  }
-}
-
-pub spec fn Replay.has_small_item(self, at: Int, item: Item) -> Bool {
-  require 0 <= at < @start.size
-
-  entries = @records.entries_for(@start[at].year)
-  is_small(posted_total(entries, item)) and every through: Date {
-    every from: Date {
-      if is_stretch(entries, item, @start[at].due, from, through) and through <= @records.as_of {
-        was = posted_for_days(entries, item, @start[at].due, from, through)
-        is_small(was) and is_small(@accrued(at, item, from, through) - was)
-      }
-    }
-  }
-}
-
-// Where lines are joined, the same goes for any run of stretches that might be one.
-pub spec fn Replay.has_small_runs(self, at: Int, item: Item) -> Bool {
-  require 0 <= at < @start.size
-
-  entries = @records.entries_for(@start[at].year)
-  every through: Date {
-    every from: Date {
-      if is_run(entries, item, @start[at].due, from, through) and through <= @records.as_of {
-        was = posted_for_days(entries, item, @start[at].due, from, through)
-        is_small(was) and is_small(@accrued(at, item, from, through) - was)
-      }
-    }
-  }
-}
-
-// The balance of the year at `at`, with its tax as assessed and its interest and penalty as posted.
-pub spec fn Replay.posted_balance(self, at: Int) -> Int {
-  assessment = @records.oldest_first().get(at) else return 0
-  year = @on(@records.as_of).get(at) else return 0
-  entries = @records.entries_for(year.year)
-  assessment.tax.units
-    + posted_total(entries, :penalty)
-    + posted_total(entries, :debt_interest)
-    - posted_total(entries, :credit_interest)
-    - year.payments
-    + year.refunds
-}
-
-pub spec fn Replay.is_within_limits(self) -> Bool {
-  net = @on(@records.as_of).sum(year => year.balance())
-  @fits_through(@records.as_of) and -max_amount.units <= net <= max_amount.units
-}
-
-pub spec fn Replay.fits_through(self, last: Date) -> Bool {
-  every date: Date {
-    if date <= last { @on(date).all(year => year.fits()) }
-  }
-}
-
-pub spec fn Standing.fits(self) -> Bool {
-  most = max_amount.units
-  @payments <= most
-    and @refunds <= most
-    and @penalty <= most
-    and @debt_interest() <= most
-    and @credit_interest() <= most
 }

@@ -3,6 +3,7 @@ part proofs/schedule
 
 import time { Date, Year }
 import ./book { Book, cents_by_edge, edges_rise }
+import ./limit
 import ./money { Amount, Money, TooLarge }
 import ./posted { is_run, is_stretch, posted_for_days, posted_through, posted_total }
 import ./records { Item, Suspension, is_suspended }
@@ -141,13 +142,13 @@ internal spec fn all_unposted(book: Book) -> Int {
   unposted(book, :debt_interest) + unposted(book, :credit_interest) + unposted(book, :penalty)
 }
 
-internal spec fn has_small_entries(book: Book) -> Bool {
+internal spec fn entries_fit(book: Book) -> Bool {
   (entries, due) = (book.year.posted.entries, book.year.due)
   every item: Item {
     every through: Date {
       every from: Date {
         if is_stretch(entries, item, due, from, through) and through <= book.last_day() {
-          rules.is_small(posted_for_days(entries, item, due, from, through))
+          limit.fits(posted_for_days(entries, item, due, from, through))
         }
       }
     }
@@ -266,7 +267,7 @@ pub fn from_posted(after: [Book], least: Amount) -> List<Line> fails TooLarge {
   proved require after.all_distinct(book => book.year.year)
 
   claim never panics
-  claim if fails { not after.all(book => has_small_entries(book)) }
+  claim if fails { not after.all(book => entries_fit(book)) }
   claim if succeeds {
     (every line in result {
       any book in after { line.is_from_posted(book, least) }
@@ -318,7 +319,7 @@ fn item_from_posted(book: Book, item: Item, least: Amount) -> List<Line> fails T
   proved require book.is_cut_at_entries()
 
   claim never panics
-  claim if fails { not has_small_entries(book) }
+  claim if fails { not entries_fit(book) }
   claim if succeeds {
     total_effect(result) == unposted(book, item)
       and lists_days_once(result)

@@ -10,11 +10,12 @@ import ./calendar
 import ./corrections { Correction, are_acceptable, change_for, corrected_cents, corrected_taxes }
 import ./history { History, TaxYear }
 import ./ledger { Ledger }
+import ./limit
 import ./money { Amount, Money, TooLarge }
 import ./overlaps { Overlap }
 import ./posted { posted_total }
 import ./records { Assessment, Item, Problem, Records, in_effect, total_for }
-import ./rules { Replay, Standing, as_assessed, as_corrected, is_small }
+import ./rules { Replay, Standing, as_assessed, as_corrected }
 import ./schedule { Line }
 
 // A balance is positive if the taxpayer owes it, and negative if the office does.
@@ -128,25 +129,6 @@ pub spec fn Statement.has_few_lines(self, least: Money) -> Bool {
     and every line in @schedule { line.is_worth_posting(least, @as_of) }
 }
 
-// No figure passes the largest amount, either way.
-pub spec fn Statement.is_within_limits(self) -> Bool {
-  is_small(@balance_before.units)
-    and is_small(@balance_after.units)
-    and overlaps.all_small(@overlaps)
-    and (every year in @years { year.before.are_small() and year.after.are_small() })
-    and every line in @schedule {
-      is_small(line.was.units) and is_small(line.now.units) and is_small(line.amount.units)
-    }
-}
-
-spec fn Figures.are_small(self) -> Bool {
-  is_small(@tax.units)
-    and is_small(@payments.units)
-    and is_small(@refunds.units)
-    and is_small(@balance.units)
-    and every item: Item { is_small(@cents(item)) }
-}
-
 // The two balances are the totals of the years' balances.
 pub spec fn Statement.has_totals(self) -> Bool {
   @balance_before.units == @years.sum(year => year.before.balance.units)
@@ -166,12 +148,12 @@ pub fn unwind(records: Records, corrections: [Correction]) -> Statement fails Pr
   // One with no problem is accepted, unless a total really is too large.
   claim if records.is_valid()
       and are_acceptable(records, corrections)
-      and rules.is_within_limits(records, corrections) {
+      and limit.case_fits(records, corrections) {
     succeeds
   }
 
   claim if succeeds {
-    records.has_small_totals() and as_corrected(records, corrections).is_within_limits()
+    limit.payments_fit(records) and limit.replay_fits(as_corrected(records, corrections))
   }
 
   // Every assessed year is listed once, oldest first, with its tax as assessed and as corrected.
@@ -198,7 +180,7 @@ pub fn unwind(records: Records, corrections: [Correction]) -> Statement fails Pr
   claim if succeeds and records.posted is not none {
     result.starts_from_posted(records)
       and result.has_posted_lines_of(as_corrected(records, corrections))
-      and result.is_within_limits()
+      and limit.statement_fits(result)
   }
 
   claim if succeeds { result.has_few_lines(records.least_line else 0) }
@@ -285,7 +267,7 @@ fn compare(history: History, taxes: [Amount], offset_through: Date?, least: Amou
     overlaps.are_those_of(result.overlaps, corrected, history.as_of)
   }
 
-  claim succeeds == (assessed.is_within_limits() and corrected.is_within_limits())
+  claim succeeds == (limit.replay_fits(assessed) and limit.replay_fits(corrected))
 
   claim never panics
 
@@ -341,15 +323,15 @@ fn compare_with_posted(history: History, taxes: [Amount], least: Amount) -> Stat
       and result.ends_at(corrected)
       and result.has_totals()
       and result.has_posted_lines_of(corrected)
-      and result.is_within_limits()
+      and limit.statement_fits(result)
       and overlaps.are_those_of(result.overlaps, corrected, history.as_of)
   }
 
-  claim if succeeds { corrected.is_within_limits() }
+  claim if succeeds { limit.replay_fits(corrected) }
   claim if fails {
-    not (corrected.is_within_limits()
-      and corrected.has_small_balances()
-      and corrected.has_small_postings())
+    not (limit.replay_fits(corrected)
+      and limit.balances_and_offsets_fit(corrected)
+      and limit.posted_books_fit(corrected))
   }
 
   claim never panics
@@ -364,13 +346,13 @@ fn compare_with_posted(history: History, taxes: [Amount], least: Amount) -> Stat
       and book.year.tax == history.records.oldest_first()[i].tax
   }
 
-  prove if corrected.has_small_postings() {
+  prove if limit.posted_books_fit(corrected) {
     every book in after.books {
-      schedule.has_small_entries(book)
-        and every item: Item { is_small(posted_total(book.year.posted.entries, item)) }
+      schedule.entries_fit(book)
+        and every item: Item { limit.fits(posted_total(book.year.posted.entries, item)) }
     }
   } by {
-    entries_are_small(after.books, corrected)
+    entries_of_books_fit(after.books, corrected)
   }
 
   var years = List<YearChange>()
@@ -387,7 +369,7 @@ fn compare_with_posted(history: History, taxes: [Amount], least: Amount) -> Stat
   proof posted_years_add_up(years, after.books, corrected)
   lines = schedule.from_posted(after.books, least)
   proof posted_lines_are_right(lines, after.books, corrected, least)
-  prove overlaps.all_small(after.overlaps.list) == corrected.has_small_offsets(history.as_of) by {
+  prove limit.overlaps_fit(after.overlaps.list) == limit.offsets_fit(corrected, history.as_of) by {
     unfold overlaps.are_those_of(after.overlaps.list, corrected, history.as_of)
   }
 
@@ -399,12 +381,12 @@ fn compare_with_posted(history: History, taxes: [Amount], least: Amount) -> Stat
 // Whether the figures that are made of several amounts are within the limit of one. The rest were
 // tested as they were added up.
 fn Statement.fits(self) -> Bool {
-  @corrected_books_fit()
+  @balances_and_offsets_fit()
     and @years.all(year => money.fits(year.before.balance))
     and @schedule.all(line => money.fits(line.was) and money.fits(line.amount))
 }
 
-internal fn Statement.corrected_books_fit(self) -> Bool {
+internal fn Statement.balances_and_offsets_fit(self) -> Bool {
   @years.all(year => money.fits(year.after.balance)) and @overlaps.all(each => each.fits())
 }
 

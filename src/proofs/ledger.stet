@@ -36,10 +36,10 @@ proof fn none_yet(replay: Replay, first_due: Date) {
 }
 
 proof fn fits_one_more_day(books: [Book], replay: Replay, day: Day) {
-  require day.previous == calendar.day_before(day.date) and replay.fits_through(day.previous)
+  require day.previous == calendar.day_before(day.date) and limit.days_fit(replay, day.previous)
   require standings(books) == replay.on(day.date)
 
-  claim replay.fits_through(day.date)
+  claim limit.days_fit(replay, day.date)
 }
 
 proof fn overlaps_follow(now: [Overlap], was: [Overlap], replay: Replay, day: Day) {

@@ -144,7 +144,7 @@ proof fn fits_as_the_replay_does(statement: Statement, replay: Replay) {
   require statement.as_of == replay.records.as_of and statement.ends_at(replay)
   require overlaps.are_those_of(statement.overlaps, replay, statement.as_of)
 
-  claim replay.has_small_balances()
-    == (statement.years.all(year => rules.is_small(year.after.balance.units))
-      and overlaps.all_small(statement.overlaps))
+  claim limit.balances_and_offsets_fit(replay)
+    == (statement.years.all(year => limit.fits(year.after.balance.units))
+      and limit.overlaps_fit(statement.overlaps))
 }

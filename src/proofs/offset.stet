@@ -1,6 +1,6 @@
 part of offset
 
-spec fn Side.fits(self, positions: [Position], sign: Sign) -> Bool {
+spec fn Side.is_part_of(self, positions: [Position], sign: Sign) -> Bool {
   @running <= positions.sum(position => position.cents(sign, false))
     and @suspended <= positions.sum(position => position.cents(sign, true))
 }

@@ -26,7 +26,7 @@ spec fn are_sound(compared: [Comparison]) -> Bool {
   now_before(compared, compared.size) <= money.max_amount.units and every k, each in compared {
     each.from <= each.through
       and (k == 0 or compared[k - 1].through < each.from)
-      and rules.is_small(each.was.units)
+      and limit.fits(each.was.units)
       and each.now >= 0
   }
 }
@@ -159,7 +159,7 @@ spec fn are_from_posted(compared: [Comparison], all: [Stretch], book: Book, item
     (each.from, each.through, each.now.units) == (all[k].from, all[k].through, all[k].now.units)
       and each.was.units
         == posted_for_days(book.year.posted.entries, item, book.year.due, each.from, each.through)
-      and rules.is_small(each.was.units)
+      and limit.fits(each.was.units)
   }
 }
 

@@ -36,8 +36,8 @@ proof fn stays_posted(following: Records, first: Replay, second: Replay) {
   }
 
   claim is_posted(second)
-  claim first.is_within_limits() == second.is_within_limits()
-  claim first.has_small_balances() == second.has_small_balances()
+  claim limit.replay_fits(first) == limit.replay_fits(second)
+  claim limit.balances_and_offsets_fit(first) == limit.balances_and_offsets_fit(second)
 
   // A replay never reads what was posted, so the two agree on every day.
   prove every date: Date { first.on(date) == second.on(date) } by {
@@ -53,32 +53,30 @@ proof fn next_is_sound(following: Records, records: Records, corrections: [Corre
   spec replay = as_corrected(following, [])
 
   require records.is_valid()
-    and records.has_small_totals()
+    and limit.payments_fit(records)
     and carries_over(following, records, corrections)
   require following.posted is some(entries)
     and every entry in entries { records.assesses(entry.year) }
-  require is_posted(replay) and replay.is_within_limits() and replay.has_small_balances()
+  require is_posted(replay) and limit.replay_fits(replay) and limit.balances_and_offsets_fit(replay)
 
-  claim following.is_valid()
-    and are_acceptable(following, [])
-    and rules.is_within_limits(following, [])
+  claim following.is_valid() and are_acceptable(following, []) and limit.case_fits(following, [])
 
   prove every year: Year { following.assesses(year) == records.assesses(year) }
   prove following.has_valid_years()
   prove following.has_valid_rates()
-  prove following.has_small_totals()
+  prove limit.payments_fit(following)
   prove every at in 0..replay.start.size {
     every item: Item {
       spec cents = posted_total(following.entries_for(replay.start[at].year), item)
       cents == replay.on(following.as_of)[at].cents(item)
         and cents >= 0
-        and replay.has_small_item(at, item)
-        and replay.has_small_runs(at, item)
+        and limit.stretches_fit(replay, at, item)
+        and limit.runs_fit(replay, at, item)
     }
   } by {
     total_is_posted(replay, at, item)
-    item_is_small(replay, at, item)
-    runs_are_small(replay, at, item)
+    posted_stretches_fit(replay, at, item)
+    posted_runs_fit(replay, at, item)
   }
 
   prove every i, one in following.oldest_first() {
@@ -97,15 +95,15 @@ proof fn next_is_sound(following: Records, records: Records, corrections: [Corre
   prove following.has_rule_for_penalties()
   prove following.has_valid_entries()
   spec years = replay.on(following.as_of)
-  prove every at, year in years { replay.posted_balance(at) == year.balance() } by {
+  prove every at, year in years { limit.posted_balance(replay, at) == year.balance() } by {
     total_is_posted(replay, at, :debt_interest)
     total_is_posted(replay, at, :credit_interest)
     total_is_posted(replay, at, :penalty)
   }
 
-  prove range_list(0, years.size).sum(at => replay.posted_balance(at))
+  prove range_list(0, years.size).sum(at => limit.posted_balance(replay, at))
     == years.sum(year => year.balance())
-  prove replay.has_small_postings()
+  prove limit.posted_books_fit(replay)
 }
 
 // On the due date and at each entry, what's been posted is the replay's total.
@@ -142,16 +140,16 @@ proof fn run_is_posted(replay: Replay, at: Int, item: Item, from: Date, through:
 
   claim posted_for_days(entries, item, replay.start[at].due, from, through)
     == replay.accrued(at, item, from, through)
-  claim rules.is_small(posted_for_days(entries, item, replay.start[at].due, from, through))
+  claim limit.fits(posted_for_days(entries, item, replay.start[at].due, from, through))
 
   edge_is_posted(replay, at, item, through)
   edge_is_posted(replay, at, item, day_before(from))
 }
 
-proof fn item_is_small(replay: Replay, at: Int, item: Item) {
+proof fn posted_stretches_fit(replay: Replay, at: Int, item: Item) {
   require is_posted(replay) and 0 <= at < replay.start.size
 
-  claim replay.has_small_item(at, item)
+  claim limit.stretches_fit(replay, at, item)
 
   spec entries = replay.records.entries_for(replay.start[at].year)
   total_is_posted(replay, at, item)
@@ -161,7 +159,7 @@ proof fn item_is_small(replay: Replay, at: Int, item: Item) {
           and through <= replay.records.as_of {
         posted_for_days(entries, item, replay.start[at].due, from, through)
             == replay.accrued(at, item, from, through)
-          and rules.is_small(posted_for_days(entries, item, replay.start[at].due, from, through))
+          and limit.fits(posted_for_days(entries, item, replay.start[at].due, from, through))
       }
     }
   } by {
@@ -169,10 +167,10 @@ proof fn item_is_small(replay: Replay, at: Int, item: Item) {
   }
 }
 
-proof fn runs_are_small(replay: Replay, at: Int, item: Item) {
+proof fn posted_runs_fit(replay: Replay, at: Int, item: Item) {
   require is_posted(replay) and 0 <= at < replay.start.size
 
-  claim replay.has_small_runs(at, item)
+  claim limit.runs_fit(replay, at, item)
 
   spec entries = replay.records.entries_for(replay.start[at].year)
   prove every through: Date {
@@ -181,7 +179,7 @@ proof fn runs_are_small(replay: Replay, at: Int, item: Item) {
           and through <= replay.records.as_of {
         posted_for_days(entries, item, replay.start[at].due, from, through)
             == replay.accrued(at, item, from, through)
-          and rules.is_small(posted_for_days(entries, item, replay.start[at].due, from, through))
+          and limit.fits(posted_for_days(entries, item, replay.start[at].due, from, through))
       }
     }
   } by {

@@ -12,7 +12,7 @@ proof fn counts_all_payments(statement: Statement, records: Records, corrections
       and (year.before.payments, year.before.refunds) == (year.after.payments, year.after.refunds)
   }
 
-  claim if as_corrected(records, corrections).is_within_limits() { records.has_small_totals() }
+  claim if limit.replay_fits(as_corrected(records, corrections)) { limit.payments_fit(records) }
 
   rules.payments_count_once(as_assessed(records), records.as_of)
   rules.payments_count_once(as_corrected(records, corrections), records.as_of)
@@ -94,7 +94,7 @@ proof fn days_add_up(books: [Book], replay: Replay, at: Int, line: Line, cents: 
   require books[at].adds(line.item, line.from, line.through, cents)
 
   claim (replay.start[at].year, replay.start[at].due) == (books[at].year.year, books[at].year.due)
-  claim cents == replay.accrued(at, line.item, line.from, line.through) and is_small(cents)
+  claim cents == replay.accrued(at, line.item, line.from, line.through) and limit.fits(cents)
 
   edges_have_totals(books[at], replay, at, line.item, line.through)
   edges_have_totals(books[at], replay, at, line.item, calendar.day_before(line.from))
@@ -160,14 +160,14 @@ internal proof fn years_are_distinct(books: [Book], history: History) {
   )
 }
 
-proof fn entries_are_small(books: [Book], replay: Replay) {
-  require are_books_of(books, replay) and replay.has_small_postings()
+proof fn entries_of_books_fit(books: [Book], replay: Replay) {
+  require are_books_of(books, replay) and limit.posted_books_fit(replay)
 
   claim every i, book in books {
-    schedule.has_small_entries(book)
-      and every item: Item { is_small(posted_total(book.year.posted.entries, item)) }
+    schedule.entries_fit(book)
+      and every item: Item { limit.fits(posted_total(book.year.posted.entries, item)) }
   } by {
-    prove every item: Item { replay.has_small_item(i, item) }
+    prove every item: Item { limit.stretches_fit(replay, i, item) }
   }
 }
 
@@ -178,7 +178,7 @@ spec fn YearChange.is_from_posted(self, book: Book) -> Bool {
       @before.cents(item) == posted_total(book.year.posted.entries, item)
     })
     and (every item: Item {
-      is_small(@before.cents(item)) and is_small(@after.cents(item))
+      limit.fits(@before.cents(item)) and limit.fits(@after.cents(item))
     })
     and (@before.tax, @before.payments, @before.refunds)
       == (book.year.tax, @after.payments, @after.refunds)
@@ -191,14 +191,14 @@ proof fn posted_years_add_up(years: [YearChange], books: [Book], replay: Replay)
   require years.size == books.size and every i, year in years { year.is_from_posted(books[i]) }
 
   spec standings = replay.on(replay.records.as_of)
-  claim every i, year in years { year.before.balance.units == replay.posted_balance(i) }
+  claim every i, year in years { year.before.balance.units == limit.posted_balance(replay, i) }
   claim years.sum(year => year.before.balance.units)
-    == range_list(0, standings.size).sum(at => replay.posted_balance(at))
+    == range_list(0, standings.size).sum(at => limit.posted_balance(replay, at))
   claim years.sum(year => year.after.balance.units) == standings.sum(year => year.balance())
   claim books.sum(book => schedule.all_unposted(book))
     == years.sum(year => year.after.charges()) - years.sum(year => year.before.charges())
 
-  prove every i, year in years { year.before.balance.units == replay.posted_balance(i) }
+  prove every i, year in years { year.before.balance.units == limit.posted_balance(replay, i) }
   prove every i, year in years {
     schedule.all_unposted(books[i]) == year.after.charges() - year.before.charges()
   }
@@ -220,16 +220,17 @@ proof fn posted_lines_are_right(lines: [Line], books: [Book], replay: Replay, le
     line.compares_posted(replay)
       and line.posts_the_change()
       and line.is_worth_posting(least, replay.records.as_of)
-      and is_small(line.now.units)
-      and if replay.has_small_postings() {
-        is_small(line.was.units) and is_small(line.amount.units)
+      and limit.fits(line.now.units)
+      and if limit.posted_books_fit(replay) {
+        limit.fits(line.was.units) and limit.fits(line.amount.units)
       }
   } by {
     if books.find_where(book => line.is_from_posted(book, least)) is some(i) {
       unfold line.is_from_posted(books[i], least)
       days_add_up(books, replay, i, line, line.now.units)
-      prove if replay.has_small_postings() {
-        replay.has_small_item(i, line.item) and (least == 0 or replay.has_small_runs(i, line.item))
+      prove if limit.posted_books_fit(replay) {
+        limit.stretches_fit(replay, i, line.item)
+          and (least == 0 or limit.runs_fit(replay, i, line.item))
       }
     }
   }
