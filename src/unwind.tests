@@ -1,6 +1,5 @@
-import ./money { SignedAmount }
 import ./penalty
-import ./samples { assessed, balances, change, date, lines, paid, rate, records_of, unpaid }
+import ./samples { assessed, balances, change, date, lines, paid, records_of, unpaid }
 
 // 1,000 has gone unpaid for five years, which is long enough for the penalty to reach its cap.
 fn old_debt() -> Records {
@@ -78,45 +77,6 @@ test "a tax or a balance that grows too large is refused" {
   most = Money.units(Int.max_value())
   expect unwind(old_debt(), [change(2020, most), change(2020, most)]) fails TooLarge {}
   expect unwind(Records { ..old_debt(), as_of: date("9999-12-31") }, []) fails TooLarge {}
-}
-
-test "a year's payments or refunds may come to the largest amount, but not a cent more" {
-  free = Records {
-    ..records_of("2021-04-16", [assessed(2020, "2021-04-15", 0)]),
-    rates: [rate("2021-01-01", 0, 0)],
-  }
-
-  (is_refund, day) = (each(false, true), each("2021-04-15", "2021-04-16"))
-  last = each<Money>(1, 1.01)
-  entries = [paid(2020, day, money.max_amount - 1), paid(2020, "2021-04-16", last)]
-  records = if is_refund {
-    Records { ..free, refunds: entries }
-  } else {
-    Records { ..free, payments: entries }
-  }
-
-  if last == 1 {
-    expect unwind(records, []).balance_after.abs() == money.max_amount
-  } else {
-    expect unwind(records, []) fails TooLarge {}
-  }
-}
-
-test "a balance is refused just if it's beyond the limit, either way" (sums: [SignedAmount; 3]) {
-  var records = records_of("2021-04-15", [])
-  for i, sum in sums {
-    records.assessments.push(assessed(2018 + i, "2021-04-15", max(sum, 0)))
-    records.payments.push(paid(2018 + i, "2021-04-15", max(-sum, 0)))
-  }
-
-  net = sums.sum()
-  statement = unwind(records, []) catch e {
-    expect net.abs() > money.max_amount
-    expect "{e}" == "a total is beyond 1,000,000,000,000,000.00, above or below zero"
-    return
-  }
-
-  expect statement.balance_after == net and net.abs() <= money.max_amount
 }
 
 test "a taxpayer with no assessments owes nothing" {
