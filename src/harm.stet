@@ -325,7 +325,13 @@ pub proof fn least_line_leaves_entries_alone(
   }
 
   // Each case's entries follow its own replay, and a replay never reads the least amount.
-  replays_agree(as_corrected(records, corrections), as_corrected(other, corrections), date)
+  spec replay = as_corrected(records, corrections)
+  replays_agree(replay, as_corrected(other, corrections), date)
+  if next_records(records, corrections) returns first
+      and has_entry(first.entries_for(year), item, date) {
+    prove records.assesses(year)
+    prove any each in replay.start { each.year == year }
+  }
 }
 
 // Run as it is, my next case is accepted, has nothing to post, and starts from my "after" figures.

@@ -1,5 +1,6 @@
-// Checks an office's records, and arranges them so that they can be looked up by day.
-part proofs/history
+// Arranges an office's records so that they can be looked up by day. Those that don't make sense
+// are refused, by the checks in checks.stet.
+part checks, proofs/history
 
 import time { Date, Year, epoch_day }
 import ./account { Rates }
@@ -43,21 +44,36 @@ pub data TaxYear {
 // All that was paid and refunded for one year on one day.
 pub data Movement { payment: Amount = 0, refund: Amount = 0 }
 
+// Of several faults, the first that's found is named. So the order of these steps shows in
+// refusals.
 pub fn History.of(records: Records) -> History fails Problem | TooLarge {
   claim if succeeds { result.records == records }
   claim if fails Problem(_) { not records.is_valid() }
-
   claim if fails TooLarge(_) { not limit.payments_fit(records) }
 
-  years = with_entries(tax_years(records), records)
+  check_assessments(records)
+  var by_year = years_of(records)
+  check_and_add(edit by_year, records, :payments)
+  check_and_add(edit by_year, records, :refunds)
+  check_suspensions(records)
+
+  prove every _, year in by_year { year.has_moved(records.payments, records.refunds) }
+  prove every year in by_year.values() { year.has_moved(records.payments, records.refunds) }
+  years = with_entries(by_year.values(), records)
+  prove every year in years { year.has_moved(records.payments, records.refunds) }
+  check_entries(records, years)
+
   first_due = years.map(year => year.due).min() else records.as_of
+  rates = records.rates.sorted_by(change => change.from)
+  check_rates(records, rates, first_due)
+
   History {
     first_due,
     as_of: records.as_of,
     years,
     suspensions: records.suspensions,
     penalty: records.penalty else penalty.no_penalty,
-    rates: rate_table(records, first_due),
+    rates,
     records: proof_only(records),
   }
 }
@@ -110,127 +126,71 @@ spec fn is_first_due(date: Date, records: Records) -> Bool {
     and (date == records.as_of or records.assessments.any(each => each.due == date))
 }
 
-fn tax_years(records: Records) -> List<TaxYear> fails Problem | TooLarge {
-  claim if succeeds { records.has_valid_years() and are_years_of(result, records) }
-  claim if succeeds {
-    every year in result { year.has_moved(records.payments, records.refunds) }
-  }
+// Each assessed year, oldest first, with nothing paid or posted yet.
+fn years_of(records: Records) -> Map<Year, TaxYear> {
+  proved require records.assessments.all_distinct(each => each.year)
 
-  claim if fails Problem(_) { not records.has_valid_years() }
-  claim if fails TooLarge(_) { not limit.payments_fit(records) }
+  claim is_keyed(result, records)
+  claim every _, year in result { year.movements.is_empty() }
 
   assessments = records.assessments.sorted_by(each => each.year)
   prove assessments == records.oldest_first()
   proof permutation_distinct(assessments, records.assessments, each => each.year)
   var years = Map<Year, TaxYear>()
-  for at, assessment in assessments {
-    invariant is_keyed(years, assessments[..at])
+  for at, one in assessments {
+    invariant has_in_order(years, assessments[..at])
     invariant every _, year in years { year.movements.is_empty() }
-    invariant assessments[..at].all_distinct(each => each.year)
-    invariant assessments[..at].all(each => each.due <= records.as_of)
 
-    year = assessment.year
-    if years.has(year) { fail Problem.assessed_twice(year) }
-    if assessment.due > records.as_of { fail Problem.not_yet_due(year) }
-    years[year] = TaxYear { year, due: assessment.due, tax: assessment.tax }
+    years[one.year] = TaxYear { year: one.year, due: one.due, tax: one.tax }
   }
 
-  for at, payment in records.payments {
-    invariant is_keyed(years, assessments)
-    invariant every year: Year { years.has(year) == records.assesses(year) }
-    invariant every _, year in years { year.has_moved(records.payments[..at], []) }
-    invariant records.payments[..at].all(each => records.admits(each))
-
-    edit year = years.get(payment.year) else fail Problem.not_assessed(payment.year)
-    proof moved_is_at_most_total(records.payments, at, year.year, year.due)
-    year.post(counts_from(payment, year.due, records.as_of), payment: payment.amount, refund: 0)
-  }
-
-  for at, refund in records.refunds {
-    invariant is_keyed(years, assessments)
-    invariant every year: Year { years.has(year) == records.assesses(year) }
-    invariant every _, year in years { year.has_moved(records.payments, records.refunds[..at]) }
-    invariant records.refunds[..at].all(each => records.admits(each))
-
-    edit year = years.get(refund.year) else fail Problem.not_assessed(refund.year)
-    proof moved_is_at_most_total(records.refunds, at, year.year, year.due)
-    year.post(counts_from(refund, year.due, records.as_of), payment: 0, refund: refund.amount)
-  }
-
-  for suspension in records.suspensions {
-    if suspension.year is some(year) and not years.has(year) { fail Problem.not_assessed(year) }
-  }
-
-  years.values()
-}
-
-// Gives each year the entries that the office posted for it.
-fn with_entries(take years: List<TaxYear>, records: Records) -> List<TaxYear> fails Problem {
-  proved require are_years_of(years, records)
-
-  claim succeeds == records.has_valid_entries()
-  claim if succeeds {
-    result.size == (old years).size and every i, year in result {
-      identical(year, TaxYear { ..(old years)[i], posted: year.posted })
-        and year.posted.entries == records.entries_for(year.year)
-    }
-  }
-
-  if records.posted is not none and records.offset_through is not none {
-    fail :posted_with_offset_through
-  }
-
-  // A fault is found by its year and date, so the entries' order doesn't even change a refusal.
-  by_year = (records.posted else []).group_by(entry => entry.year)
-  assessed = Set.of(years.map(year => year.year))
-  prove every year: Year { assessed.has(year) == records.assesses(year) }
-  prove every year: Year { (by_year.get(year) else []) == records.entries_for(year) }
-  prove every year in by_year.keys() {
-    records.posted is some(entries) and entries.any(entry => entry.year == year)
-  }
-
-  if by_year.keys().filter(year => not assessed.has(year)).min() is some(year) {
-    fail :not_assessed(year)
-  }
-
-  for edit year in years {
-    year.posted = Posted.of(by_year.get(year.year) else [])
-    year.check_entries(records.as_of)
-  }
-
-  prove every year in years {
-    are_valid_for(records.entries_for(year.year), year.due, records.as_of)
-  }
-
-  prove every each in records.oldest_first() {
-    are_valid_for(records.entries_for(each.year), each.due, records.as_of)
-  }
-
-  // With no rule, none of a posted penalty would be rebuilt, and the schedule would cancel it all.
-  if records.penalty is none
-      and years.first_where(year => year.posted.total(:penalty) > 0) is some(year) {
-    fail :no_penalty_rule(year.year)
-  }
-
-  prove every i, each in records.oldest_first() {
-    years[i].posted.total(:penalty) == posted_total(records.entries_for(each.year), :penalty)
-  }
-
-  prove records.has_rule_for_penalties()
   years
 }
 
-fn TaxYear.check_entries(self, as_of: Date) fails Problem {
-  claim succeeds == are_valid_for(@posted.entries, @due, as_of)
+// The two lists of the records that move money.
+type Flow = payments | refunds
 
-  dates = @posted.entries.map(entry => entry.through)
-  if @due >= as_of and dates.min() is some(date) and date <= @due {
-    fail :posted_too_early(@year, date)
+// Adds each payment, or each refund, to its year. They're checked here, one by one, because a day's
+// total that's too large is named ahead of a fault that's later in the list.
+fn check_and_add(edit years: Map<Year, TaxYear>, records: Records, flow: Flow)
+    fails Problem | TooLarge {
+  proved require is_keyed(years, records)
+  proved require every _, year in years { year.has_moved_before(records, flow, 0) }
+
+  spec all = flow.of(records)
+  claim if succeeds {
+    is_keyed(years, records) and all.all(each => records.admits(each))
   }
 
-  if dates.max() is some(date) and date > as_of { fail :posted_too_late(@year, date) }
-  for item in Item.all {
-    if @posted.total(item) < 0 { fail :negative_total(@year, item) }
+  claim if succeeds {
+    every _, year in years { year.has_moved_before(records, flow, all.size) }
+  }
+
+  claim if fails Problem(_) { not all.all(each => records.admits(each)) }
+  claim if fails TooLarge(_) { not limit.payments_fit(records) }
+
+  for at, one in flow.of(records) {
+    invariant is_keyed(years, records)
+    invariant every _, year in years { year.has_moved_before(records, flow, at) }
+    invariant all[..at].all(each => records.admits(each))
+
+    edit year = years.get(one.year) else fail Problem.not_assessed(one.year)
+    if one.effective > records.as_of { fail Problem.in_the_future(one.effective) }
+    proof moved_is_at_most_total(all, at, year.year, year.due)
+
+    // Nothing is owed either way before the due date, so an earlier one counts from then.
+    date = if one.effective < year.due { year.due } else { one.effective }
+    match flow {
+      :payments => year.post(date, payment: one.amount, refund: 0)
+      :refunds => year.post(date, payment: 0, refund: one.amount)
+    }
+  }
+}
+
+fn Flow.of(self, records: Records) -> [Payment] {
+  match self {
+    :payments => records.payments
+    :refunds => records.refunds
   }
 }
 
@@ -253,26 +213,15 @@ fn TaxYear.post(edit self, date: Date, payment: Amount, refund: Amount) fails To
   day.refund = money.amount_of((day.refund + refund).units)
 }
 
-// Nothing is owed either way before the due date, so an earlier payment counts from then.
-fn counts_from(payment: Payment, due: Date, as_of: Date) -> Date fails Problem {
-  if payment.effective > as_of { fail :in_the_future(payment.effective) }
-  if payment.effective < due { due } else { payment.effective }
-}
-
-fn rate_table(records: Records, first_due: Date) -> List<RateChange> fails Problem {
-  proved require is_first_due(first_due, records)
-
-  claim succeeds == records.has_valid_rates()
-  claim if succeeds { is_rate_table(result, records, first_due) }
-
-  rates = records.rates.sorted_by(change => change.from)
-  proof permutation_distinct(rates, records.rates, change => change.from)
-
-  for i in 1..rates.size {
-    if rates[i - 1].from == rates[i].from { fail :two_rates(rates[i].from) }
+// Gives each year the entries that the office posted for it.
+fn with_entries(take years: List<TaxYear>, records: Records) -> List<TaxYear> {
+  claim result.size == (old years).size and every i, year in result {
+    identical(year, TaxYear { ..(old years)[i], posted: year.posted })
+      and year.posted.entries == records.entries_for(year.year)
   }
 
-  is_covered = rates.first() is some(first) and time.days_between(first_due, first.from) <= 1
-  if first_due < records.as_of and not is_covered { fail :no_rate_after(first_due) }
-  rates
+  by_year = (records.posted else []).group_by(entry => entry.year)
+  prove every year: Year { (by_year.get(year) else []) == records.entries_for(year) }
+  for edit year in years { year.posted = Posted.of(by_year.get(year.year) else []) }
+  years
 }

@@ -80,7 +80,12 @@ pub fn next_records(records: Records, corrections: [Correction]) -> Records
     by_year.get(one.year) is some(tax) and tax.units == corrected_cents(one, corrections)
   }
 
-  prove every one in records.assessments { by_year.has(one.year) }
+  prove every one in records.assessments {
+    by_year.get(one.year) is some(tax) and tax.units == corrected_cents(one, corrections)
+  } by {
+    prove records.oldest_first().has(one)
+  }
+
   posted = entries_of(after.books)
   proof entries_follow(posted, after.books, replay)
   Records {

@@ -30,9 +30,24 @@ proof fn moved_is_at_most_total(payments: [Payment], at: Int, year: Year, due: D
 }
 
 // The map has these assessments, in this order, each under its own year.
-spec fn is_keyed(years: Map<Year, TaxYear>, assessments: [Assessment]) -> Bool {
+spec fn has_in_order(years: Map<Year, TaxYear>, assessments: [Assessment]) -> Bool {
   years.size == assessments.size and every i, entry in years.entry_list() {
     entry.key == assessments[i].year and entry.value.assessment() == assessments[i]
+  }
+}
+
+spec fn is_keyed(years: Map<Year, TaxYear>, records: Records) -> Bool {
+  has_in_order(years, records.oldest_first())
+    and every year: Year { years.has(year) == records.assesses(year) }
+}
+
+// The year has the first `count` of one flow. All the payments are added before any refund.
+spec fn TaxYear.has_moved_before(self, records: Records, flow: Flow, count: Int) -> Bool {
+  require 0 <= count <= flow.of(records).size
+
+  match flow {
+    :payments => @has_moved(records.payments[..count], [])
+    :refunds => @has_moved(records.payments, records.refunds[..count])
   }
 }
 
