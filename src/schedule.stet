@@ -2,13 +2,14 @@
 part proofs/schedule
 
 import time { Date, Year }
-import ./book { Book, cents_by_edge, edges_rise }
-import ./limit
+import ./book
+import ./comparison {
+  Comparison, Ledgers, are_of, are_sound, entries_fit, growth, is_run_of, now_before, was_before,
+}
 import ./money { Amount, Money, TooLarge }
-import ./posted { is_run, is_stretch, posted_for_days, posted_through, posted_total }
+import ./posted { is_run, is_stretch, posted_for_days }
 import ./records { Item, Suspension, is_suspended }
 import ./rules { Replay }
-import ./stretches { Stretch }
 
 // Charging raises the taxpayer's balance. Canceling and paying lower it.
 pub type Action = cancel | charge | pay
@@ -24,9 +25,6 @@ pub data Line {
   action: Action,
   amount: Money,
 }
-
-// What one stretch of days came to for an item, and what it should have come to.
-data Comparison { from: Date, through: Date, was: Money, now: Money }
 
 // What posting the line does to the taxpayer's balance, in cents.
 pub spec fn Line.effect(self) -> Int {
@@ -98,32 +96,18 @@ pub spec fn Line.has_a_suspended_day(self, suspensions: [Suspension]) -> Bool {
   }
 }
 
-// The line is the difference between a year's two books, over one period unless lines are joined.
-internal spec fn Line.is_between(self, before: Book, after: Book, least: Money) -> Bool {
+// The line is the difference between the two sides over some whole stretches of the year at `at`,
+// and just one unless lines are joined.
+internal spec fn Line.is_of(self, ledgers: Ledgers, at: Int, least: Money) -> Bool {
   opaque
 
-  @year == after.year.year
-    and before.adds(@item, @from, @through, @was.units)
-    and after.adds(@item, @from, @through, @now.units)
-    and (least > 0
-      or after.periods.any(
-        period => (period.from, period.through) == (@from, @through)
-          and (@item == :penalty or not period.is_suspended)
-      ))
-    and @posts_the_change()
-    and @is_worth_posting(least, after.last_day())
-}
+  require 0 <= at < ledgers.after.books.size
 
-// The line is the difference between some stretches of a year's book and what was posted for them.
-internal spec fn Line.is_from_posted(self, book: Book, least: Money) -> Bool {
-  opaque
-
-  entries = book.year.posted.entries
+  book = ledgers.after.books[at]
   @year == book.year.year
-    and is_run(entries, @item, book.year.due, @from, @through)
-    and (least > 0 or is_stretch(entries, @item, book.year.due, @from, @through))
-    and @was.units == posted_for_days(entries, @item, book.year.due, @from, @through)
+    and ledgers.held(at, @item, @from, @through, @was.units)
     and book.adds(@item, @from, @through, @now.units)
+    and (least > 0 or ledgers.has_stretch(at, @item, @from, @through))
     and @posts_the_change()
     and @is_worth_posting(least, book.last_day())
 }
@@ -133,179 +117,64 @@ pub spec fn signed(item: Item, cents: Int) -> Int {
   if item == :credit_interest { -cents } else { cents }
 }
 
-// What it takes to bring an item from what was posted to what the book has.
-internal spec fn unposted(book: Book, item: Item) -> Int {
-  signed(item, book.standing().cents(item) - posted_total(book.year.posted.entries, item))
+// What all the lines of the year at `at` should do to its balance.
+internal spec fn year_effect(ledgers: Ledgers, at: Int) -> Int {
+  require 0 <= at < ledgers.after.books.size
+
+  ledgers.change(at, :debt_interest)
+    - ledgers.change(at, :credit_interest)
+    + ledgers.change(at, :penalty)
 }
 
-internal spec fn all_unposted(book: Book) -> Int {
-  unposted(book, :debt_interest) + unposted(book, :credit_interest) + unposted(book, :penalty)
-}
+// The lines are in order of date, then of year, and then of item.
+pub fn of(ledgers: Ledgers, least: Amount) -> List<Line> fails TooLarge {
+  proved require ledgers.line_up()
 
-internal spec fn entries_fit(book: Book) -> Bool {
-  (entries, due) = (book.year.posted.entries, book.year.due)
-  every item: Item {
-    every through: Date {
-      every from: Date {
-        if is_stretch(entries, item, due, from, through) and through <= book.last_day() {
-          limit.fits(posted_for_days(entries, item, due, from, through))
-        }
-      }
-    }
-  }
-}
-
-// What a year's interest and penalty have added to its balance, in cents.
-pub spec fn charges(book: Book) -> Int {
-  account = book.account
-  account.penalty.units + account.debt_interest.total.units - account.credit_interest.total.units
-}
-
-internal spec fn change(before: Book, after: Book, item: Item) -> Int {
-  signed(item, after.standing().cents(item) - before.standing().cents(item))
-}
-
-pub spec fn line_up(before: Book, after: Book) -> Bool {
-  before.year.due == after.year.due
-    and before.is_cut_at_entries()
-    and after.is_cut_at_entries()
-    and before.periods.size == after.periods.size
-    and every k, period in before.periods {
-      period.span() == after.periods[k].span() and every book in [before, after] {
-        if period.is_suspended {
-          book.periods[k].debt_interest == 0 and book.periods[k].credit_interest == 0
-        }
-      }
-    }
-}
-
-// Compares two replays of the same history. The lines are in order of date, and then of year.
-pub fn between(before: [Book], after: [Book], least: Amount) -> List<Line> {
-  require before.size == after.size
-  proved require every i, book in before { line_up(book, after[i]) }
-  proved require after.all_distinct(book => book.year.year)
-
+  spec books = ledgers.after.books
   claim never panics
-  claim every line in result {
-    any i, book in after { line.is_between(before[i], book, least) }
+  claim if fails {
+    ledgers.before is none and not books.all(book => entries_fit(book))
   }
 
-  claim every k in 1..result.size { result[k - 1].from <= result[k].from }
-  claim lists_days_once(result)
-  claim total_effect(result) == after.sum(book => charges(book)) - before.sum(book => charges(book))
-  claim every i, book in after {
-    every item: Item {
-      effect_on(result, book.year.year, item) == change(before[i], book, item)
-    }
-  }
-
-  var lines = List<Line>()
-  for i in 0..before.size {
-    invariant every line in lines {
-      any k, book in after { line.is_between(before[k], book, least) }
-    }
-
-    invariant total_effect(lines)
-      == after[..i].sum(book => charges(book)) - before[..i].sum(book => charges(book))
-
-    invariant every k, book in after {
-      every item: Item {
-        effect_on(lines, book.year.year, item)
-          == if k < i { change(before[k], book, item) } else { 0 }
-      }
-    }
-
-    invariant lists_days_once(lines) and every line in lines {
-      any k in 0..i { line.year == after[k].year.year }
-    }
-
-    debt = item_between(before[i], after[i], :debt_interest, least)
-    credit = item_between(before[i], after[i], :credit_interest, least)
-    penalty = item_between(before[i], after[i], :penalty, least)
-    proof one_more_year(lines, debt, credit, penalty, after[i].year.year)
-    lines.append(debt)
-    lines.append(credit)
-    lines.append(penalty)
-  }
-
-  lines.sort_by(line => line.from)
-  lines
-}
-
-// With nothing posted, each period is a stretch.
-fn item_between(before: Book, after: Book, item: Item, least: Amount) -> List<Line> {
-  proved require line_up(before, after)
-
-  claim never panics
-  claim lists_days_once(result)
-  claim every line in result {
-    line.year == after.year.year and line.item == item and line.is_between(before, after, least)
-  }
-
-  claim total_effect(result) == change(before, after, item)
-  claim every year: Year {
-    every other: Item {
-      effect_on(result, year, other)
-        == if year == after.year.year and other == item { change(before, after, item) } else { 0 }
-    }
-  }
-
-  compared = List.filled_by(after.periods.size, i => {
-    (was, now) = (before.periods[i].amount(item), after.periods[i].amount(item))
-    Comparison { from: after.periods[i].from, through: after.periods[i].through, was, now }
-  })
-
-  proof periods_compare(compared, before, after, item)
-  lines = lines_for(after.year.year, item, compared, least)
-  proof lines_are_between(lines, compared, before, after, item, least)
-  lines
-}
-
-// Compares a replay with what the office posted. The lines are in the same order as `between`'s.
-pub fn from_posted(after: [Book], least: Amount) -> List<Line> fails TooLarge {
-  proved require every book in after { book.is_cut_at_entries() }
-  proved require after.all_distinct(book => book.year.year)
-
-  claim never panics
-  claim if fails { not after.all(book => entries_fit(book)) }
   claim if succeeds {
     (every line in result {
-      any book in after { line.is_from_posted(book, least) }
+      any at in 0..books.size { line.is_of(ledgers, at, least) }
     })
       and (every k in 1..result.size { result[k - 1].from <= result[k].from })
       and lists_days_once(result)
-      and total_effect(result) == after.sum(book => all_unposted(book))
+      and total_effect(result) == range_list(0, books.size).sum(at => year_effect(ledgers, at))
   }
 
   claim if succeeds {
-    every book in after {
+    every at, book in books {
       every item: Item {
-        effect_on(result, book.year.year, item) == unposted(book, item)
+        effect_on(result, book.year.year, item) == signed(item, ledgers.change(at, item))
       }
     }
   }
 
   var lines = List<Line>()
-  for at, book in after {
+  for at in 0..ledgers.after.books.size {
     invariant every line in lines {
-      any one in after { line.is_from_posted(one, least) }
+      any k in 0..books.size { line.is_of(ledgers, k, least) }
     }
 
-    invariant total_effect(lines) == after[..at].sum(one => all_unposted(one))
-    invariant every k, one in after {
+    invariant total_effect(lines) == range_list(0, at).sum(k => year_effect(ledgers, k))
+    invariant every k, book in books {
       every item: Item {
-        effect_on(lines, one.year.year, item) == if k < at { unposted(one, item) } else { 0 }
+        effect_on(lines, book.year.year, item)
+          == if k < at { signed(item, ledgers.change(k, item)) } else { 0 }
       }
     }
 
     invariant lists_days_once(lines) and every line in lines {
-      any k in 0..at { line.year == after[k].year.year }
+      any k in 0..at { line.year == books[k].year.year }
     }
 
-    debt = item_from_posted(book, :debt_interest, least)
-    credit = item_from_posted(book, :credit_interest, least)
-    penalty = item_from_posted(book, :penalty, least)
-    proof one_more_year(lines, debt, credit, penalty, after[at].year.year)
+    debt = for_item(ledgers, at, :debt_interest, least)
+    credit = for_item(ledgers, at, :credit_interest, least)
+    penalty = for_item(ledgers, at, :penalty, least)
+    proof one_more_year(lines, debt, credit, penalty, books[at].year.year)
     lines.append(debt)
     lines.append(credit)
     lines.append(penalty)
@@ -315,43 +184,31 @@ pub fn from_posted(after: [Book], least: Amount) -> List<Line> fails TooLarge {
   lines
 }
 
-fn item_from_posted(book: Book, item: Item, least: Amount) -> List<Line> fails TooLarge {
-  proved require book.is_cut_at_entries()
+fn for_item(ledgers: Ledgers, at: Int, item: Item, least: Amount) -> List<Line> fails TooLarge {
+  proved require ledgers.line_up() and 0 <= at < ledgers.after.books.size
 
+  spec book = ledgers.after.books[at]
+  spec effect = signed(item, ledgers.change(at, item))
   claim never panics
-  claim if fails { not entries_fit(book) }
+  claim if fails { ledgers.before is none and not entries_fit(book) }
   claim if succeeds {
-    total_effect(result) == unposted(book, item)
-      and lists_days_once(result)
-      and every line in result {
-        line.year == book.year.year and line.item == item and line.is_from_posted(book, least)
-      }
+    total_effect(result) == effect and lists_days_once(result) and every line in result {
+      line.year == book.year.year and line.item == item and line.is_of(ledgers, at, least)
+    }
   }
 
   claim if succeeds {
     every year: Year {
       every other: Item {
         effect_on(result, year, other)
-          == if year == book.year.year and other == item { unposted(book, item) } else { 0 }
+          == if year == book.year.year and other == item { effect } else { 0 }
       }
     }
   }
 
-  all = stretches.of(book, item)
-  var compared = List<Comparison>()
-  for stretch in all {
-    cents = book.year.posted.for_days(item, book.year.due, stretch.from, stretch.through)
-    compared.push(Comparison {
-      from: stretch.from,
-      through: stretch.through,
-      was: money.balance_of(cents),
-      now: stretch.now,
-    })
-  }
-
-  proof stretches_compare(compared, all, book, item)
-  lines = lines_for(book.year.year, item, compared, least)
-  proof lines_are_from_posted(lines, compared, all, book, item, least)
+  compared = ledgers.compare(at, item)
+  lines = lines_for(ledgers.after.books[at].year.year, item, compared, least)
+  proof lines_are_of(lines, compared, ledgers, at, item, least)
   lines
 }
 

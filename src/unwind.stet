@@ -7,6 +7,7 @@ import time { Date, Year }
 import ./account { Account }
 import ./book { Book, edges_have_totals, ends_at_entries }
 import ./calendar
+import ./comparison { Ledgers, entries_fit, have_same_spans }
 import ./corrections { Correction, are_acceptable, change_for, corrected_cents, corrected_taxes }
 import ./history { History, TaxYear }
 import ./ledger { Ledger }
@@ -289,13 +290,11 @@ fn compare(history: History, taxes: [Amount], offset_through: Date?, least: Amou
   proof books_are_cut(before.books, history, assessed)
   proof books_are_cut(after.books, history, corrected)
   proof books_line_up(before.books, after.books, assessed, corrected)
-  proof lines_are_right(before.books, after.books, assessed, corrected, least)
-  Statement.of(
-    history.as_of,
-    years,
-    after.overlaps.list,
-    schedule.between(before.books, after.books, least),
-  )
+  ledgers = Ledgers { before, after }
+  lines = schedule.of(ledgers, least)
+  proof changes_are_shown(years, ledgers)
+  proof lines_are_right(lines, ledgers, assessed, corrected, least)
+  Statement.of(history.as_of, years, ledgers.after.overlaps.list, lines)
 }
 
 // The uncorrected taxes aren't replayed, so interest that nobody posted can't be too large.
@@ -348,7 +347,7 @@ fn compare_with_posted(history: History, taxes: [Amount], least: Amount) -> Stat
 
   prove if limit.posted_books_fit(corrected) {
     every book in after.books {
-      schedule.entries_fit(book)
+      entries_fit(book)
         and every item: Item { limit.fits(posted_total(book.year.posted.entries, item)) }
     }
   } by {
@@ -367,13 +366,16 @@ fn compare_with_posted(history: History, taxes: [Amount], least: Amount) -> Stat
   }
 
   proof posted_years_add_up(years, after.books, corrected)
-  lines = schedule.from_posted(after.books, least)
-  proof posted_lines_are_right(lines, after.books, corrected, least)
-  prove limit.overlaps_fit(after.overlaps.list) == limit.offsets_fit(corrected, history.as_of) by {
-    unfold overlaps.are_those_of(after.overlaps.list, corrected, history.as_of)
+  ledgers = Ledgers { before: none, after }
+  lines = schedule.of(ledgers, least)
+  proof changes_are_shown(years, ledgers)
+  proof lines_are_right(lines, ledgers, corrected, corrected, least)
+  prove limit.overlaps_fit(ledgers.after.overlaps.list)
+      == limit.offsets_fit(corrected, history.as_of) by {
+    unfold overlaps.are_those_of(ledgers.after.overlaps.list, corrected, history.as_of)
   }
 
-  statement = Statement.of(history.as_of, years, after.overlaps.list, lines)
+  statement = Statement.of(history.as_of, years, ledgers.after.overlaps.list, lines)
   if not statement.fits() { fail TooLarge {} }
   statement
 }

@@ -65,26 +65,111 @@ proof fn changes_add_up(years: [Assessment], corrections: [Correction]) {
   }
 }
 
-proof fn lines_are_right(was: [Book], now: [Book], before: Replay, after: Replay, least: Money) {
-  require are_books_of(was, before) and are_books_of(now, after) and before.records == after.records
-  require least == (after.records.least_line else 0)
+proof fn lines_are_right(
+  lines: [Line],
+  ledgers: Ledgers,
+  before: Replay,
+  after: Replay,
+  least: Money,
+) {
+  spec books = ledgers.after.books
 
-  claim every line: Line {
-    if any i, book in now { line.is_between(was[i], book, least) } {
+  require ledgers.line_up() and are_books_of(books, after) and before.records == after.records
+  require if ledgers.before is some(ledger) { are_books_of(ledger.books, before) }
+  require least == (after.records.least_line else 0)
+  require every line in lines {
+    any at in 0..books.size { line.is_of(ledgers, at, least) }
+  }
+
+  claim every line in lines { is_right(line, ledgers, before, after, least) } by {
+    if range_list(0, books.size).first_where(at => line.is_of(ledgers, at, least)) is some(at) {
+      unfold line.is_of(ledgers, at, least)
+      days_add_up(books, after, at, line, line.now.units)
+      if ledgers.before is some(ledger) {
+        days_add_up(ledger.books, before, at, line, line.was.units)
+        if least == 0 {
+          changed_period_is_running(line, ledger.books[at], books[at], before, after, at)
+        }
+      } else {
+        prove if limit.posted_books_fit(after) {
+          limit.stretches_fit(after, at, line.item)
+            and (least == 0 or limit.runs_fit(after, at, line.item))
+        }
+      }
+    }
+  }
+}
+
+spec fn is_right(
+  line: Line,
+  ledgers: Ledgers,
+  before: Replay,
+  after: Replay,
+  least: Money,
+) -> Bool {
+  line.posts_the_change()
+    and line.is_worth_posting(least, after.records.as_of)
+    and limit.fits(line.now.units)
+    and if ledgers.before is none {
+      line.compares_posted(after)
+        and if limit.posted_books_fit(after) {
+          limit.fits(line.was.units) and limit.fits(line.amount.units)
+        }
+    } else {
       line.compares(before, after)
-        and line.posts_the_change()
-        and line.is_worth_posting(least, after.records.as_of)
         and (least > 0
           or line.item == :penalty
           or not line.has_a_suspended_day(after.records.suspensions))
     }
-  } by {
-    if range_list(0, now.size).first_where(i => line.is_between(was[i], now[i], least)) is some(i) {
-      unfold line.is_between(was[i], now[i], least)
-      unfold now[i].has_periods_of(after, i, after.records.as_of)
-      days_add_up(was, before, i, line, line.was.units)
-      days_add_up(now, after, i, line, line.now.units)
+}
+
+// A suspended period has no interest on either side, so it has no line of interest.
+proof fn changed_period_is_running(
+  line: Line,
+  was: Book,
+  now: Book,
+  before: Replay,
+  after: Replay,
+  at: Int,
+) {
+  require 0 <= at < before.start.size
+    and at < after.start.size
+    and after.start[at].year == line.year
+  require was.has_periods_of(before, at, after.records.as_of)
+  require now.has_periods_of(after, at, after.records.as_of) and have_same_spans(was, now)
+  require now.periods.any(period => (period.from, period.through) == (line.from, line.through))
+  require before.accrued(at, line.item, line.from, line.through)
+    != after.accrued(at, line.item, line.from, line.through)
+
+  claim line.item == :penalty or not line.has_a_suspended_day(after.records.suspensions)
+
+  unfold was.has_periods_of(before, at, after.records.as_of)
+  unfold now.has_periods_of(after, at, after.records.as_of)
+  if now.periods.find_where(period => (period.from, period.through) == (line.from, line.through))
+      is some(k) {
+    prove was.periods[k].is_of(before, at) and now.periods[k].is_of(after, at)
+  }
+}
+
+// The lines that the ledgers call for make up the change in the years' figures.
+proof fn changes_are_shown(years: [YearChange], ledgers: Ledgers) {
+  require years.size == ledgers.after.books.size and every at, year in years {
+    every item: Item {
+      ledgers.change(at, item) == year.after.cents(item) - year.before.cents(item)
     }
+  }
+
+  claim range_list(0, years.size).sum(at => schedule.year_effect(ledgers, at))
+    == years.sum(year => year.after.charges()) - years.sum(year => year.before.charges())
+
+  prove every at, year in years {
+    schedule.year_effect(ledgers, at) == year.after.charges() - year.before.charges()
+  }
+
+  prove every n in 0..=years.size {
+    range_list(0, n).sum(at => schedule.year_effect(ledgers, at))
+      == years[..n].sum(year => year.after.charges())
+        - years[..n].sum(year => year.before.charges())
   }
 }
 
@@ -104,7 +189,7 @@ proof fn books_line_up(was: [Book], now: [Book], before: Replay, after: Replay) 
   require are_books_of(was, before) and are_books_of(now, after) and before.records == after.records
   require every i, book in was { identical(book.year, now[i].year) }
 
-  claim every i, book in was { schedule.line_up(book, now[i]) } by {
+  claim every i, book in was { have_same_spans(book, now[i]) } by {
     unfold book.has_periods_of(before, i, after.records.as_of)
     unfold now[i].has_periods_of(after, i, after.records.as_of)
   }
@@ -164,7 +249,7 @@ proof fn entries_of_books_fit(books: [Book], replay: Replay) {
   require are_books_of(books, replay) and limit.posted_books_fit(replay)
 
   claim every i, book in books {
-    schedule.entries_fit(book)
+    entries_fit(book)
       and every item: Item { limit.fits(posted_total(book.year.posted.entries, item)) }
   } by {
     prove every item: Item { limit.stretches_fit(replay, i, item) }
@@ -195,43 +280,6 @@ proof fn posted_years_add_up(years: [YearChange], books: [Book], replay: Replay)
   claim years.sum(year => year.before.balance.units)
     == range_list(0, standings.size).sum(at => limit.posted_balance(replay, at))
   claim years.sum(year => year.after.balance.units) == standings.sum(year => year.balance())
-  claim books.sum(book => schedule.all_unposted(book))
-    == years.sum(year => year.after.charges()) - years.sum(year => year.before.charges())
 
   prove every i, year in years { year.before.balance.units == limit.posted_balance(replay, i) }
-  prove every i, year in years {
-    schedule.all_unposted(books[i]) == year.after.charges() - year.before.charges()
-  }
-
-  prove every n in 0..=years.size {
-    books[..n].sum(book => schedule.all_unposted(book))
-      == years[..n].sum(year => year.after.charges())
-        - years[..n].sum(year => year.before.charges())
-  }
-}
-
-proof fn posted_lines_are_right(lines: [Line], books: [Book], replay: Replay, least: Money) {
-  require are_books_of(books, replay) and least == (replay.records.least_line else 0)
-  require every line in lines {
-    any book in books { line.is_from_posted(book, least) }
-  }
-
-  claim every line in lines {
-    line.compares_posted(replay)
-      and line.posts_the_change()
-      and line.is_worth_posting(least, replay.records.as_of)
-      and limit.fits(line.now.units)
-      and if limit.posted_books_fit(replay) {
-        limit.fits(line.was.units) and limit.fits(line.amount.units)
-      }
-  } by {
-    if books.find_where(book => line.is_from_posted(book, least)) is some(i) {
-      unfold line.is_from_posted(books[i], least)
-      days_add_up(books, replay, i, line, line.now.units)
-      prove if limit.posted_books_fit(replay) {
-        limit.stretches_fit(replay, i, line.item)
-          and (least == 0 or limit.runs_fit(replay, i, line.item))
-      }
-    }
-  }
 }
