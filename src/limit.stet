@@ -13,11 +13,14 @@ pub spec fn fits(cents: Int) -> Bool { -max_amount.units <= cents <= max_amount.
 
 // No total passes the limit, on any day. Such a case is never refused as too large.
 pub spec fn case_fits(records: Records, corrections: [Correction]) -> Bool {
-  corrected = as_corrected(records, corrections)
-  payments_fit(records)
-    and replay_fits(corrected)
-    and if records.posted is none {
-      replay_fits(as_assessed(records))
+  payments_fit(records) and comparison_fits(as_corrected(records, corrections))
+}
+
+// The corrected replay fits, and so does whatever it's compared with.
+pub spec fn comparison_fits(corrected: Replay) -> Bool {
+  replay_fits(corrected)
+    and if corrected.records.posted is none {
+      replay_fits(as_assessed(corrected.records))
     } else {
       balances_and_offsets_fit(corrected) and posted_books_fit(corrected)
     }

@@ -12,7 +12,7 @@ import ./corrections { Correction, are_acceptable, change_for, corrected_cents, 
 import ./history { History, TaxYear }
 import ./ledger { Ledger }
 import ./limit
-import ./money { Amount, Money, TooLarge }
+import ./money { Money, TooLarge }
 import ./overlaps { Overlap }
 import ./posted { posted_total }
 import ./records { Assessment, Item, Problem, Records, in_effect, total_for }
@@ -212,19 +212,7 @@ pub fn unwind(records: Records, corrections: [Correction]) -> Statement fails Pr
     overlaps.offset_once(result.overlaps) and result.reconciles() and result.reconciles_each_item()
   }
 
-  history = History.of(records)
-  taxes = corrected_taxes(history, corrections)
-  prove taxes.map(tax => tax.units)
-    == records.oldest_first().map(year => corrected_cents(year, corrections))
-  prove history.years.map(year => year.tax.units)
-    == records.oldest_first().map(year => year.tax.units)
-  least = records.least_line else 0
-  statement = if records.posted is none {
-    compare(history, taxes, records.offset_through, least)
-  } else {
-    compare_with_posted(history, taxes, least)
-  }
-
+  statement = statement_of(ledgers_of(records, corrections), records)
   proof {
     counts_all_payments(statement, records, corrections)
     balances_add_up(statement, records, corrections)
@@ -233,150 +221,102 @@ pub fn unwind(records: Records, corrections: [Correction]) -> Statement fails Pr
   statement
 }
 
-fn compare(history: History, taxes: [Amount], offset_through: Date?, least: Amount) -> Statement
-    fails TooLarge {
-  require taxes.size == history.years.size
-  proved require least == (history.records.least_line else 0)
-
-  claim if succeeds { result.has_few_lines(least) }
+// Checks a case, and replays its years. With `posted`, the uncorrected taxes aren't replayed, so
+// interest that nobody posted can't be too large.
+internal fn ledgers_of(records: Records, corrections: [Correction]) -> Ledgers
+    fails Problem | TooLarge {
+  spec is_sound = records.is_valid() and are_acceptable(records, corrections)
+  claim never panics
+  claim if succeeds { is_sound }
+  claim if fails Problem(_) { not is_sound }
+  claim if is_sound and limit.case_fits(records, corrections) { succeeds }
   claim if succeeds {
-    overlaps.offset_once(result.overlaps) and result.reconciles() and result.reconciles_each_item()
+    are_ledgers_of(result, records)
+      and replay_of(result, records) == as_corrected(records, corrections)
   }
 
-  claim if succeeds {
-    every i, year in result.years { year.after.tax == taxes[i] }
+  history = History.of(records)
+  taxes = corrected_taxes(history, corrections)
+  spec assessed = as_assessed(records)
+  spec corrected = as_corrected(records, corrections)
+  prove history.years.map(year => year.tax.units)
+    == records.oldest_first().map(year => year.tax.units)
+  prove taxes.map(tax => tax.units)
+    == records.oldest_first().map(year => corrected_cents(year, corrections))
+
+  var before: Ledger? = none
+  if records.posted is none {
+    assessed_taxes = history.assessed_taxes()
+    prove assessed_taxes.map(tax => tax.units) == history.years.map(year => year.tax.units)
+    before = Ledger.replay(history, assessed_taxes, records.offset_through)
   }
 
-  claim if succeeds {
-    result.years.size == history.years.size and every i, year in history.years {
-      result.years[i].year == year.year and result.years[i].before.tax == year.tax
+  after = Ledger.replay(history, taxes, offset_through: history.as_of)
+  prove after.books.map(book => book.account.tax.units) == taxes.map(tax => tax.units)
+  proof {
+    years_are_distinct(after.books, history)
+    books_are_cut(after.books, history, corrected)
+    if before is some(ledger) {
+      books_are_cut(ledger.books, history, assessed)
+      books_line_up(ledger.books, after.books, assessed, corrected)
     }
   }
 
-  spec corrected = Replay.of(history.records, taxes.map(tax => tax.units), history.as_of)
-  spec assessed =
-    Replay.of(history.records, history.years.map(year => year.tax.units), offset_through)
-  claim if succeeds {
-    result.as_of == history.as_of
-      and result.starts_from(assessed)
-      and result.ends_at(corrected)
-      and result.has_totals()
-      and result.has_lines_of(assessed, corrected)
-  }
-
-  claim if succeeds {
-    overlaps.are_those_of(result.overlaps, corrected, history.as_of)
-  }
-
-  claim succeeds == (limit.replay_fits(assessed) and limit.replay_fits(corrected))
-
-  claim never panics
-
-  assessed_taxes = history.assessed_taxes()
-  prove assessed_taxes.map(tax => tax.units) == history.years.map(year => year.tax.units)
-  before = Ledger.replay(history, assessed_taxes, offset_through)
-  after = Ledger.replay(history, taxes, offset_through: history.as_of)
-  years = List.filled_by(history.years.size, i => YearChange {
-    year: history.years[i].year,
-    before: figures(before.books[i].account),
-    after: figures(after.books[i].account),
-  })
-
-  prove years.sum(year => year.before.balance.units)
-    == assessed.on(history.as_of).sum(year => year.balance())
-  prove years.sum(year => year.after.balance.units)
-    == corrected.on(history.as_of).sum(year => year.balance())
-  proof years_are_distinct(after.books, history)
-  proof books_are_cut(before.books, history, assessed)
-  proof books_are_cut(after.books, history, corrected)
-  proof books_line_up(before.books, after.books, assessed, corrected)
-  ledgers = Ledgers { before, after }
-  lines = schedule.of(ledgers, least)
-  proof changes_are_shown(years, ledgers)
-  proof lines_are_right(lines, ledgers, assessed, corrected, least)
-  Statement.of(history.as_of, years, ledgers.after.overlaps.list, lines)
+  Ledgers { before, after }
 }
 
-// The uncorrected taxes aren't replayed, so interest that nobody posted can't be too large.
-fn compare_with_posted(history: History, taxes: [Amount], least: Amount) -> Statement
-    fails TooLarge {
-  require taxes.size == history.years.size
-  proved require least == (history.records.least_line else 0)
+internal fn statement_of(take ledgers: Ledgers, records: Records) -> Statement fails TooLarge {
+  proved require are_ledgers_of(ledgers, records)
 
-  claim if succeeds { result.has_few_lines(least) }
-  claim if succeeds {
-    overlaps.offset_once(result.overlaps) and result.reconciles() and result.reconciles_each_item()
-  }
-
-  claim if succeeds {
-    result.years.size == history.years.size and every i, year in result.years {
-      (year.year, year.before.tax, year.after.tax)
-        == (history.years[i].year, history.years[i].tax, taxes[i])
-    }
-  }
-
-  spec corrected = Replay.of(history.records, taxes.map(tax => tax.units), history.as_of)
-  claim if succeeds {
-    result.as_of == history.as_of
-      and result.starts_from_posted(history.records)
-      and result.ends_at(corrected)
-      and result.has_totals()
-      and result.has_posted_lines_of(corrected)
-      and limit.statement_fits(result)
-      and overlaps.are_those_of(result.overlaps, corrected, history.as_of)
-  }
-
-  claim if succeeds { limit.replay_fits(corrected) }
-  claim if fails {
-    not (limit.replay_fits(corrected)
-      and limit.balances_and_offsets_fit(corrected)
-      and limit.posted_books_fit(corrected))
-  }
-
+  spec corrected = replay_of(old ledgers, records)
   claim never panics
-
-  after = Ledger.replay(history, taxes, offset_through: history.as_of)
-  proof years_are_distinct(after.books, history)
-  proof books_are_cut(after.books, history, corrected)
-  spec standings = corrected.on(history.as_of)
-  prove every i, book in after.books {
-    book.standing() == standings[i]
-      and book.year.posted.entries == history.records.entries_for(standings[i].year)
-      and book.year.tax == history.records.oldest_first()[i].tax
+  claim if fails { not limit.comparison_fits(corrected) }
+  claim if succeeds {
+    limit.replay_fits(corrected) and result.reports(records, corrected)
   }
 
-  prove if limit.posted_books_fit(corrected) {
-    every book in after.books {
-      entries_fit(book)
-        and every item: Item { limit.fits(posted_total(book.year.posted.entries, item)) }
-    }
-  } by {
-    entries_of_books_fit(after.books, corrected)
+  proof if records.posted is not none and limit.posted_books_fit(corrected) {
+    entries_of_books_fit(ledgers.after.books, corrected)
+  }
+
+  prove limit.overlaps_fit(ledgers.after.overlaps.list)
+      == limit.offsets_fit(corrected, records.as_of) by {
+    unfold overlaps.are_those_of(ledgers.after.overlaps.list, corrected, records.as_of)
   }
 
   var years = List<YearChange>()
-  for at, book in after.books {
-    invariant years.size == at and every i, year in years { year.is_from_posted(after.books[i]) }
+  for at, book in ledgers.after.books {
+    invariant years.size == at and every i, year in years { year.is_of(ledgers, i) }
 
-    years.push(YearChange {
-      year: book.year.year,
-      before: posted_figures(book.year, book.account),
-      after: figures(book.account),
-    })
+    before = if ledgers.before is some(ledger) {
+      figures(ledger.books[at].account)
+    } else {
+      posted_figures(book.year, book.account)
+    }
+
+    years.push(YearChange { year: book.year.year, before, after: figures(book.account) })
   }
 
-  proof posted_years_add_up(years, after.books, corrected)
-  ledgers = Ledgers { before: none, after }
+  least = records.least_line else 0
   lines = schedule.of(ledgers, least)
-  proof changes_are_shown(years, ledgers)
-  proof lines_are_right(lines, ledgers, corrected, corrected, least)
-  prove limit.overlaps_fit(ledgers.after.overlaps.list)
-      == limit.offsets_fit(corrected, history.as_of) by {
-    unfold overlaps.are_those_of(ledgers.after.overlaps.list, corrected, history.as_of)
+  proof {
+    years_add_up(years, ledgers, records)
+    changes_are_shown(years, ledgers)
+    lines_are_right(lines, ledgers, as_assessed(records), corrected, least)
   }
 
-  statement = Statement.of(history.as_of, years, ledgers.after.overlaps.list, lines)
-  if not statement.fits() { fail TooLarge {} }
+  balance_before = money.balance_of(years.sum(year => i128(year.before.balance.units)))
+  balance_after = money.balance_of(years.sum(year => i128(year.after.balance.units)))
+  statement = Statement {
+    as_of: records.as_of,
+    years,
+    overlaps: ledgers.after.overlaps.list,
+    schedule: lines,
+    balance_before,
+    balance_after,
+  }
+
+  if records.posted is not none and not statement.fits() { fail TooLarge {} }
   statement
 }
 
@@ -390,22 +330,6 @@ fn Statement.fits(self) -> Bool {
 
 internal fn Statement.balances_and_offsets_fit(self) -> Bool {
   @years.all(year => money.fits(year.after.balance)) and @overlaps.all(each => each.fits())
-}
-
-fn Statement.of(
-  as_of: Date,
-  take years: List<YearChange>,
-  take overlaps: List<Overlap>,
-  take schedule: List<Line>,
-) -> Statement fails TooLarge {
-  Statement {
-    as_of,
-    years,
-    overlaps,
-    schedule,
-    balance_before: money.balance_of(years.sum(year => i128(year.before.balance.units))),
-    balance_after: money.balance_of(years.sum(year => i128(year.after.balance.units))),
-  }
 }
 
 fn figures(account: Account) -> Figures {

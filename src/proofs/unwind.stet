@@ -1,5 +1,47 @@
 part of unwind
 
+// The replay of the taxes that the corrected books have.
+internal spec fn replay_of(ledgers: Ledgers, records: Records) -> Replay {
+  require ledgers.after.books.size == records.assessments.size
+
+  Replay.of(records, ledgers.after.books.map(book => book.account.tax.units), records.as_of)
+}
+
+// Each ledger is its replay's, and there's a `before` just if the records have no `posted`.
+internal spec fn are_ledgers_of(ledgers: Ledgers, records: Records) -> Bool {
+  if ledgers.after.books.size != records.assessments.size { return false }
+  corrected = replay_of(ledgers, records)
+  ledgers.line_up()
+    and are_books_of(ledgers.after.books, corrected)
+    and limit.days_fit(corrected, records.as_of)
+    and overlaps.are_those_of(ledgers.after.overlaps.list, corrected, records.as_of)
+    and (ledgers.before is none) == (records.posted is not none)
+    and if ledgers.before is some(before) { are_books_of(before.books, as_assessed(records)) }
+}
+
+// What `unwind` needs to know of a statement, to make its own claims.
+internal spec fn Statement.reports(self, records: Records, corrected: Replay) -> Bool {
+  @as_of == records.as_of
+    and @ends_at(corrected)
+    and @years.size == records.oldest_first().size
+    and (every i, each in records.oldest_first() {
+      (@years[i].year, @years[i].before.tax) == (each.year, each.tax)
+    })
+    and @has_totals()
+    and @has_few_lines(records.least_line else 0)
+    and @reconciles()
+    and @reconciles_each_item()
+    and overlaps.offset_once(@overlaps)
+    and overlaps.are_those_of(@overlaps, corrected, records.as_of)
+    and if records.posted is none {
+      @starts_from(as_assessed(records)) and @has_lines_of(as_assessed(records), corrected)
+    } else {
+      @starts_from_posted(records)
+        and @has_posted_lines_of(corrected)
+        and limit.statement_fits(self)
+    }
+}
+
 proof fn counts_all_payments(statement: Statement, records: Records, corrections: [Correction]) {
   require records.is_valid() and statement.as_of == records.as_of
   require statement.ends_at(as_corrected(records, corrections))
@@ -271,15 +313,39 @@ spec fn YearChange.is_from_posted(self, book: Book) -> Bool {
       == @before.tax.units + @before.charges() - @before.payments.units + @before.refunds.units
 }
 
-proof fn posted_years_add_up(years: [YearChange], books: [Book], replay: Replay) {
-  require are_books_of(books, replay)
-  require years.size == books.size and every i, year in years { year.is_from_posted(books[i]) }
+spec fn YearChange.is_of(self, ledgers: Ledgers, at: Int) -> Bool {
+  require 0 <= at < ledgers.after.books.size
 
-  spec standings = replay.on(replay.records.as_of)
-  claim every i, year in years { year.before.balance.units == limit.posted_balance(replay, i) }
-  claim years.sum(year => year.before.balance.units)
-    == range_list(0, standings.size).sum(at => limit.posted_balance(replay, at))
-  claim years.sum(year => year.after.balance.units) == standings.sum(year => year.balance())
+  book = ledgers.after.books[at]
+  before = ledgers.before else return @is_from_posted(book)
+  @year == book.year.year
+    and @after.shows(book.standing())
+    and @before.shows(before.books[at].standing())
+}
 
-  prove every i, year in years { year.before.balance.units == limit.posted_balance(replay, i) }
+proof fn years_add_up(years: [YearChange], ledgers: Ledgers, records: Records) {
+  require are_ledgers_of(ledgers, records) and years.size == ledgers.after.books.size
+  require every i, year in years { year.is_of(ledgers, i) }
+
+  spec corrected = replay_of(ledgers, records)
+  spec total_before = years.sum(year => year.before.balance.units)
+  claim years.sum(year => year.after.balance.units)
+    == corrected.on(records.as_of).sum(year => year.balance())
+  claim if records.posted is none {
+    total_before == as_assessed(records).on(records.as_of).sum(year => year.balance())
+  } else {
+    (every i, year in years {
+      year.before.balance.units == limit.posted_balance(corrected, i)
+    }) and total_before == range_list(0, years.size).sum(at => limit.posted_balance(corrected, at))
+  }
+
+  if records.posted is none {
+    prove every i, year in years {
+      year.before.balance.units == as_assessed(records).on(records.as_of)[i].balance()
+    }
+  } else {
+    prove every i, year in years {
+      year.before.balance.units == limit.posted_balance(corrected, i)
+    }
+  }
 }
