@@ -4,9 +4,7 @@ part proofs/next
 import time { Date, Year }
 import ./book { Book, edges_have_totals }
 import ./calendar
-import ./corrections { Correction, corrected_cents, corrected_taxes }
-import ./history { History }
-import ./ledger { Ledger }
+import ./corrections { Correction, corrected_cents }
 import ./limit
 import ./money { TooLarge, max_amount }
 import ./overlaps
@@ -14,7 +12,7 @@ import ./posted { has_entry, posted_through }
 import ./records { Assessment, Item, PostedEntry, Problem, Records }
 import ./rules { Replay, as_corrected }
 import ./stretches { Stretch }
-import ./unwind { Statement, are_books_of, books_are_cut, unwind, years_are_distinct }
+import ./unwind { Statement, are_books_of, ledgers_of, statement_of, unwind }
 
 // `next` has the corrected taxes, some entries and no `offset_through`. All else is carried over.
 pub spec fn carries_over(next: Records, records: Records, corrections: [Correction]) -> Bool {
@@ -63,19 +61,8 @@ pub fn next_records(records: Records, corrections: [Correction]) -> Records
       and every at, year in replay.start { follow(result.entries_for(year.year), replay, at) }
   }
 
-  // Without `posted`, a year's balance or an offset may pass the limit. The next case couldn't run.
-  statement = unwind(records, corrections)
-  proof fits_as_the_replay_does(statement, replay)
-  if not statement.balances_and_offsets_fit() { fail TooLarge {} }
-
-  history = History.of(records)
-  taxes = corrected_taxes(history, corrections)
-  prove taxes.map(tax => tax.units)
-    == records.oldest_first().map(year => corrected_cents(year, corrections))
-  after = Ledger.replay(history, taxes, offset_through: history.as_of)
-  proof years_are_distinct(after.books, history)
-  proof books_are_cut(after.books, history, replay)
-  by_year = Map.of(after.books, book => (book.year.year, book.account.tax))
+  ledgers = ledgers_of(records, corrections)
+  by_year = Map.of(ledgers.after.books, book => (book.year.year, book.account.tax))
   prove every one in records.oldest_first() {
     by_year.get(one.year) is some(tax) and tax.units == corrected_cents(one, corrections)
   }
@@ -86,8 +73,15 @@ pub fn next_records(records: Records, corrections: [Correction]) -> Records
     prove records.oldest_first().has(one)
   }
 
-  posted = entries_of(after.books)
-  proof entries_follow(posted, after.books, replay)
+  posted = entries_of(ledgers.after.books)
+  proof entries_follow(posted, ledgers.after.books, replay)
+
+  // A case with no statement has no next case. Nor does one where a year's balance or an offset
+  // passes the limit, as it may without `posted`, since the next case couldn't run.
+  statement = statement_of(ledgers, records)
+  proof fits_as_the_replay_does(statement, replay)
+  if not statement.balances_and_offsets_fit() { fail TooLarge {} }
+
   Records {
     ..records,
     assessments: records.assessments.map(one => Assessment { ..one, tax: by_year[one.year] }),

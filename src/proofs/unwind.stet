@@ -253,7 +253,7 @@ internal spec fn are_books_of(books: [Book], replay: Replay) -> Bool {
     }
 }
 
-internal proof fn books_are_cut(books: [Book], history: History, replay: Replay) {
+proof fn books_are_cut(books: [Book], history: History, replay: Replay) {
   require replay.records == history.records and books.size == history.years.size
   require ledger.standings(books) == replay.on(history.as_of)
   require every year in replay.start {
@@ -274,7 +274,7 @@ internal proof fn books_are_cut(books: [Book], history: History, replay: Replay)
   }
 }
 
-internal proof fn years_are_distinct(books: [Book], history: History) {
+proof fn years_are_distinct(books: [Book], history: History) {
   require books.size == history.years.size
     and every i, book in books { identical(book.year, history.years[i]) }
 
