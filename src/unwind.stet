@@ -300,6 +300,7 @@ internal fn statement_of(take ledgers: Ledgers, records: Records) -> Statement f
   least = records.least_line else 0
   lines = schedule.of(ledgers, least)
   proof {
+    years_are_assessed(years, ledgers, records)
     years_add_up(years, ledgers, records)
     changes_are_shown(years, ledgers)
     lines_are_right(lines, ledgers, as_assessed(records), corrected, least)
@@ -316,7 +317,25 @@ internal fn statement_of(take ledgers: Ledgers, records: Records) -> Statement f
     balance_after,
   }
 
-  if records.posted is not none and not statement.fits() { fail TooLarge {} }
+  if records.posted is not none {
+    prove statement.starts_from_posted(records)
+    prove every line in statement.schedule { limit.fits(line.now.units) }
+    prove if limit.comparison_fits(corrected) {
+      every year in statement.years {
+        limit.fits(year.before.balance.units) and limit.fits(year.after.balance.units)
+      }
+    }
+
+    prove if limit.comparison_fits(corrected) {
+      every line in statement.schedule {
+        limit.fits(line.was.units) and limit.fits(line.amount.units)
+      }
+    }
+
+    if not statement.fits() { fail TooLarge {} }
+    prove limit.statement_fits(statement)
+  }
+
   statement
 }
 

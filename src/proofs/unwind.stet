@@ -323,6 +323,25 @@ spec fn YearChange.is_of(self, ledgers: Ledgers, at: Int) -> Bool {
     and @before.shows(before.books[at].standing())
 }
 
+proof fn years_are_assessed(years: [YearChange], ledgers: Ledgers, records: Records) {
+  require are_ledgers_of(ledgers, records) and years.size == ledgers.after.books.size
+  require every i, year in years { year.is_of(ledgers, i) }
+
+  claim every i, each in records.oldest_first() {
+    (years[i].year, years[i].before.tax) == (each.year, each.tax)
+  } by {
+    prove ledgers.after.books[i].year.assessment() == each
+    prove as_assessed(records).on(records.as_of)[i].tax == each.tax.units
+  }
+
+  claim if records.posted is not none {
+    every i, year in years {
+      year.is_from_posted(ledgers.after.books[i])
+        and ledgers.after.books[i].year.posted.entries == records.entries_for(year.year)
+    }
+  }
+}
+
 proof fn years_add_up(years: [YearChange], ledgers: Ledgers, records: Records) {
   require are_ledgers_of(ledgers, records) and years.size == ledgers.after.books.size
   require every i, year in years { year.is_of(ledgers, i) }
