@@ -7,7 +7,6 @@ fn check_assessments(records: Records) fails Problem {
       and records.assessments.all(each => each.due <= records.as_of))
 
   assessments = records.assessments.sorted_by(each => each.year)
-  proof permutation_distinct(assessments, records.assessments, each => each.year)
   for at, one in assessments {
     invariant assessments[..at].all_distinct(each => each.year)
     invariant assessments[..at].all(each => each.due <= records.as_of)

@@ -139,7 +139,6 @@ fn years_of(records: Records) -> Map<Year, TaxYear> {
   var years = Map<Year, TaxYear>()
   for at, one in assessments {
     invariant has_in_order(years, assessments[..at])
-    invariant every _, year in years { year.movements.is_empty() }
 
     years[one.year] = TaxYear { year: one.year, due: one.due, tax: one.tax }
   }
@@ -221,7 +220,6 @@ fn with_entries(take years: List<TaxYear>, records: Records) -> List<TaxYear> {
   }
 
   by_year = (records.posted else []).group_by(entry => entry.year)
-  prove every year: Year { (by_year.get(year) else []) == records.entries_for(year) }
   for edit year in years { year.posted = Posted.of(by_year.get(year.year) else []) }
   years
 }

@@ -138,7 +138,6 @@ proof fn periods_compare(compared: [Comparison], ledgers: Ledgers, at: Int, item
   periods_total(compared, before, after, item, compared.size)
   cents_by_edge(before, item, compared.size)
   cents_by_edge(after, item, compared.size)
-  prove every k, period in after.periods { period.span().follows(after.edge(k), after.year) }
   prove every first in 0..compared.size {
     every end in first + 1..=compared.size { is_run_of(compared, first, end, ledgers, at, item) }
   } by {
@@ -148,8 +147,6 @@ proof fn periods_compare(compared: [Comparison], ledgers: Ledgers, at: Int, item
     periods_join(before, item, first, end)
     periods_join(after, item, first, end)
   }
-
-  unfold are_of(compared, ledgers, at, item)
 }
 
 spec fn are_from_posted(compared: [Comparison], all: [Stretch], book: Book, item: Item) -> Bool {

@@ -60,16 +60,12 @@ proof fn lines_are_of(
   }
 
   claim every line in lines { line.is_of(ledgers, at, least) } by {
-    unfold line.is_joined_from(compared, least)
     prove every first in 0..compared.size {
       every end in 0..=compared.size {
         if line.joins(compared, first, end, least) { line.is_of(ledgers, at, least) }
       }
     } by {
-      unfold are_of(compared, ledgers, at, item)
       prove is_run_of(compared, first, end, ledgers, at, item)
-      unfold is_run_of(compared, first, end, ledgers, at, item)
-      unfold line.is_of(ledgers, at, least)
       prove least > 0 or end == first + 1 by { prove growth(compared, first, first + 1).abs() >= 0 }
     }
   }

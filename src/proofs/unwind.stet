@@ -207,12 +207,6 @@ proof fn changes_are_shown(years: [YearChange], ledgers: Ledgers) {
   prove every at, year in years {
     schedule.year_effect(ledgers, at) == year.after.charges() - year.before.charges()
   }
-
-  prove every n in 0..=years.size {
-    range_list(0, n).sum(at => schedule.year_effect(ledgers, at))
-      == years[..n].sum(year => year.after.charges())
-        - years[..n].sum(year => year.before.charges())
-  }
 }
 
 // What a line's days add to a book is what they add to its year in the replay.
@@ -233,7 +227,6 @@ proof fn books_line_up(was: [Book], now: [Book], before: Replay, after: Replay) 
 
   claim every i, book in was { have_same_spans(book, now[i]) } by {
     unfold book.has_periods_of(before, i, after.records.as_of)
-    unfold now[i].has_periods_of(after, i, after.records.as_of)
   }
 }
 
