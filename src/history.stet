@@ -44,8 +44,7 @@ pub data TaxYear {
 // All that was paid and refunded for one year on one day.
 pub data Movement { payment: Amount = 0, refund: Amount = 0 }
 
-// Of several faults, the first that's found is named. So the order of these steps shows in
-// refusals.
+// A refusal names the first fault that's found, so the order of these steps matters.
 pub fn History.of(records: Records) -> History fails Problem | TooLarge {
   claim if succeeds { result.records == records }
   claim if fails Problem(_) { not records.is_valid() }
@@ -58,7 +57,6 @@ pub fn History.of(records: Records) -> History fails Problem | TooLarge {
   check_suspensions(records)
 
   prove every _, year in by_year { year.has_moved(records.payments, records.refunds) }
-  prove every year in by_year.values() { year.has_moved(records.payments, records.refunds) }
   years = with_entries(by_year.values(), records)
   prove every year in years { year.has_moved(records.payments, records.refunds) }
   check_entries(records, years)

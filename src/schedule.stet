@@ -2,7 +2,6 @@
 part proofs/schedule
 
 import time { Date, Year }
-import ./book
 import ./comparison {
   Comparison, Ledgers, are_of, are_sound, entries_fit, growth, is_run_of, now_before, was_before,
 }

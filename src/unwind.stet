@@ -265,12 +265,14 @@ internal fn ledgers_of(records: Records, corrections: [Correction]) -> Ledgers
   Ledgers { before, after }
 }
 
+// Compares the two sides. With `posted`, every figure is then held to the limit.
 internal fn statement_of(take ledgers: Ledgers, records: Records) -> Statement fails TooLarge {
   proved require are_ledgers_of(ledgers, records)
 
   spec corrected = replay_of(old ledgers, records)
   claim never panics
   claim if fails { not limit.comparison_fits(corrected) }
+  claim if succeeds and records.posted is none { limit.comparison_fits(corrected) }
   claim if succeeds {
     limit.replay_fits(corrected) and result.reports(records, corrected)
   }
@@ -279,11 +281,7 @@ internal fn statement_of(take ledgers: Ledgers, records: Records) -> Statement f
     entries_of_books_fit(ledgers.after.books, corrected)
   }
 
-  prove limit.overlaps_fit(ledgers.after.overlaps.list)
-      == limit.offsets_fit(corrected, records.as_of) by {
-    unfold overlaps.are_those_of(ledgers.after.overlaps.list, corrected, records.as_of)
-  }
-
+  spec held = ledgers
   var years = List<YearChange>()
   for at, book in ledgers.after.books {
     invariant years.size == at and every i, year in years { year.is_of(ledgers, i) }
@@ -317,25 +315,8 @@ internal fn statement_of(take ledgers: Ledgers, records: Records) -> Statement f
     balance_after,
   }
 
-  if records.posted is not none {
-    prove statement.starts_from_posted(records)
-    prove every line in statement.schedule { limit.fits(line.now.units) }
-    prove if limit.comparison_fits(corrected) {
-      every year in statement.years {
-        limit.fits(year.before.balance.units) and limit.fits(year.after.balance.units)
-      }
-    }
-
-    prove if limit.comparison_fits(corrected) {
-      every line in statement.schedule {
-        limit.fits(line.was.units) and limit.fits(line.amount.units)
-      }
-    }
-
-    if not statement.fits() { fail TooLarge {} }
-    prove limit.statement_fits(statement)
-  }
-
+  proof if records.posted is not none { posted_statement_fits(statement, held, records) }
+  if records.posted is not none and not statement.fits() { fail TooLarge {} }
   statement
 }
 

@@ -16,7 +16,10 @@ internal spec fn are_ledgers_of(ledgers: Ledgers, records: Records) -> Bool {
     and limit.days_fit(corrected, records.as_of)
     and overlaps.are_those_of(ledgers.after.overlaps.list, corrected, records.as_of)
     and (ledgers.before is none) == (records.posted is not none)
-    and if ledgers.before is some(before) { are_books_of(before.books, as_assessed(records)) }
+    and if ledgers.before is some(before) {
+      are_books_of(before.books, as_assessed(records))
+        and limit.days_fit(as_assessed(records), records.as_of)
+    }
 }
 
 // What `unwind` needs to know of a statement, to make its own claims.
@@ -360,4 +363,37 @@ proof fn years_add_up(years: [YearChange], ledgers: Ledgers, records: Records) {
       year.before.balance.units == limit.posted_balance(corrected, i)
     }
   }
+}
+
+// With `posted`, the figures that `Statement.fits` tests are the only ones that could pass the
+// limit, and they don't if the case fits.
+proof fn posted_statement_fits(statement: Statement, ledgers: Ledgers, records: Records) {
+  require are_ledgers_of(ledgers, records) and records.posted is not none
+
+  spec corrected = replay_of(ledgers, records)
+  spec years = statement.years
+
+  require years.size == ledgers.after.books.size
+    and every i, year in years { year.is_of(ledgers, i) }
+  require statement.overlaps == ledgers.after.overlaps.list
+  require limit.fits(statement.balance_before.units) and limit.fits(statement.balance_after.units)
+  require every line in statement.schedule {
+    is_right(line, ledgers, as_assessed(records), corrected, records.least_line else 0)
+  }
+
+  spec tested_figures_fit = limit.overlaps_fit(statement.overlaps)
+    and (every year in years {
+      limit.fits(year.before.balance.units) and limit.fits(year.after.balance.units)
+    })
+    and every line in statement.schedule {
+      limit.fits(line.was.units) and limit.fits(line.amount.units)
+    }
+
+  claim statement.starts_from_posted(records)
+  claim limit.statement_fits(statement) == tested_figures_fit
+  claim if limit.comparison_fits(corrected) { tested_figures_fit }
+
+  years_are_assessed(years, ledgers, records)
+  years_add_up(years, ledgers, records)
+  unfold overlaps.are_those_of(statement.overlaps, corrected, records.as_of)
 }
