@@ -1,31 +1,68 @@
 # Tax Interest Unwound
 
-A library that recomputes interest and penalties after a tax assessment changes, with a small
-command that drives it. It replays a taxpayer's years day by day as corrected, offsetting any year's
-debt against another's credit, and compares that with what the office posted. The difference is a
-dated schedule of what to cancel, charge or pay. If a case doesn't say what was posted, the years
-are replayed as assessed too.
+When a tax assessment changes, the interest and penalties that were built on it become wrong. This
+library works out what they should have been, and gives a tax office a dated schedule of what to
+cancel, charge or pay. It replays a taxpayer's years day by day. On any day when the taxpayer owed
+money for one year and was owed it for another, it offsets the two, so that only the difference
+bears interest. A small command drives the library.
 
-Interest compounds daily. NOTES.md has that and the other choices that the spec left open, so
-compare them with your own law first.
+Interest compounds daily. NOTES.md has the other choices that the spec left open, so compare them
+with your own law first.
+
+## A first example
+
+A *case* is one taxpayer's records, as JSON. In examples/posted.json, a tax of 10,000 was paid late,
+and the office posted 231.51 of interest on it. The tax has now been cut by 4,000:
+
+    {
+      "as_of": "2021-12-31",
+      "assessments": [{ "year": 2020, "due": "2021-04-15", "tax": 10000 }],
+      "corrections": [{ "year": 2020, "change": -4000 }],
+      "payments": [{ "year": 2020, "effective": "2021-10-01", "amount": 10000 }],
+      "rates": [{ "from": "2021-01-01", "on_debt": 5, "on_credit": 3 }],
+      "posted": [
+        { "year": 2020, "item": "debt_interest", "through": "2021-06-30", "amount": 104.11 },
+        { "year": 2020, "item": "debt_interest", "through": "2021-10-01", "amount": 127.40 }
+      ]
+    }
+
+Build the command with `stet build`, and then run it on that case:
+
+    tmp/main examples/posted.json
+
+It prints this statement:
+
+    Years
+    Year               Tax  Penalty  Debt interest  Credit interest       Paid  Refunded    Balance
+    2020 before  10,000.00     0.00         231.51             0.00  10,000.00      0.00     231.51
+    2020 after    6,000.00     0.00         140.51            28.97  10,000.00      0.00  -3,888.46
+
+    Offsets
+    None
+
+    Schedule
+    From        Through     Year  Action  Item                Was    Now  Amount
+    2021-04-16  2021-06-30  2020  cancel  debt interest    104.11  62.79   41.32
+    2021-07-01  2021-10-01  2020  cancel  debt interest    127.40  77.72   49.68
+    2021-10-02  2021-12-31  2020  pay     credit interest    0.00  28.97   28.97
+
+    Balance on 2021-12-31
+    Before: the taxpayer owes 231.51
+    After:  the office owes 3,888.46
+
+"Before" is what the office's books hold, and "after" is what they should hold. The correction and
+the schedule take them from one to the other. Here the office cancels 91.00 of the interest that it
+charged, and pays 28.97 on what turns out to have been an overpayment.
+
+A larger case, with two years, a penalty and offsets, is in examples/reduced.json, and its statement
+is in examples/reduced.txt. It doesn't say what was posted, so its "before" figures are worked out
+from the uncorrected taxes.
 
 ## The command
 
-    stet build
-    tmp/main examples/reduced.json           # prints examples/reduced.txt
-    tmp/main --json < examples/reduced.json  # the same statement as JSON
-
-In that case, the tax for 2019 is cut by 5,000. The overpayment then covers a late payment for 2020:
-
-    From        Through     Year  Action  Item                Was     Now  Amount
-    2020-04-16  2020-07-15  2019  cancel  penalty          180.00  105.00   75.00
-    2020-07-16  2020-10-01  2019  cancel  debt interest    131.61   76.77   54.84
-    ...
-    2021-04-16  2021-06-30  2020  cancel  debt interest     31.67    0.00   31.67
-    2021-07-01  2021-12-31  2019  pay     credit interest    0.28  120.93  120.65
-
-It exits with 1 for a mistake in the case, 2 for a wrong option or a file that it can't read, and 3
-if output was lost.
+The command reads a case from a file, or from standard input if none is named. With `--json`, it
+prints the statement as JSON. It exits with 1 for a mistake in the case, 2 for a wrong option or a
+file that it can't read, and 3 if output was lost.
 
 | A case's field | What it holds |
 |-|-|
@@ -37,7 +74,7 @@ if output was lost.
 | `suspensions` | `from` and `through`, both included, and a `year` unless it's for all of them |
 | `penalty` | `monthly`, in percent of the unpaid tax, and `cap`, in percent of the tax that wasn't paid by its due date |
 | `posted` | All the interest and late-payment penalty on the books: `year`, `item`, `through` and `amount` |
-| `offset_through` | Only without `posted`: the last day that the books already have offsets for |
+| `offset_through` | The last day that the books already have offsets for. It's refused together with `posted` |
 | `least_line` | The smallest amount that's worth a line of the schedule |
 
 A `penalty`, `posted`, `offset_through` or `least_line` of `null` counts as not given.
@@ -74,15 +111,14 @@ schedule has to add up.
 
 ### A second correction
 
-`--next` prints the case as it stands once the corrections and the schedule are posted, as JSON. In
-examples/posted.json, a tax of 10,000 is cut by 4,000. Its next case has a tax of 6,000, and the
-rebuilt interest in `posted`. Run as it is, that has nothing to post. To put the 4,000 back, add a
-correction to it:
+`--next` prints the case as it stands once the corrections and the schedule are posted, as JSON. The
+first example's next case has a tax of 6,000, and the rebuilt interest in `posted`. Run as it is,
+that has nothing to post. To put the 4,000 back, add a correction to it:
 
     tmp/main --next examples/posted.json > tmp/next.json
     sed '1s/{/{ "corrections": [{ "year": 2020, "change": 4000 }],/' tmp/next.json | tmp/main
 
-That prints:
+The statement then ends like this:
 
     From        Through     Year  Action  Item               Was     Now  Amount
     2021-04-16  2021-06-30  2020  charge  debt interest    62.79  104.65   41.86
@@ -124,102 +160,65 @@ fn main() {
 
 ## What's proved
 
-The proofs are about `unwind` and `next_records`, for every input. They begin with the `Records` and
-the corrections, and end with the `Statement` or the next `Records`.
+These promises are proved of `unwind` and `next_records`, for every input. Where one compares two
+cases, it holds if both are accepted, since near 10^15 adding `posted` or `least_line` can get a
+case refused.
 
-A *stretch* is a run of one year's days that's compared as a whole, such as the days between two
-posted entries (NOTES.md says where they break). A line is one stretch, or several if `least_line`
-joins them.
+- **Equal debt and credit bear no interest.** In the corrected books, a day that begins with as much
+  owed to the taxpayer as by them adds no interest to any year. Only years past due count.
+- **Nothing is offset twice.** An offset takes the same sum from debts as from credits, and a day's
+  offsets never take more than a year has.
+- **A suspended day adds no interest to its year.** What the office posted for such a day is still
+  shown as it was.
+- **The order of the corrections doesn't matter.** They give the same statement in any order, or are
+  refused in every order.
+- **Each payment and refund counts once,** from its effective date, or the due date if it's early.
+- **Paying on time costs nothing.** A year whose corrected tax was paid by its due date has no
+  rebuilt penalty. If it had no refund, it has no interest to pay either.
+- **The rebuilt penalty never passes its cap** on the corrected tax that was late. Cutting the
+  year's tax never raises it, and no refund, offset or correction to another year changes it.
+- **A forgotten `penalty` field cancels no penalty.** Such a case is only accepted if each year's
+  penalty totals zero, before and after.
+- **The schedule adds up.** The balance before, the corrections and the schedule come to the balance
+  after, to the cent. Each line shows what its days came to and what they should have, and no day is
+  on two lines for the same year and item.
+- **What the office posted changes no "after" figure and no offset.** Nor does `least_line`, which
+  leaves the "before" figures alone too.
+- **The next case is settled.** Run as it is, it's accepted, has nothing to post, and starts from
+  the first case's "after" figures. Every accepted case has one, unless a year's corrected balance
+  or an offset passes 10^15.
+- **The figures follow the rules** for each day's rate, offset, interest and penalty, which
+  src/rules.stet writes out apart from the code. With `posted`, the "before" interest and penalty
+  are the totals of the entries.
+- **Every case gets an answer.** One with a fault that `Problem` lists is refused. Any other is
+  accepted if its totals stay within 10^15, in the sense that src/limit.stet gives. With `posted`,
+  no figure of the statement passes that limit, which is checked on every call. A call always ends,
+  and never panics unless memory runs out.
 
-**It follows the rules.** src/rules.stet says how each day follows from the one before: the rate,
-the offset, the interest and the penalty, with their rounding. It's written apart from the code.
-- Every assessed year is listed once, oldest first. Its corrected tax is its assessed tax plus its
-  corrections.
-- Its "after" figures are what those rules give for `as_of`. So each day counts once, and every day
-  of the corrected books is offset.
-- With `posted`, its "before" penalty and interest are the totals of its entries, and its balance
-  follows from them. Without, its "before" figures are what the rules give too.
-- Each payment and refund counts once, from its effective date, or from the due date if it's early.
-- `balance_before` and `balance_after` are the totals of the years' balances.
-- A line's `now` is what its days add in the corrected books. Its `was` is what was posted for those
-  days, or without `posted`, what they add in the "before" books. What was posted on or before the
-  due date counts as posted for the first stretch. A line's action and amount make up the
-  difference. The lines are in order of their first days.
-- A line never splits the days that an entry for its year and item covers. It only spans such
-  entries of different dates after the due date if `least_line` is above 0.
-- No day is on two lines for the same year and item. A line is only for less than `least_line` if it
-  runs through `as_of`, so a year and item have at most one such line.
-- For each assessed year and each day, the offset that's listed is the one that the rules make.
-
-**It answers.** A call always ends, and never panics, unless memory runs out.
-- A case with one of the faults that `Problem` lists is refused. Any other is accepted, unless a
-  total passes 10^15.
-- With `posted`, no figure of the statement passes 10^15, which is checked on every call. If
-  `least_line` is above 0 too, the proof that a case is accepted asks for more: that any line which
-  could be joined from its stretches would be within that limit.
-
-**The next case is settled.** Run as it is, it's accepted, its schedule is empty, and its "before"
-figures are the first case's "after" figures.
-- It has the corrected taxes, entries in order of date and no `offset_through`. All else is carried
-  over. At each entry's date, the entries so far total what the rules give for that year and item.
-- A case that's refused has no next case. Any other has one, unless a year's corrected balance or
-  an offset passes 10^15.
-
-**It does no harm of these kinds.** These claims, in src/harm.stet and src/unwind.stet, check the
-rules themselves. They do share the rules' meaning of a balance, a suspended day and a payment's
-date. Those that compare two statements hold where both cases are accepted: near 10^15, adding
-`posted` or `least_line` can get a case refused.
-- What the office posted changes no "after" figure, and no year's offset on any day.
-- `least_line` changes no "before" or "after" figure, and no offset. Nor does it change what the
-  next case's entries total by each of their dates, given that those dates stay the same.
-- In the corrected books, a day that begins with equal debt and credit adds no interest to any
-  year, not even a fraction of a cent. So if `balance_after` is zero, the same case a day later
-  shows the same "after" interest. Its "before" interest and its penalty may still grow.
-- A suspended day adds no interest to its year. So two statements of the same case show the same
-  interest for a year that was suspended on every day between them.
-- Without `posted`, and with no `least_line` above 0, no line of interest includes a suspended day.
-- No day's offsets use more of a year's debt or credit than it has. Each listed offset takes the
-  same sum from debts as from credits, and no day is listed twice.
-- The same corrections in any order give the same statement, or are refused in every order.
-- No year's rebuilt penalty is above its cap on the corrected tax that wasn't paid by the due date.
-  So a year that was paid on time has none. Without `posted`, the same goes for the "before" penalty
-  and the assessed tax.
-- Two cases that differ only in their refunds have the same penalties, before and after.
-- If a case with no `penalty` is accepted, every year's penalty is zero before and after, so its
-  penalty lines net to zero. It can still have some, for an entry that a later one reverses.
-- Cutting a year's tax never raises its rebuilt penalty, and raising the tax never lowers it. An
-  offset or a correction to another year never changes it. A penalty in `posted` isn't rebuilt, so
-  it may be higher or lower.
-- `balance_before`, the corrections and the schedule's lines add up to `balance_after`, to the cent,
-  whatever the dates of the entries. Each year's lines for an item make up just that item's change.
-- A year whose corrected tax was paid by its due date, and that had no refund, ends up with no
-  penalty and no interest to pay.
+The exact claims, and some finer ones, are in src/harm.stet, src/unwind.stet and src/next.stet.
+Nothing shows that the rules are your country's law. The rules, the tests' model and the code share
+one reading of the spec, and a change to a rule has to be made in all three.
 
 ## What's only tested
 
-Tests compare whole statements with a plain model, on random records that run for five months or
-for up to ten years, and with cases worked by hand. Only tests cover:
-- where stretches break after the last entry or with none, and that no line is missing. The proof
-  shows that each year's lines for an item add up.
-- that a statement's lines are joined just as NOTES.md says. The function that joins them is proved
-  to begin each at a changed stretch, and to take in no more than it needs.
-- that a `least_line` of 0 gives the same schedule as none, and that `least_line` never changes the
-  dates of the next case's entries
-- that the next case has just one entry for each stretch, and the order of lines or entries that
-  share a date
-- that days with the same offsets are listed together, whatever was posted
-- that the order of the other lists, such as the payments or `posted`, changes nothing
-- that cutting a tax leaves `balance_after` no higher than it would be without the cut. It can still
-  be above `balance_before`, since an offset may cost the taxpayer (NOTES.md says when), and the
-  office may have posted too little.
-- that a second run with `offset_through` grants nothing twice, and that two runs come to the same
-  as one
-- which `Problem` a refusal names, and which year
-- that another project can add the library and call it
-- the command: reading the case, printing the statement or the next case, and its exit codes
+Tests compare whole statements with a plain model, on random cases of up to ten years, and with
+cases worked by hand. Only the tests show these things:
 
-Nothing shows that the rules are your country's law. The rules, the model and the code all share
-one reading of the spec, and a change to a rule has to be made in all three.
+- Cutting a tax leaves the final balance no higher than it would be without the cut. It can still be
+  above the balance before, since an offset can cost the taxpayer, and the office may have posted
+  too little.
+- Corrections made in two runs come to the same as in one, and nothing is granted twice.
+- The order of the other lists, such as the payments or `posted`, changes no statement.
+- The schedule has every line that it should, and its lines, its offsets and the next case's entries
+  are cut, joined and ordered just as they should be.
+- A `least_line` of 0 is the same as none, and `least_line` changes none of the next case's dates.
+- A refusal names the right fault and year.
+- The command reads the case, prints its answer and exits as described here, and another project can
+  add the library and call it.
+
+`stet prove` checks the proofs, and `stet test --scripts` runs the tests.
+
+## Speed
 
 Time grows with the days replayed times the number of years. A century of 100 tax years, with
 100,000 payments and refunds, takes about a second, with or without 100,000 posted entries,

@@ -40,14 +40,20 @@ expect_text err 'no such file or folder'
 expect_exit 0 "$PROGRAM" --help
 expect_text out usage
 
-# README.md's second correction, as it's written there.
+# README.md's first example, as it's written there.
 project=$(dirname "$0")/..
 section() { sed -n "/^$1/,/^$2/s/^    //p" "$project/README.md"; }
 mkdir tmp examples
 ln -s "$PROGRAM" tmp/main
 cp "$project/examples/posted.json" examples
-expect_exit 0 sh -ec "$(section '### A second correction' 'That prints')"
-section 'That prints' '## ' > shown
+section '## A first example' 'Build the command' | diff - examples/posted.json
+expect_exit 0 sh -ec "$(section 'Build the command' 'It prints')"
+section 'It prints' '"Before"' > shown
+sed '/^$/d' out | diff shown -
+
+# Its second correction.
+expect_exit 0 sh -ec "$(section '### A second correction' 'The statement then')"
+section 'The statement then' '## ' > shown
 sed '1,/^Schedule$/d; /^$/d' out | diff shown -
 
 # And its example of least_line.
