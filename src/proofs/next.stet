@@ -54,10 +54,6 @@ proof fn stretches_hold_item(
     stretches_hold_item(entries[..count], all[..count], book, item, eve)
     stretches.add_up(all, book, item, last)
     prove eve < last and entries[count].through == last
-    prove every k in 0..count {
-      posted_through(entries, item, entries[k].through)
-        == posted_through(entries[..count], item, entries[k].through)
-    }
   }
 }
 
@@ -77,9 +73,13 @@ proof fn items_join(
   // Each item's totals ignore the entries for the other two.
   others_add_nothing(debt, credit, book, :debt_interest)
   others_add_nothing(credit, debt, book, :credit_interest)
-  others_add_nothing(debt + credit, penalty, book, :debt_interest)
-  others_add_nothing(debt + credit, penalty, book, :credit_interest)
-  others_add_nothing(penalty, debt + credit, book, :penalty)
+
+  // The same holds once the penalty's entries are added to both.
+  proof {
+    others_add_nothing(debt + credit, penalty, book, :debt_interest)
+    others_add_nothing(debt + credit, penalty, book, :credit_interest)
+    others_add_nothing(penalty, debt + credit, book, :penalty)
+  }
 }
 
 proof fn others_add_nothing(entries: [PostedEntry], others: [PostedEntry], book: Book, item: Item) {

@@ -395,5 +395,4 @@ proof fn posted_statement_fits(statement: Statement, ledgers: Ledgers, records: 
 
   years_are_assessed(years, ledgers, records)
   years_add_up(years, ledgers, records)
-  unfold overlaps.are_those_of(statement.overlaps, corrected, records.as_of)
 }
